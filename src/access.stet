@@ -1,0 +1,69 @@
+// Who is calling, and which rows they may reach. A statement takes each table from one of these
+// functions, and each that can write asks for a caller whose role allows that.
+
+import json { Json }
+import keys
+import sql { Row }
+import server/auth
+import server/http { SignedIn, Staff }
+import server/row_ids { Id }
+import server/tables
+
+// ## Callers
+
+// The library knows a role by its number, and takes the highest to be its staff.
+pub type Role = hand | clerk | owner
+pub Role is Json
+pub Role is Row
+
+pub type Worker = SignedIn<Text>  // Anyone who works at the yard.
+pub type Owner = Staff<Text>
+
+// The first migration adds this account, which is an owner's.
+const admin_id: Str = "1"
+
+data TokenOwner is Row { id: Int, role: Role }
+
+// The admin's token is a setting. Every other is stored, as its hash.
+pub fn sign_in(request: http.SignInRequest, admin_token: keys.Key) -> auth.SignIn<Text> {
+  proof = auth.verify_key("ADMIN_TOKEN", request.bearer(), admin_token) catch e {
+    return auth.key_unavailable(e)
+  }
+
+  if proof is not none {
+    return auth.by_proof_lookup(proof, _ => :found(copy admin_id, Int(Role.owner)))
+  }
+
+  auth.by_hash(request.bearer(), hash => {
+    owner = Accounts.whole().find_by_token<TokenOwner>("token_hash", hash) else return :unknown
+    :found("{owner.id}", Int(owner.role))
+  })
+}
+
+// ## Tables
+// A database serves one yard, so all but the accounts are shared by those who work there.
+
+pub type Accounts {}
+
+Accounts is tables.OfMember {
+  name = "account"
+  member_column = "id"
+}
+
+pub fn accounts_to_manage(owner: Owner) -> sql.Writable<Accounts, sql.Everyone> {
+  Accounts.whole().for_staff(owner)
+}
+
+pub type Grades {}
+
+Grades is tables.Shared {
+  name = "grade"
+  fixed = ["metal"]
+}
+
+pub Grades is row_ids.Table {
+  Key = Int
+  fn column() -> row_ids.Column { Grades.whole().ids_in("id") }
+}
+
+pub fn grades_to_manage(_: Owner) -> sql.Writable<Grades, sql.Everyone> { Grades.rows() }

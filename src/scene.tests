@@ -1,0 +1,44 @@
+// Helpers for tests that run the real server beside an empty database, on a simulated network and
+// clock.
+import json
+import keys { FakeKeys }
+import server/db { Schema }
+import server/scenarios { Reply, TestClient, as_user }
+import server/test_db
+import ./database
+import ./main
+
+const admin_token: Str = "the admin's token for tests"
+
+// The test database accepts any client, so its password is empty.
+pub fn test_keys() -> FakeKeys {
+  FakeKeys.with_keys([("DATABASE_URL", "".bytes), ("ADMIN_TOKEN", admin_token.bytes)])
+}
+
+pub fn with_server(scene: fn()) { test_db.run(main.main, database.Migrations.steps, scene) }
+
+pub fn with_token(name: Str, token: Str) -> TestClient {
+  as_user(name).with_header("authorization", "Bearer {token}")
+}
+
+pub fn owner() -> TestClient { with_token("owner", admin_token) }
+
+pub fn hire(name: Str, role: Str) -> TestClient {
+  id = created(
+    owner().post("/accounts", json.object().put("name", name).put("role", role).finish())
+  )
+  with_token(name, owner().post("/accounts/{id}/token", "").text_at("token"))
+}
+
+// Returns the id of what a request has added.
+pub fn created(reply: Reply) -> Int {
+  expect reply.status() == 201
+  reply.int_at("id")
+}
+
+// Turns single quotes into double ones, so that a body can have values in it and still be legible.
+pub fn body(fields: Str) -> Text { "\{{fields.replace("'", "\"")}}" }
+
+pub fn add_grade(name: Str, metal: Str, price: Str) -> Int {
+  created(owner().post("/grades", body("'name':'{name}','metal':'{metal}','price_per_kg':{price}")))
+}
