@@ -66,4 +66,22 @@ pub Grades is row_ids.Table {
   fn column() -> row_ids.Column { Grades.whole().ids_in("id") }
 }
 
+pub fn grades() -> sql.Rows<Grades> { Grades.rows().read_only() }
 pub fn grades_to_manage(_: Owner) -> sql.Writable<Grades, sql.Everyone> { Grades.rows() }
+
+pub type Kinds {}
+Kinds is tables.Shared { name = "kind" }
+
+pub Kinds is row_ids.Table {
+  Key = Int
+  fn column() -> row_ids.Column { Kinds.whole().ids_in("id") }
+}
+
+pub fn kinds() -> sql.Rows<Kinds> { Kinds.rows().read_only() }
+pub fn kinds_to_manage(_: Owner) -> sql.Writable<Kinds, sql.Everyone> { Kinds.rows() }
+
+pub type RateRows {}
+RateRows is tables.Shared { name = "rates" }
+
+pub fn rates() -> sql.Rows<RateRows> { RateRows.rows().read_only() }
+pub fn rates_to_manage(_: Owner) -> sql.Writable<RateRows, sql.Everyone> { RateRows.rows() }

@@ -1,5 +1,6 @@
 // The tables, and the rules that the database keeps whichever route writes to them.
 import server/db
+import server/db_rules
 import server/idempotency_sql
 
 pub type Migrations {}
@@ -32,6 +33,39 @@ pub Migrations is db.Schema {
           metal text not null,
           price_per_kg numeric(11, 4) not null check (price_per_kg >= 0))
         """,
+    ),
+    db.step(
+      "create_kind",
+      """
+        create table kind (
+          id bigserial primary key,
+          name text not null unique,
+          unsorted_price_per_kg numeric(11, 4) not null check (unsorted_price_per_kg >= 0))
+        """,
+    ),
+    db.step(
+      "create_rates",
+      """
+        create table rates (
+          is_only_row boolean primary key default true check (is_only_row),
+          labor_per_hour numeric(9, 2) not null check (labor_per_hour >= 0),
+          disposal_per_kg numeric(11, 4) not null check (disposal_per_kg >= 0),
+          margin_percent numeric(5, 2) not null check (margin_percent between 0 and 100))
+        """,
+    ),
+
+    // The reports work on all grades and kinds at once, so their numbers are limited.
+    db_rules.on_insert(
+      "grade_quota",
+      "grade",
+      "(select count(*) from grade) <= 200",
+      message: "A yard can have 200 grades.",
+    ),
+    db_rules.on_insert(
+      "kind_quota",
+      "kind",
+      "(select count(*) from kind) <= 200",
+      message: "A yard can have 200 kinds.",
     ),
   ]
 }

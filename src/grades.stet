@@ -6,16 +6,32 @@ import server/db { Tx }
 import server/http { Created }
 import server/row_ids { Id }
 import server/verbs { Verbs }
-import ./access { Grades, Owner }
+import ./access { Grades, Owner, Worker }
 import ./units { Name, Price }
 
-pub fn add_routes(edit router: http.Router<Text>) { router.change("POST /grades", add_grade) }
+pub fn add_routes(edit router: http.Router<Text>) {
+  router.query("GET /grades", list_grades)
+  router.change("POST /grades", add_grade)
+  router.change("PATCH /grades/:id", edit_grade)
+}
 
 pub type Metal = copper | aluminum | other
 pub Metal is Json
 pub Metal is Row
 
 pub data Grade is Json, Row { id: Id<Grades>, name: Text, metal: Metal, price_per_kg: Price }
+
+pub fn all(edit tx: Tx) -> List<Grade> {
+  tx.all<Grade>("select * from {access.grades()} order by id")
+}
+
+pub fn find(edit tx: Tx, id: Id<Grades>) -> Grade {
+  tx.find<Grade>(access.grades(), id) else fail error.not_found("there's no such grade")
+}
+
+data GradeList is Json { items: List<Grade> }
+
+fn list_grades(_: Worker, edit tx: Tx) -> GradeList { GradeList { items: all(edit tx) } }
 
 data NewGrade is Json { name: Name, metal: Metal, price_per_kg: Price }
 
@@ -28,4 +44,15 @@ fn add_grade(owner: Owner, edit tx: Tx, new: NewGrade) -> Created<Grade> {
       """)
       else fail error.conflict("another grade has that name", code: "name_taken")
   )
+}
+
+// A grade's metal is left out, since a change to it would rewrite what past jobs yielded.
+data Details is Json { name: Name, price_per_kg: Price }
+
+fn edit_grade(owner: Owner, edit tx: Tx, id: Id<Grades>, patch: http.Patch<Details>) -> Grade {
+  grade = find(edit tx, id)
+  new = patch.applied_to(Details { name: grade.name, price_per_kg: grade.price_per_kg })
+  edited = Grade { ..grade, name: new.name, price_per_kg: new.price_per_kg }
+  tx.save(access.grades_to_manage(owner), grade, edited)
+  edited
 }

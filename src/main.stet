@@ -13,10 +13,14 @@ import ./access { Role }
 import ./accounts
 import ./database
 import ./grades
+import ./kinds
+import ./rates
 
 fn add_routes(edit router: http.Router<Text>) {
   accounts.add_routes(edit router)
   grades.add_routes(edit router)
+  kinds.add_routes(edit router)
+  rates.add_routes(edit router)
   router.health("/healthz", () => true)
 }
 

@@ -42,3 +42,10 @@ pub fn body(fields: Str) -> Text { "\{{fields.replace("'", "\"")}}" }
 pub fn add_grade(name: Str, metal: Str, price: Str) -> Int {
   created(owner().post("/grades", body("'name':'{name}','metal':'{metal}','price_per_kg':{price}")))
 }
+
+pub fn add_kind(name: Str) -> Int { created(owner().post("/kinds", body("'name':'{name}'"))) }
+
+pub fn set_rates(labor: Str, disposal: Str, margin: Str) {
+  rates = body("'labor_per_hour':{labor},'disposal_per_kg':{disposal},'margin_percent':{margin}")
+  expect owner().put("/rates", rates).status() == 200
+}
