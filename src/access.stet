@@ -1,6 +1,7 @@
 // Who is calling, and which rows they may reach. A statement takes each table from one of these
 // functions, and each that can write asks for a caller whose role allows that.
 
+import error
 import json { Json }
 import keys
 import sql { Row }
@@ -8,6 +9,7 @@ import server/auth
 import server/http { SignedIn, Staff }
 import server/row_ids { Id }
 import server/tables
+import server/verbs
 
 // ## Callers
 
@@ -18,6 +20,20 @@ pub Role is Row
 
 pub type Worker = SignedIn<Text>  // Anyone who works at the yard.
 pub type Owner = Staff<Text>
+
+// The scale clerk, or an owner who is standing in.
+pub check Clerk { pub account_id: Int }
+
+pub Clerk is verbs.Caller<Text> {
+  checks = ["clerk or owner"]
+
+  fn admit(take by: Worker, _: (), edit _tx: verbs.NoDatabase) -> Clerk {
+    if by.role == Int(Role.hand) { fail error.forbidden("that's for the clerk or the owner") }
+    Clerk { account_id: account_id(by) }
+  }
+}
+
+pub fn account_id(worker: Worker) -> Int { worker.id.to_int() else panic("sign_in gives a number") }
 
 // The first migration adds this account, which is an owner's.
 const admin_id: Str = "1"
@@ -85,3 +101,32 @@ RateRows is tables.Shared { name = "rates" }
 
 pub fn rates() -> sql.Rows<RateRows> { RateRows.rows().read_only() }
 pub fn rates_to_manage(_: Owner) -> sql.Writable<RateRows, sql.Everyone> { RateRows.rows() }
+
+pub type Heaps {}
+
+Heaps is tables.Shared {
+  name = "heap"
+  fixed = ["kind_id"]
+}
+
+pub Heaps is row_ids.Table {
+  Key = Int
+  fn column() -> row_ids.Column { Heaps.whole().ids_in("id") }
+}
+
+pub fn heaps() -> sql.Rows<Heaps> { Heaps.rows().read_only() }
+pub fn heaps_to_add(_: Clerk) -> sql.Writable<Heaps, sql.Everyone> { Heaps.rows() }
+
+// This takes no caller, since a weight only moves along with a record, which does.
+pub fn heaps_to_reweigh() -> sql.Writable<Heaps, sql.Everyone> { Heaps.rows() }
+
+pub type Purchases {}
+Purchases is tables.Shared { name = "purchase" }
+
+pub Purchases is row_ids.Table {
+  Key = Int
+  fn column() -> row_ids.Column { Purchases.whole().ids_in("id") }
+}
+
+pub fn purchases(_: Clerk) -> sql.Rows<Purchases> { Purchases.rows().read_only() }
+pub fn purchases_to_add(_: Clerk) -> sql.Writable<Purchases, sql.Everyone> { Purchases.rows() }

@@ -67,5 +67,43 @@ pub Migrations is db.Schema {
       "(select count(*) from kind) <= 200",
       message: "A yard can have 200 kinds.",
     ),
+    db.step(
+      "create_heap",
+      """
+        create table heap (
+          id bigserial primary key,
+          name text not null unique,
+          kind_id bigint not null references kind,
+          kg numeric(11, 3) not null default 0 check (kg between 0 and 10000000))
+        """,
+    ),
+    db_rules.on_insert(
+      "heap_quota",
+      "heap",
+      "(select count(*) from heap) <= 10000",
+      message: "A yard can have 10,000 heaps. Use an empty one again.",
+    ),
+    db.step(
+      "create_purchase",
+      """
+        create table purchase (
+          id bigserial primary key,
+          heap_id bigint not null references heap,
+          seller text not null,
+          kg numeric(10, 3) not null check (kg > 0),
+          price_per_kg numeric(11, 4) not null check (price_per_kg >= 0),
+          paid numeric(15, 2) not null,
+          recorded_by bigint not null references account,
+          recorded_at timestamptz not null default now());
+        create index purchase_by_heap on purchase (heap_id, id)
+        """,
+    ),
+    db_rules.always(
+      "heap_adds_up",
+      "heap",
+      """
+        kg = (select coalesce(sum(kg), 0) from purchase where heap_id = heap.id)
+        """,
+    ),
   ]
 }

@@ -13,7 +13,9 @@ import ./access { Role }
 import ./accounts
 import ./database
 import ./grades
+import ./heaps
 import ./kinds
+import ./purchases
 import ./rates
 
 fn add_routes(edit router: http.Router<Text>) {
@@ -21,6 +23,8 @@ fn add_routes(edit router: http.Router<Text>) {
   grades.add_routes(edit router)
   kinds.add_routes(edit router)
   rates.add_routes(edit router)
+  heaps.add_routes(edit router)
+  purchases.add_routes(edit router)
   router.health("/healthz", () => true)
 }
 

@@ -49,3 +49,13 @@ pub fn set_rates(labor: Str, disposal: Str, margin: Str) {
   rates = body("'labor_per_hour':{labor},'disposal_per_kg':{disposal},'margin_percent':{margin}")
   expect owner().put("/rates", rates).status() == 200
 }
+
+pub fn add_heap(name: Str, kind: Int) -> Int {
+  created(owner().post("/heaps", body("'name':'{name}','kind_id':{kind}")))
+}
+
+pub fn buy(clerk: TestClient, heap: Int, kg: Str, price: Str = "1") -> Reply {
+  clerk.post("/purchases", body("'heap_id':{heap},'seller':'Sam','kg':{kg},'price_per_kg':{price}"))
+}
+
+pub fn heap_kg(heap: Int) -> Text { owner().get("/heaps/{heap}").json_at("kg") }

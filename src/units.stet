@@ -1,5 +1,6 @@
 // The quantities that the yard deals in. All are exact, and their limits are tested as a request is
 // read.
+import server/owned
 
 pub type Name = Text where it.char_count() <= 100 and not it.is_blank()
 
@@ -12,3 +13,15 @@ pub type Wage = Money where 0 <= it <= 1_000_000
 
 pub type Percent = Decimal(2)
 pub type Margin = Percent where 0 <= it <= 100
+
+pub type Kg = Decimal(3)
+
+// One weighing.
+pub type Load = Kg where 0 < it <= 1_000_000
+
+// What a heap or a pile holds.
+pub const max_held: Kg = 10_000_000
+pub type Held = Kg where 0 <= it <= max_held
+
+// A list's `after` and `limit`, from the query string.
+pub type Paging = owned.Wanted<100>

@@ -1,0 +1,49 @@
+// Unsorted heaps. Each holds one kind of scrap, and can be emptied and filled again.
+import error
+import json { Json }
+import sql { Row }
+import server/db { Page, Tx }
+import server/http { Created }
+import server/row_ids { Id }
+import server/verbs { Verbs }
+import ./access { Clerk, Heaps, Kinds, Worker }
+import ./holding
+import ./kinds
+import ./units { Held, Kg, Name, Paging }
+
+pub fn add_routes(edit router: http.Router<Text>) {
+  router.read("GET /heaps", list_heaps)
+  router.query("GET /heaps/:id", show_heap)
+  router.change("POST /heaps", add_heap)
+}
+
+pub data Heap is Json, Row { id: Id<Heaps>, name: Text, kind_id: Id<Kinds>, kg: Held }
+
+pub fn find(edit tx: Tx, id: Id<Heaps>) -> Heap {
+  tx.find<Heap>(access.heaps(), id) else fail error.not_found("there's no such heap")
+}
+
+// The database refuses this unless the same transaction saves the record that explains it.
+pub fn change_weight(edit tx: Tx, id: Id<Heaps>, change: Kg) {
+  kg = holding.after(find(edit tx, id).kg, change, "heap")
+  tx.must_change("update {access.heaps_to_reweigh()} set kg = {kg} where id = {id}")
+}
+
+fn list_heaps(_: Worker, paging: Paging) -> Page<Heap> {
+  db.page<Heap>(access.heaps(), "id", paging.page())
+}
+
+fn show_heap(_: Worker, edit tx: Tx, id: Id<Heaps>) -> Heap { find(edit tx, id) }
+
+data NewHeap is Json { name: Name, kind_id: Id<Kinds> }
+
+fn add_heap(clerk: Clerk, edit tx: Tx, new: NewHeap) -> Created<Heap> {
+  kind = kinds.find(edit tx, new.kind_id)
+  Created(
+    tx.execute_one<Heap>("""
+      insert into {access.heaps_to_add(clerk)} (name, kind_id) values ({new.name}, {kind.id})
+      on conflict (name) do nothing returning *
+      """)
+      else fail error.conflict("another heap has that name", code: "name_taken")
+  )
+}

@@ -1,0 +1,55 @@
+// What the clerk buys over the scale. Each purchase goes onto a heap.
+import json { Json }
+import sql { Row }
+import server/db { Page, Tx }
+import server/http { Created }
+import server/row
+import server/row_ids { Id }
+import server/verbs { Verbs }
+import ./access { Clerk, Heaps, Purchases }
+import ./heaps
+import ./units { Load, Money, Name, Paging, Price }
+
+pub fn add_routes(edit router: http.Router<Text>) {
+  router.read("GET /purchases", list_purchases)
+  router.change("POST /purchases", add_purchase)
+}
+
+data Purchase is Json, Row {
+  id: Id<Purchases>,
+  heap_id: Id<Heaps>,
+  seller: Text,
+  kg: Load,
+  price_per_kg: Price,
+  paid: Money,
+  recorded_by: Int,
+  recorded_at: Moment,
+}
+
+data Filter is http.Query { heap_id: Int? = none }
+
+fn list_purchases(clerk: Clerk, filter: Filter, paging: Paging) -> Page<Purchase> {
+  var rows = access.purchases(clerk)
+  if filter.heap_id is some(heap_id) { rows = rows.where("heap_id = {heap_id}") }
+  db.page<Purchase>(rows, "id desc", paging.page())
+}
+
+// Rounds to the nearest cent, and a tie goes to the seller.
+fn amount_due(kg: Load, price: Price) -> Money {
+  Money.units(kg.units.mul_div(price.units, 100_000, :half_up) else panic("a load's price fits"))
+}
+
+expect amount_due(12.5, 0.85) == 10.63
+expect amount_due(1_000_000, 1_000_000) == 1_000_000_000_000
+
+data NewPurchase is Json { heap_id: Id<Heaps>, seller: Name, kg: Load, price_per_kg: Price }
+
+fn add_purchase(clerk: Clerk, edit tx: Tx, new: NewPurchase) -> Created<Purchase> {
+  heaps.change_weight(edit tx, new.heap_id, new.kg)
+  paid = amount_due(new.kg, new.price_per_kg)
+  Created(row.required(tx.execute_one<Purchase>("""
+    insert into {access.purchases_to_add(clerk)} (heap_id, seller, kg, price_per_kg, paid, recorded_by)
+    values ({new.heap_id}, {new.seller}, {new.kg}, {new.price_per_kg}, {paid}, {clerk.account_id})
+    returning *
+    """)))
+}
