@@ -8,4 +8,5 @@ limits src/main.stet
   // One file says which rows a statement can reach. Plain SQL can reach any (stet doc POSTGRES).
   only src/access may use server/tables
   only src/heaps may use src/access.heaps_to_reweigh
+  only src/grades may use src/access.piles_to_reweigh
   nobody may use db.unchecked

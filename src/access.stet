@@ -33,6 +33,18 @@ pub Clerk is verbs.Caller<Text> {
   }
 }
 
+// A yard hand, or an owner who is standing in.
+pub check Hand { pub account_id: Int }
+
+pub Hand is verbs.Caller<Text> {
+  checks = ["hand or owner"]
+
+  fn admit(take by: Worker, _: (), edit _tx: verbs.NoDatabase) -> Hand {
+    if by.role == Int(Role.clerk) { fail error.forbidden("that's for a hand or the owner") }
+    Hand { account_id: account_id(by) }
+  }
+}
+
 pub fn account_id(worker: Worker) -> Int { worker.id.to_int() else panic("sign_in gives a number") }
 
 // The first migration adds this account, which is an owner's.
@@ -85,6 +97,9 @@ pub Grades is row_ids.Table {
 pub fn grades() -> sql.Rows<Grades> { Grades.rows().read_only() }
 pub fn grades_to_manage(_: Owner) -> sql.Writable<Grades, sql.Everyone> { Grades.rows() }
 
+// This takes no caller, since a weight only moves along with a record, which does.
+pub fn piles_to_reweigh() -> sql.Writable<Grades, sql.Everyone> { Grades.rows() }
+
 pub type Kinds {}
 Kinds is tables.Shared { name = "kind" }
 
@@ -130,3 +145,20 @@ pub Purchases is row_ids.Table {
 
 pub fn purchases(_: Clerk) -> sql.Rows<Purchases> { Purchases.rows().read_only() }
 pub fn purchases_to_add(_: Clerk) -> sql.Writable<Purchases, sql.Everyone> { Purchases.rows() }
+
+pub type Jobs {}
+Jobs is tables.Shared { name = "job" }
+
+pub Jobs is row_ids.Table {
+  Key = Int
+  fn column() -> row_ids.Column { Jobs.whole().ids_in("id") }
+}
+
+pub fn jobs() -> sql.Rows<Jobs> { Jobs.rows().read_only() }
+pub fn jobs_to_add(_: Hand) -> sql.Writable<Jobs, sql.Everyone> { Jobs.rows() }
+
+pub type JobOutputs {}
+JobOutputs is tables.Shared { name = "output" }
+
+pub fn outputs() -> sql.Rows<JobOutputs> { JobOutputs.rows().read_only() }
+pub fn outputs_to_add(_: Hand) -> sql.Writable<JobOutputs, sql.Everyone> { JobOutputs.rows() }

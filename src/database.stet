@@ -31,7 +31,8 @@ pub Migrations is db.Schema {
           id bigserial primary key,
           name text not null unique,
           metal text not null,
-          price_per_kg numeric(11, 4) not null check (price_per_kg >= 0))
+          price_per_kg numeric(11, 4) not null check (price_per_kg >= 0),
+          pile_kg numeric(11, 3) not null default 0 check (pile_kg between 0 and 10000000))
         """,
     ),
     db.step(
@@ -98,11 +99,53 @@ pub Migrations is db.Schema {
         create index purchase_by_heap on purchase (heap_id, id)
         """,
     ),
+    db.step(
+      "create_job",
+      """
+        create table job (
+          id bigserial primary key,
+          heap_id bigint not null references heap,
+          hours numeric(6, 2) not null check (hours > 0),
+          input_kg numeric(10, 3) not null check (input_kg >= 1),
+          waste_kg numeric(10, 3) not null check (waste_kg between 0 and input_kg),
+          difference_kg numeric(10, 3) not null,
+          difference_reason text,
+          recorded_by bigint not null references account,
+          recorded_at timestamptz not null default now(),
+          constraint difference_is_explained check (difference_kg = 0 or difference_reason is not null),
+          constraint metal_fits_input check (waste_kg + difference_kg >= 0));
+        create index job_by_heap on job (heap_id, id);
+        create table output (
+          job_id bigint not null references job,
+          grade_id bigint not null references grade,
+          kg numeric(10, 3) not null check (kg > 0),
+          primary key (job_id, grade_id));
+        create index output_by_grade on output (grade_id)
+        """,
+    ),
+    db_rules.always(
+      "job_balances",
+      "job",
+      """
+        input_kg = (select coalesce(sum(kg), 0) from output where job_id = job.id) + waste_kg + difference_kg
+        """,
+    ),
+
+    // These two keep metal from being counted twice. A job's outputs can't be in the piles unless
+    // its input has left the heap.
     db_rules.always(
       "heap_adds_up",
       "heap",
       """
         kg = (select coalesce(sum(kg), 0) from purchase where heap_id = heap.id)
+          - (select coalesce(sum(input_kg), 0) from job where heap_id = heap.id)
+        """,
+    ),
+    db_rules.always(
+      "pile_adds_up",
+      "grade",
+      """
+        pile_kg = (select coalesce(sum(kg), 0) from output where grade_id = grade.id)
         """,
     ),
   ]

@@ -1,4 +1,4 @@
-// The grades that sorted metal is sold by.
+// The grades that sorted metal is sold by. Each has one finished pile.
 import error
 import json { Json }
 import sql { Row }
@@ -7,7 +7,8 @@ import server/http { Created }
 import server/row_ids { Id }
 import server/verbs { Verbs }
 import ./access { Grades, Owner, Worker }
-import ./units { Name, Price }
+import ./holding
+import ./units { Held, Kg, Name, Price }
 
 pub fn add_routes(edit router: http.Router<Text>) {
   router.query("GET /grades", list_grades)
@@ -19,7 +20,13 @@ pub type Metal = copper | aluminum | other
 pub Metal is Json
 pub Metal is Row
 
-pub data Grade is Json, Row { id: Id<Grades>, name: Text, metal: Metal, price_per_kg: Price }
+pub data Grade is Json, Row {
+  id: Id<Grades>,
+  name: Text,
+  metal: Metal,
+  price_per_kg: Price,
+  pile_kg: Held,
+}
 
 pub fn all(edit tx: Tx) -> List<Grade> {
   tx.all<Grade>("select * from {access.grades()} order by id")
@@ -27,6 +34,12 @@ pub fn all(edit tx: Tx) -> List<Grade> {
 
 pub fn find(edit tx: Tx, id: Id<Grades>) -> Grade {
   tx.find<Grade>(access.grades(), id) else fail error.not_found("there's no such grade")
+}
+
+// The database refuses this unless the same transaction saves the record that explains it.
+pub fn change_pile(edit tx: Tx, id: Id<Grades>, change: Kg) {
+  kg = holding.after(find(edit tx, id).pile_kg, change, "pile")
+  tx.must_change("update {access.piles_to_reweigh()} set pile_kg = {kg} where id = {id}")
 }
 
 data GradeList is Json { items: List<Grade> }

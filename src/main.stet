@@ -14,6 +14,7 @@ import ./accounts
 import ./database
 import ./grades
 import ./heaps
+import ./jobs
 import ./kinds
 import ./purchases
 import ./rates
@@ -25,6 +26,7 @@ fn add_routes(edit router: http.Router<Text>) {
   rates.add_routes(edit router)
   heaps.add_routes(edit router)
   purchases.add_routes(edit router)
+  jobs.add_routes(edit router)
   router.health("/healthz", () => true)
 }
 

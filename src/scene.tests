@@ -59,3 +59,30 @@ pub fn buy(clerk: TestClient, heap: Int, kg: Str, price: Str = "1") -> Reply {
 }
 
 pub fn heap_kg(heap: Int) -> Text { owner().get("/heaps/{heap}").json_at("kg") }
+
+// A new database numbers its grades from 1.
+pub fn pile_kg(grade: Int) -> Text { owner().get("/grades").json_at("items.{grade - 1}.pile_kg") }
+
+pub fn outputs(weights: [(Int, Str)]) -> Text {
+  items = weights.map(((grade, kg)) => body("'grade_id':{grade},'kg':{kg}"))
+  "'outputs':[{items.join(",")}]"
+}
+
+pub data Yard { copper: Int, aluminum: Int, steel: Int, motors: Int, heap: Int }
+
+// Makes three grades, and a heap of motors.
+pub fn open_yard(kg: Str = "1000") -> Yard {
+  copper = add_grade("Burnt copper", "copper", "8")
+  aluminum = add_grade("Cast aluminum", "aluminum", "1.5")
+  steel = add_grade("Steel", "other", "0.2")
+  motors = add_kind("Motors")
+  heap = add_heap("Bay 1", motors)
+  _ = created(buy(owner(), heap, kg))
+  Yard { copper, aluminum, steel, motors, heap }
+}
+
+// Sorts 100 kg in 2 hours, into 12 of copper, 8 of aluminum, 70 of steel and 10 of waste.
+pub fn Yard.sort(self, hand: TestClient) -> Reply {
+  piles = outputs([(@copper, "12"), (@aluminum, "8"), (@steel, "70")])
+  hand.post("/jobs", body("'heap_id':{@heap},'hours':2,'input_kg':100,{piles},'waste_kg':10"))
+}

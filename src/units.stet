@@ -3,6 +3,7 @@
 import server/owned
 
 pub type Name = Text where it.char_count() <= 100 and not it.is_blank()
+pub type Reason = Text where it.char_count() <= 500 and not it.is_blank()
 
 // The price of a kilogram, in the yard's one currency.
 pub type PerKg = Decimal(4)
@@ -22,6 +23,10 @@ pub type Load = Kg where 0 < it <= 1_000_000
 // What a heap or a pile holds.
 pub const max_held: Kg = 10_000_000
 pub type Held = Kg where 0 <= it <= max_held
+
+// The work on one job, added up over everyone who did it.
+pub type Labor = Decimal(2)
+pub type Hours = Labor where 0 < it <= 1000
 
 // A list's `after` and `limit`, from the query string.
 pub type Paging = owned.Wanted<100>

@@ -1,0 +1,105 @@
+// Sorting jobs. Each takes scrap off one heap and adds metal to the piles, in one transaction.
+import error
+import json { Json }
+import sql { Row }
+import server/db { Page, Tx }
+import server/http { Created }
+import server/row
+import server/row_ids { Id }
+import server/verbs { Verbs }
+import ./access { Hand, Heaps, Jobs, Worker }
+import ./balance { Balanced, Difference, Input, Output, Outputs, Waste, Weights }
+import ./grades
+import ./heaps
+import ./units { Hours, Paging, Reason }
+
+pub fn add_routes(edit router: http.Router<Text>) {
+  router.read("GET /jobs", list_jobs)
+  router.query("GET /jobs/:id", show_job)
+  router.change("POST /jobs", add_job)
+}
+
+data Job is Json, Row {
+  id: Id<Jobs>,
+  heap_id: Id<Heaps>,
+  hours: Hours,
+  input_kg: Input,
+  outputs: json.AsText<List<Output>>,
+  waste_kg: Waste,
+  difference_kg: Difference,
+  difference_reason: Text?,
+  recorded_by: Int,
+  recorded_at: Moment,
+}
+
+fn with_outputs() -> sql.Rows<Job> {
+  """
+    select job.*, (
+      select coalesce(jsonb_agg(jsonb_build_object('grade_id', grade_id, 'kg', kg) order by grade_id), '[]')
+      from {access.outputs()} where job_id = job.id) as outputs
+    from {access.jobs()}
+    """
+}
+
+fn find(edit tx: Tx, id: Id<Jobs>) -> Job { error.found(tx.find<Job>(with_outputs(), id)) }
+
+data Filter is http.Query { heap_id: Int? = none }
+
+fn list_jobs(_: Worker, filter: Filter, paging: Paging) -> Page<Job> {
+  var rows = with_outputs()
+  if filter.heap_id is some(heap_id) { rows = rows.where("heap_id = {heap_id}") }
+  db.page<Job>(rows, "id desc", paging.page())
+}
+
+fn show_job(_: Worker, edit tx: Tx, id: Id<Jobs>) -> Job { find(edit tx, id) }
+
+data NewJob is Json {
+  heap_id: Id<Heaps>,
+  hours: Hours,
+  input_kg: Input,
+  outputs: Outputs,
+  waste_kg: Waste,
+  difference_kg: Difference = 0,
+  difference_reason: Reason? = none,
+}
+
+fn add_job(hand: Hand, edit tx: Tx, new: NewJob) -> Created<Job> {
+  grade_ids = Set.of(new.outputs.map(output => output.grade_id))
+  error.check(grade_ids.size == new.outputs.size, "list each grade once", code: "repeated_grade")
+  error.check(
+    new.difference_kg == 0 or new.difference_reason is not none,
+    "a difference needs a difference_reason",
+    code: "reason_needed",
+  )
+
+  balanced = balance.check(Weights {
+    input: new.input_kg,
+    outputs: new.outputs,
+    waste: new.waste_kg,
+    difference: new.difference_kg,
+  })
+
+  id = save(edit tx, hand, new, balanced)
+  Created(find(edit tx, id))
+}
+
+data OutputRow is Row { job_id: Id<Jobs>, output: Output }
+
+fn save(edit tx: Tx, hand: Hand, new: NewJob, balanced: Balanced) -> Id<Jobs> {
+  weights = balanced.weights
+  heaps.change_weight(edit tx, new.heap_id, -weights.input)
+  for output in weights.outputs { grades.change_pile(edit tx, output.grade_id, output.kg) }
+
+  job_id = row.required(tx.execute_one<Id<Jobs>>("""
+    insert into {access.jobs_to_add(hand)}
+      (heap_id, hours, input_kg, waste_kg, difference_kg, difference_reason, recorded_by)
+    values ({new.heap_id}, {new.hours}, {weights.input}, {weights.waste}, {weights.difference},
+      {new.difference_reason}, {hand.account_id})
+    returning id
+    """))
+  _ = tx.insert_all(
+    access.outputs_to_add(hand),
+    weights.outputs.map(output => OutputRow { job_id, output }),
+  )
+  job_id
+}
