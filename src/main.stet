@@ -18,6 +18,7 @@ import ./jobs
 import ./kinds
 import ./purchases
 import ./rates
+import ./yields
 
 fn add_routes(edit router: http.Router<Text>) {
   accounts.add_routes(edit router)
@@ -27,6 +28,7 @@ fn add_routes(edit router: http.Router<Text>) {
   heaps.add_routes(edit router)
   purchases.add_routes(edit router)
   jobs.add_routes(edit router)
+  yields.add_routes(edit router)
   router.health("/healthz", () => true)
 }
 

@@ -1,0 +1,59 @@
+// What a kind of scrap has yielded, and what that predicts for a heap of it.
+import sql { Row }
+import server/row_ids { Id }
+import ./access { Grades }
+import ./grades { Metal }
+import ./units { Held, Kg, Labor, Price }
+
+// A sample has this many of a kind's latest jobs.
+pub const max_jobs = 20
+
+// A weight that's added up over a sample's jobs.
+pub type Total = Kg where 0 <= it <= 20_000_000
+
+// How much of one grade the jobs got out, and what that grade sells for today.
+pub data Recovered is Row { grade_id: Id<Grades>, metal: Metal, price_per_kg: Price, kg: Total }
+
+// Some jobs, added up. So a large job counts for more than a small one. The conditions hold of each
+// job that was saved, and so of their sum.
+pub data Sample { jobs: Int, input: Total, hours: Labor, waste: Total, recovered: List<Recovered> }
+  where input >= 1
+    and 0 <= hours.units <= 100 * input.units
+    and waste <= input
+    and recovered.sum(each => each.kg) <= input
+
+// The weight of one grade that's expected from a heap.
+pub data Hidden { grade_id: Id<Grades>, metal: Metal, kg: Held }
+
+// Returns what `heap` kilograms would give of something that the sample gave `part` of. It rounds
+// down, so that the yard never counts on a gram that isn't there.
+pub fn Sample.scale(self, part: Total, heap: Held) -> Held {
+  require part <= @input
+  claim result.units * @input.units <= heap.units * part.units
+  claim heap.units * part.units < (result.units + 1) * @input.units
+
+  heap.mul_div_decimal(part, @input, :floor) else never
+}
+
+pub fn Sample.hidden_in(self, heap: Held) -> List<Hidden> {
+  // Each grade has the same share of the heap as it had of the sample.
+  claim result.size == @recovered.size
+  claim every at, hidden in result {
+    hidden.grade_id == @recovered[at].grade_id
+      and hidden.metal == @recovered[at].metal
+      and hidden.kg.units == heap.units * @recovered[at].kg.units / @input.units
+  }
+
+  // A heap never holds more metal than it weighs, so one that has been sorted away holds none.
+  claim result.sum(hidden => hidden.kg) <= heap
+
+  var found = List<Hidden>()
+  for at, each in @recovered {
+    invariant found.sum(hidden => hidden.kg).units * @input.units
+      <= heap.units * @recovered[..at].sum(each => each.kg).units
+
+    found.push(Hidden { grade_id: each.grade_id, metal: each.metal, kg: @scale(each.kg, heap) })
+  }
+
+  found
+}

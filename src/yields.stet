@@ -1,0 +1,83 @@
+// Learns each kind's yields from its latest sorting jobs. Nothing that's learned is stored, so it
+// can't fall behind the jobs or the prices.
+import json { Json }
+import sql { Row }
+import server/db { Tx }
+import server/http
+import server/row_ids { Id }
+import server/verbs { Verbs }
+import ./access { Grades, Jobs, Kinds, Worker }
+import ./balance { Input, Waste }
+import ./grades { Metal }
+import ./kinds
+import ./sample { Recovered, Sample, Total }
+import ./units { Hours, Kg, Labor, Percent }
+
+pub fn add_routes(edit router: http.Router<Text>) {
+  router.query("GET /kinds/:id/yield", show_yield)
+}
+
+data PastJob is Row { id: Id<Jobs>, input_kg: Input, hours: Hours, waste_kg: Waste }
+
+// Returns none if this kind has never been sorted.
+pub fn sample_of(edit tx: Tx, kind_id: Id<Kinds>) -> Sample? {
+  jobs = tx.all<PastJob>("""
+    select job.id, input_kg, hours, waste_kg
+    from {access.jobs()} join {access.heaps()} on heap.id = job.heap_id
+    where heap.kind_id = {kind_id}
+    order by job.id desc limit {sample.max_jobs}
+    """)
+  if jobs.is_empty() { return none }
+
+  job_ids = jobs.map(job => job.id)
+  recovered = tx.all<Recovered>("""
+    select grade.id as grade_id, metal, price_per_kg, sum(output.kg) as kg
+    from {access.outputs()} join {access.grades()} on grade.id = output.grade_id
+    where job_id = any({job_ids})
+    group by grade.id, metal, price_per_kg order by grade.id
+    """)
+  Sample {
+    jobs: jobs.size,
+    input: jobs.sum(job => job.input_kg),
+    hours: jobs.sum(job => job.hours),
+    waste: jobs.sum(job => job.waste_kg),
+    recovered,
+  }
+}
+
+data GradeYield is Json { grade_id: Id<Grades>, metal: Metal, percent: Percent }
+
+data Learned is Json {
+  jobs: Int,
+  input_kg: Kg,
+  hours_per_tonne: Labor,
+  waste_percent: Percent,
+  grades: List<GradeYield>,
+}
+
+data KindYield { kind_id: Id<Kinds>, learned: Learned? }
+KindYield is Json { writes_null = true }
+
+fn show_yield(_: Worker, edit tx: Tx, id: Id<Kinds>) -> KindYield {
+  kind = kinds.find(edit tx, id)
+  KindYield { kind_id: kind.id, learned: sample_of(edit tx, id).map(found => describe(found)) }
+}
+
+// These figures are rounded for reading, and nothing else is worked out from them.
+fn describe(found: Sample) -> Learned {
+  Learned {
+    jobs: found.jobs,
+    input_kg: found.input,
+    hours_per_tonne: (found.hours * 1_000_000).div(found.input.units, :half_up),
+    waste_percent: percent_of_input(found, found.waste),
+    grades: found.recovered.map(each => GradeYield {
+      grade_id: each.grade_id,
+      metal: each.metal,
+      percent: percent_of_input(found, each.kg),
+    }),
+  }
+}
+
+fn percent_of_input(found: Sample, part: Total) -> Percent {
+  Percent(100 * part.units).div(found.input.units, :half_up)
+}
