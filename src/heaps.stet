@@ -23,6 +23,10 @@ pub fn find(edit tx: Tx, id: Id<Heaps>) -> Heap {
   tx.find<Heap>(access.heaps(), id) else fail error.not_found("there's no such heap")
 }
 
+pub fn not_empty(edit tx: Tx) -> List<Heap> {
+  tx.all<Heap>("select * from {access.heaps()} where kg > 0 order by id")
+}
+
 // The database refuses this unless the same transaction saves the record that explains it.
 pub fn change_weight(edit tx: Tx, id: Id<Heaps>, change: Kg) {
   kg = holding.after(find(edit tx, id).kg, change, "heap")

@@ -18,6 +18,7 @@ import ./jobs
 import ./kinds
 import ./purchases
 import ./rates
+import ./stock
 import ./yields
 
 fn add_routes(edit router: http.Router<Text>) {
@@ -29,6 +30,7 @@ fn add_routes(edit router: http.Router<Text>) {
   purchases.add_routes(edit router)
   jobs.add_routes(edit router)
   yields.add_routes(edit router)
+  stock.add_routes(edit router)
   router.health("/healthz", () => true)
 }
 

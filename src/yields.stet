@@ -9,6 +9,7 @@ import server/verbs { Verbs }
 import ./access { Grades, Jobs, Kinds, Worker }
 import ./balance { Input, Waste }
 import ./grades { Metal }
+import ./heaps { Heap }
 import ./kinds
 import ./sample { Recovered, Sample, Total }
 import ./units { Hours, Kg, Labor, Percent }
@@ -43,6 +44,16 @@ pub fn sample_of(edit tx: Tx, kind_id: Id<Kinds>) -> Sample? {
     waste: jobs.sum(job => job.waste_kg),
     recovered,
   }
+}
+
+// Returns a sample for each of these heaps' kinds that has one.
+pub fn samples_for(edit tx: Tx, unsorted: [Heap]) -> Map<Id<Kinds>, Sample> {
+  var samples = Map<Id<Kinds>, Sample>()
+  for kind_id in Set.of(unsorted.map(heap => heap.kind_id)) {
+    if sample_of(edit tx, kind_id) is some(found) { samples[kind_id] = found }
+  }
+
+  samples
 }
 
 data GradeYield is Json { grade_id: Id<Grades>, metal: Metal, percent: Percent }
