@@ -94,6 +94,9 @@ pub Migrations is db.Schema {
           kg numeric(10, 3) not null check (kg > 0),
           price_per_kg numeric(11, 4) not null check (price_per_kg >= 0),
           paid numeric(15, 2) not null,
+          ceiling_per_kg numeric(11, 4),
+          is_over_ceiling boolean not null
+            generated always as (coalesce(price_per_kg > ceiling_per_kg, false)) stored,
           recorded_by bigint not null references account,
           recorded_at timestamptz not null default now());
         create index purchase_by_heap on purchase (heap_id, id)

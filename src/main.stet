@@ -11,6 +11,7 @@ import server/db { Db, Tx }
 import server/http
 import ./access { Role }
 import ./accounts
+import ./ceilings
 import ./database
 import ./grades
 import ./heaps
@@ -31,6 +32,7 @@ fn add_routes(edit router: http.Router<Text>) {
   jobs.add_routes(edit router)
   yields.add_routes(edit router)
   stock.add_routes(edit router)
+  ceilings.add_routes(edit router)
   router.health("/healthz", () => true)
 }
 

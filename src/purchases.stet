@@ -7,6 +7,7 @@ import server/row
 import server/row_ids { Id }
 import server/verbs { Verbs }
 import ./access { Clerk, Heaps, Purchases }
+import ./ceilings
 import ./heaps
 import ./units { Load, Money, Name, Paging, Price }
 
@@ -22,15 +23,18 @@ data Purchase is Json, Row {
   kg: Load,
   price_per_kg: Price,
   paid: Money,
+  ceiling_per_kg: Price?,  // As it stood at the time, if there was one.
+  is_over_ceiling: Bool,
   recorded_by: Int,
   recorded_at: Moment,
 }
 
-data Filter is http.Query { heap_id: Int? = none }
+data Filter is http.Query { heap_id: Int? = none, is_over_ceiling: Bool? = none }
 
 fn list_purchases(clerk: Clerk, filter: Filter, paging: Paging) -> Page<Purchase> {
   var rows = access.purchases(clerk)
   if filter.heap_id is some(heap_id) { rows = rows.where("heap_id = {heap_id}") }
+  if filter.is_over_ceiling is some(is_over) { rows = rows.where("is_over_ceiling = {is_over}") }
   db.page<Purchase>(rows, "id desc", paging.page())
 }
 
@@ -45,11 +49,16 @@ expect amount_due(1_000_000, 1_000_000) == 1_000_000_000_000
 data NewPurchase is Json { heap_id: Id<Heaps>, seller: Name, kg: Load, price_per_kg: Price }
 
 fn add_purchase(clerk: Clerk, edit tx: Tx, new: NewPurchase) -> Created<Purchase> {
-  heaps.change_weight(edit tx, new.heap_id, new.kg)
+  heap = heaps.find(edit tx, new.heap_id)
+  ceiling = ceilings.price_for(edit tx, heap.kind_id)
   paid = amount_due(new.kg, new.price_per_kg)
+
+  heaps.change_weight(edit tx, heap.id, new.kg)
   Created(row.required(tx.execute_one<Purchase>("""
-    insert into {access.purchases_to_add(clerk)} (heap_id, seller, kg, price_per_kg, paid, recorded_by)
-    values ({new.heap_id}, {new.seller}, {new.kg}, {new.price_per_kg}, {paid}, {clerk.account_id})
+    insert into {access.purchases_to_add(clerk)}
+      (heap_id, seller, kg, price_per_kg, paid, ceiling_per_kg, recorded_by)
+    values ({heap.id}, {new.seller}, {new.kg}, {new.price_per_kg}, {paid}, {ceiling},
+      {clerk.account_id})
     returning *
     """)))
 }

@@ -1,0 +1,52 @@
+// The most that the yard can afford to pay for each kind of scrap.
+import json { Json }
+import server/db { Tx }
+import server/http
+import server/row_ids { Id }
+import server/verbs { Verbs }
+import ./access { Clerk, Kinds }
+import ./kinds { Kind }
+import ./rates { Rates }
+import ./units { Kg, Price }
+import ./worth
+import ./yields
+
+pub fn add_routes(edit router: http.Router<Text>) { router.query("GET /ceilings", list_ceilings) }
+
+// `jobs` and `sorted_kg` say how much experience the price rests on. With none, there's no price.
+data Ceiling {
+  kind_id: Id<Kinds>,
+  name: Text,
+  ceiling_per_kg: Price? = none,
+  jobs: Int = 0,
+  sorted_kg: Kg = 0,
+}
+
+Ceiling is Json { writes_null = true }
+
+fn ceiling_of(edit tx: Tx, kind: Kind, costs: Rates) -> Ceiling {
+  tried = yields.sample_of(edit tx, kind.id)
+    else return Ceiling { kind_id: kind.id, name: kind.name }
+  Ceiling {
+    kind_id: kind.id,
+    name: kind.name,
+    ceiling_per_kg: worth.ceiling(tried, kind.unsorted_price_per_kg, costs),
+    jobs: tried.jobs,
+    sorted_kg: tried.input,
+  }
+}
+
+// Returns none if the kind has never been sorted, or the rates haven't been set.
+pub fn price_for(edit tx: Tx, kind_id: Id<Kinds>) -> Price? {
+  costs = try rates.find(edit tx)
+  kind = kinds.find(edit tx, kind_id)
+  ceiling_of(edit tx, kind, costs).ceiling_per_kg
+}
+
+data CeilingList is Json { items: List<Ceiling> }
+
+fn list_ceilings(_: Clerk, edit tx: Tx) -> CeilingList {
+  costs = rates.required(edit tx)
+  all_kinds = kinds.all(edit tx)
+  CeilingList { items: all_kinds.map(kind => ceiling_of(edit tx, kind, costs)) }
+}

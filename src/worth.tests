@@ -1,0 +1,23 @@
+import server/row_ids { Id }
+import ./sample { Recovered }
+
+// 100 kg gave 12 kg of copper that sells at 8, and 10 kg of waste, in 2 hours.
+fn motors() -> Sample {
+  copper = Recovered { grade_id: Id(1), metal: :copper, price_per_kg: 8, kg: 12 }
+  Sample { jobs: 1, input: 100, hours: 2, waste: 10, recovered: [copper] }
+}
+
+fn paying(labor_per_hour: units.Wage, margin_percent: units.Margin = 0) -> Rates {
+  Rates { labor_per_hour, disposal_per_kg: 0.1, margin_percent }
+}
+
+test "a ceiling is what's left after costs and the margin" {
+  expect ceiling(motors(), 0, paying(20)) == 0.55  // (96 - 40 - 1) / 100
+  expect ceiling(motors(), 0, paying(20, margin_percent: 33.33)) == 0.3666
+  expect ceiling(motors(), 0, paying(20, margin_percent: 100)) == 0
+}
+
+test "scrap that doesn't repay sorting is worth what it fetches unsorted" {
+  expect ceiling(motors(), 0, paying(60)) == 0
+  expect ceiling(motors(), 0.3, paying(60, margin_percent: 10)) == 0.27
+}
