@@ -11,6 +11,7 @@ import server/db { Db, Tx }
 import server/http
 import ./access { Role }
 import ./accounts
+import ./advice
 import ./ceilings
 import ./database
 import ./grades
@@ -33,6 +34,7 @@ fn add_routes(edit router: http.Router<Text>) {
   yields.add_routes(edit router)
   stock.add_routes(edit router)
   ceilings.add_routes(edit router)
+  advice.add_routes(edit router)
   router.health("/healthz", () => true)
 }
 

@@ -3,9 +3,10 @@
 // A gram times a price is a whole number of ten-millionths of the currency. The sums here are in
 // that unit, so they're exact, and each answer is rounded once, to the side that's safe for the
 // yard.
+import json { Json }
 import ./rates { Rates }
 import ./sample { Sample }
-import ./units { PerKg, Price }
+import ./units { Held, Money, PerKg, Price }
 
 // ## The terms that the claims use
 
@@ -68,4 +69,64 @@ pub fn ceiling(tried: Sample, unsorted_price: Price, costs: Rates) -> Price {
   earned = max(sums.metal - sums.labor - sums.disposal, sums.unsorted)
   for_seller = earned * (10_000 - costs.margin_percent.units)
   PerKg.units(Int(for_seller / (10_000 * tried.input.units)))
+}
+
+// ## Whether a heap repays sorting
+
+pub data Appraisal is Json {
+  is_recommended: Bool,
+  sorted_value: Money,
+  unsorted_value: Money,
+  gain: Money,
+  labor_cost: Money,
+  disposal_cost: Money,
+  profit: Money,
+}
+
+type Rounding = down | up
+
+// Returns a heap's share of one of the sample's sums.
+fn in_cents(sum: i128, tried: Sample, heap: Held, rounding: Rounding) -> Money {
+  require sum >= 0
+
+  exact = sum * heap.units
+  cent = i128(tried.input.units) * 100_000
+  Money.units(Int(if rounding == :up { (exact + cent - 1) / cent } else { exact / cent }))
+}
+
+pub fn appraise(heap: Held, tried: Sample, unsorted_price: Price, costs: Rates) -> Appraisal {
+  spec gain_on_sample = metal_value(tried) - tried.input.units * unsorted_price.units
+  spec costs_on_sample = labor_cost(tried, costs) + disposal_cost(tried, costs)
+
+  // The advice agrees with the figures that are shown beside it.
+  claim result.is_recommended == (result.gain > result.labor_cost + result.disposal_cost)
+  claim result.gain == result.sorted_value - result.unsorted_value
+  claim result.profit == result.gain - result.labor_cost - result.disposal_cost
+
+  // Rounding never makes a loss or a tie look like a profit, and there has to be something to sort.
+  claim if result.is_recommended { gain_on_sample > costs_on_sample and heap > 0 }
+
+  // The profit is never overstated, and is less than four cents short. So a heap that would clear
+  // four cents is always recommended.
+  spec exact_profit = (gain_on_sample - costs_on_sample) * heap.units
+  spec cent = tried.input.units * 100_000
+  claim result.profit.units * cent <= exact_profit < (result.profit.units + 4) * cent
+
+  sums = add_up(tried, unsorted_price, costs)
+  sorted_value = in_cents(sums.metal, tried, heap, :down)
+  unsorted_value = in_cents(sums.unsorted, tried, heap, :up)
+  labor = in_cents(sums.labor, tried, heap, :up)
+  disposal = in_cents(sums.disposal, tried, heap, :up)
+
+  gain = sorted_value - unsorted_value
+  profit = gain - labor - disposal
+  Appraisal {
+    is_recommended: profit > 0,
+    sorted_value,
+    unsorted_value,
+    gain,
+    labor_cost: labor,
+    disposal_cost: disposal,
+    profit,
+  }
 }

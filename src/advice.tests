@@ -1,0 +1,34 @@
+import keys
+import server/scenarios
+import ./scene { body, buy, owner, with_server }
+
+with scenarios
+with Keys, KeyChecks = scene.test_keys()
+
+test "advice ranks the heaps, and shows its working" {
+  with_server(() => {
+    yard = scene.open_yard(kg: "300")
+    _ = buy(owner(), scene.add_heap("Bay 2", yard.motors), kg: "1000")
+    _ = buy(owner(), scene.add_heap("Drums", scene.add_kind("Cable")), kg: "30")
+    _ = scene.add_heap("Empty", yard.motors)
+    _ = yard.sort(owner())
+    _ = owner().patch("/kinds/{yard.motors}", body("'unsorted_price_per_kg':0.5"))
+    expect owner().get("/advice").text_at("code") == "rates_not_set"
+
+    scene.set_rates(labor: "20", disposal: "0.1", margin: "10")
+    reply = owner().get("/advice")
+    expect reply.json_at("sort.0") == body(
+      """
+        'heap_id':2,'name':'Bay 2','kg':1000.000,'is_recommended':true,'sorted_value':1220.00,
+        'unsorted_value':500.00,'gain':720.00,'labor_cost':400.00,'disposal_cost':10.00,
+        'profit':310.00
+        """.replace("\n", "")
+    )
+    expect reply.json_at("sort.1.profit") == "62.00" and reply.int_at("leave.size") == 0
+    expect reply.int_at("unknown.size") == 1 and reply.text_at("unknown.0.name") == "Drums"
+
+    scene.set_rates(labor: "35.5", disposal: "0.1", margin: "10")  // This breaks even.
+    dearer = owner().get("/advice")
+    expect dearer.int_at("sort.size") == 0 and dearer.json_at("leave.0.profit") == "0.00"
+  })
+}
