@@ -9,4 +9,5 @@ limits src/main.stet
   only src/access may use server/tables
   only src/heaps may use src/access.heaps_to_reweigh
   only src/grades may use src/access.piles_to_reweigh
+  only src/sales may use src/access.sales_to_fill
   nobody may use db.unchecked

@@ -162,3 +162,32 @@ JobOutputs is tables.Shared { name = "output" }
 
 pub fn outputs() -> sql.Rows<JobOutputs> { JobOutputs.rows().read_only() }
 pub fn outputs_to_add(_: Hand) -> sql.Writable<JobOutputs, sql.Everyone> { JobOutputs.rows() }
+
+pub type Sales {}
+
+Sales is tables.Shared {
+  name = "sale"
+  fixed = ["grade_id", "kg"]
+}
+
+pub Sales is row_ids.Table {
+  Key = Int
+  fn column() -> row_ids.Column { Sales.whole().ids_in("id") }
+}
+
+pub fn sales() -> sql.Rows<Sales> { Sales.rows().read_only() }
+pub fn sales_to_manage(_: Owner) -> sql.Writable<Sales, sql.Everyone> { Sales.rows() }
+
+// This takes no caller, since a weight only moves along with a record, which does.
+pub fn sales_to_fill() -> sql.Writable<Sales, sql.Everyone> { Sales.rows() }
+
+pub type Deliveries {}
+Deliveries is tables.Shared { name = "delivery" }
+
+pub Deliveries is row_ids.Table {
+  Key = Int
+  fn column() -> row_ids.Column { Deliveries.whole().ids_in("id") }
+}
+
+pub fn deliveries(_: Clerk) -> sql.Rows<Deliveries> { Deliveries.rows().read_only() }
+pub fn deliveries_to_add(_: Clerk) -> sql.Writable<Deliveries, sql.Everyone> { Deliveries.rows() }

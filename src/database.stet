@@ -133,6 +133,40 @@ pub Migrations is db.Schema {
         input_kg = (select coalesce(sum(kg), 0) from output where job_id = job.id) + waste_kg + difference_kg
         """,
     ),
+    db.step(
+      "create_sale",
+      """
+        create table sale (
+          id bigserial primary key,
+          grade_id bigint not null references grade,
+          buyer text not null,
+          kg numeric(10, 3) not null check (kg > 0),
+          due_on date not null,
+          delivered_kg numeric(10, 3) not null default 0 check (delivered_kg between 0 and kg),
+          is_canceled boolean not null default false,
+          status text not null generated always as (
+            case when is_canceled then 'canceled'
+              when delivered_kg = kg then 'delivered'
+              else 'open' end) stored,
+          unique (id, grade_id));
+        create index sale_by_status on sale (status, id);
+        create table delivery (
+          id bigserial primary key,
+          sale_id bigint not null,
+          grade_id bigint not null references grade,
+          kg numeric(10, 3) not null check (kg > 0),
+          recorded_by bigint not null references account,
+          recorded_at timestamptz not null default now(),
+          foreign key (sale_id, grade_id) references sale (id, grade_id));
+        create index delivery_by_sale on delivery (sale_id, id);
+        create index delivery_by_grade on delivery (grade_id)
+        """,
+    ),
+    db_rules.always(
+      "sale_adds_up",
+      "sale",
+      "delivered_kg = (select coalesce(sum(kg), 0) from delivery where sale_id = sale.id)",
+    ),
 
     // These two keep metal from being counted twice. A job's outputs can't be in the piles unless
     // its input has left the heap.
@@ -149,6 +183,7 @@ pub Migrations is db.Schema {
       "grade",
       """
         pile_kg = (select coalesce(sum(kg), 0) from output where grade_id = grade.id)
+          - (select coalesce(sum(kg), 0) from delivery where grade_id = grade.id)
         """,
     ),
   ]

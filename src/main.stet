@@ -14,12 +14,14 @@ import ./accounts
 import ./advice
 import ./ceilings
 import ./database
+import ./deliveries
 import ./grades
 import ./heaps
 import ./jobs
 import ./kinds
 import ./purchases
 import ./rates
+import ./sales
 import ./stock
 import ./yields
 
@@ -35,6 +37,8 @@ fn add_routes(edit router: http.Router<Text>) {
   stock.add_routes(edit router)
   ceilings.add_routes(edit router)
   advice.add_routes(edit router)
+  sales.add_routes(edit router)
+  deliveries.add_routes(edit router)
   router.health("/healthz", () => true)
 }
 

@@ -86,3 +86,11 @@ pub fn Yard.sort(self, hand: TestClient) -> Reply {
   piles = outputs([(@copper, "12"), (@aluminum, "8"), (@steel, "70")])
   hand.post("/jobs", body("'heap_id':{@heap},'hours':2,'input_kg':100,{piles},'waste_kg':10"))
 }
+
+pub fn promise(grade: Int, kg: Str, due_on: Str = "2027-04-01") -> Reply {
+  owner().post("/sales", body("'grade_id':{grade},'buyer':'Mill','kg':{kg},'due_on':'{due_on}'"))
+}
+
+pub fn deliver(sale: Int, kg: Str) -> Reply {
+  owner().post("/deliveries", body("'sale_id':{sale},'kg':{kg}"))
+}

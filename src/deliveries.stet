@@ -1,0 +1,52 @@
+// Loads that are weighed out to buyers. Each comes off a pile, and counts toward a sale.
+import error
+import json { Json }
+import sql { Row }
+import server/db { Page, Tx }
+import server/http { Created }
+import server/row
+import server/row_ids { Id }
+import server/verbs { Verbs }
+import ./access { Clerk, Deliveries, Grades, Sales }
+import ./grades
+import ./sales
+import ./units { Load, Paging }
+
+pub fn add_routes(edit router: http.Router<Text>) {
+  router.read("GET /deliveries", list_deliveries)
+  router.change("POST /deliveries", add_delivery)
+}
+
+data Delivery is Json, Row {
+  id: Id<Deliveries>,
+  sale_id: Id<Sales>,
+  grade_id: Id<Grades>,
+  kg: Load,
+  recorded_by: Int,
+  recorded_at: Moment,
+}
+
+data Filter is http.Query { sale_id: Int? = none }
+
+fn list_deliveries(clerk: Clerk, filter: Filter, paging: Paging) -> Page<Delivery> {
+  var rows = access.deliveries(clerk)
+  if filter.sale_id is some(sale_id) { rows = rows.where("sale_id = {sale_id}") }
+  db.page<Delivery>(rows, "id desc", paging.page())
+}
+
+data NewDelivery is Json { sale_id: Id<Sales>, kg: Load }
+
+fn add_delivery(clerk: Clerk, edit tx: Tx, new: NewDelivery) -> Created<Delivery> {
+  sale = sales.find_open(edit tx, new.sale_id)
+  owed = sale.kg - sale.delivered_kg
+  if new.kg > owed {
+    fail error.conflict("only {owed} kg is still owed", code: "more_than_owed")
+  }
+
+  grades.change_pile(edit tx, sale.grade_id, -new.kg)
+  sales.change_delivered(edit tx, sale.id, new.kg)
+  Created(row.required(tx.execute_one<Delivery>("""
+    insert into {access.deliveries_to_add(clerk)} (sale_id, grade_id, kg, recorded_by)
+    values ({sale.id}, {sale.grade_id}, {new.kg}, {clerk.account_id}) returning *
+    """)))
+}

@@ -1,0 +1,82 @@
+// Metal that the owner has promised to buyers. A promise takes nothing from a pile until it's
+// delivered.
+import error
+import json { Json }
+import sql { Row }
+import time { Date }
+import server/db { Page, Tx }
+import server/http { Created }
+import server/row
+import server/row_ids { Id }
+import server/verbs { Verbs }
+import ./access { Clerk, Grades, Owner, Sales }
+import ./grades
+import ./units { Kg, Load, Name, Paging }
+
+pub fn add_routes(edit router: http.Router<Text>) {
+  router.read("GET /sales", list_sales)
+  router.change("POST /sales", add_sale)
+  router.change("POST /sales/:id/cancel", cancel)
+}
+
+pub type Status = open | delivered | canceled
+pub Status is Json
+pub Status is Row
+
+pub data Sale is Json, Row {
+  id: Id<Sales>,
+  grade_id: Id<Grades>,
+  buyer: Text,
+  kg: Load,
+  due_on: Date,
+  delivered_kg: Kg,
+  status: Status,
+}
+
+pub fn find(edit tx: Tx, id: Id<Sales>) -> Sale {
+  tx.find<Sale>(access.sales(), id) else fail error.not_found("there's no such sale")
+}
+
+pub fn find_open(edit tx: Tx, id: Id<Sales>) -> Sale {
+  sale = find(edit tx, id)
+  if sale.status != :open {
+    fail error.conflict("that sale is {sale.status}", code: "sale_closed")
+  }
+
+  sale
+}
+
+// The database refuses this unless the same transaction saves the delivery that explains it.
+pub fn change_delivered(edit tx: Tx, id: Id<Sales>, change: Kg) {
+  tx.must_change(
+    "update {access.sales_to_fill()} set delivered_kg = delivered_kg + {change} where id = {id}"
+  )
+}
+
+data Filter is http.Query { status: Status? = none }
+
+fn list_sales(_: Clerk, filter: Filter, paging: Paging) -> Page<Sale> {
+  var rows = access.sales()
+  if filter.status is some(status) { rows = rows.where("status = {status}") }
+  db.page<Sale>(rows, "id desc", paging.page())
+}
+
+data NewSale is Json { grade_id: Id<Grades>, buyer: Name, kg: Load, due_on: Date }
+
+fn add_sale(owner: Owner, edit tx: Tx, new: NewSale) -> Created<Sale> {
+  grade = grades.find(edit tx, new.grade_id)
+  id = row.required(tx.execute_one<Id<Sales>>("""
+    insert into {access.sales_to_manage(owner)} (grade_id, buyer, kg, due_on)
+    values ({grade.id}, {new.buyer}, {new.kg}, {new.due_on}) returning id
+    """))
+  Created(find(edit tx, id))
+}
+
+// Drops what's still owed. What has been delivered stays delivered.
+fn cancel(owner: Owner, edit tx: Tx, id: Id<Sales>) -> Sale {
+  sale = find_open(edit tx, id)
+  tx.must_change(
+    "update {access.sales_to_manage(owner)} set is_canceled = true where id = {sale.id}"
+  )
+  find(edit tx, id)
+}
