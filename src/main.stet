@@ -23,6 +23,7 @@ import ./purchases
 import ./rates
 import ./sales
 import ./stock
+import ./warnings
 import ./yields
 
 fn add_routes(edit router: http.Router<Text>) {
@@ -39,6 +40,7 @@ fn add_routes(edit router: http.Router<Text>) {
   advice.add_routes(edit router)
   sales.add_routes(edit router)
   deliveries.add_routes(edit router)
+  warnings.add_routes(edit router)
   router.health("/healthz", () => true)
 }
 

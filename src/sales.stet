@@ -1,6 +1,7 @@
 // Metal that the owner has promised to buyers. A promise takes nothing from a pile until it's
 // delivered.
 import error
+import format
 import json { Json }
 import sql { Row }
 import time { Date }
@@ -10,8 +11,10 @@ import server/row
 import server/row_ids { Id }
 import server/verbs { Verbs }
 import ./access { Clerk, Grades, Owner, Sales }
+import ./cover { Warning }
 import ./grades
 import ./units { Kg, Load, Name, Paging }
+import ./warnings
 
 pub fn add_routes(edit router: http.Router<Text>) {
   router.read("GET /sales", list_sales)
@@ -63,13 +66,19 @@ fn list_sales(_: Clerk, filter: Filter, paging: Paging) -> Page<Sale> {
 
 data NewSale is Json { grade_id: Id<Grades>, buyer: Name, kg: Load, due_on: Date }
 
-fn add_sale(owner: Owner, edit tx: Tx, new: NewSale) -> Created<Sale> {
+// `warning` says if the sale's grade is now promised beyond what the yard can recover.
+data Promised { sale: format.Flat<Sale>, warning: Warning? }
+Promised is Json { writes_null = true }
+
+fn add_sale(owner: Owner, edit tx: Tx, new: NewSale) -> Created<Promised> {
   grade = grades.find(edit tx, new.grade_id)
   id = row.required(tx.execute_one<Id<Sales>>("""
     insert into {access.sales_to_manage(owner)} (grade_id, buyer, kg, due_on)
     values ({grade.id}, {new.buyer}, {new.kg}, {new.due_on}) returning id
     """))
-  Created(find(edit tx, id))
+
+  warning = warnings.current(edit tx).items.first_where(each => each.grade_id == grade.id)
+  Created(Promised { sale: format.Flat(find(edit tx, id)), warning })
 }
 
 // Drops what's still owed. What has been delivered stays delivered.
