@@ -29,7 +29,7 @@ pub Clerk is verbs.Caller<Text> {
 
   fn admit(take by: Worker, _: (), edit _tx: verbs.NoDatabase) -> Clerk {
     if by.role == Int(Role.hand) { fail error.forbidden("that's for the clerk or the owner") }
-    Clerk { account_id: account_id(by) }
+    Clerk { account_id: account_id(by.id) }
   }
 }
 
@@ -41,11 +41,11 @@ pub Hand is verbs.Caller<Text> {
 
   fn admit(take by: Worker, _: (), edit _tx: verbs.NoDatabase) -> Hand {
     if by.role == Int(Role.clerk) { fail error.forbidden("that's for a hand or the owner") }
-    Hand { account_id: account_id(by) }
+    Hand { account_id: account_id(by.id) }
   }
 }
 
-pub fn account_id(worker: Worker) -> Int { worker.id.to_int() else panic("sign_in gives a number") }
+pub fn account_id(caller_id: Str) -> Int { caller_id.to_int() else panic("sign_in gives a number") }
 
 // The first migration adds this account, which is an owner's.
 const admin_id: Str = "1"
@@ -145,6 +145,7 @@ pub Purchases is row_ids.Table {
 
 pub fn purchases(_: Clerk) -> sql.Rows<Purchases> { Purchases.rows().read_only() }
 pub fn purchases_to_add(_: Clerk) -> sql.Writable<Purchases, sql.Everyone> { Purchases.rows() }
+pub fn purchases_to_void(_: Owner) -> sql.Writable<Purchases, sql.Everyone> { Purchases.rows() }
 
 pub type Jobs {}
 Jobs is tables.Shared { name = "job" }
@@ -156,6 +157,7 @@ pub Jobs is row_ids.Table {
 
 pub fn jobs() -> sql.Rows<Jobs> { Jobs.rows().read_only() }
 pub fn jobs_to_add(_: Hand) -> sql.Writable<Jobs, sql.Everyone> { Jobs.rows() }
+pub fn jobs_to_void(_: Owner) -> sql.Writable<Jobs, sql.Everyone> { Jobs.rows() }
 
 pub type JobOutputs {}
 JobOutputs is tables.Shared { name = "output" }
@@ -191,3 +193,14 @@ pub Deliveries is row_ids.Table {
 
 pub fn deliveries(_: Clerk) -> sql.Rows<Deliveries> { Deliveries.rows().read_only() }
 pub fn deliveries_to_add(_: Clerk) -> sql.Writable<Deliveries, sql.Everyone> { Deliveries.rows() }
+pub fn deliveries_to_void(_: Owner) -> sql.Writable<Deliveries, sql.Everyone> { Deliveries.rows() }
+
+pub type Adjustments {}
+Adjustments is tables.Shared { name = "adjustment" }
+
+pub Adjustments is row_ids.Table {
+  Key = Int
+  fn column() -> row_ids.Column { Adjustments.whole().ids_in("id") }
+}
+
+pub fn adjustments(_: Owner) -> sql.Writable<Adjustments, sql.Everyone> { Adjustments.rows() }

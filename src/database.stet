@@ -98,7 +98,9 @@ pub Migrations is db.Schema {
           is_over_ceiling boolean not null
             generated always as (coalesce(price_per_kg > ceiling_per_kg, false)) stored,
           recorded_by bigint not null references account,
-          recorded_at timestamptz not null default now());
+          recorded_at timestamptz not null default now(),
+          voided_by bigint references account,
+          voided_at timestamptz);
         create index purchase_by_heap on purchase (heap_id, id)
         """,
     ),
@@ -115,6 +117,8 @@ pub Migrations is db.Schema {
           difference_reason text,
           recorded_by bigint not null references account,
           recorded_at timestamptz not null default now(),
+          voided_by bigint references account,
+          voided_at timestamptz,
           constraint difference_is_explained check (difference_kg = 0 or difference_reason is not null),
           constraint metal_fits_input check (waste_kg + difference_kg >= 0));
         create index job_by_heap on job (heap_id, id);
@@ -157,6 +161,8 @@ pub Migrations is db.Schema {
           kg numeric(10, 3) not null check (kg > 0),
           recorded_by bigint not null references account,
           recorded_at timestamptz not null default now(),
+          voided_by bigint references account,
+          voided_at timestamptz,
           foreign key (sale_id, grade_id) references sale (id, grade_id));
         create index delivery_by_sale on delivery (sale_id, id);
         create index delivery_by_grade on delivery (grade_id)
@@ -165,7 +171,26 @@ pub Migrations is db.Schema {
     db_rules.always(
       "sale_adds_up",
       "sale",
-      "delivered_kg = (select coalesce(sum(kg), 0) from delivery where sale_id = sale.id)",
+      """
+        delivered_kg = (select coalesce(sum(kg), 0) from delivery
+          where sale_id = sale.id and voided_at is null)
+        """,
+    ),
+    db.step(
+      "create_adjustment",
+      """
+        create table adjustment (
+          id bigserial primary key,
+          heap_id bigint references heap,
+          grade_id bigint references grade,
+          change_kg numeric(11, 3) not null check (change_kg <> 0),
+          reason text not null,
+          recorded_by bigint not null references account,
+          recorded_at timestamptz not null default now(),
+          constraint adjusts_one_place check ((heap_id is null) <> (grade_id is null)));
+        create index adjustment_by_heap on adjustment (heap_id);
+        create index adjustment_by_grade on adjustment (grade_id)
+        """,
     ),
 
     // These two keep metal from being counted twice. A job's outputs can't be in the piles unless
@@ -174,16 +199,23 @@ pub Migrations is db.Schema {
       "heap_adds_up",
       "heap",
       """
-        kg = (select coalesce(sum(kg), 0) from purchase where heap_id = heap.id)
-          - (select coalesce(sum(input_kg), 0) from job where heap_id = heap.id)
+        kg = (select coalesce(sum(kg), 0) from purchase
+            where heap_id = heap.id and voided_at is null)
+          + (select coalesce(sum(change_kg), 0) from adjustment where heap_id = heap.id)
+          - (select coalesce(sum(input_kg), 0) from job
+            where heap_id = heap.id and voided_at is null)
         """,
     ),
     db_rules.always(
       "pile_adds_up",
       "grade",
       """
-        pile_kg = (select coalesce(sum(kg), 0) from output where grade_id = grade.id)
-          - (select coalesce(sum(kg), 0) from delivery where grade_id = grade.id)
+        pile_kg = (select coalesce(sum(output.kg), 0)
+            from output join job on job.id = output.job_id
+            where output.grade_id = grade.id and job.voided_at is null)
+          + (select coalesce(sum(change_kg), 0) from adjustment where grade_id = grade.id)
+          - (select coalesce(sum(kg), 0) from delivery
+            where grade_id = grade.id and voided_at is null)
         """,
     ),
   ]

@@ -7,14 +7,16 @@ import server/http { Created }
 import server/row
 import server/row_ids { Id }
 import server/verbs { Verbs }
-import ./access { Clerk, Deliveries, Grades, Sales }
+import ./access { Clerk, Deliveries, Grades, Owner, Sales }
 import ./grades
 import ./sales
 import ./units { Load, Paging }
+import ./voiding
 
 pub fn add_routes(edit router: http.Router<Text>) {
   router.read("GET /deliveries", list_deliveries)
   router.change("POST /deliveries", add_delivery)
+  router.change("POST /deliveries/:id/void", void_delivery)
 }
 
 data Delivery is Json, Row {
@@ -24,6 +26,8 @@ data Delivery is Json, Row {
   kg: Load,
   recorded_by: Int,
   recorded_at: Moment,
+  voided_by: Int?,
+  voided_at: Moment?,
 }
 
 data Filter is http.Query { sale_id: Int? = none }
@@ -49,4 +53,16 @@ fn add_delivery(clerk: Clerk, edit tx: Tx, new: NewDelivery) -> Created<Delivery
     insert into {access.deliveries_to_add(clerk)} (sale_id, grade_id, kg, recorded_by)
     values ({sale.id}, {sale.grade_id}, {new.kg}, {clerk.account_id}) returning *
     """)))
+}
+
+fn void_delivery(owner: Owner, edit tx: Tx, id: Id<Deliveries>) -> Delivery {
+  rows = access.deliveries_to_void(owner)
+  delivery = error.found(tx.find<Delivery>(rows, id))
+  voiding.refuse_twice(delivery.voided_at)
+  grades.change_pile(edit tx, delivery.grade_id, delivery.kg)
+  sales.change_delivered(edit tx, delivery.sale_id, -delivery.kg)
+
+  by = access.account_id(owner.id)
+  tx.must_change("update {rows} set voided_by = {by}, voided_at = now() where id = {id}")
+  row.required(tx.find<Delivery>(rows, id))
 }

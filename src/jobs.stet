@@ -7,16 +7,18 @@ import server/http { Created }
 import server/row
 import server/row_ids { Id }
 import server/verbs { Verbs }
-import ./access { Hand, Heaps, Jobs, Worker }
+import ./access { Hand, Heaps, Jobs, Owner, Worker }
 import ./balance { Balanced, Difference, Input, Output, Outputs, Waste, Weights }
 import ./grades
 import ./heaps
 import ./units { Hours, Paging, Reason }
+import ./voiding
 
 pub fn add_routes(edit router: http.Router<Text>) {
   router.read("GET /jobs", list_jobs)
   router.query("GET /jobs/:id", show_job)
   router.change("POST /jobs", add_job)
+  router.change("POST /jobs/:id/void", void_job)
 }
 
 data Job is Json, Row {
@@ -30,6 +32,8 @@ data Job is Json, Row {
   difference_reason: Text?,
   recorded_by: Int,
   recorded_at: Moment,
+  voided_by: Int?,
+  voided_at: Moment?,
 }
 
 fn with_outputs() -> sql.Rows<Job> {
@@ -102,4 +106,16 @@ fn save(edit tx: Tx, hand: Hand, new: NewJob, balanced: Balanced) -> Id<Jobs> {
     weights.outputs.map(output => OutputRow { job_id, output }),
   )
   job_id
+}
+
+fn void_job(owner: Owner, edit tx: Tx, id: Id<Jobs>) -> Job {
+  rows = access.jobs_to_void(owner)
+  job = find(edit tx, id)
+  voiding.refuse_twice(job.voided_at)
+  heaps.change_weight(edit tx, job.heap_id, job.input_kg)
+  for output in job.outputs.value { grades.change_pile(edit tx, output.grade_id, -output.kg) }
+
+  by = access.account_id(owner.id)
+  tx.must_change("update {rows} set voided_by = {by}, voided_at = now() where id = {id}")
+  find(edit tx, id)
 }

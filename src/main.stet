@@ -11,6 +11,7 @@ import server/db { Db, Tx }
 import server/http
 import ./access { Role }
 import ./accounts
+import ./adjustments
 import ./advice
 import ./ceilings
 import ./database
@@ -41,6 +42,7 @@ fn add_routes(edit router: http.Router<Text>) {
   sales.add_routes(edit router)
   deliveries.add_routes(edit router)
   warnings.add_routes(edit router)
+  adjustments.add_routes(edit router)
   router.health("/healthz", () => true)
 }
 

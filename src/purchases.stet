@@ -1,4 +1,5 @@
 // What the clerk buys over the scale. Each purchase goes onto a heap.
+import error
 import json { Json }
 import sql { Row }
 import server/db { Page, Tx }
@@ -6,14 +7,16 @@ import server/http { Created }
 import server/row
 import server/row_ids { Id }
 import server/verbs { Verbs }
-import ./access { Clerk, Heaps, Purchases }
+import ./access { Clerk, Heaps, Owner, Purchases }
 import ./ceilings
 import ./heaps
 import ./units { Load, Money, Name, Paging, Price }
+import ./voiding
 
 pub fn add_routes(edit router: http.Router<Text>) {
   router.read("GET /purchases", list_purchases)
   router.change("POST /purchases", add_purchase)
+  router.change("POST /purchases/:id/void", void_purchase)
 }
 
 data Purchase is Json, Row {
@@ -27,6 +30,8 @@ data Purchase is Json, Row {
   is_over_ceiling: Bool,
   recorded_by: Int,
   recorded_at: Moment,
+  voided_by: Int?,
+  voided_at: Moment?,
 }
 
 data Filter is http.Query { heap_id: Int? = none, is_over_ceiling: Bool? = none }
@@ -61,4 +66,15 @@ fn add_purchase(clerk: Clerk, edit tx: Tx, new: NewPurchase) -> Created<Purchase
       {clerk.account_id})
     returning *
     """)))
+}
+
+fn void_purchase(owner: Owner, edit tx: Tx, id: Id<Purchases>) -> Purchase {
+  rows = access.purchases_to_void(owner)
+  purchase = error.found(tx.find<Purchase>(rows, id))
+  voiding.refuse_twice(purchase.voided_at)
+  heaps.change_weight(edit tx, purchase.heap_id, -purchase.kg)
+
+  by = access.account_id(owner.id)
+  tx.must_change("update {rows} set voided_by = {by}, voided_at = now() where id = {id}")
+  row.required(tx.find<Purchase>(rows, id))
 }

@@ -94,3 +94,8 @@ pub fn promise(grade: Int, kg: Str, due_on: Str = "2027-04-01") -> Reply {
 pub fn deliver(sale: Int, kg: Str) -> Reply {
   owner().post("/deliveries", body("'sale_id':{sale},'kg':{kg}"))
 }
+
+// `place` is the body's field for a heap or a grade.
+pub fn adjust(place: Str, change_kg: Str) -> Reply {
+  owner().post("/adjustments", body("{place},'change_kg':{change_kg},'reason':'stocktake'"))
+}

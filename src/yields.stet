@@ -25,7 +25,7 @@ pub fn sample_of(edit tx: Tx, kind_id: Id<Kinds>) -> Sample? {
   jobs = tx.all<PastJob>("""
     select job.id, input_kg, hours, waste_kg
     from {access.jobs()} join {access.heaps()} on heap.id = job.heap_id
-    where heap.kind_id = {kind_id}
+    where heap.kind_id = {kind_id} and job.voided_at is null
     order by job.id desc limit {sample.max_jobs}
     """)
   if jobs.is_empty() { return none }

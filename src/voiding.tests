@@ -1,0 +1,44 @@
+import keys
+import tasks
+import server/scenarios { Reply }
+import ./scene { created, deliver, heap_kg, owner, pile_kg, promise, with_server }
+
+with scenarios
+with Keys, KeyChecks = scene.test_keys()
+
+fn void(records: Str, id: Int) -> Reply { owner().post("/{records}/{id}/void", "") }
+
+test "records are voided in reverse, and stay in the lists" {
+  with_server(() => {
+    yard = scene.open_yard(kg: "100")
+    job = created(yard.sort(owner()))
+    delivery = created(deliver(created(promise(yard.steel, kg: "5")), "5"))
+    expect void("purchases", 1).text_at("code") == "not_enough"
+    expect void("jobs", job).text_at("code") == "not_enough"
+    expect pile_kg(yard.copper) == "12.000" and heap_kg(yard.heap) == "0.000"
+
+    expect void("deliveries", delivery).status() == 200 and pile_kg(yard.steel) == "70.000"
+    expect owner().get("/sales").text_at("items.0.status") == "open"
+
+    expect void("jobs", job).status() == 200
+    expect pile_kg(yard.copper) == "0.000" and heap_kg(yard.heap) == "100.000"
+    expect owner().get("/kinds/{yard.motors}/yield").json_at("learned") == "null"
+
+    expect void("purchases", 1).status() == 200 and heap_kg(yard.heap) == "0.000"
+    for records in ["purchases", "jobs", "deliveries"] {
+      expect owner().get("/{records}").int_at("items.0.voided_by") == 1
+      expect void(records, 1).text_at("code") == "already_void"
+      expect void(records, 99).status() == 404
+    }
+  })
+}
+
+test "a job that's voided twice at once is undone once" {
+  with_server(() => {
+    yard = scene.open_yard()
+    _ = yard.sort(owner())
+    job = created(yard.sort(owner()))
+    expect tasks.map_index(2, _ => void("jobs", job).status()).sorted() == [200, 409]
+    expect pile_kg(yard.copper) == "12.000" and heap_kg(yard.heap) == "900.000"
+  })
+}
