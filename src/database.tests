@@ -1,5 +1,4 @@
 // No route should be able to break these rules, so the tests write to the database directly.
-import error
 import keys
 import sql
 import server/scenarios
