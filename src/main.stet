@@ -35,14 +35,19 @@ fn add_routes(edit router: http.Router<Text>) {
   heaps.add_routes(edit router)
   purchases.add_routes(edit router)
   jobs.add_routes(edit router)
-  yields.add_routes(edit router)
-  stock.add_routes(edit router)
-  ceilings.add_routes(edit router)
-  advice.add_routes(edit router)
-  sales.add_routes(edit router)
   deliveries.add_routes(edit router)
-  warnings.add_routes(edit router)
   adjustments.add_routes(edit router)
+  yields.add_routes(edit router)
+  ceilings.add_routes(edit router)
+
+  // These go through every heap, which at the quotas comes near the usual limit on CPU time.
+  router.with(http.Options { cpu: 2s }, group => {
+    stock.add_routes(edit group)
+    advice.add_routes(edit group)
+    sales.add_routes(edit group)
+    warnings.add_routes(edit group)
+  })
+
   router.health("/healthz", () => true)
 }
 

@@ -1,0 +1,50 @@
+#!/usr/bin/env python3
+"""Fills every quota, with each kind yielding every grade, and then asks for each report."""
+import sys
+import time
+
+sys.dont_write_bytecode = True
+import yard
+
+GRADES, KINDS, HEAPS = 200, 200, 10_000
+MOST = 1_000_000
+
+
+def timed(method, path, body=None):
+    start = time.monotonic()
+    reply = owner.must(method, path, body)
+    print(f"{method} {path}: {time.monotonic() - start:.2f} s", flush=True)
+    return reply
+
+
+def name(number):
+    return str(number).rjust(100, "x")
+
+
+with yard.server() as owner:
+    owner.must("PUT", "/rates", dict(labor_per_hour=MOST, disposal_per_kg=MOST, margin_percent=10))
+    grades = [owner.add("/grades", name=name(n), metal="copper", price_per_kg=MOST) for n in range(GRADES)]
+    kinds = [owner.add("/kinds", name=name(n)) for n in range(KINDS)]
+    heaps = [owner.add("/heaps", name=name(n), kind_id=kinds[n % KINDS]) for n in range(HEAPS)]
+    for heap in heaps:
+        owner.add("/adjustments", heap_id=heap, change_kg=9 * MOST, reason="opening stock")
+
+    outputs = [dict(grade_id=grade, kg=MOST // GRADES) for grade in grades]
+    for heap in heaps[:KINDS]:
+        owner.add("/jobs", heap_id=heap, hours=1000, input_kg=MOST, waste_kg=0, outputs=outputs)
+
+    assert owner.call("POST", "/grades", dict(name="more", metal="other", price_per_kg=1))[0] == 409
+    assert owner.call("POST", "/kinds", dict(name="more"))[0] == 409
+    assert owner.call("POST", "/heaps", dict(name="more", kind_id=kinds[0]))[0] == 409
+
+    counted = timed("GET", "/stock")["copper"]
+    assert counted["in_piles_kg"] + counted["in_heaps_kg"] == HEAPS * 9 * MOST
+    assert len(timed("GET", "/advice")["sort"]) == HEAPS
+    assert timed("GET", "/ceilings")["items"][-1]["ceiling_per_kg"] == 899_100
+    assert len(timed("GET", "/jobs")["items"][-1]["outputs"]) == GRADES
+
+    bought = timed("POST", "/purchases", dict(heap_id=heaps[0], seller=name(0), kg=MOST, price_per_kg=MOST))
+    assert bought["paid"] == MOST * MOST and bought["is_over_ceiling"]
+    timed("POST", "/sales", dict(grade_id=grades[0], buyer=name(0), kg=MOST, due_on="9999-12-31"))
+    assert timed("GET", "/warnings")["items"] == []
+    timed("POST", "/jobs/1/void")

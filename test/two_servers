@@ -1,0 +1,27 @@
+#!/usr/bin/env python3
+"""Hands race to sort one heap through two copies of the server, while the owner takes stock."""
+import concurrent.futures
+import sys
+
+sys.dont_write_bytecode = True
+import yard
+
+with yard.server() as first, yard.server(1) as second:
+    copper = first.add("/grades", name="Bright", metal="copper", price_per_kg=8)
+    heap = first.add("/heaps", name="Bay 1", kind_id=first.add("/kinds", name="Cable"))
+    first.add("/purchases", heap_id=heap, seller="Sam", kg=1010, price_per_kg=2)
+    job = dict(heap_id=heap, hours=1, input_kg=10, waste_kg=6, outputs=[dict(grade_id=copper, kg=4)])
+    first.add("/jobs", **job)
+
+    def sort_and_count(turn):
+        client = (first, second)[turn % 2]
+        status, _ = client.call("POST", "/jobs", job)
+        counted = client.must("GET", "/stock")["copper"]
+        assert counted["in_piles_kg"] + counted["in_heaps_kg"] == 404, counted
+        return status
+
+    with concurrent.futures.ThreadPoolExecutor(8) as pool:
+        statuses = sorted(pool.map(sort_and_count, range(120)))
+
+    assert statuses == [201] * 100 + [409] * 20, statuses
+    assert second.must("GET", "/stock")["copper"] == dict(in_piles_kg=404, in_heaps_kg=0)
