@@ -18,7 +18,9 @@ pub fn add_routes(edit router: http.Router<Text>) {
   router.change("POST /adjustments", add_adjustment)
 }
 
-type Change = Kg where it != 0 and -units.max_held <= it <= units.max_held
+type Change = Kg
+  where it != 0 and -units.max_held <= it <= units.max_held,
+    "must be up to 10000000 either way, and not 0"
 
 data Adjustment is Json, Row {
   id: Id<Adjustments>,

@@ -22,7 +22,7 @@ pub Metal is Row
 
 pub data Grade is Json, Row {
   id: Id<Grades>,
-  name: Text,
+  name: Name,
   metal: Metal,
   price_per_kg: Price,
   pile_kg: Held,

@@ -11,7 +11,7 @@ test "a grade needs a name of its own and a price that isn't negative" {
     expect owner().post("/grades", bright).json_at("price_per_kg") == "8.5000"
     expect owner().post("/grades", bright).text_at("code") == "name_taken"
     expect owner().post("/grades", bright.replace("8.5", "-1")).status() == 400
-    expect owner().post("/grades", bright.replace("Bright", " ")).status() == 400
+    expect owner().post("/grades", bright.replace("Bright", " ")).contains("not be blank")
   })
 }
 

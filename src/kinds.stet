@@ -16,7 +16,7 @@ pub fn add_routes(edit router: http.Router<Text>) {
 }
 
 // `unsorted_price_per_kg` is what a dealer would pay the yard for this scrap as it is.
-pub data Kind is Json, Row { id: Id<Kinds>, name: Text, unsorted_price_per_kg: Price }
+pub data Kind is Json, Row { id: Id<Kinds>, name: Name, unsorted_price_per_kg: Price }
 
 pub fn all(edit tx: Tx) -> List<Kind> { tx.all<Kind>("select * from {access.kinds()} order by id") }
 

@@ -2,8 +2,13 @@
 // read.
 import server/owned
 
-pub type Name = Text where it.char_count() <= 100 and not it.is_blank()
-pub type Reason = Text where it.char_count() <= 500 and not it.is_blank()
+pub type Name = Text
+  where it.char_count() <= 100 and not it.is_blank(),
+    "must have 1 to 100 characters, and not be blank"
+
+pub type Reason = Text
+  where it.char_count() <= 500 and not it.is_blank(),
+    "must have 1 to 500 characters, and not be blank"
 
 // The price of a kilogram, in the yard's one currency.
 pub type PerKg = Decimal(4)

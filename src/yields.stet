@@ -37,6 +37,8 @@ pub fn sample_of(edit tx: Tx, kind_id: Id<Kinds>) -> Sample? {
     where job_id = any({job_ids})
     group by grade.id, metal, price_per_kg order by grade.id
     """)
+
+  // allow(slow-guard): the proofs rely on these sums, so what the database returns is tested once.
   Sample {
     jobs: jobs.size,
     input: jobs.sum(job => job.input_kg),
