@@ -25,3 +25,30 @@ SPEC.md is silent on these. Each says what the service does until the owner deci
 5. Paying the ceiling price leaves the yard its margin, if the scrap yields what it has before.
 6. The owner is warned whenever more of a grade is promised than the yard can recover.
 7. Only the owner sets prices, promises sales and corrects the books.
+
+## Other rules
+- A database serves one yard, with one currency. Each grade has one pile.
+- Weights have three decimal places, prices per kilogram four, and money and hours two. A number
+  with more is refused, not rounded.
+- One weighing or sale is at most 1,000,000 kg, and a heap or a pile holds at most 10,000,000 kg. A
+  price or a wage is at most 1,000,000.
+- A job takes at least 1 kg, and more than 0 and at most 1,000 hours, counted over all its hands. It
+  lists each grade once, and may have no outputs.
+- A yard can have 200 grades, 200 kinds and 10,000 heaps, each with a name of its own. None can be
+  deleted, and an empty heap can be filled again. A heap's kind and a grade's metal can't change.
+- A purchase's amount is rounded to the nearest cent, with a tie going to the seller.
+- Estimates, ceilings and a heap's sorted value are rounded down. Its costs and its unsorted value
+  are rounded up.
+- A job's stated difference counts as neither metal nor waste, so it has no disposal cost.
+- Ceilings and advice get 409 until the rates are set. Purchases are still taken, with no ceiling.
+- Past hours and waste are costed at today's rates, and metal at today's prices. A purchase keeps
+  the ceiling that applied when it was recorded.
+- A sale stays open after its due date, until it's delivered in full or canceled. A delivery can't
+  be more than is still owed.
+- A warning's `first_at_risk` is the first sale that goes short if they're filled by due date, with
+  the older of two on one day first. It doesn't consider how long sorting takes.
+- A void is refused if the heap or a pile no longer holds the weight that it would take back. So to
+  correct a record whose weight has moved on, enter the right one first, where that's possible.
+- A voided job teaches no yield, and nor does an adjustment. Voiding a delivery reopens its sale,
+  unless that was canceled.
+- ADMIN_TOKEN signs in as account 1, an owner. It can only be ended by changing the setting.
