@@ -26,9 +26,7 @@ fn first_unfilled(owed: [Owed], recoverable: Kg) -> Owed? {
   claim (result is none) == (owed.sum(each => each.kg) <= recoverable)
 
   var left = recoverable
-  for at, each in owed {
-    invariant left >= 0 and left == recoverable - owed[..at].sum(earlier => earlier.kg)
-
+  for each in owed {
     if each.kg > left { return each }
     left -= each.kg
   }

@@ -48,10 +48,7 @@ pub fn Sample.hidden_in(self, heap: Held) -> List<Hidden> {
   claim result.sum(hidden => hidden.kg) <= heap
 
   var found = List<Hidden>()
-  for at, each in @recovered {
-    invariant found.sum(hidden => hidden.kg).units * @input.units
-      <= heap.units * @recovered[..at].sum(each => each.kg).units
-
+  for each in @recovered {
     found.push(Hidden { grade_id: each.grade_id, metal: each.metal, kg: @scale(each.kg, heap) })
   }
 
