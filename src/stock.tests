@@ -43,3 +43,14 @@ test "metal is counted once while it's being sorted, and afterward" {
     expect reply.int_at("heaps.size") == 0
   })
 }
+
+// This is short, so that the simulation can try many more orders of the two requests.
+test "a stocktake sees all of a job or none of it" {
+  with_server(() => {
+    yard = scene.open_yard(kg: "200")
+    _ = yard.sort(owner())
+    _ = simulate(only: [], () => tasks.map_index(2, turn => {
+      if turn == 0 { expect yard.sort(owner()).status() == 201 } else { expect all_copper() == 24 }
+    }))
+  })
+}
