@@ -41,6 +41,8 @@ SPEC.md is silent on these. Each says what the service does until the owner deci
   are rounded up.
 - A job's stated difference counts as neither metal nor waste, so it has no disposal cost.
 - Ceilings and advice get 409 until the rates are set. Purchases are still taken, with no ceiling.
+- The advice's `sort` and `leave` each have the most profitable heap first, and the older of two that
+  tie. An empty heap is in no list.
 - Past hours and waste are costed at today's rates, and metal at today's prices. A purchase keeps
   the ceiling that applied when it was recorded.
 - A sale stays open after its due date, until it's delivered in full or canceled. A delivery can't

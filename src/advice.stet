@@ -5,10 +5,11 @@ import server/db { Tx }
 import server/http
 import server/row_ids { Id }
 import server/verbs { Verbs }
-import ./access { Heaps, Owner }
+import ./access { Heaps, Kinds, Owner }
 import ./heaps { Heap }
-import ./kinds
-import ./rates
+import ./kinds { Kind }
+import ./rates { Rates }
+import ./sample { Sample }
 import ./units { Held }
 import ./worth { Appraisal }
 import ./yields
@@ -34,8 +35,59 @@ fn advise(_: Owner, edit tx: Tx) -> Advice {
   costs = rates.required(edit tx)
   unsorted = heaps.not_empty(edit tx)
   samples = yields.samples_for(edit tx, unsorted)
-  prices = Map.of(kinds.all(edit tx), kind => (kind.id, kind.unsorted_price_per_kg))
+  rank(unsorted, kinds.all(edit tx), samples, costs)
+}
 
+spec fn is_most_profitable_first(lines: [HeapAdvice]) -> Bool {
+  every at in 1..lines.size {
+    lines[at - 1].appraisal.value.profit >= lines[at].appraisal.value.profit
+  }
+}
+
+fn rank(
+  unsorted: [Heap],
+  all_kinds: [Kind],
+  samples: Map<Id<Kinds>, Sample>,
+  costs: Rates,
+) -> Advice {
+  // Each line appraises its heap by the sample and the unsorted price of that heap's own kind.
+  claim every line in result.sort + result.leave {
+    any heap in unsorted {
+      heap.id == line.heap_id
+        and heap.name == line.name
+        and heap.kg == line.kg
+        and samples.get(heap.kind_id) is some(tried)
+        and any kind in all_kinds {
+          kind.id == heap.kind_id
+            and line.appraisal.value
+              == worth.appraise(heap.kg, tried, kind.unsorted_price_per_kg, costs)
+        }
+    }
+  }
+
+  // The owner is never told to sort a heap that loses money, or only breaks even.
+  claim every line in result.sort {
+    any heap in unsorted {
+      heap.id == line.heap_id
+        and samples.get(heap.kind_id) is some(tried)
+        and any kind in all_kinds {
+          kind.id == heap.kind_id and worth.repays_sorting(tried, kind.unsorted_price_per_kg, costs)
+        }
+    }
+  }
+
+  claim every line in result.sort { line.appraisal.value.is_recommended }
+  claim every line in result.leave { not line.appraisal.value.is_recommended }
+  claim is_most_profitable_first(result.sort) and is_most_profitable_first(result.leave)
+
+  // No heap is left out, or listed twice.
+  claim result.unknown == unsorted.filter(heap => not samples.has(heap.kind_id))
+  claim every id: Id<Heaps> {
+    result.sort.count(line => line.heap_id == id) + result.leave.count(line => line.heap_id == id)
+      == unsorted.count(heap => heap.id == id and samples.has(heap.kind_id))
+  }
+
+  prices = Map.of(all_kinds, kind => (kind.id, kind.unsorted_price_per_kg))
   var advice = Advice {}
   for heap in unsorted {
     tried = samples.get(heap.kind_id) else {

@@ -32,3 +32,43 @@ test "advice ranks the heaps, and shows its working" {
     expect dearer.int_at("sort.size") == 0 and dearer.json_at("leave.0.profit") == "0.00"
   })
 }
+
+// The heaps' ids, in the order that one of the advice's lists has them.
+fn listed(list: Str) -> List<Int> {
+  reply = owner().get("/advice")
+  List.filled_by(reply.int_at("{list}.size"), at => reply.int_at("{list}.{at}.heap_id"))
+}
+
+test "two kinds that yield alike are each judged by their own unsorted price" {
+  with_server(() => {
+    motors = scene.open_yard()
+    radiators = scene.add_kind("Radiators")
+    stack = scene.add_heap("Stack", radiators)
+    _ = buy(owner(), stack, kg: "1000")
+    _ = motors.sort(owner())
+    _ = scene.Yard { ..motors, heap: stack }.sort(owner())
+    scene.set_rates(labor: "20", disposal: "0.1", margin: "10")  // Sorting clears 0.81 a kg.
+
+    _ = owner().patch("/kinds/{radiators}", body("'unsorted_price_per_kg':0.9"))
+    expect listed("sort") == [motors.heap] and listed("leave") == [stack]
+
+    _ = owner().patch("/kinds/{radiators}", body("'unsorted_price_per_kg':0.8"))
+    _ = owner().patch("/kinds/{motors.motors}", body("'unsorted_price_per_kg':0.9"))
+    expect listed("sort") == [stack] and listed("leave") == [motors.heap]
+  })
+}
+
+test "each list has the most profitable heap first, and the older of two that tie" {
+  with_server(() => {
+    yard = scene.open_yard(kg: "300")
+    _ = yard.sort(owner())
+    for at, kg in ["50", "900", "200"] {
+      _ = buy(owner(), scene.add_heap("Bay {at + 2}", yard.motors), kg)
+    }
+
+    scene.set_rates(labor: "20", disposal: "0.1", margin: "10")
+    expect listed("sort") == [3, 1, 4, 2]
+    scene.set_rates(labor: "90", disposal: "0.1", margin: "10")  // Now the smallest loses least.
+    expect listed("leave") == [2, 1, 4, 3]
+  })
+}

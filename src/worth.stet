@@ -22,6 +22,11 @@ spec fn disposal_cost(tried: Sample, costs: Rates) -> Int {
   tried.waste.units * costs.disposal_per_kg.units
 }
 
+pub spec fn repays_sorting(tried: Sample, unsorted_price: Price, costs: Rates) -> Bool {
+  gain = metal_value(tried) - tried.input.units * unsorted_price.units
+  gain > labor_cost(tried, costs) + disposal_cost(tried, costs)
+}
+
 // What the sample brings in by the better of sorting it and selling it as it is.
 spec fn best_return(tried: Sample, unsorted_price: Price, costs: Rates) -> Int {
   sorted = metal_value(tried) - labor_cost(tried, costs) - disposal_cost(tried, costs)
