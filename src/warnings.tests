@@ -56,3 +56,41 @@ test "of two promises made at once, the one that overcommits is told so" {
     expect replies.count(warning => warning == "null") == 1
   })
 }
+
+fn first_at_risk() -> Int {
+  owner().get("/warnings").int_at("items.0.first_at_risk.sale_id")
+}
+
+test "the sale at risk is the first that goes short, by due date and then by age" {
+  with_server(() => {
+    copper = scene.add_grade("Bright", "copper", "8")
+    last = created(promise(copper, kg: "10", due_on: "9999-12-31"))
+    older = created(promise(copper, kg: "10", due_on: "2027-04-01"))
+    newer = created(promise(copper, kg: "10", due_on: "2027-04-01"))
+    overdue = created(promise(copper, kg: "10", due_on: "2026-12-31"))
+
+    for sale in [overdue, older, newer, last] {
+      expect first_at_risk() == sale
+      _ = created(scene.adjust("'grade_id':{copper}", "9.999"))
+      expect first_at_risk() == sale
+      _ = created(scene.adjust("'grade_id':{copper}", "0.001"))
+    }
+
+    expect warning_count() == 0
+  })
+}
+
+test "a sale that's partly delivered keeps its place, for what's still owed" {
+  with_server(() => {
+    copper = scene.add_grade("Bright", "copper", "8")
+    _ = created(scene.adjust("'grade_id':{copper}", "10"))
+    older = created(promise(copper, kg: "10"))
+    newer = created(promise(copper, kg: "10"))
+    _ = created(deliver(older, "4"))
+    expect first_at_risk() == newer
+
+    _ = created(deliver(newer, "1"))  // That leaves 5 kg for the 6 that the older one is owed.
+    expect owner().get("/warnings").json_at("items.0.first_at_risk")
+      == scene.body("'sale_id':{older},'grade_id':{copper},'due_on':'2027-04-01','kg':6.000")
+  })
+}
