@@ -35,18 +35,33 @@ pub fn Sample.scale(self, part: Total, heap: Held) -> Held {
   heap.mul_div_decimal(part, @input, :floor) else never
 }
 
+// The grams of one of the sample's grades that a heap would hold in the same proportion.
+pub spec fn Sample.share(self, each: Recovered, heap: Held) -> Int {
+  heap.units * each.kg.units / @input.units
+}
+
+pub proof fn shares_fit(tried: Sample, heap: Held) {
+  claim tried.recovered.sum(each => tried.share(each, heap)) <= heap.units
+
+  prove every n in 0..=tried.recovered.size {
+    tried.recovered[..n].sum(each => tried.share(each, heap)) * tried.input.units
+      <= heap.units * tried.recovered[..n].sum(each => each.kg.units)
+  }
+}
+
 pub fn Sample.hidden_in(self, heap: Held) -> List<Hidden> {
   // Each grade has the same share of the heap as it had of the sample.
   claim result.size == @recovered.size
   claim every at, hidden in result {
     hidden.grade_id == @recovered[at].grade_id
       and hidden.metal == @recovered[at].metal
-      and hidden.kg.units == heap.units * @recovered[at].kg.units / @input.units
+      and hidden.kg.units == @share(@recovered[at], heap)
   }
 
   // A heap never holds more metal than it weighs, so one that has been sorted away holds none.
   claim result.sum(hidden => hidden.kg) <= heap
 
+  proof shares_fit(self, heap)
   var found = List<Hidden>()
   for each in @recovered {
     found.push(Hidden { grade_id: each.grade_id, metal: each.metal, kg: @scale(each.kg, heap) })

@@ -1,4 +1,6 @@
 // Where the yard's metal is: weighed in piles, or estimated in heaps.
+part proofs/stock
+
 import json { Json }
 import server/db { Tx }
 import server/http
@@ -44,9 +46,78 @@ pub fn take_stock(edit tx: Tx) -> Stock {
   count(grades.all(edit tx), unsorted, samples)
 }
 
+// ## The terms that the claims use
+
+// The grams of one grade in a heap, going by its kind's sample.
+spec fn grams_of_grade(id: Id<Grades>, heap: Heap, samples: Map<Id<Kinds>, Sample>) -> Int {
+  tried = samples.get(heap.kind_id) else return 0
+  tried.recovered.sum(each => if each.grade_id == id { tried.share(each, heap.kg) } else { 0 })
+}
+
+spec fn grams_of_metal(metal: Metal, heap: Heap, tried: Sample) -> Int {
+  tried.recovered.sum(each => if each.metal == metal { tried.share(each, heap.kg) } else { 0 })
+}
+
+spec fn describes(line: HeapStock, heap: Heap, samples: Map<Id<Kinds>, Sample>) -> Bool {
+  if line.heap_id != heap.id or line.kg != heap.kg { return false }
+  tried = samples.get(heap.kind_id) else return line.copper_kg is none and line.aluminum_kg is none
+  line.copper_kg is some(copper)
+    and copper.units == grams_of_metal(:copper, heap, tried)
+    and line.aluminum_kg is some(aluminum)
+    and aluminum.units == grams_of_metal(:aluminum, heap, tried)
+}
+
+spec fn adds_up(total: MetalStock, metal: Metal, by_grade: [GradeStock]) -> Bool {
+  total.in_piles_kg.units
+      == by_grade.sum(line => if line.metal == metal { line.in_pile_kg.units } else { 0 })
+    and total.in_heaps_kg.units
+      == by_grade.sum(line => if line.metal == metal { line.in_heaps_kg.units } else { 0 })
+}
+
+// ## Counting
+
 fn count(all_grades: [Grade], unsorted: [Heap], samples: Map<Id<Kinds>, Sample>) -> Stock {
+  // A grade's two figures have separate sources: its pile, and what's still in each heap.
+  claim result.grades.size == all_grades.size
+  claim every at, line in result.grades {
+    line.grade_id == all_grades[at].id
+      and line.metal == all_grades[at].metal
+      and line.in_pile_kg == all_grades[at].pile_kg
+      and line.in_heaps_kg.units
+        == unsorted.sum(heap => grams_of_grade(line.grade_id, heap, samples))
+  }
+
+  claim adds_up(result.copper, :copper, result.grades)
+  claim adds_up(result.aluminum, :aluminum, result.grades)
+  claim result.heaps.size == unsorted.size
+  claim every at, line in result.heaps { describes(line, unsorted[at], samples) }
+  claim result.unestimated_kg.units
+    == unsorted.sum(heap => if samples.has(heap.kind_id) { 0 } else { heap.kg.units })
+
+  // No kilogram is counted twice, whether under two grades or as both a heap's and a pile's. The
+  // database gives each grade an id of its own.
+  spec in_all_heaps = unsorted.sum(heap => heap.kg.units)
+  spec in_all_piles = all_grades.sum(grade => grade.pile_kg.units)
+  claim if all_grades.all_distinct(grade => grade.id) {
+    result.grades.sum(line => line.in_heaps_kg.units) + result.unestimated_kg.units <= in_all_heaps
+      and result.copper.in_heaps_kg.units
+          + result.aluminum.in_heaps_kg.units
+          + result.unestimated_kg.units
+        <= in_all_heaps
+  }
+
+  claim result.copper.in_piles_kg.units + result.aluminum.in_piles_kg.units <= in_all_piles
+
   var in_heaps = Map<Id<Grades>, Kg>(), by_heap = List<HeapStock>(), unestimated_kg: Kg = 0
-  for heap in unsorted {
+  for at, heap in unsorted {
+    invariant every id: Id<Grades> {
+      (in_heaps.get(id) else 0).units
+        == unsorted[..at].sum(done => grams_of_grade(id, done, samples))
+    }
+
+    invariant by_heap.size == at
+      and every i, line in by_heap { describes(line, unsorted[i], samples) }
+
     var line = HeapStock {
       heap_id: heap.id,
       name: heap.name,
@@ -57,7 +128,7 @@ fn count(all_grades: [Grade], unsorted: [Heap], samples: Map<Id<Kinds>, Sample>)
 
     if samples.get(heap.kind_id) is some(known) {
       hidden = known.hidden_in(heap.kg)
-      for each in hidden { in_heaps.get_or_insert(each.grade_id, 0) += each.kg }
+      add_by_grade(edit in_heaps, hidden)
       line.copper_kg = weight_of(:copper, hidden)
       line.aluminum_kg = weight_of(:aluminum, hidden)
     } else {
@@ -75,6 +146,11 @@ fn count(all_grades: [Grade], unsorted: [Heap], samples: Map<Id<Kinds>, Sample>)
     in_heaps_kg: in_heaps.get(grade.id) else 0,
   })
 
+  proof estimates_fit(all_grades, unsorted, samples)
+  prove by_grade.sum(line => line.in_heaps_kg.units)
+    == all_grades.sum(grade => unsorted.sum(heap => grams_of_grade(grade.id, heap, samples)))
+  prove every line in by_grade { line.in_heaps_kg >= 0 }
+  proof two_metals_fit(by_grade)
   Stock {
     copper: total_of(:copper, by_grade),
     aluminum: total_of(:aluminum, by_grade),
@@ -84,11 +160,25 @@ fn count(all_grades: [Grade], unsorted: [Heap], samples: Map<Id<Kinds>, Sample>)
   }
 }
 
+fn add_by_grade(edit totals: Map<Id<Grades>, Kg>, hidden: [Hidden]) {
+  claim every id: Id<Grades> {
+    (totals.get(id) else 0).units
+      == ((old totals).get(id) else 0).units
+        + hidden.sum(each => if each.grade_id == id { each.kg.units } else { 0 })
+  }
+
+  for each in hidden { totals.get_or_insert(each.grade_id, 0) += each.kg }
+}
+
 fn weight_of(metal: Metal, hidden: [Hidden]) -> Kg {
+  claim result.units == hidden.sum(each => if each.metal == metal { each.kg.units } else { 0 })
+
   hidden.filter(each => each.metal == metal).sum(each => each.kg)
 }
 
 fn total_of(metal: Metal, by_grade: [GradeStock]) -> MetalStock {
+  claim adds_up(result, metal, by_grade)
+
   lines = by_grade.filter(line => line.metal == metal)
   MetalStock {
     in_piles_kg: lines.sum(line => line.in_pile_kg),

@@ -24,6 +24,22 @@ test "a heap has no estimate until its kind has been sorted" {
   })
 }
 
+test "a metal's total takes in each of its grades, and each heap's estimate is rounded down" {
+  with_server(() => {
+    yard = scene.open_yard(kg: "4")
+    bright = scene.add_grade("Bright", "copper", "9")
+    _ = scene.buy(owner(), scene.add_heap("Bay 2", yard.motors), kg: "1")
+    piles = scene.outputs([(yard.copper, "2"), (bright, "0.5")])
+    _ = owner().post("/jobs", body("'heap_id':1,'hours':1,'input_kg':3,{piles},'waste_kg':0.5"))
+
+    reply = owner().get("/stock")
+    expect reply.json_at("heaps.0.copper_kg") == "0.832"  // 0.666 + 0.166
+    expect reply.json_at("grades.0.in_heaps_kg") == "1.332"
+    expect reply.json_at("grades.3.in_heaps_kg") == "0.332"
+    expect reply.json_at("copper") == body("'in_piles_kg':2.500,'in_heaps_kg':1.664")
+  })
+}
+
 fn all_copper() -> Kg {
   copper = json.decode<MetalStock>(owner().get("/stock").json_at("copper"))
   copper.in_piles_kg + copper.in_heaps_kg
