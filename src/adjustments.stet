@@ -44,6 +44,9 @@ data NewAdjustment is Json {
 }
 
 fn add_adjustment(owner: Owner, edit tx: Tx, new: NewAdjustment) -> Created<Adjustment> {
+  // Its weight goes to a heap or to a pile, and never to both.
+  claim heaps.change_weight never called or grades.change_pile never called
+
   match (new.heap_id, new.grade_id) {
     (some(heap_id), none) => heaps.change_weight(edit tx, heap_id, new.change_kg)
     (none, some(grade_id)) => grades.change_pile(edit tx, grade_id, new.change_kg)

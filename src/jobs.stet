@@ -68,6 +68,29 @@ data NewJob is Json {
 }
 
 fn add_job(hand: Hand, edit tx: Tx, new: NewJob) -> Created<Job> {
+  // The input leaves its heap before any metal reaches a pile, and weighs at least as much.
+  claim before heaps.change_weight(_, heap_id, change) {
+    heap_id == new.heap_id and change == -new.input_kg
+  }
+
+  claim before grades.change_pile(_, _, _) {
+    heaps.change_weight returned _ and new.outputs.sum(output => output.kg) <= new.input_kg
+  }
+
+  // Each output goes to its own pile, once.
+  claim before grades.change_pile(_, grade_id, change) {
+    new.outputs.get(grades.change_pile.calls.size) is some(output)
+      and output.grade_id == grade_id
+      and output.kg == change
+  }
+
+  claim if succeeds {
+    heaps.change_weight.calls.size == 1
+      and grades.change_pile.calls.size == new.outputs.size
+      and grades.change_pile never failed
+      and heaps.change_weight never failed
+  }
+
   grade_ids = Set.of(new.outputs.map(output => output.grade_id))
   error.check(grade_ids.size == new.outputs.size, "list each grade once", code: "repeated_grade")
   error.check(
@@ -109,13 +132,42 @@ fn save(edit tx: Tx, hand: Hand, new: NewJob, balanced: Balanced) -> Id<Jobs> {
 }
 
 fn void_job(owner: Owner, edit tx: Tx, id: Id<Jobs>) -> Job {
+  // Only a job that still stands is undone.
+  claim before undo(_, job) {
+    last find(_, id) returned found and identical(found, job) and job.voided_at is none
+  }
+
+  claim if succeeds { undo.calls.size == 1 and undo never failed }
+
   rows = access.jobs_to_void(owner)
   job = find(edit tx, id)
   voiding.refuse_twice(job.voided_at)
-  heaps.change_weight(edit tx, job.heap_id, job.input_kg)
-  for output in job.outputs.value { grades.change_pile(edit tx, output.grade_id, -output.kg) }
+  undo(edit tx, job)
 
   by = access.account_id(owner.id)
   tx.must_change("update {rows} set voided_by = {by}, voided_at = now() where id = {id}")
   find(edit tx, id)
+}
+
+fn undo(edit tx: Tx, job: Job) {
+  // The scrap can't go back on its heap while any of its metal stays in a pile.
+  claim before heaps.change_weight(_, heap_id, change) {
+    heap_id == job.heap_id and change == job.input_kg
+  }
+
+  claim before grades.change_pile(_, grade_id, change) {
+    job.outputs.value.get(grades.change_pile.calls.size) is some(output)
+      and output.grade_id == grade_id
+      and output.kg == -change
+  }
+
+  claim if succeeds {
+    heaps.change_weight.calls.size == 1
+      and grades.change_pile.calls.size == job.outputs.value.size
+      and grades.change_pile never failed
+      and heaps.change_weight never failed
+  }
+
+  heaps.change_weight(edit tx, job.heap_id, job.input_kg)
+  for output in job.outputs.value { grades.change_pile(edit tx, output.grade_id, -output.kg) }
 }

@@ -27,6 +27,29 @@ import ./stock
 import ./warnings
 import ./yields
 
+// A function that's in both of these lists could count metal twice, so each has claims that it
+// doesn't. Give a new one the same.
+claim never uses heaps.change_weight except [
+  jobs.add_job,
+  jobs.undo,
+  purchases.add_purchase,
+  purchases.void_purchase,
+  adjustments.add_adjustment,
+]
+
+claim never uses grades.change_pile except [
+  jobs.add_job,
+  jobs.undo,
+  deliveries.add_delivery,
+  deliveries.void_delivery,
+  adjustments.add_adjustment,
+]
+
+// These leave no way around those lists.
+claim never uses jobs.undo except [jobs.void_job]
+claim never uses access.heaps_to_reweigh except [heaps.change_weight]
+claim never uses access.piles_to_reweigh except [grades.change_pile]
+
 fn add_routes(edit router: http.Router<Text>) {
   accounts.add_routes(edit router)
   grades.add_routes(edit router)
