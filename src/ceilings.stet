@@ -25,6 +25,17 @@ data Ceiling {
 Ceiling is Json { writes_null = true }
 
 fn ceiling_of(edit tx: Tx, kind: Kind, costs: Rates) -> Ceiling {
+  // A kind's ceiling comes from its own jobs and its own unsorted price, and there's one whenever
+  // it has jobs.
+  claim before yields.sample_of(_, kind_id) { kind_id == kind.id }
+  claim if succeeds {
+    result.kind_id == kind.id and last yields.sample_of returned found and match found {
+      some(tried) =>
+        result.ceiling_per_kg == worth.ceiling(tried, kind.unsorted_price_per_kg, costs)
+      none => result.ceiling_per_kg is none
+    }
+  }
+
   tried = yields.sample_of(edit tx, kind.id)
     else return Ceiling { kind_id: kind.id, name: kind.name }
   Ceiling {

@@ -45,6 +45,9 @@ fn list_purchases(clerk: Clerk, filter: Filter, paging: Paging) -> Page<Purchase
 
 // Rounds to the nearest cent, and a tie goes to the seller.
 fn amount_due(kg: Load, price: Price) -> Money {
+  spec exact = kg.units * price.units  // in ten-millionths, of which a cent is 100,000
+  claim -50_000 < result.units * 100_000 - exact <= 50_000
+
   Money.units(kg.units.mul_div(price.units, 100_000, :half_up) else panic("a load's price fits"))
 }
 

@@ -90,6 +90,14 @@ pub data Appraisal is Json {
 
 type Rounding = down | up
 
+spec fn is_rounded_down(shown: Money, exact: Int, cent: Int) -> Bool {
+  shown.units * cent <= exact < (shown.units + 1) * cent
+}
+
+spec fn is_rounded_up(shown: Money, exact: Int, cent: Int) -> Bool {
+  (shown.units - 1) * cent < exact <= shown.units * cent
+}
+
 // Returns a heap's share of one of the sample's sums.
 fn in_cents(sum: i128, tried: Sample, heap: Held, rounding: Rounding) -> Money {
   require sum >= 0
@@ -116,6 +124,16 @@ pub fn appraise(heap: Held, tried: Sample, unsorted_price: Price, costs: Rates) 
   spec exact_profit = (gain_on_sample - costs_on_sample) * heap.units
   spec cent = tried.input.units * 100_000
   claim result.profit.units * cent <= exact_profit < (result.profit.units + 4) * cent
+
+  // Each figure is the heap's share of the sample's, rounded to the side that's safe for the yard.
+  claim is_rounded_down(result.sorted_value, metal_value(tried) * heap.units, cent)
+  claim is_rounded_up(
+    result.unsorted_value,
+    tried.input.units * unsorted_price.units * heap.units,
+    cent,
+  )
+  claim is_rounded_up(result.labor_cost, labor_cost(tried, costs) * heap.units, cent)
+  claim is_rounded_up(result.disposal_cost, disposal_cost(tried, costs) * heap.units, cent)
 
   sums = add_up(tried, unsorted_price, costs)
   sorted_value = in_cents(sums.metal, tried, heap, :down)

@@ -50,8 +50,24 @@ pub fn sample_of(edit tx: Tx, kind_id: Id<Kinds>) -> Sample? {
 
 // Returns a sample for each of these heaps' kinds that has one.
 pub fn samples_for(edit tx: Tx, unsorted: [Heap]) -> Map<Id<Kinds>, Sample> {
+  // No kind is passed over, or given another's sample.
+  claim if succeeds {
+    every heap in unsorted {
+      any sample_of(_, kind_id) returned found {
+        kind_id == heap.kind_id and found == result.get(kind_id)
+      }
+    }
+  }
+
   var samples = Map<Id<Kinds>, Sample>()
-  for kind_id in Set.of(unsorted.map(heap => heap.kind_id)) {
+  kind_ids = Set.of(unsorted.map(heap => heap.kind_id))
+  for kind_id in kind_ids {
+    invariant every done, _ in samples { not _rest.has(done) }
+    invariant every done in kind_ids {
+      _rest.has(done)
+        or any sample_of(_, asked) returned found { asked == done and found == samples.get(done) }
+    }
+
     if sample_of(edit tx, kind_id) is some(found) { samples[kind_id] = found }
   }
 
