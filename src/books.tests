@@ -1,206 +1,274 @@
-// Runs generated work on the server and on a plain model, and compares every report after each
-// step. The model keeps only a list of what happened, and shares no code with the server.
+// Runs work on the server and on the plain model, and compares every report after each step, in
+// full and to the last digit.
 import keys
 import server/scenarios { Reply }
+import ./model { Action, Job, Model, Rates, days, heap_kinds, metals, picked }
 import ./scene { body, owner, with_server }
 
 with scenarios
 with Keys, KeyChecks = scene.test_keys()
 
-// Heaps 1 and 2 are of kind 1, and heap 3 of kind 2. Grade 1 is copper, and grade 2 aluminum.
-type HeapId = Int where 1 <= it <= 3
-type GradeId = Int where 1 <= it <= 2
-type Few = Int where 1 <= it <= 9
+// ## Writing the model's numbers as JSON
 
-// Weights are in whole kilograms here, and prices and hours are whole too.
-data Job { heap: HeapId, copper: Few, aluminum: Few, waste: Few, lost: Bool, hours: Few }
-data Sale { grade: GradeId, kg: Int, delivered: Int = 0, is_canceled: Bool = false }
-
-type Action =
-  | buy(HeapId, Few)
-  | sort(Job)
-  | void_job(Few)
-  | promise(GradeId, Few)
-  | deliver(Few, Few)
-  | cancel(Few)
-  | reprice(GradeId, Few)
-
-type Actions = List<Action> where it.size <= 16
-
-const wage = 3
-const disposal_fee = 1
-const margin_percent = 15
-const unsorted_price = 1
-
-data Model {
-  bought: List<(Int, Int)> = [],
-  jobs: List<(Job, Bool)> = [],  // Each with whether it still stands.
-  sales: List<Sale> = [],
-  prices: List<Int> = [8, 2],
+fn decimal(count: Int, places: Int) -> Text {
+  one = 10.pow(places)
+  "{if count < 0 { "-" } else { "" }}{count.abs() / one}.{(count.abs() % one).zero_pad(places)}"
 }
 
-fn kind_of(heap: Int) -> Int {
-  if heap == 3 { 2 } else { 1 }
+fn kg(grams: Int) -> Text { decimal(grams, 3) }
+fn per_kg(price: Int) -> Text { decimal(price, 4) }
+fn two_places(count: Int) -> Text { decimal(count, 2) }
+fn nearest(amount: Int, divisor: Int) -> Int { (2 * amount + divisor) / (2 * divisor) }
+fn object(fields: [Text]) -> Text { body(fields.join(",")) }
+fn list(items: [Text]) -> Text { "[{items.join(",")}]" }
+
+// The ids of the grades, and also of the heaps.
+const ids: List<Int> = [1, 2, 3, 4, 5]
+
+// ## Requests
+
+fn set_up(books: Model) {
+  for at, metal in metals {
+    _ = scene.add_grade("Grade {at + 1}", metal, per_kg(books.grade_prices[at]))
+  }
+
+  for at, price in books.kind_prices {
+    kind = body("'name':'Kind {at + 1}','unsorted_price_per_kg':{per_kg(price)}")
+    _ = scene.created(owner().post("/kinds", kind))
+  }
+
+  for at, kind in heap_kinds { _ = scene.add_heap("Bay {at + 1}", kind) }
+
+  expect send(books, :set_rates(books.rates)).status() == 200
 }
 
-fn Job.input(self) -> Int { @copper + @aluminum + @waste + Int(@lost) }
-
-fn Job.output(self, grade: Int) -> Int {
-  if grade == 1 { @copper } else { @aluminum }
+fn send(books: Model, action: Action) -> Reply {
+  match action {
+    :buy(heap, grams, price) => scene.buy(owner(), heap, kg(grams), per_kg(price))
+    :sort(job) => owner().post("/jobs", body("""
+      'heap_id':{job.heap},'hours':{two_places(job.hours)},'input_kg':{kg(job.input())},
+      {outputs_of(job)},'waste_kg':{kg(job.waste)},
+      'difference_kg':{kg(job.difference)},'difference_reason':'scales'
+      """))
+    :promise(grade, grams, day) => scene.promise(grade, kg(grams), days[day])
+    :deliver(pick, grams) => scene.deliver(picked(pick, books.sales.size), kg(grams))
+    :cancel(pick) => owner().post("/sales/{picked(pick, books.sales.size)}/cancel", "")
+    :void_purchase(pick) => void("purchases", picked(pick, books.purchases.size))
+    :void_job(pick) => void("jobs", picked(pick, books.jobs.size))
+    :void_delivery(pick) => void("deliveries", picked(pick, books.deliveries.size))
+    :adjust_heap(heap, change) => scene.adjust("'heap_id':{heap}", kg(change))
+    :adjust_pile(grade, change) => scene.adjust("'grade_id':{grade}", kg(change))
+    :price_grade(grade, price) =>
+      owner().patch("/grades/{grade}", body("'price_per_kg':{per_kg(price)}"))
+    :price_kind(kind, price) =>
+      owner().patch("/kinds/{kind}", body("'unsorted_price_per_kg':{per_kg(price)}"))
+    :set_rates(rates) => owner().put("/rates", body("""
+      'labor_per_hour':{two_places(rates.wage)},'disposal_per_kg':{per_kg(rates.disposal)},
+      'margin_percent':{two_places(rates.margin)}
+      """))
+  }
 }
 
-fn Model.standing(self) -> List<Job> { @jobs.filter(each => each.1).map(each => each.0) }
-
-fn Model.jobs_of(self, kind: Int) -> List<Job> {
-  @standing().filter(job => kind_of(job.heap) == kind)
+fn outputs_of(job: Job) -> Text {
+  yielded = ids.filter(grade => job.outputs[grade - 1] > 0)
+  weights = yielded.map(grade => body("'grade_id':{grade},'kg':{kg(job.outputs[grade - 1])}"))
+  "'outputs':{list(weights)}"
 }
 
-fn Sale.owed(self) -> Int {
-  if @is_canceled { 0 } else { @kg - @delivered }
+fn void(records: Str, id: Int) -> Reply { owner().post("/{records}/{id}/void", "") }
+
+// ## What each report should say
+
+fn grades_of(metal: Str) -> List<Int> { ids.filter(grade => metals[grade - 1] == metal) }
+fn filled_heaps(books: Model) -> List<Int> { ids.filter(heap => books.heap(heap) > 0) }
+
+fn unknown_heaps(books: Model) -> List<Int> {
+  filled_heaps(books).filter(heap => books.latest(heap_kinds[heap - 1]).is_empty())
 }
 
-fn Model.heap(self, heap: Int) -> Int {
-  @bought.filter(each => each.0 == heap).sum(each => each.1)
-    - @standing().filter(job => job.heap == heap).sum(job => job.input())
+fn unestimated(books: Model) -> Text {
+  "'unestimated_kg':{kg(unknown_heaps(books).sum(heap => books.heap(heap)))}"
 }
 
-fn Model.pile(self, grade: Int) -> Int {
-  @standing().sum(job => job.output(grade))
-    - @sales.filter(sale => sale.grade == grade).sum(sale => sale.delivered)
-}
-
-fn Model.hidden_grams(self, grade: Int) -> Int {
-  [1, 2, 3].sum(heap => {
-    jobs = @jobs_of(kind_of(heap))
-    if jobs.is_empty() { return 0 }
-    1000 * @heap(heap) * jobs.sum(job => job.output(grade)) / jobs.sum(job => job.input())
-  })
-}
-
-fn Model.net_value(self, jobs: [Job]) -> Int {
-  jobs.sum(
-    job => job.copper * @prices[0]
-      + job.aluminum * @prices[1]
-      - job.hours * wage
-      - job.waste * disposal_fee
+fn heap_line(books: Model, heap: Int) -> Text {
+  body(
+    "'id':{heap},'name':'Bay {heap}','kind_id':{heap_kinds[heap - 1]},'kg':{kg(books.heap(heap))}"
   )
 }
 
-// Applies an action to the model alone. Returns false if it names a record that can't be used.
-fn Model.apply(edit self, action: Action) -> Bool {
-  match action {
-    :buy(heap, tens) => @bought.push((heap, 10 * tens))
-    :sort(job) => @jobs.push((job, true))
-    :void_job(id) => {
-      if id > @jobs.size or not @jobs[id - 1].1 { return false }
-      @jobs[id - 1].1 = false
-    }
-    :promise(grade, n) => @sales.push(Sale { grade, kg: 5 * n })
-    :deliver(id, kg) => {
-      if id > @sales.size or kg > @sales[id - 1].owed() { return false }
-      @sales[id - 1].delivered += kg
-    }
-    :cancel(id) => {
-      if id > @sales.size or @sales[id - 1].owed() == 0 { return false }
-      @sales[id - 1].is_canceled = true
-    }
-    :reprice(grade, price) => @prices[grade - 1] = price
+fn metal_total(books: Model, metal: Str) -> Text {
+  in_piles = grades_of(metal).sum(grade => books.pile(grade))
+  in_heaps = grades_of(metal).sum(grade => books.in_heaps(grade))
+  "'{metal}':{body("'in_piles_kg':{kg(in_piles)},'in_heaps_kg':{kg(in_heaps)}")}"
+}
+
+fn metal_in_heap(books: Model, metal: Str, heap: Int) -> Text {
+  estimates = grades_of(metal).filter_map(grade => books.hidden(heap, grade))
+  "'{metal}_kg':{if estimates.is_empty() { "null" } else { kg(estimates.sum()) }}"
+}
+
+fn grade_weights(books: Model, grade: Int) -> Text {
+  "'in_pile_kg':{kg(books.pile(grade))},'in_heaps_kg':{kg(books.in_heaps(grade))}"
+}
+
+fn stock(books: Model) -> Text {
+  by_grade = ids.map(grade => object([
+    "'grade_id':{grade},'name':'Grade {grade}','metal':'{metals[grade - 1]}'",
+    grade_weights(books, grade),
+  ]))
+  by_heap = filled_heaps(books).map(heap => object([
+    "'heap_id':{heap},'name':'Bay {heap}','kg':{kg(books.heap(heap))}",
+    metal_in_heap(books, "copper", heap),
+    metal_in_heap(books, "aluminum", heap),
+  ]))
+  object([
+    metal_total(books, "copper"),
+    metal_total(books, "aluminum"),
+    unestimated(books),
+    "'grades':{list(by_grade)},'heaps':{list(by_heap)}",
+  ])
+}
+
+fn warning(books: Model, grade: Int) -> Text? {
+  sale = try books.first_at_risk(grade)
+  promised = books.queue(grade).sum(each => books.owed(each))
+  at_risk =
+    "'sale_id':{sale.id},'grade_id':{grade},'due_on':'{days[sale.day]}','kg':{kg(books.owed(sale))}"
+  object([
+    "'grade_id':{grade},'name':'Grade {grade}','promised_kg':{kg(promised)}",
+    grade_weights(books, grade),
+    "'short_kg':{kg(promised - books.pile(grade) - books.in_heaps(grade))}",
+    "'first_at_risk':{body(at_risk)}",
+  ])
+}
+
+fn warnings(books: Model) -> Text {
+  object(["'items':{list(ids.filter_map(grade => warning(books, grade)))}", unestimated(books)])
+}
+
+fn ceilings(books: Model) -> Text {
+  list([1, 2, 3].map(kind => object([
+    "'kind_id':{kind},'name':'Kind {kind}'",
+    "'ceiling_per_kg':{books.ceiling(kind).map(price => per_kg(price)) else "null"}",
+    "'jobs':{books.latest(kind).size}",
+    "'sorted_kg':{kg(books.latest(kind).sum(job => job.input()))}",
+  ])))
+}
+
+fn advice(books: Model) -> Text {
+  var sort = List<Text>(), leave = List<Text>()
+  appraised =
+    filled_heaps(books).filter_map(heap => books.appraisal(heap).map(worth => (heap, worth)))
+  for (heap, worth) in appraised.sorted_by(((heap, worth)) => (-worth.profit(), heap)) {
+    line = object([
+      "'heap_id':{heap},'name':'Bay {heap}','kg':{kg(books.heap(heap))}",
+      "'is_recommended':{worth.profit() > 0},'sorted_value':{two_places(worth.sorted)}",
+      "'unsorted_value':{two_places(worth.unsorted)}",
+      "'gain':{two_places(worth.sorted - worth.unsorted)},'labor_cost':{two_places(worth.labor)}",
+      "'disposal_cost':{two_places(worth.disposal)},'profit':{two_places(worth.profit())}",
+    ])
+    if worth.profit() > 0 { sort.push(line) } else { leave.push(line) }
   }
 
-  [1, 2, 3].all(heap => @heap(heap) >= 0) and [1, 2].all(grade => @pile(grade) >= 0)
+  unknown = unknown_heaps(books).map(heap => heap_line(books, heap))
+  body("'sort':{list(sort)},'leave':{list(leave)},'unknown':{list(unknown)}")
 }
 
-fn send(action: Action) -> Reply {
-  match action {
-    :buy(heap, tens) => scene.buy(owner(), heap, kg: "{10 * tens}")
-    :sort(job) => owner().post("/jobs", body("""
-      'heap_id':{job.heap},'hours':{job.hours},'input_kg':{job.input()},'waste_kg':{job.waste},
-      {scene.outputs([(1, "{job.copper}"), (2, "{job.aluminum}")])},
-      'difference_kg':{Int(job.lost)},'difference_reason':'dust'
-      """))
-    :void_job(id) => owner().post("/jobs/{id}/void", "")
-    :promise(grade, n) => scene.promise(grade, kg: "{5 * n}")
-    :deliver(id, kg) => scene.deliver(id, "{kg}")
-    :cancel(id) => owner().post("/sales/{id}/cancel", "")
-    :reprice(grade, price) => owner().patch("/grades/{grade}", body("'price_per_kg':{price}"))
-  }
-}
-
-// Reads a decimal as a count of its last place.
-fn digits(number: Str) -> Int? { number.replace(".", "").to_int() }
-
-// Returns one field of each item of a list in the reply.
-fn column(reply: Reply, list: Str, field: Str) -> List<Int?> {
-  List.filled_by(reply.int_at("{list}.size"), at => digits(reply.json_at("{list}.{at}.{field}")))
-}
-
-fn compare_weights(model: Model) {
-  expect column(owner().get("/heaps"), "items", "kg")
-    == [1, 2, 3].map(heap => some(1000 * model.heap(heap)))
-  stock = owner().get("/stock")
-  var shortages = List<Int?>()
-  for grade, metal in ["", "copper", "aluminum"] {
-    if grade == 0 { continue }
-    (pile, hidden) = (1000 * model.pile(grade), model.hidden_grams(grade))
-    expect digits(stock.json_at("{metal}.in_piles_kg")) == pile
-    expect digits(stock.json_at("{metal}.in_heaps_kg")) == hidden
-
-    promised = 1000 * model.sales.filter(sale => sale.grade == grade).sum(sale => sale.owed())
-    if promised > pile + hidden { shortages.push(promised - pile - hidden) }
-  }
-
-  expect column(owner().get("/warnings"), "items", "short_kg") == shortages
-}
-
-fn compare_money(model: Model) {
-  ceilings = [1, 2].map(kind => {
-    jobs = model.jobs_of(kind)
-    if jobs.is_empty() { return none }
-    input = jobs.sum(job => job.input())
-    some(max(model.net_value(jobs), input * unsorted_price) * (100 - margin_percent) * 100 / input)
+fn learned(jobs: [Job]) -> Text {
+  input = jobs.sum(job => job.input())
+  if input == 0 { return "null" }
+  by_grade = ids.filter_map(grade => {
+    grams = jobs.sum(job => job.outputs[grade - 1])
+    if grams == 0 { return none }
+    percent = two_places(nearest(10_000 * grams, input))
+    some(body("'grade_id':{grade},'metal':'{metals[grade - 1]}','percent':{percent}"))
   })
 
-  expect column(owner().get("/ceilings"), "items", "ceiling_per_kg") == ceilings
+  object([
+    "'jobs':{jobs.size},'input_kg':{kg(input)}",
+    "'hours_per_tonne':{two_places(nearest(1_000_000 * jobs.sum(job => job.hours), input))}",
+    "'waste_percent':{two_places(nearest(10_000 * jobs.sum(job => job.waste), input))}",
+    "'grades':{list(by_grade)}",
+  ])
+}
 
-  advice = owner().get("/advice")
-  for heap in 1..=3 {
-    jobs = model.jobs_of(kind_of(heap))
-    input = jobs.sum(job => job.input())
-    profit_times_input = 100 * model.heap(heap) * (model.net_value(jobs) - input * unsorted_price)
-    is_recommended = column(advice, "sort", "heap_id").has(heap)
-    if profit_times_input <= 0 {
-      expect not is_recommended
-    } else if profit_times_input >= 4 * input {
-      expect is_recommended
+fn sales(books: Model) -> Text {
+  list(books.sales.reversed().map(sale => {
+    status = if sale.is_canceled {
+      "canceled"
+    } else if books.owed(sale) == 0 {
+      "delivered"
+    } else {
+      "open"
+    }
+
+    object([
+      "'id':{sale.id},'grade_id':{sale.grade},'buyer':'Mill','kg':{kg(sale.grams)}",
+      "'due_on':'{days[sale.day]}','delivered_kg':{kg(books.delivered(sale))},'status':'{status}'",
+    ])
+  }))
+}
+
+// ## Comparing
+
+// Takes one step on both, and returns its status.
+fn step(edit books: Model, action: Action) -> Int {
+  reply = send(books, action)
+  status = books.apply(action)
+  expect reply.status() == status
+
+  if action is :buy(heap, grams, price) {
+    expect reply.json_at("paid") == two_places(nearest(grams * price, 100_000))
+    ceiling = books.ceiling(heap_kinds[heap - 1])
+    expect reply.contains("ceiling_per_kg") == (ceiling is not none)
+    if ceiling is some(most) { expect reply.json_at("ceiling_per_kg") == per_kg(most) }
+    expect reply.json_at("is_over_ceiling") == "{ceiling is some(most) and price > most}"
+  }
+
+  if action is :promise(grade, _, _) {
+    expect reply.json_at("warning") == (warning(books, grade) else "null")
+  }
+
+  expect owner().get("/heaps").json_at("items") == list(ids.map(heap => heap_line(books, heap)))
+  expect owner().get("/sales").json_at("items") == sales(books)
+  expect owner().get("/stock").body == stock(books)
+  expect owner().get("/warnings").body == warnings(books)
+  expect owner().get("/ceilings").json_at("items") == ceilings(books)
+  expect owner().get("/advice").body == advice(books)
+  if action is :sort(_) | :void_job(_) {
+    for kind in 1..=3 {
+      expect owner().get("/kinds/{kind}/yield").json_at("learned") == learned(books.latest(kind))
     }
   }
+
+  status
 }
+
+type Actions = List<Action> where it.size <= 16
+
+const first_job = Job {
+  heap: 1,
+  outputs: [5000, 3001, 777, 0, 10],
+  waste: 2000,
+  difference: -7,
+  hours: 45,
+}
+
+// These give the generated actions something to work on from the start.
+const opening: List<Action> = [
+  :buy(1, 40_500, 4500),
+  :buy(2, 30_001, 12_345),
+  :sort(first_job),
+  :promise(1, 15_250, 1),
+  :deliver(0, 1001),
+]
 
 test "the books and the reports agree with a plain model" (actions: Actions) {
   set_time_limit(5m)
   with_server(() => {
-    _ = scene.add_grade("Copper", "copper", "8")
-    _ = scene.add_grade("Aluminum", "aluminum", "2")
-    for name in ["Motors", "Cable"] {
-      _ = owner().post("/kinds", body("'name':'{name}','unsorted_price_per_kg':{unsorted_price}"))
-    }
-
-    for heap in 1..=3 { _ = scene.add_heap("Bay {heap}", kind_of(heap)) }
-    scene.set_rates("{wage}", "{disposal_fee}", "{margin_percent}")
-
-    // These give the generated actions something to work on from the start.
-    job = Job { heap: 1, copper: 5, aluminum: 3, waste: 2, lost: false, hours: 4 }
-    opening: List<Action> = [:buy(1, 4), :buy(3, 3), :sort(job), :promise(1, 3)]
-    var model = Model {}
-    for action in opening + actions {
-      var next = copy model
-      is_allowed = next.apply(action)
-      status = send(action).status()
-      expect if is_allowed { status is 200 | 201 } else { status is 404 | 409 }
-      if is_allowed { model = next }
-
-      compare_weights(model)
-      compare_money(model)
-    }
+    var books = Model {}
+    set_up(books)
+    for action in opening { expect step(edit books, action) == 201 }
+    for action in actions { _ = step(edit books, action) }
   })
 }

@@ -1,0 +1,227 @@
+// A plain model of the yard's books, written from NOTES.md. It keeps only the records, works out
+// all else from them whenever it's asked, and shares no code with the server.
+//
+// Each number is a count of its last place: grams, cents, hundredths of an hour or of a percent,
+// and ten-thousandths for the price of a kilogram.
+
+// Grades, kinds and heaps are numbered from 1. No heap has the same number as its kind.
+pub const metals: List<Text> = ["copper", "aluminum", "copper", "other", "aluminum"]
+pub const heap_kinds: List<Int> = [2, 1, 2, 3, 1]
+pub const days: List<Text> = ["2026-12-31", "2027-04-01", "2027-04-02", "9999-12-31"]
+
+pub type GradeId = Int where 1 <= it <= 5
+pub type KindId = Int where 1 <= it <= 3
+pub type HeapId = Int where 1 <= it <= 5
+pub type Day = Int where 0 <= it <= 3
+pub type Grams = Int where 1 <= it <= 200_000
+pub type Change = Int where -200_000 <= it <= 200_000
+pub type Price = Int where 0 <= it <= 100_000
+pub type Part = Int where 0 <= it <= 5000
+
+// Picks one of the records so far, or the one that doesn't exist yet.
+pub type Pick = Int where 0 <= it <= 99
+
+pub data Rates { wage: Part, disposal: Part, margin: Part }
+
+pub data Job {
+  heap: HeapId,
+  outputs: [Part; 5],  // By grade, with 0 for one that it didn't yield.
+  waste: Int where 500 <= it <= 5000,
+  difference: Int where -500 <= it <= 500,
+  hours: Int where 1 <= it <= 300,
+}
+
+pub fn Job.input(self) -> Int { @outputs.sum() + @waste + @difference }
+
+pub type Action =
+  | buy(HeapId, Grams, Price)
+  | sort(Job)
+  | promise(GradeId, Grams, Day)
+  | deliver(Pick, Grams)
+  | cancel(Pick)
+  | void_purchase(Pick)
+  | void_job(Pick)
+  | void_delivery(Pick)
+  | adjust_heap(HeapId, Change)
+  | adjust_pile(GradeId, Change)
+  | price_grade(GradeId, Price)
+  | price_kind(KindId, Price)
+  | set_rates(Rates)
+
+// `of` is the heap, the pile or the sale that the weight belongs to.
+pub data Entry { of: Int, grams: Int, stands: Bool = true }
+pub data Done { job: Job, stands: Bool = true }
+pub data Sale { id: Int, grade: Int, grams: Int, day: Day, is_canceled: Bool = false }
+
+pub data Model {
+  purchases: List<Entry> = [],
+  jobs: List<Done> = [],
+  sales: List<Sale> = [],
+  deliveries: List<Entry> = [],
+  heap_adjustments: List<Entry> = [],
+  pile_adjustments: List<Entry> = [],
+  grade_prices: List<Int> = [80_000, 15_500, 91_234, 2001, 9999],
+  kind_prices: List<Int> = [5000, 21_234, 0],
+  rates: Rates = Rates { wage: 1850, disposal: 1234, margin: 1250 },
+}
+
+// ## Weights
+
+fn total(entries: [Entry], of: Int) -> Int {
+  entries.filter(entry => entry.stands and entry.of == of).sum(entry => entry.grams)
+}
+
+fn Model.standing(self) -> List<Job> { @jobs.filter(done => done.stands).map(done => done.job) }
+
+pub fn Model.delivered(self, sale: Sale) -> Int { total(@deliveries, sale.id) }
+
+pub fn Model.owed(self, sale: Sale) -> Int {
+  if sale.is_canceled { 0 } else { sale.grams - @delivered(sale) }
+}
+
+pub fn Model.heap(self, heap: Int) -> Int {
+  total(@purchases, heap) + total(@heap_adjustments, heap)
+    - @standing().filter(job => job.heap == heap).sum(job => job.input())
+}
+
+pub fn Model.pile(self, grade: Int) -> Int {
+  @standing().sum(job => job.outputs[grade - 1]) + total(@pile_adjustments, grade)
+    - @sales.filter(sale => sale.grade == grade).sum(sale => @delivered(sale))
+}
+
+// ## Estimates
+
+pub fn Model.jobs_of(self, kind: Int) -> List<Job> {
+  @standing().filter(job => heap_kinds[job.heap - 1] == kind)
+}
+
+pub fn Model.latest(self, kind: Int) -> List<Job> { copy @jobs_of(kind).last_items(20) }
+
+// Returns none if the heap's kind has never been sorted.
+pub fn Model.hidden(self, heap: Int, grade: Int) -> Int? {
+  jobs = @latest(heap_kinds[heap - 1])
+  if jobs.is_empty() { return none }
+  @heap(heap) * jobs.sum(job => job.outputs[grade - 1]) / jobs.sum(job => job.input())
+}
+
+pub fn Model.in_heaps(self, grade: Int) -> Int {
+  [1, 2, 3, 4, 5].sum(heap => @hidden(heap, grade) else 0)
+}
+
+// A grade's open sales, in the order that they're filled.
+pub fn Model.queue(self, grade: Int) -> List<Sale> {
+  [0, 1, 2, 3].flat_map(
+    day => @sales.filter(sale => sale.grade == grade and sale.day == day and @owed(sale) > 0)
+  )
+}
+
+pub fn Model.first_at_risk(self, grade: Int) -> Sale? {
+  var left = @pile(grade) + @in_heaps(grade)
+  for sale in @queue(grade) {
+    left -= @owed(sale)
+    if left < 0 { return sale }
+  }
+
+  none
+}
+
+// ## Money
+
+pub data Figures { sorted: Int, unsorted: Int, labor: Int, disposal: Int }
+
+pub fn Figures.profit(self) -> Int { @sorted - @unsorted - @labor - @disposal }
+
+// What a kind's latest jobs come to at today's prices, in ten-millionths.
+fn Model.figures(self, kind: Int) -> Figures {
+  jobs = @latest(kind)
+  Figures {
+    sorted: jobs.sum(job => [0, 1, 2, 3, 4].sum(at => job.outputs[at] * @grade_prices[at])),
+    unsorted: jobs.sum(job => job.input() * @kind_prices[kind - 1]),
+    labor: jobs.sum(job => job.hours * @rates.wage * 1000),
+    disposal: jobs.sum(job => job.waste * @rates.disposal),
+  }
+}
+
+pub fn Model.ceiling(self, kind: Int) -> Int? {
+  input = @latest(kind).sum(job => job.input())
+  if input == 0 { return none }
+  figures = @figures(kind)
+  brought_in = figures.unsorted + max(figures.profit(), 0)
+  brought_in * (10_000 - @rates.margin) / (10_000 * input)
+}
+
+// A heap's share of those, in cents.
+pub fn Model.appraisal(self, heap: Int) -> Figures? {
+  kind = heap_kinds[heap - 1]
+  cent = 100_000 * @latest(kind).sum(job => job.input())
+  if cent == 0 { return none }
+  (figures, grams) = (@figures(kind), @heap(heap))
+  Figures {
+    sorted: (figures.sorted * grams).floor_div(cent),
+    unsorted: (figures.unsorted * grams).ceil_div(cent),
+    labor: (figures.labor * grams).ceil_div(cent),
+    disposal: (figures.disposal * grams).ceil_div(cent),
+  }
+}
+
+// ## Changes
+
+pub fn picked(pick: Pick, records: Size) -> Int { pick % (records + 1) + 1 }
+
+// Returns the status that the server should answer with. A refusal changes nothing.
+pub fn Model.apply(edit self, action: Action) -> Int {
+  var next = copy self
+  status = next.record(action)
+  if status >= 400 { return status }
+  if [1, 2, 3, 4, 5].any(id => next.heap(id) < 0 or next.pile(id) < 0) { return 409 }
+  self = next
+  status
+}
+
+fn Model.record(edit self, action: Action) -> Int {
+  match action {
+    :buy(heap, grams, _) => add(edit @purchases, heap, grams)
+    :sort(job) => {
+      if job.input() < 1000 { return 400 }
+      if job.outputs.sum() > job.input() or job.waste > job.input() { return 422 }
+      @jobs.push(Done { job })
+      201
+    }
+    :promise(grade, grams, day) => {
+      @sales.push(Sale { id: @sales.size + 1, grade, grams, day })
+      201
+    }
+    :deliver(pick, grams) => {
+      sale = @sales.get(picked(pick, @sales.size) - 1) else return 404
+      if grams > @owed(sale) { 409 } else { add(edit @deliveries, sale.id, grams) }
+    }
+    :cancel(pick) => {
+      sale = @sales.get(picked(pick, @sales.size) - 1) else return 404
+      if @owed(sale) == 0 { return 409 }
+      @sales[sale.id - 1].is_canceled = true
+      200
+    }
+    :void_purchase(pick) => void(edit @purchases, pick)
+    :void_delivery(pick) => void(edit @deliveries, pick)
+    :void_job(pick) => {
+      edit done = @jobs.get(picked(pick, @jobs.size) - 1) else return 404
+      if replace(edit done.stands, false) { 200 } else { 409 }
+    }
+    :adjust_heap(heap, change) => add(edit @heap_adjustments, heap, change)
+    :adjust_pile(grade, change) => add(edit @pile_adjustments, grade, change)
+    :price_grade(grade, price) => { @grade_prices[grade - 1] = price; 200 }
+    :price_kind(kind, price) => { @kind_prices[kind - 1] = price; 200 }
+    :set_rates(rates) => { @rates = rates; 200 }
+  }
+}
+
+fn add(edit entries: List<Entry>, of: Int, grams: Int) -> Int {
+  if grams == 0 { return 400 }
+  entries.push(Entry { of, grams })
+  201
+}
+
+fn void(edit entries: List<Entry>, pick: Pick) -> Int {
+  edit entry = entries.get(picked(pick, entries.size) - 1) else return 404
+  if replace(edit entry.stands, false) { 200 } else { 409 }
+}
