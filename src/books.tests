@@ -1,8 +1,9 @@
 // Runs work on the server and on the plain model, and compares every report after each step, in
 // full and to the last digit.
 import keys
+import random
 import server/scenarios { Reply }
-import ./model { Action, Job, Model, Rates, days, heap_kinds, metals, picked }
+import ./model { Action, Grams, Job, Model, Part, Rates, days, heap_kinds, metals, picked }
 import ./scene { body, owner, with_server }
 
 with scenarios
@@ -270,5 +271,104 @@ test "the books and the reports agree with a plain model" (actions: Actions) {
     set_up(books)
     for action in opening { expect step(edit books, action) == 201 }
     for action in actions { _ = step(edit books, action) }
+  })
+}
+
+// ## A long season
+// A short list seldom gets to a kind's 21st job, or to a sale that's delivered to the gram.
+
+// Most of the work is on heaps 1 and 3, which share a kind.
+fn draw_job(edit rng: random.Rng) -> Job {
+  var outputs: [Part; 5] = [0; 5]
+  for edit grams in outputs {
+    if rng.chance(0.6) { grams = rng.between(1, 3000) }
+  }
+
+  Job {
+    heap: rng.choice([1, 1, 1, 3, 3, 3, 2, 4, 5]) else never,
+    outputs,
+    waste: rng.between(500, 5000),
+    difference: rng.between(-500, 500),
+    hours: rng.between(1, 120),
+  }
+}
+
+// Returns a weight that's exactly at the limit, a gram over it, or somewhere under it.
+fn draw_near(edit rng: random.Rng, limit: Int) -> Grams {
+  under = rng.between(0, limit)
+  (rng.choice([limit, limit + 1, under, under]) else never).clamp(1, 200_000)
+}
+
+fn draw(edit rng: random.Rng, books: Model) -> Action {
+  (id, pick) = (rng.between(1, 5), rng.below(100))
+  match rng.below(40) {
+    0..=5 => :buy(id, rng.between(1, 150_000), rng.below(30_000))
+    6..=18 => :sort(draw_job(edit rng))
+    19..=22 => :promise(id, rng.between(1, 40_000), rng.below(4))
+    23..=27 => {
+      sale = books.sales.get(picked(pick, books.sales.size) - 1) else return :deliver(pick, 1)
+      :deliver(pick, draw_near(edit rng, min(books.owed(sale), books.pile(sale.grade))))
+    }
+    28 => :cancel(pick)
+    29 | 30 => :void_purchase(pick)
+    31 | 32 => :void_job(pick)
+    33 => :void_delivery(pick)
+    34 => :adjust_heap(id, -draw_near(edit rng, books.heap(id)))
+    35 => :adjust_pile(id, -draw_near(edit rng, books.pile(id)))
+    36 => if pick < 50 {
+      :adjust_heap(id, rng.below(50_000))
+    } else {
+      :adjust_pile(id, rng.below(9000))
+    }
+    37 => :price_grade(id, rng.below(100_000))
+    38 => :price_kind(rng.between(1, 3), rng.below(20_000))
+    else => :set_rates(Rates {
+      wage: rng.below(3000),
+      disposal: rng.below(5000),
+      margin: rng.below(5000),
+    })
+  }
+}
+
+// Each season has to meet all of these, so that a change to the draws can't quietly drop one.
+fn situations(books: Model, action: Action) -> List<(Text, Bool)> {
+  profits = filled_heaps(books).filter_map(heap => books.appraisal(heap)?.profit())
+  is_between = ids.any(grade => {
+    queue = books.queue(grade)
+    books.first_at_risk(grade) is some(sale) and queue.first() != sale and queue.last() != sale
+  })
+
+  has_forgotten = books.jobs_of(2).size > 20
+  [
+    ("a voided purchase", action is :void_purchase(_)),
+    ("a voided delivery", action is :void_delivery(_)),
+    ("a canceled sale", action is :cancel(_)),
+    ("a negative difference", action is :sort(job) and job.difference < 0),
+    ("an adjusted heap", action is :adjust_heap(_, _)),
+    ("an adjusted pile", action is :adjust_pile(_, _)),
+    ("a kind's 21st job", has_forgotten),
+    ("a voided job after that", has_forgotten and action is :void_job(_)),
+    ("a sale delivered in full", books.sales.any(sale => books.delivered(sale) == sale.grams)),
+    ("a sale at risk between two others", is_between),
+    ("two heaps to sort", profits.count(profit => profit > 0) >= 2),
+    ("two heaps to leave", profits.count(profit => profit <= 0) >= 2),
+  ]
+}
+
+test "they still agree all through a long season" {
+  set_time_limit(5m)
+  seed = each(1, 2)
+  with_server(() => {
+    var books = Model {}, rng = random.new(seed), times_met = Map<Text, Int>()
+    set_up(books)
+    for _ in 0..250 {
+      action = draw(edit rng, books)
+      if step(edit books, action) >= 400 { continue }
+      for (name, is_met) in situations(books, action) {
+        times_met.get_or_insert(name, 0) += Int(is_met)
+      }
+    }
+
+    expect times_met.keys().filter(name => times_met[name] == 0) == []
   })
 }

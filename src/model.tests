@@ -80,12 +80,14 @@ pub fn Model.owed(self, sale: Sale) -> Int {
 }
 
 pub fn Model.heap(self, heap: Int) -> Int {
-  total(@purchases, heap) + total(@heap_adjustments, heap)
+  total(@purchases, heap)
+    + total(@heap_adjustments, heap)
     - @standing().filter(job => job.heap == heap).sum(job => job.input())
 }
 
 pub fn Model.pile(self, grade: Int) -> Int {
-  @standing().sum(job => job.outputs[grade - 1]) + total(@pile_adjustments, grade)
+  @standing().sum(job => job.outputs[grade - 1])
+    + total(@pile_adjustments, grade)
     - @sales.filter(sale => sale.grade == grade).sum(sale => @delivered(sale))
 }
 
@@ -209,9 +211,18 @@ fn Model.record(edit self, action: Action) -> Int {
     }
     :adjust_heap(heap, change) => add(edit @heap_adjustments, heap, change)
     :adjust_pile(grade, change) => add(edit @pile_adjustments, grade, change)
-    :price_grade(grade, price) => { @grade_prices[grade - 1] = price; 200 }
-    :price_kind(kind, price) => { @kind_prices[kind - 1] = price; 200 }
-    :set_rates(rates) => { @rates = rates; 200 }
+    :price_grade(grade, price) => {
+      @grade_prices[grade - 1] = price
+      200
+    }
+    :price_kind(kind, price) => {
+      @kind_prices[kind - 1] = price
+      200
+    }
+    :set_rates(rates) => {
+      @rates = rates
+      200
+    }
   }
 }
 
