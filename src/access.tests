@@ -1,0 +1,91 @@
+// These find the routes by themselves, so they also cover any that's added later.
+import keys
+import server/access_test { Customer }
+import server/request_search
+import server/scenarios
+import server/test_db
+import server/two_worlds
+import ./scene { body, created, hire, owner, with_server }
+
+with scenarios
+with Keys, KeyChecks = scene.test_keys()
+
+// The test asks for two customers. Here they're two crews, who share the one yard.
+fn set_up_crew(name: Str) -> Customer {
+  (clerk, hand) = (hire("{name} clerk", "clerk"), hire("{name} hand", "hand"))
+  scene.set_rates(labor: "123456.78", disposal: "4321.9876", margin: "10")
+  grade = scene.add_grade("{name} copper", "copper", "8")
+  heap = scene.add_heap("{name} bay", scene.add_kind("{name} motors"))
+  purchase = "'heap_id':{heap},'seller':'{name} seller','kg':100,'price_per_kg':1"
+  job = """
+    'heap_id':{heap},'hours':1,'input_kg':10,{scene.outputs([(grade, "4")])},'waste_kg':5,
+    'difference_kg':1,'difference_reason':'{name} dust'
+    """
+  sale = "'grade_id':{grade},'buyer':'{name} buyer','kg':20,'due_on':'2027-04-01'"
+  for _ in 0..2 {
+    _ = created(clerk.post("/purchases", body(purchase)))
+    _ = created(hand.post("/jobs", body(job)))
+  }
+
+  sale_id = created(owner().post("/sales", body(sale)))
+  _ = created(clerk.post("/deliveries", body("'sale_id':{sale_id},'kg':1")))
+  _ = created(scene.adjust("'heap_id':{heap}", "5"))
+  _ = created(scene.adjust("'grade_id':{grade}", "5"))
+
+  workers = [clerk, hand]
+  Customer {
+    people: [owner(), clerk, hand],
+    never_changes: [
+      (workers, "select * from rates"),
+      (workers, "select id, name, metal, price_per_kg from grade"),
+      (workers, "select * from kind"),
+      (workers, "select id, grade_id, buyer, kg, due_on, is_canceled from sale"),
+      (workers, "select * from adjustment"),
+      (workers, "select id from purchase where voided_at is not null"),
+      (workers, "select id from job where voided_at is not null"),
+      (workers, "select id from delivery where voided_at is not null"),
+      (workers, "select id, name, role, token_hash::text from account"),
+      ([clerk], "select * from job"),
+      ([hand], "select * from purchase"),
+      ([hand], "select * from delivery"),
+    ],
+    never_sees: [
+      (workers, "select labor_per_hour, disposal_per_kg from rates"),
+      (workers, "select reason from adjustment"),
+      ([hand], "select seller from purchase"),
+      ([hand], "select buyer from sale"),
+    ],
+  }
+}
+
+test "no route lets a clerk or a hand set prices, promise sales or correct the books" {
+  set_time_limit(5m)
+  access_test.run(with_server, set_up_crew, [:shared("/*")], read_rows: test_db.rows)
+}
+
+test "no request breaks one of the database's rules, or gets a 500" (seed: request_search.Seed) {
+  set_time_limit(5m)
+  request_search.run(with_server, seed, set_up_crew, requests: 300)
+}
+
+test "a hand can't tell what the yard pays, or what it has promised" {
+  set_time_limit(5m)
+  two_worlds.run(with_server, worlds => {
+    (yard, hand) = (scene.open_yard(), hire("hal", "hand"))
+    _ = yard.sort(hand)
+    _ = worlds.secretly_either(
+      owner: owner(),
+      outsiders: [hand, scenarios.anonymous()],
+      () => {
+        scene.set_rates(labor: "20", disposal: "0.1", margin: "10")
+        _ = scene.buy(owner(), yard.heap, kg: "10", price: "0.5")
+        scene.promise(yard.copper, kg: "5")
+      },
+      () => {
+        scene.set_rates(labor: "90", disposal: "2", margin: "30")
+        _ = scene.buy(owner(), yard.heap, kg: "10", price: "3")
+        scene.promise(yard.aluminum, kg: "5000")
+      },
+    )
+  })
+}
