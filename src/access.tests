@@ -35,6 +35,11 @@ fn set_up_crew(name: Str) -> Customer {
   workers = [clerk, hand]
   Customer {
     people: [owner(), clerk, hand],
+    // A new route that writes is taken to be the owner's, until it's listed here.
+    refused: [
+      (clerk, "POST PUT PATCH DELETE /* except /heaps /purchases /deliveries"),
+      (hand, "POST PUT PATCH DELETE /* except /jobs"),
+    ],
     never_changes: [
       (workers, "select * from rates"),
       (workers, "select id, name, metal, price_per_kg from grade"),
