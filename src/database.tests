@@ -65,3 +65,42 @@ test "the database refuses weight that leaves without having been there" {
     ]).contains("grade_pile_kg_check")
   })
 }
+
+test "the database refuses a record whose weight hasn't moved" {
+  with_server(() => {
+    yard = scene.open_yard()
+    _ = yard.sort(owner())
+    _ = scene.deliver(scene.created(scene.promise(yard.copper, kg: "5")), "5")
+    expect refusal(["update purchase set voided_at = now(), voided_by = 1"])
+      .contains("heap_adds_up")
+    expect refusal([
+      "insert into adjustment (heap_id, change_kg, reason, recorded_by) values (1, 1, 'x', 1)",
+    ]).contains("heap_adds_up")
+    expect refusal([
+      "insert into adjustment (grade_id, change_kg, reason, recorded_by) values (1, 1, 'x', 1)",
+    ]).contains("pile_adds_up")
+
+    void_delivery: Sql = "update delivery set voided_at = now(), voided_by = 1"
+    reopen: Sql = "update sale set delivered_kg = 0"
+    back_on_pile: Sql = "update grade set pile_kg = 12 where id = 1"
+    expect refusal([void_delivery, reopen]).contains("pile_adds_up")
+    expect refusal([void_delivery, back_on_pile]).contains("sale_adds_up")
+    expect refusal([void_delivery, reopen, back_on_pile]) == "saved"
+  })
+}
+
+test "the database refuses metal that's made from nothing, even where the sums agree" {
+  with_server(() => {
+    _ = scene.open_yard().sort(owner())
+    expect refusal([
+      "update job set waste_kg = 0, difference_kg = -1, difference_reason = 'scale'",
+      "update output set kg = 23 where grade_id = 1",
+      "update grade set pile_kg = 23 where id = 1",
+    ]).contains("metal_fits_input")
+    expect refusal([
+      "insert into adjustment (heap_id, grade_id, change_kg, reason, recorded_by) values (1, 1, 5, 'x', 1)",
+      "update heap set kg = 905",
+      "update grade set pile_kg = 17 where id = 1",
+    ]).contains("adjusts_one_place")
+  })
+}

@@ -42,3 +42,31 @@ test "a job that's voided twice at once is undone once" {
     expect pile_kg(yard.copper) == "12.000" and heap_kg(yard.heap) == "900.000"
   })
 }
+
+test "a job can't be voided while its metal is being delivered" {
+  with_server(() => {
+    yard = scene.open_yard(kg: "100")
+    job = created(yard.sort(owner()))
+    sale = created(promise(yard.copper, kg: "12"))
+    statuses = simulate(only: [], () => tasks.map_index(2, turn => {
+      if turn == 0 { void("jobs", job).status() } else { deliver(sale, "12").status() }
+    }))
+
+    expect statuses == [200, 409] or statuses == [409, 201]
+    expect pile_kg(yard.copper) == "0.000"
+    expect heap_kg(yard.heap) == if statuses[0] == 200 { "100.000" } else { "0.000" }
+  })
+}
+
+test "a purchase can't be voided while its scrap is being sorted" {
+  with_server(() => {
+    yard = scene.open_yard(kg: "100")
+    statuses = simulate(only: [], () => tasks.map_index(2, turn => {
+      if turn == 0 { void("purchases", 1).status() } else { yard.sort(owner()).status() }
+    }))
+
+    expect statuses == [200, 409] or statuses == [409, 201]
+    expect heap_kg(yard.heap) == "0.000"
+    expect pile_kg(yard.copper) == if statuses[0] == 200 { "0.000" } else { "12.000" }
+  })
+}
