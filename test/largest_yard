@@ -1,5 +1,7 @@
 #!/usr/bin/env python3
 """Fills every quota, with each kind yielding every grade, and then asks for each report."""
+import os
+import subprocess
 import sys
 import time
 
@@ -21,16 +23,34 @@ def name(number):
     return str(number).rjust(100, "x")
 
 
+def add_full_heap(number):
+    heap = owner.add("/heaps", name=name(number), kind_id=kinds[number % KINDS])
+    owner.add("/adjustments", heap_id=heap, change_kg=9 * MOST, reason="opening stock")
+    return heap
+
+
+def load_full_heaps(first, last):
+    """Saves the same rows as add_full_heap, under the same rules, without two requests for each."""
+    subprocess.run(["psql", os.environ["DATABASE_URL"], "-qc", f"""
+        with added as (
+          insert into heap (name, kind_id, kg)
+          select lpad(n::text, 100, 'x'), {kinds[0]} + n % {KINDS}, {9 * MOST}
+          from generate_series({first}, {last}) n returning id, kg)
+        insert into adjustment (heap_id, change_kg, reason, recorded_by)
+        select id, kg, 'opening stock', 1 from added
+        """], check=True)
+
+
 with yard.server() as owner:
     owner.must("PUT", "/rates", dict(labor_per_hour=MOST, disposal_per_kg=MOST, margin_percent=10))
     grades = [owner.add("/grades", name=name(n), metal="copper", price_per_kg=MOST) for n in range(GRADES)]
     kinds = [owner.add("/kinds", name=name(n)) for n in range(KINDS)]
-    heaps = [owner.add("/heaps", name=name(n), kind_id=kinds[n % KINDS]) for n in range(HEAPS)]
-    for heap in heaps:
-        owner.add("/adjustments", heap_id=heap, change_kg=9 * MOST, reason="opening stock")
+    heaps = [add_full_heap(n) for n in range(KINDS)]
+    load_full_heaps(KINDS, HEAPS - 2)
+    add_full_heap(HEAPS - 1)
 
     outputs = [dict(grade_id=grade, kg=MOST // GRADES) for grade in grades]
-    for heap in heaps[:KINDS]:
+    for heap in heaps:
         owner.add("/jobs", heap_id=heap, hours=1000, input_kg=MOST, waste_kg=0, outputs=outputs)
 
     assert owner.call("POST", "/grades", dict(name="more", metal="other", price_per_kg=1))[0] == 409
