@@ -94,8 +94,8 @@ fn count(all_grades: [Grade], unsorted: [Heap], samples: Map<Id<Kinds>, Sample>)
   claim result.unestimated_kg.units
     == unsorted.sum(heap => if samples.has(heap.kind_id) { 0 } else { heap.kg.units })
 
-  // No kilogram is counted twice, whether under two grades or as both a heap's and a pile's. The
-  // database gives each grade an id of its own.
+  // The estimates count only weight that's still in a heap, and the piles' totals only weight
+  // that's in a pile, and neither counts it twice. The database gives each grade its own id.
   spec in_all_heaps = unsorted.sum(heap => heap.kg.units)
   spec in_all_piles = all_grades.sum(grade => grade.pile_kg.units)
   claim if all_grades.all_distinct(grade => grade.id) {

@@ -37,7 +37,11 @@ fn compare(counted: Stock, owed: [Owed]) -> Warnings {
   }
 
   claim every warning in result.items {
-    any grade in counted.grades { grade.grade_id == warning.grade_id and is_short(grade, owed) }
+    any grade in counted.grades {
+      grade.grade_id == warning.grade_id
+        and is_short(grade, owed)
+        and cover.warning_for(grade, owed) == warning
+    }
   }
 
   claim result.unestimated_kg == counted.unestimated_kg
