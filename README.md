@@ -69,30 +69,61 @@ metal less labor and disposal, or its unsorted price if that's more. A heap's ga
 value less its unsorted value.
 
 ## How the rules are checked
-**Proved,** for every call that returns:
-- A job's weights are accepted exactly when the input equals the outputs plus the waste plus the
-  stated difference, and neither the metal nor the waste outweighs the input.
-- A change to a heap's or a pile's weight is refused exactly when it would leave less than nothing,
-  or more than the limit.
-- A heap's estimate gives each grade its share of the past jobs' input, rounded down to the gram. The
-  estimates never add up to more than the heap weighs.
-- Sorting is recommended only when the gain exceeds labor and disposal, both exactly and as shown.
-  The profit that's shown is never too high, and is less than four cents too low.
-- A ceiling is the highest price that leaves the margin, and paying it makes no loss if the scrap
-  yields what it has before.
-- A grade gets a warning exactly when more is promised than its pile and its estimate, and the
+No proof sees what a SQL statement reads or writes. So each starts from the rows that were read,
+and ends at the answer or at the call that saves a weight. They cover the calls that return.
+
+| Rule in NOTES.md | Proved | Checked by the database at every commit | Only tested |
+|-|-|-|-|
+| 1. A job balances | Its weights are accepted exactly when the input equals the outputs plus the waste plus the stated difference, and neither the metal nor the waste outweighs the input | Every job balances, and neither outweighs its input | That the job is saved as it was sent |
+| 2. Metal is counted once | How jobs move weight, and how the stock report adds it up. See below | Every heap and pile equals the sum of its records | That a report reads the heaps and the piles at one moment |
+| 3. Nothing leaves that wasn't there | A new weight is refused exactly when it would be less than nothing, or more than the limit | No heap or pile is negative, and no sale is delivered beyond its weight | That it's worked out from the right heap or pile |
+| 4. Sorting has to pay | The advice's figures, lists and order. See below | | Reading the heaps, the prices and the rates, and the order of two heaps that tie |
+| 5. A ceiling leaves the margin | It's the highest price that does, by that kind's own sample and unsorted price. Paying it makes no loss if the scrap yields what it has before | | Reading the prices and the rates, and marking a purchase that's above it |
+| 6. Shortages are warned of | Which grades, by how much, and the first sale at risk. See below | | Finding the open sales and what each is owed, and the warning in a new sale's reply |
+| 7. Only the owner sets prices, promises and corrects | | | All of it |
+
+Rules 2, 4, 5 and 6 rest on a kind's sample. Finding its latest 20 jobs and adding them up is only
+tested. That the sample's metal doesn't outweigh its input is checked each time that one is read.
+
+**Proved of rule 2:**
+- A job adds to no pile until it has taken its whole input off its heap. It adds each output once,
+  to that grade's pile, and together they weigh no more than the input.
+- Voiding a job succeeds only if it hadn't been voided, its input has gone back to its heap, and
+  every output has come off its pile. An adjustment changes a heap or a pile, and never both.
+- A heap's estimate gives each grade its share of the sample's input, rounded down to the gram.
+- In the stock report, a grade shows its own pile, and apart from that the sum of its estimates over
+  the heaps. Copper's and aluminum's totals are the sums of their grades.
+- All the estimates, with the heaps that have none, never come to more than the heaps weigh. This
+  takes it that no two grades have one id.
+
+The compiler lists the functions that may call `heaps.change_weight` and `grades.change_pile`. What
+those two write, and that a refused request is rolled back, is left to the database and the tests.
+
+**Proved of rule 4:**
+- Each heap is appraised by its own kind's sample and unsorted price. It's in `sort` only if the gain
+  exceeds labor and disposal, both exactly and as shown.
+- Its sorted value is rounded down to the cent, and its unsorted value and costs up. So the profit
+  is never too high, and a heap that would clear four cents is always in `sort`.
+- Each heap is in just one list, and is `unknown` exactly when its kind has no sample. `sort` and
+  `leave` have the most profitable first.
+
+**Proved of rule 6:**
+- A grade is in the warnings exactly when more is promised than its pile and its estimate, and the
   shortage is the exact difference.
+- `first_at_risk` is the sale at which the metal runs out, going by due date and then by age.
 
-**Checked by the database at every commit,** whichever route or program writes:
-- Every job balances.
-- Every heap and pile equals the sum of its records, and isn't negative. So a job's outputs can't be
-  in the piles while its input is still in the heap.
+A purchase's amount is also proved to be rounded to the nearest cent. So one that's made at the
+ceiling can cost up to half a cent more than the margin allows.
 
-**Only tested:** all that feeds the proved calculations or reports their answers. That's finding and
-adding up a kind's jobs, totaling estimates over the heaps, finding the open sales and the first at
-risk, and how an appraisal's profit divides into values and costs. Who may call each route, retries
-and races are only tested too. The weights, ceilings, advice and warnings are compared with a plain
-model, and the scripts in test/ run the built server at its quotas and as two racing copies.
+**The tests:**
+- src/books.tests compares the stock, yields, ceilings, advice, warnings and sales with a plain model,
+  to the last digit. It runs generated lists of actions, and two seasons of 250 steps.
+- src/access.tests finds the routes by itself. It has clerks and hands try each write, checks that a
+  hand can't tell the rates, the prices paid or the promises, and searches for a request that gets a
+  500. A clerk can work out much of the rates from the ceilings.
+- src/database.tests writes to the database directly, to see that its rules refuse bad books.
+- Retries and races are only tested. The scripts in test/ run the built server as two racing copies,
+  and at its quotas, which needs `psql`.
 
 The database's checks add up the history of each heap and pile that a write touches. With 300,000
 purchases and 50,000 jobs on record, a purchase took 0.03 s and a job 0.25 s.
