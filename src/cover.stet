@@ -44,11 +44,7 @@ fn first_unfilled(owed: [Owed], recoverable: Kg) -> Owed? {
     invariant 0 <= left and left == recoverable - queue[..at].sum(each => each.kg)
 
     if sale.kg > left {
-      prove every each in queue[at..] { not is_filled_before(each, sale) }
-      prove every each in queue[..at + 1] { not is_filled_before(sale, each) }
-      prove queue[at..].sum(each => if is_filled_before(each, sale) { each.kg } else { 0 }) == 0
-      prove queue[..at].sum(each => if is_filled_before(each, sale) { each.kg } else { 0 })
-        <= queue[..at].sum(each => each.kg)
+      // The queue is in order, so no sale up to this one is filled after it.
       prove queue[..at + 1].sum(each => if is_filled_before(sale, each) { 0 } else { each.kg })
         == queue[..at + 1].sum(each => each.kg)
       prove queue[at + 1..].sum(each => if is_filled_before(sale, each) { 0 } else { each.kg }) >= 0

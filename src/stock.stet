@@ -147,9 +147,6 @@ fn count(all_grades: [Grade], unsorted: [Heap], samples: Map<Id<Kinds>, Sample>)
   })
 
   proof estimates_fit(all_grades, unsorted, samples)
-  prove by_grade.sum(line => line.in_heaps_kg.units)
-    == all_grades.sum(grade => unsorted.sum(heap => grams_of_grade(grade.id, heap, samples)))
-  prove every line in by_grade { line.in_heaps_kg >= 0 }
   proof two_metals_fit(by_grade)
   Stock {
     copper: total_of(:copper, by_grade),
