@@ -76,6 +76,26 @@ test "hands who work at the same time can't sort the same scrap twice" {
   })
 }
 
+test "hands who list the same grades in different orders don't deadlock" {
+  set_time_limit(5m)
+  with_server(() => {
+    yard = scene.open_yard()
+    other = Yard {
+      ..yard,
+      heap: scene.add_heap("Bay 2", yard.motors),
+      copper: yard.steel,
+      steel: yard.copper,
+    }
+
+    _ = scene.created(scene.buy(owner(), other.heap, kg: "100"))
+    since = scenarios.checkpoint()
+    statuses =
+      simulate(only: [], () => tasks.map([yard, other], each => each.sort(owner()).status()))
+    expect statuses == [201, 201] and not since.was_logged("deadlock")
+    expect pile_kg(yard.copper) == "82.000" and pile_kg(yard.steel) == "82.000"
+  })
+}
+
 test "a job that's retried is saved whole and once, whatever fails" {
   set_time_limit(5m)
   with_server(() => {
