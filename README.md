@@ -115,6 +115,9 @@ those two write, and that a refused request is rolled back, is left to the datab
 A purchase's amount is also proved to be rounded to the nearest cent. So one that's made at the
 ceiling can cost up to half a cent more than the margin allows.
 
+Every request is proved to change its heap, its piles and its sale in one order, so that two can't
+deadlock over those weights. The other locks that Postgres takes are outside that proof.
+
 **The tests:**
 - src/books.tests compares the stock, yields, ceilings, advice, warnings and sales with a plain model,
   to the last digit. It runs generated lists of actions, and two seasons of 250 steps.

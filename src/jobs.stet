@@ -79,7 +79,7 @@ fn add_job(hand: Hand, edit tx: Tx, new: NewJob) -> Created<Job> {
 
   // Each output goes to its own pile, once.
   claim before grades.change_pile(_, grade_id, change) {
-    new.outputs.get(grades.change_pile.calls.size) is some(output)
+    in_grade_order(new.outputs).get(grades.change_pile.calls.size) is some(output)
       and output.grade_id == grade_id
       and output.kg == change
   }
@@ -110,12 +110,27 @@ fn add_job(hand: Hand, edit tx: Tx, new: NewJob) -> Created<Job> {
   Created(find(edit tx, id))
 }
 
+// Piles are changed in this order, so that two jobs can't deadlock over them.
+fn in_grade_order(outputs: [Output]) -> List<Output> {
+  claim result.is_sorted_by(output => output.grade_id)
+
+  // No output is dropped, or has its weight changed.
+  claim result.size == outputs.size
+  claim every output: Output {
+    result.count(each => each == output) == outputs.count(each => each == output)
+  }
+
+  outputs.sorted_by(output => output.grade_id)
+}
+
 data OutputRow is Row { job_id: Id<Jobs>, output: Output }
 
 fn save(edit tx: Tx, hand: Hand, new: NewJob, balanced: Balanced) -> Id<Jobs> {
   weights = balanced.weights
   heaps.change_weight(edit tx, new.heap_id, -weights.input)
-  for output in weights.outputs { grades.change_pile(edit tx, output.grade_id, output.kg) }
+  for output in in_grade_order(weights.outputs) {
+    grades.change_pile(edit tx, output.grade_id, output.kg)
+  }
 
   job_id = row.required(tx.execute_one<Id<Jobs>>("""
     insert into {access.jobs_to_add(hand)}
@@ -156,7 +171,7 @@ fn undo(edit tx: Tx, job: Job) {
   }
 
   claim before grades.change_pile(_, grade_id, change) {
-    job.outputs.value.get(grades.change_pile.calls.size) is some(output)
+    in_grade_order(job.outputs.value).get(grades.change_pile.calls.size) is some(output)
       and output.grade_id == grade_id
       and output.kg == -change
   }
@@ -169,5 +184,7 @@ fn undo(edit tx: Tx, job: Job) {
   }
 
   heaps.change_weight(edit tx, job.heap_id, job.input_kg)
-  for output in job.outputs.value { grades.change_pile(edit tx, output.grade_id, -output.kg) }
+  for output in in_grade_order(job.outputs.value) {
+    grades.change_pile(edit tx, output.grade_id, -output.kg)
+  }
 }
