@@ -1,5 +1,5 @@
 #!/usr/bin/env python3
-"""Puts 50,000 jobs on record, and sees that a report doesn't read them all.
+"""Puts 50,000 jobs on record, and sees that no report reads them all, however they're spread.
 
 It counts the rows that Postgres reads, since a time would depend on the machine.
 """
@@ -13,6 +13,14 @@ import yard
 
 KINDS, HEAPS, JOBS = 200, 400, 50_000
 
+# SQL that gives the nth job's heap. Postgres picks its plans by how the jobs are spread.
+HISTORIES = {
+    "ten kinds have taken over": "case when n <= 4000 then 1 + n % 200 else 1 + n % 10 end",
+    "only three heaps were ever sorted": "1 + n % 3",
+    "each heap had its season": f"1 + (n - 1) * {HEAPS} / {JOBS}",
+    "the heaps take turns": f"1 + n % {HEAPS}",
+}
+
 
 def psql(statements):
     command = ["psql", os.environ["DATABASE_URL"], "-qAt", "-v", "ON_ERROR_STOP=1"]
@@ -20,7 +28,6 @@ def psql(statements):
 
 
 def load(heap_of_job):
-    """Replaces the records. `heap_of_job` is SQL that gives the nth job's heap."""
     # The rules would add up the history again for each row. They check the weights at the end.
     psql(f"""
         begin;
@@ -68,6 +75,12 @@ with yard.server() as owner:
         heap = owner.add("/heaps", name=f"Bay {n}", kind_id=kinds[n % KINDS])
         owner.add("/adjustments", heap_id=heap, change_kg=1_000_000, reason="opening stock")
 
-# Every kind was sorted long ago, and only ten have been since.
-load("case when n <= 2000 then 1 + n % 200 else 1 + n % 10 end")
-assert [kind["ceiling_per_kg"] for kind in check("GET", "/ceilings")["items"]] == [3] * KINDS
+for history, heap_of_job in HISTORIES.items():
+    print(f"Where {history}:", flush=True)
+    load(heap_of_job)
+    sorted_kinds = {int(kind) for kind in psql("select distinct kind_id from job join heap on heap.id = heap_id").split()}
+    ceilings = [(kind["ceiling_per_kg"], kind["sorted_kg"]) for kind in check("GET", "/ceilings")["items"]]
+    assert ceilings == [(3, 200) if kind in sorted_kinds else (None, 0) for kind in kinds]
+    for report in ["/stock", "/advice", "/warnings", f"/kinds/{kinds[2]}/yield"]:
+        check("GET", report)
+    check("POST", "/sales", dict(grade_id=1, buyer="Mill", kg=1, due_on="2027-04-01"))
