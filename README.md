@@ -126,7 +126,8 @@ deadlock over those weights. The other locks that Postgres takes are outside tha
   500. A clerk can work out much of the rates from the ceilings.
 - src/database.tests writes to the database directly, to see that its rules refuse bad books.
 - Retries and races are only tested. The scripts in test/ run the built server as two racing copies,
-  and at its quotas, which needs `psql`.
+  at its quotas, and with 50,000 jobs on record. The last two need `psql`.
 
 The database's checks add up the history of each heap and pile that a write touches. With 300,000
-purchases and 50,000 jobs on record, a purchase took 0.03 s and a job 0.25 s.
+purchases and 50,000 jobs of eight grades each on record, a purchase took 0.03 s, a report 0.1 s and
+a job 0.5 to 1 s. Jobs that share a grade take turns.

@@ -22,11 +22,16 @@ data PastJob is Row { id: Id<Jobs>, input_kg: Input, hours: Hours, waste_kg: Was
 
 // Returns none if this kind has never been sorted.
 pub fn sample_of(edit tx: Tx, kind_id: Id<Kinds>) -> Sample? {
+  // A kind's latest jobs are among the latest of each of its heaps. Only the index job_by_heap has
+  // those in this order. With `=` in place of `between`, Postgres may search all jobs by id
+  // instead.
   jobs = tx.all<PastJob>("""
-    select job.id, input_kg, hours, waste_kg
-    from {access.jobs()} join {access.heaps()} on heap.id = job.heap_id
-    where heap.kind_id = {kind_id} and job.voided_at is null
-    order by job.id desc limit {sample.max_jobs}
+    select latest.* from {access.heaps()} cross join lateral (
+      select job.id, input_kg, hours, waste_kg from {access.jobs()}
+      where job.heap_id between heap.id and heap.id and job.voided_at is null
+      order by job.heap_id desc, job.id desc limit {sample.max_jobs}) latest
+    where heap.kind_id = {kind_id}
+    order by latest.id desc limit {sample.max_jobs}
     """)
   if jobs.is_empty() { return none }
 
