@@ -25,6 +25,25 @@ test "someone who has left can't sign in, but is still listed" {
   })
 }
 
+test "someone who knew ADMIN_TOKEN can't go on as the admin once it's changed" {
+  with_server(() => {
+    spare = owner().post("/accounts/1/token", "")
+    Keys.put("ADMIN_TOKEN", "a token that the leaver never saw".bytes)
+    scenarios.start([])
+    expect owner().get("/rates").status() == 401
+    if spare.status() == 201 {
+      expect scene.with_token("leaver", spare.text_at("token")).get("/accounts").status() == 401
+    }
+  })
+}
+
+test "ending the admin's token isn't reported as done while it still works" {
+  with_server(() => {
+    expect owner().delete("/accounts/1/token").status() == 409
+    expect owner().get("/accounts").status() == 200
+  })
+}
+
 // Each route, and the roles that may call it besides the owner's.
 const routes: List<(Str, Str)> = [
   ("GET /grades", "hand clerk"),
