@@ -1,5 +1,5 @@
 // Tests of the server as a whole.
-import server/scenarios { anonymous }
+import server/scenarios { TestClient, anonymous }
 import ./scene { body, hire, owner, with_server }
 
 with scenarios
@@ -41,6 +41,53 @@ test "ending the admin's token isn't reported as done while it still works" {
   with_server(() => {
     expect owner().delete("/accounts/1/token").status() == 409
     expect owner().get("/accounts").status() == 200
+  })
+}
+
+type AccountId = Int where 1 <= it <= 3
+type TokenStep = renew(AccountId) | end(AccountId) | change_setting
+type TokenSteps = List<TokenStep> where it.size <= 8
+
+test "an account signs in by its latest token alone, and by none once that's ended" (
+  steps: TokenSteps,
+) {
+  set_time_limit(5m)
+  with_server(() => {
+    for role in ["owner", "hand"] {
+      _ = scene.created(owner().post("/accounts", body("'name':'{role}','role':'{role}'")))
+    }
+
+    var admin = owner(), issued: List<(Int, TestClient)> = [(1, owner())]
+    var latest = Map.of_pairs([(1, 0)])  // Where each account's live token is in `issued`.
+    for step in steps {
+      match step {
+        :renew(id) => {
+          reply = admin.post("/accounts/{id}/token", "")
+          expect reply.status() == 201 or id == 1
+          if reply.status() == 201 {
+            latest[id] = issued.size
+            issued.push((id, scene.with_token("holder", reply.text_at("token"))))
+          }
+        }
+        :end(id) => {
+          status = admin.delete("/accounts/{id}/token").status()
+          expect status == 204 or id == 1
+          if status == 204 { _ = latest.swap_remove(id) }
+        }
+        :change_setting => {
+          token = "the admin's token number {issued.size}"
+          Keys.put("ADMIN_TOKEN", token.bytes)
+          scenarios.start([])
+          admin = scene.with_token("admin", token)
+          latest[1] = issued.size
+          issued.push((1, admin))
+        }
+      }
+
+      for at, (id, holder) in issued {
+        expect holder.get("/heaps").status() == if latest.get(id) == at { 200 } else { 401 }
+      }
+    }
   })
 }
 
