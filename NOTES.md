@@ -53,4 +53,5 @@ SPEC.md is silent on these. Each says what the service does until the owner deci
   correct a record whose weight has moved on, enter the right one first, where that's possible.
 - A voided job teaches no yield, and nor does an adjustment. Voiding a delivery reopens its sale,
   unless that was canceled.
-- ADMIN_TOKEN signs in as account 1, an owner. It can only be ended by changing the setting.
+- ADMIN_TOKEN signs in as account 1, an owner. It can only be ended by changing the setting, and
+  that account can have no other token.

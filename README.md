@@ -55,7 +55,7 @@ every route. A field with a `?` may be left out.
 | `POST /kinds`, `PATCH /kinds/:id` | owner | `name, unsorted_price_per_kg?` |
 | `POST /heaps` | clerk | `name, kind_id` |
 | `POST /accounts` | owner | `name, role` |
-| `POST /accounts/:id/token`, or `DELETE` | owner | Replaces or ends the account's token |
+| `POST /accounts/:id/token`, or `DELETE` | owner | Replaces or ends the account's token. The admin's is only changed by `ADMIN_TOKEN` |
 | `GET /grades`, `/kinds`, `/heaps`, `/heaps/:id`, `/jobs?heap_id=`, `/jobs/:id` | all | |
 | `GET /purchases?heap_id=&is_over_ceiling=`, `/sales?status=`, `/deliveries?sale_id=` | clerk | |
 | `GET /rates`, `/adjustments`, `/accounts` | owner | |

@@ -1,4 +1,5 @@
 // The owner adds accounts, and hands out their tokens.
+import error
 import json { Json }
 import sql { Row }
 import server/auth
@@ -34,8 +35,15 @@ fn add_account(owner: Owner, edit tx: Tx, new: NewAccount) -> Created<Added> {
     """)))
 }
 
+fn refuse_admin(id: Int) {
+  if id == access.admin_id {
+    fail error.conflict("to change the admin's token, change ADMIN_TOKEN", code: "token_is_setting")
+  }
+}
+
 // The account's last token stops working. `must_change` fails with 404 if no row matches.
 fn replace_token(owner: Owner, edit tx: Tx, id: Int) -> http.Response {
+  refuse_admin(id)
   token = auth.new_token()
   tx.must_change(
     "update {access.accounts_to_manage(owner)} set token_hash = {token.hash} where id = {id}"
@@ -45,5 +53,6 @@ fn replace_token(owner: Owner, edit tx: Tx, id: Int) -> http.Response {
 
 // For someone who has left. The account stays, since their records name it.
 fn revoke_token(owner: Owner, edit tx: Tx, id: Int) {
+  refuse_admin(id)
   tx.must_change("update {access.accounts_to_manage(owner)} set token_hash = null where id = {id}")
 }

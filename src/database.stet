@@ -218,5 +218,15 @@ pub Migrations is db.Schema {
             where grade_id = grade.id and voided_at is null)
         """,
     ),
+
+    // A stored token would let someone go on as the admin after ADMIN_TOKEN has been changed.
+    db.step(
+      "admin_has_no_stored_token",
+      """
+        update account set token_hash = null where id = 1;
+        alter table account add constraint admin_has_no_stored_token
+          check (id <> 1 or token_hash is null)
+        """,
+    ).ignorable(),
   ]
 }

@@ -3,6 +3,7 @@ import keys
 import sql
 import server/scenarios
 import server/test_db
+import ./main
 import ./scene { owner, with_server }
 
 with scenarios
@@ -102,5 +103,19 @@ test "the database refuses metal that's made from nothing, even where the sums a
       "update heap set kg = 905",
       "update grade set pile_kg = 17 where id = 1",
     ]).contains("adjusts_one_place")
+  })
+}
+
+test "a token that was stored for the admin is ended, and the database takes no other" {
+  earlier = Migrations.steps[..18]
+  stored: [Sql; 2] = [
+    "update account set token_hash = sha256('spare') where id = 1",
+    "insert into account (name, role, token_hash) values ('hal', 'hand', sha256('hal'))",
+  ]
+
+  test_db.run(main.main, earlier, inserts: stored, () => {
+    expect scene.with_token("leaver", "spare").get("/heaps").status() == 401
+    expect scene.with_token("hal", "hal").get("/heaps").status() == 200
+    expect refusal([stored[0]]).contains("admin_has_no_stored_token")
   })
 }
