@@ -25,22 +25,17 @@ test "someone who has left can't sign in, but is still listed" {
   })
 }
 
-test "someone who knew ADMIN_TOKEN can't go on as the admin once it's changed" {
+test "the admin's token is only replaced or ended by changing ADMIN_TOKEN" {
   with_server(() => {
-    spare = owner().post("/accounts/1/token", "")
+    for method in ["POST", "DELETE"] {
+      refused = owner().call(method, "/accounts/1/token", "")
+      expect refused.status() == 409 and refused.text_at("code") == "token_is_setting"
+    }
+
+    expect owner().get("/accounts").status() == 200
     Keys.put("ADMIN_TOKEN", "a token that the leaver never saw".bytes)
     scenarios.start([])
-    expect owner().get("/rates").status() == 401
-    if spare.status() == 201 {
-      expect scene.with_token("leaver", spare.text_at("token")).get("/accounts").status() == 401
-    }
-  })
-}
-
-test "ending the admin's token isn't reported as done while it still works" {
-  with_server(() => {
-    expect owner().delete("/accounts/1/token").status() == 409
-    expect owner().get("/accounts").status() == 200
+    expect owner().get("/accounts").status() == 401
   })
 }
 
