@@ -69,8 +69,9 @@ metal less labor and disposal, or its unsorted price if that's more. A heap's ga
 value less its unsorted value.
 
 ## How the rules are checked
-No proof sees what a SQL statement reads or writes. So each starts from the rows that were read,
-and ends at the answer or at the call that saves a weight. They cover the calls that return.
+No proof sees what a SQL statement reads or writes. So each starts from the rows that it's handed,
+and ends at the answer or at the call that saves a weight. That a report hands over all of the right
+rows is only tested. The proofs cover the calls that return.
 
 | Rule in NOTES.md | Proved | Checked by the database at every commit | Only tested |
 |-|-|-|-|
@@ -78,7 +79,7 @@ and ends at the answer or at the call that saves a weight. They cover the calls 
 | 2. Metal is counted once | How jobs move weight, and how the stock report adds it up. See below | Every heap and pile equals the sum of its records | That a report reads the heaps and the piles at one moment |
 | 3. Nothing leaves that wasn't there | A new weight is refused exactly when it would be less than nothing, or more than the limit | No heap or pile is negative, and no sale is delivered beyond its weight | That it's worked out from the right heap or pile |
 | 4. Sorting has to pay | The advice's figures, lists and order. See below | | Reading the heaps, the prices and the rates, and the order of two heaps that tie |
-| 5. A ceiling leaves the margin | It's the highest price that does, by that kind's own sample and unsorted price. Paying it makes no loss if the scrap yields what it has before | | Reading the prices and the rates, and marking a purchase that's above it |
+| 5. A ceiling leaves the margin | It's the highest price that does, by that kind's own sample and unsorted price. Paying it makes no loss if the scrap yields what it has before, and is sold unsorted where that brings in more | | Reading the prices and the rates, and marking a purchase that's above it |
 | 6. Shortages are warned of | Which grades, by how much, and the first sale at risk. See below | | Finding the open sales and what each is owed, and the warning in a new sale's reply |
 | 7. Only the owner sets prices, promises and corrects | | | All of it |
 
@@ -97,7 +98,8 @@ tested. That the sample's metal doesn't outweigh its input is checked each time 
   takes it that no two grades have one id.
 
 The compiler lists the functions that may call `heaps.change_weight` and `grades.change_pile`. What
-those two write, and that a refused request is rolled back, is left to the database and the tests.
+those two write, that no other statement writes a weight, and that a refused request is rolled back,
+is left to the database and the tests.
 
 **Proved of rule 4:**
 - Each heap is appraised by its own kind's sample and unsorted price. It's in `sort` only if the gain
@@ -115,15 +117,15 @@ those two write, and that a refused request is rolled back, is left to the datab
 A purchase's amount is also proved to be rounded to the nearest cent. So one that's made at the
 ceiling can cost up to half a cent more than the margin allows.
 
-Every request is proved to change its heap, its piles and its sale in one order, so that two can't
-deadlock over those weights. The other locks that Postgres takes are outside that proof.
+Each function that moves weight is proved to change its heap, its piles and its sale in one order,
+so that two can't deadlock over those. The other locks that Postgres takes are outside that proof.
 
 **The tests:**
 - src/books.tests compares the stock, yields, ceilings, advice, warnings and sales with a plain model,
   to the last digit. It runs generated lists of actions, and two seasons of 250 steps.
 - src/access.tests finds the routes by itself. It has clerks and hands try each write, checks that a
   hand can't tell the rates, the prices paid or the promises, and searches for a request that gets a
-  500. A clerk can work out much of the rates from the ceilings.
+  500. A clerk can work out the rates from the ceilings and the yields.
 - src/database.tests writes to the database directly, to see that its rules refuse bad books.
 - Retries and races are only tested. The scripts in test/ run the built server as two racing copies,
   at its quotas, and with 50,000 jobs on record. The last two need `psql`.

@@ -45,13 +45,14 @@ claim never uses grades.change_pile except [
   adjustments.add_adjustment,
 ]
 
-// These leave no way around those lists.
+// These keep other code from getting around those lists by the same helpers. A statement that adds a
+// heap or edits a grade could still write a weight, and only the database's rules would stop it.
 claim never uses jobs.undo except [jobs.void_job]
 claim never uses access.heaps_to_reweigh except [heaps.change_weight]
 claim never uses access.piles_to_reweigh except [grades.change_pile]
 
-// A request changes at most one heap, then its piles in order of id, and then a sale. So no two can
-// each hold a weight that the other is waiting for.
+// Each of these changes at most one heap, then its piles in order of id, and then a sale. So no two
+// can each hold a weight that the other is waiting for.
 claim before heaps.change_weight(_, _, _) inside jobs.add_job,
     jobs.undo,
     purchases.add_purchase,
