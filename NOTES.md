@@ -12,8 +12,8 @@ SPEC.md is silent on these. Each says what the service does until the owner deci
   a hand can write off a tonne as a job that's all difference. A limit, such as 5%, would stop both.
 - **Is stripping a stage of its own?** No. One job takes scrap from a heap to finished piles. Scrap
   that's only half taken apart stays in its heap, and is left out of the job's input. So if a hand
-  takes 12 kg of copper out of a tonne of motors and leaves the carcasses, the job is 12 kg in and 12
-  out, and the other 988 kg are estimated as pure copper. The alternative is a job that can move
+  takes 12 kg of copper out of a tonne of motors and leaves the carcasses, the job is 12 kg in and
+  12 out, and the other 988 kg are estimated as pure copper. The alternative is a job that can move
   stripped scrap to a heap of another kind.
 - **Which jobs teach a yield?** A kind's latest 20, by weight, so that the yield follows a change in
   what sellers bring. A kind that has never been sorted has no estimate, ceiling or advice,
