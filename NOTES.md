@@ -3,32 +3,14 @@
 ## Open questions
 SPEC.md is silent on these. Each says what the service does until the owner decides otherwise.
 
-- **What is the "expected gain" of sorting?** It's what the sorted metal would sell for, less what
-  the heap would fetch unsorted. A kind's unsorted price is 0 until the owner sets one.
 - **May the stated difference be negative, and how large may it be?** It may be negative, since
   scales disagree and waste gets wet, and any difference needs a reason. But neither the metal nor
   the waste may by itself outweigh the input. There's no other tolerance. So 100 kg of motors can be
   saved as 100 kg of copper, 88 of waste and a difference of -88, which teaches a yield of 100%. And
   a hand can write off a tonne as a job that's all difference. A limit, such as 5%, would stop both.
-- **Is stripping a stage of its own?** No. One job takes scrap from a heap to finished piles. Scrap
-  that's only half taken apart stays in its heap, and is left out of the job's input. So if a hand
-  takes 12 kg of copper out of a tonne of motors and leaves the carcasses, the job is 12 kg in and
-  12 out, and the other 988 kg are estimated as pure copper. The alternative is a job that can move
-  stripped scrap to a heap of another kind.
 - **Which jobs teach a yield?** A kind's latest 20, by weight, so that the yield follows a change in
   what sellers bring. A kind that has never been sorted has no estimate, ceiling or advice,
   so no price for it is marked. There's no least weight: twenty 1 kg jobs push out one of 10 tonnes.
-- **Is a heap's metal "recoverable" if sorting it doesn't pay?** Yes, since it can still be got out
-  to keep a promise. Promises are compared by grade: one copper grade doesn't cover another. So a
-  promise gets no warning even if keeping it costs far more than it brings, or it's due today.
-- **Do ceilings and warnings forbid anything?** No. A purchase above the ceiling is recorded and
-  marked, and a promise that the yard can't cover is recorded and warned of.
-- **Are "Motors", "motors" and "Motors " one name?** No. Names are compared exactly, so these can be
-  three kinds, each with its own yield. The same goes for grades and heaps.
-- **Must the rates be kept from the clerk?** They're not shown, but three ceilings and their yields
-  are enough to work all of them out. Only hiding the yields or the grades' prices would stop that.
-- **What about a heap of under 1 kg?** It's estimated and advised on like any other, though no job
-  can take it until more is added.
 
 ## Rules that must always hold
 1. A sorting job's input kilograms equal its outputs plus its waste plus its stated difference.
@@ -41,18 +23,30 @@ SPEC.md is silent on these. Each says what the service does until the owner deci
 
 ## Other rules
 - A database serves one yard, with one currency. Each grade has one pile.
+- Names are compared exactly, so "Motors", "motors" and "Motors " can be three kinds, each with its
+  own yield. The same goes for grades and heaps.
 - Weights have three decimal places, prices per kilogram four, and money and hours two. A number
   with more is refused, not rounded.
 - One weighing or sale is at most 1,000,000 kg, and a heap or a pile holds at most 10,000,000 kg. A
   price or a wage is at most 1,000,000.
 - A job takes at least 1 kg, and more than 0 and at most 1,000 hours, counted over all its hands. It
   lists each grade once, and may have no outputs.
+- Stripping isn't a stage of its own. One job takes scrap from a heap to finished piles.
+- A heap of under 1 kg is estimated and advised on like any other, though no job can take it until
+  more is added.
 - A yard can have 200 grades, 200 kinds and 10,000 heaps, each with a name of its own. None can be
   deleted, and an empty heap can be filled again. A heap's kind and a grade's metal can't change.
 - A purchase's amount is rounded to the nearest cent, with a tie going to the seller.
 - Estimates, ceilings and a heap's sorted value are rounded down. Its costs and its unsorted value
   are rounded up.
 - A job's stated difference counts as neither metal nor waste, so it has no disposal cost.
+- The expected gain of sorting is what the sorted metal would sell for, less what the heap would
+  fetch unsorted. A kind's unsorted price is 0 until the owner sets one.
+- A heap's metal is recoverable even if sorting it doesn't pay, or the promise is due today.
+  Promises are compared by grade: one copper grade doesn't cover another.
+- Ceilings and warnings forbid nothing. A purchase above the ceiling is recorded and marked, and a
+  promise that the yard can't cover is recorded and warned of.
+- The rates aren't shown to a clerk, who may still work them out from the ceilings and the yields.
 - Ceilings and advice get 409 until the rates are set. Purchases are still taken, with no ceiling.
 - The advice's `sort` and `leave` each have the most profitable heap first, and the older of two that
   tie. An empty heap is in no list.

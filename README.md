@@ -32,6 +32,12 @@ This sets up a yard, buys a tonne of motors, sorts 100 kg of them, and asks for 
     yard /advice      # sort Bay 1, for a profit of 90.90
     yard /warnings    # the copper is 30 kg short
 
+## For yard hands
+Weigh in the whole load as a job's `input_kg`, even if you only strip part of the metal from it.
+List the stripped carcasses among its `outputs`, as a grade of their own, which the owner can add
+with the metal `other`. If you weigh in only the 12 kg of copper that you took from a tonne of
+motors, the service learns that motors are pure copper.
+
 ## Routes
 An account is a `hand`, a `clerk` or an `owner`, and signs in with a bearer token. An owner may call
 every route. A field with a `?` may be left out.
@@ -62,7 +68,9 @@ every route. A field with a `?` may be left out.
 
 Filters are optional. A list has up to 100 `items`, apart from grades and kinds, which come whole.
 Pass its `next` as `?after=` for more. Send an `Idempotency-Key` header with a write, so that a retry
-isn't recorded twice. A refusal is JSON with an `error`, and often a `code`. `/healthz` needs no token.
+isn't recorded twice. A refusal is JSON with an `error`, and often a `code`.
+
+`/healthz` needs no token. It doesn't try the database, so it answers 200 even while that's down.
 
 A kind's ceiling is what a kilogram brings in, less the margin's share of that. It brings in its
 metal less labor and disposal, or its unsorted price if that's more. A heap's gain is its sorted
