@@ -99,3 +99,11 @@ pub fn deliver(sale: Int, kg: Str) -> Reply {
 pub fn adjust(place: Str, change_kg: Str) -> Reply {
   owner().post("/adjustments", body("{place},'change_kg':{change_kg},'reason':'stocktake'"))
 }
+
+// Sets the rates, and makes a heap of 50,000 kg of motors that fetch 0.50 unsorted.
+pub fn open_priced_yard() -> Yard {
+  yard = open_yard(kg: "50000")
+  set_rates(labor: "20", disposal: "0.1", margin: "10")
+  expect owner().patch("/kinds/{yard.motors}", body("'unsorted_price_per_kg':0.5")).status() == 200
+  yard
+}

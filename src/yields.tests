@@ -1,16 +1,18 @@
 import keys
 import server/scenarios { Reply }
 import ./scene { Yard, body, owner, with_server }
+import ./units { Kg }
 
 with scenarios
 with Keys, KeyChecks = scene.test_keys()
 
 fn learned(kind: Int) -> Reply { owner().get("/kinds/{kind}/yield") }
 
-// Sorts `input` kilograms in an hour, into copper and waste.
-fn sort_for_copper(yard: Yard, input: Int, copper: Int) {
+// Sorts `input` kilograms into copper and waste.
+fn sort_for_copper(yard: Yard, input: Kg, copper: Kg, hours: Labor = 1) {
   outputs = scene.outputs([(yard.copper, "{copper}")])
-  job = "'heap_id':{yard.heap},'hours':1,'input_kg':{input},{outputs},'waste_kg':{input - copper}"
+  job =
+    "'heap_id':{yard.heap},'hours':{hours},'input_kg':{input},{outputs},'waste_kg':{input - copper}"
   _ = scene.created(owner().post("/jobs", body(job)))
 }
 
@@ -40,5 +42,49 @@ test "a job is forgotten once there are 20 newer ones" {
     expect learned(yard.motors).json_at("learned.grades.0.percent") == "14.00"
     sort_for_copper(yard, input: 10, copper: 1)
     expect learned(yard.motors).json_at("learned.grades.0.percent") == "10.00"
+  })
+}
+
+fn yard_with_big_job() -> Yard {
+  yard = scene.open_priced_yard()
+  sort_for_copper(yard, input: 10_000, copper: 1200, hours: 100)
+  yard
+}
+
+// Returns the first kind's ceiling, and the jobs and kilograms that it rests on.
+fn ceiling() -> List<Text> {
+  reply = owner().get("/ceilings")
+  ["ceiling_per_kg", "jobs", "sorted_kg"].map(field => reply.json_at("items.0.{field}"))
+}
+
+test "twenty small trials don't push out a big job" {
+  with_server(() => {
+    yard = yard_with_big_job()
+    expect ceiling() == ["0.6048", "1", "10000.000"]
+    for _ in 0..20 { sort_for_copper(yard, input: 1, copper: 0.6, hours: 0.01) }
+    expect ceiling() == ["0.6117", "21", "10020.000"]
+    expect learned(yard.motors).int_at("learned.jobs") == 21
+
+    counted = owner().get("/stock")
+    expect counted.json_at("heaps.0.kg") == "39980.000"
+    expect counted.json_at("heaps.0.copper_kg") == "4835.904"
+  })
+}
+
+test "older jobs join until there's 1,000 kg, and another joins if one is voided" {
+  with_server(() => {
+    yard = yard_with_big_job()
+    for _ in 0..25 { sort_for_copper(yard, input: 40, copper: 6, hours: 0.4) }
+    expect ceiling() == ["0.8235", "25", "1000.000"]
+    expect owner().post("/jobs/12/void", "").status() == 200
+    expect ceiling() == ["0.6239", "25", "10960.000"]
+  })
+}
+
+test "no older job joins 20 that have the weight" {
+  with_server(() => {
+    yard = yard_with_big_job()
+    for _ in 0..21 { sort_for_copper(yard, input: 100, copper: 15) }
+    expect ceiling() == ["0.8235", "20", "2000.000"]
   })
 }
