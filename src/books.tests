@@ -3,7 +3,7 @@
 import keys
 import random
 import server/scenarios { Reply }
-import ./model { Action, Grams, Job, Model, Part, Rates, days, heap_kinds, metals, picked }
+import ./model { Action, Grams, Job, Model, Part, Pick, Rates, days, heap_kinds, metals, picked }
 import ./scene { body, owner, with_server }
 
 with scenarios
@@ -259,6 +259,8 @@ const first_job = Job {
 const opening: List<Action> = [
   :buy(1, 40_500, 4500),
   :buy(2, 30_001, 12_345),
+  :buy(3, 200_000, 5000),
+  :buy(4, 200_000, 100),
   :sort(first_job),
   :promise(1, 15_250, 1),
   :deliver(0, 1001),
@@ -271,6 +273,54 @@ test "the books and the reports agree with a plain model" (actions: Actions) {
     set_up(books)
     for action in opening { expect step(edit books, action) == 201 }
     for action in actions { _ = step(edit books, action) }
+  })
+}
+
+// ## Runs of jobs
+// These find where a sample ends, which takes more jobs and more weight than other tests have.
+
+// Twenty jobs of 50 kg are just enough, and so are 25 of 40 kg.
+table Batch  | grams: Int {
+  least      | 1000
+  small      | 12_345
+  forty      | 40_000
+  just_short | 49_999
+  fifty      | 50_000
+  large      | 200_000
+}
+
+table Length | jobs: Int {
+  one        | 1
+  twenty     | 20
+  long       | 45
+}
+
+type Bay = Int where 1 <= it <= 3
+
+// The jobs take turns between two heaps, which may be the same one. Heaps 1 and 3 share a kind.
+data Run { heaps: [Bay; 2], batch: Batch, length: Length, then_void: Pick }
+type Runs = List<Run> where 2 <= it.size <= 5
+
+test "every report rests on the right jobs, whatever their weights and heaps" (runs: Runs) {
+  set_time_limit(5m)
+  with_server(() => {
+    var books = Model {}
+    set_up(books)
+    for heap in 1..=3 { _ = step(edit books, :buy(heap, 200_000, 1)) }
+    for run in runs {
+      for turn in 0..run.length.jobs {
+        // No two jobs yield the same, so one can't pass for another.
+        (heap, copper) = (run.heaps[turn % 2], books.jobs.size + 1)
+        waste = run.batch.grams - copper
+        job = Job { heap, outputs: [copper, 0, 0, 0, 0], waste, difference: 0, hours: 1 }
+        for action in [Action.buy(heap, run.batch.grams, 1), :sort(job)] {
+          expect send(books, action).status() == 201 and books.apply(action) == 201
+        }
+      }
+
+      _ = step(edit books, :promise(1, 200_000, 0))
+      _ = step(edit books, :void_job(run.then_void))
+    }
   })
 }
 
@@ -338,7 +388,7 @@ fn situations(books: Model, action: Action) -> List<(Text, Bool)> {
     books.first_at_risk(grade) is some(sale) and queue.first() != sale and queue.last() != sale
   })
 
-  has_forgotten = books.jobs_of(2).size > 20
+  has_many_jobs = books.jobs_of(2).size > 20
   [
     ("a voided purchase", action is :void_purchase(_)),
     ("a voided delivery", action is :void_delivery(_)),
@@ -346,8 +396,8 @@ fn situations(books: Model, action: Action) -> List<(Text, Bool)> {
     ("a negative difference", action is :sort(job) and job.difference < 0),
     ("an adjusted heap", action is :adjust_heap(_, _)),
     ("an adjusted pile", action is :adjust_pile(_, _)),
-    ("a kind's 21st job", has_forgotten),
-    ("a voided job after that", has_forgotten and action is :void_job(_)),
+    ("a kind's 21st job", has_many_jobs),
+    ("a voided job after that", has_many_jobs and action is :void_job(_)),
     ("a sale delivered in full", books.sales.any(sale => books.delivered(sale) == sale.grams)),
     ("a sale at risk between two others", is_between),
     ("two heaps to sort", profits.count(profit => profit > 0) >= 2),

@@ -26,7 +26,7 @@ pub data Rates { wage: Part, disposal: Part, margin: Part }
 pub data Job {
   heap: HeapId,
   outputs: [Part; 5],  // By grade, with 0 for one that it didn't yield.
-  waste: Int where 500 <= it <= 5000,
+  waste: Int where 500 <= it <= 200_000,
   difference: Int where -500 <= it <= 500,
   hours: Int where 1 <= it <= 300,
 }
@@ -97,7 +97,16 @@ pub fn Model.jobs_of(self, kind: Int) -> List<Job> {
   @standing().filter(job => heap_kinds[job.heap - 1] == kind)
 }
 
-pub fn Model.latest(self, kind: Int) -> List<Job> { copy @jobs_of(kind).last_items(20) }
+// The latest 20, and as many older ones as it takes to reach 1,000 kg.
+pub fn Model.latest(self, kind: Int) -> List<Job> {
+  jobs = @jobs_of(kind)
+  var count = 20
+  while count < jobs.size and jobs.last_items(count).sum(job => job.input()) < 1_000_000 {
+    count += 1
+  }
+
+  copy jobs.last_items(count)
+}
 
 // Returns none if the heap's kind has never been sorted.
 pub fn Model.hidden(self, heap: Int, grade: Int) -> Int? {
