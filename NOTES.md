@@ -8,9 +8,6 @@ SPEC.md is silent on these. Each says what the service does until the owner deci
   the waste may by itself outweigh the input. There's no other tolerance. So 100 kg of motors can be
   saved as 100 kg of copper, 88 of waste and a difference of -88, which teaches a yield of 100%. And
   a hand can write off a tonne as a job that's all difference. A limit, such as 5%, would stop both.
-- **Which jobs teach a yield?** A kind's latest 20, by weight, so that the yield follows a change in
-  what sellers bring. A kind that has never been sorted has no estimate, ceiling or advice,
-  so no price for it is marked. There's no least weight: twenty 1 kg jobs push out one of 10 tonnes.
 
 ## Rules that must always hold
 1. A sorting job's input kilograms equal its outputs plus its waste plus its stated difference.
@@ -20,6 +17,7 @@ SPEC.md is silent on these. Each says what the service does until the owner deci
 5. Paying the ceiling price leaves the yard its margin, if the scrap yields what it has before.
 6. The owner is warned whenever more of a grade is promised than the yard can recover.
 7. Only the owner sets prices, promises sales and corrects the books.
+8. A yield rests on at least 1,000 kg of sorting, or on every job of that kind that isn't voided.
 
 ## Other rules
 - A database serves one yard, with one currency. Each grade has one pile.
@@ -40,6 +38,10 @@ SPEC.md is silent on these. Each says what the service does until the owner deci
 - Estimates, ceilings and a heap's sorted value are rounded down. Its costs and its unsorted value
   are rounded up.
 - A job's stated difference counts as neither metal nor waste, so it has no disposal cost.
+- A kind's yield comes from its latest 20 jobs that aren't voided, added up by weight. If their
+  inputs come to less than 1,000 kg, older jobs join them, whole and newest first, until the inputs
+  reach 1,000 kg or none is left. Every report uses those same jobs, and `jobs` counts them all.
+- A kind with no job to learn from has no estimate, ceiling or advice.
 - The expected gain of sorting is what the sorted metal would sell for, less what the heap would
   fetch unsorted. A kind's unsorted price is 0 until the owner sets one.
 - A heap's metal is recoverable even if sorting it doesn't pay, or the promise is due today.

@@ -90,9 +90,10 @@ rows is only tested. The proofs cover the calls that return.
 | 5. A ceiling leaves the margin | It's the highest price that does, by that kind's own sample and unsorted price. Paying it makes no loss if the scrap yields what it has before, and is sold unsorted where that brings in more | | Reading the prices and the rates, and marking a purchase that's above it |
 | 6. Shortages are warned of | Which grades, by how much, and the first sale at risk. See below | | Finding the open sales and what each is owed, and the warning in a new sale's reply |
 | 7. Only the owner sets prices, promises and corrects | | | All of it |
+| 8. A yield rests on 1,000 kg | Jobs are taken in the order that they're read, until there are 20 and they come to 1,000 kg, or none is left. None is taken after that | | That a kind's jobs are read newest first, each once, without the voided ones |
 
-Rules 2, 4, 5 and 6 rest on a kind's sample. Finding its latest 20 jobs and adding them up is only
-tested. That the sample's metal doesn't outweigh its input is checked each time that one is read.
+Rules 2, 4, 5 and 6 rest on a kind's sample. Adding up its jobs is only tested. That the sample's
+metal doesn't outweigh its input is checked each time that one is read.
 
 **Proved of rule 2:**
 - A job adds to no pile until it has taken its whole input off its heap. It adds each output once,
@@ -130,7 +131,8 @@ so that two can't deadlock over those. The other locks that Postgres takes are o
 
 **The tests:**
 - src/books.tests compares the stock, yields, ceilings, advice, warnings and sales with a plain model,
-  to the last digit. It runs generated lists of actions, and two seasons of 250 steps.
+  to the last digit. It runs generated lists of actions, generated runs of light and heavy jobs,
+  and two seasons of 250 steps.
 - src/access.tests finds the routes by itself. It has clerks and hands try each write, checks that a
   hand can't tell the rates, the prices paid or the promises, and searches for a request that gets a
   500. A clerk can work out the rates from the ceilings and the yields.

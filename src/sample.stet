@@ -5,9 +5,6 @@ import ./access { Grades }
 import ./grades { Metal }
 import ./units { Held, Kg, Labor, Price }
 
-// A sample has this many of a kind's latest jobs.
-pub const max_jobs = 20
-
 // A weight that's added up over a sample's jobs.
 pub type Total = Kg where 0 <= it <= 20_000_000
 

@@ -1,45 +1,41 @@
 // Learns each kind's yields from its latest sorting jobs. Nothing that's learned is stored, so it
 // can't fall behind the jobs or the prices.
 import json { Json }
-import sql { Row }
 import server/db { Tx }
 import server/http
 import server/row_ids { Id }
 import server/verbs { Verbs }
-import ./access { Grades, Jobs, Kinds, Worker }
-import ./balance { Input, Waste }
+import ./access { Grades, Kinds, Worker }
 import ./grades { Metal }
 import ./heaps { Heap }
+import ./history
 import ./kinds
 import ./sample { Recovered, Sample, Total }
-import ./units { Hours, Kg, Labor, Percent }
+import ./units { Kg, Labor, Percent }
 
 pub fn add_routes(edit router: http.Router<Text>) {
   router.query("GET /kinds/:id/yield", show_yield)
 }
 
-data PastJob is Row { id: Id<Jobs>, input_kg: Input, hours: Hours, waste_kg: Waste }
-
 // Returns none if this kind has never been sorted.
 pub fn sample_of(edit tx: Tx, kind_id: Id<Kinds>) -> Sample? {
-  // A kind's latest jobs are among the latest of each of its heaps. Only the index job_by_heap has
-  // those in this order. With `=` in place of `between`, Postgres may search all jobs by id
-  // instead.
-  jobs = tx.all<PastJob>("""
-    select latest.* from {access.heaps()} cross join lateral (
-      select job.id, input_kg, hours, waste_kg from {access.jobs()}
-      where job.heap_id between heap.id and heap.id and job.voided_at is null
-      order by job.heap_id desc, job.id desc limit {sample.max_jobs}) latest
-    where heap.kind_id = {kind_id}
-    order by latest.id desc limit {sample.max_jobs}
-    """)
+  claim before history.latest_jobs(_, asked) { asked == kind_id }
+  claim if succeeds {
+    last history.latest_jobs returned jobs and match result {
+      some(tried) => tried.jobs == jobs.size and tried.input == jobs.sum(job => job.input_kg)
+      none => jobs.is_empty()
+    }
+  }
+
+  jobs = history.latest_jobs(edit tx, kind_id)
   if jobs.is_empty() { return none }
 
+  // The subquery hides how many ids there are. Given hundreds, Postgres may read every output.
   job_ids = jobs.map(job => job.id)
   recovered = tx.all<Recovered>("""
     select grade.id as grade_id, metal, price_per_kg, sum(output.kg) as kg
     from {access.outputs()} join {access.grades()} on grade.id = output.grade_id
-    where job_id = any({job_ids})
+    where job_id = any((select {job_ids}::bigint[])::bigint[])
     group by grade.id, metal, price_per_kg order by grade.id
     """)
 

@@ -34,13 +34,13 @@ test "a kind's yield is learned from its own jobs, by weight" {
   })
 }
 
-test "a job is forgotten once there are 20 newer ones" {
+test "a job is forgotten once there are 20 newer ones that come to 1,000 kg" {
   with_server(() => {
-    yard = scene.open_yard()
-    sort_for_copper(yard, input: 10, copper: 9)
-    for _ in 0..19 { sort_for_copper(yard, input: 10, copper: 1) }
+    yard = scene.open_yard(kg: "1050")
+    sort_for_copper(yard, input: 50, copper: 45)
+    for _ in 0..19 { sort_for_copper(yard, input: 50, copper: 5) }
     expect learned(yard.motors).json_at("learned.grades.0.percent") == "14.00"
-    sort_for_copper(yard, input: 10, copper: 1)
+    sort_for_copper(yard, input: 50, copper: 5)
     expect learned(yard.motors).json_at("learned.grades.0.percent") == "10.00"
   })
 }

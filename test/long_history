@@ -21,13 +21,21 @@ HISTORIES = {
     "the heaps take turns": f"1 + n % {HEAPS}",
 }
 
+# These are 1 kg each, so a sample has 1,000 of them. One kind has SPARE_HEAPS more heaps for them.
+SPARE_HEAPS = 60
+TRIALS = {
+    "one heap has all the trials": f"{HEAPS} + 1",
+    "the trials are spread evenly": f"{HEAPS} + 1 + n % {SPARE_HEAPS}",
+    "half of the trials are on one heap": f"{HEAPS} + 1 + n % 2 * (n / 2 % {SPARE_HEAPS})",
+}
+
 
 def psql(statements):
     command = ["psql", os.environ["DATABASE_URL"], "-qAt", "-v", "ON_ERROR_STOP=1"]
     return subprocess.run(command, input=statements, text=True, check=True, stdout=subprocess.PIPE).stdout
 
 
-def load(heap_of_job):
+def load(heap_of_job, kg=10, hours="1"):
     # The rules would add up the history again for each row. They check the weights at the end.
     psql(f"""
         begin;
@@ -36,12 +44,12 @@ def load(heap_of_job):
         delete from output;
         delete from job;
         insert into job (id, heap_id, hours, input_kg, waste_kg, difference_kg, recorded_by)
-        select n, {heap_of_job}, 1, 10, 6, 0, 1 from generate_series(1, {JOBS}) n;
-        insert into output (job_id, grade_id, kg) select id, 1, 4 from job;
+        select n, {heap_of_job}, {hours}, {kg}, 0.6 * {kg}, 0, 1 from generate_series(1, {JOBS}) n;
+        insert into output (job_id, grade_id, kg) select id, 1, 0.4 * {kg} from job;
         alter table job enable trigger user;
         alter table output enable trigger user;
-        update heap set kg = 1000000 - 10 * (select count(*) from job where heap_id = heap.id);
-        update grade set pile_kg = 4 * {JOBS};
+        update heap set kg = 1000000 - {kg} * (select count(*) from job where heap_id = heap.id);
+        update grade set pile_kg = 0.4 * {kg} * {JOBS};
         commit;
         vacuum analyze heap, job, output;
         """)
@@ -71,16 +79,24 @@ with yard.server() as owner:
     owner.must("PUT", "/rates", dict(labor_per_hour=2, disposal_per_kg=0, margin_percent=0))
     owner.add("/grades", name="Bright", metal="copper", price_per_kg=8)
     kinds = [owner.add("/kinds", name=f"Kind {n}") for n in range(KINDS)]
-    for n in range(HEAPS):
-        heap = owner.add("/heaps", name=f"Bay {n}", kind_id=kinds[n % KINDS])
+    for n in range(HEAPS + SPARE_HEAPS):
+        heap = owner.add("/heaps", name=f"Bay {n}", kind_id=kinds[n % KINDS if n < HEAPS else 0])
         owner.add("/adjustments", heap_id=heap, change_kg=1_000_000, reason="opening stock")
 
 for history, heap_of_job in HISTORIES.items():
     print(f"Where {history}:", flush=True)
     load(heap_of_job)
-    sorted_kinds = {int(kind) for kind in psql("select distinct kind_id from job join heap on heap.id = heap_id").split()}
+    totals = psql("select kind_id, sum(input_kg)::int from job join heap on heap.id = heap_id group by kind_id")
+    sorted_kg = dict(map(int, row.split("|")) for row in totals.split())
     ceilings = [(kind["ceiling_per_kg"], kind["sorted_kg"]) for kind in check("GET", "/ceilings")["items"]]
-    assert ceilings == [(3, 200) if kind in sorted_kinds else (None, 0) for kind in kinds]
+    assert ceilings == [(3, min(1000, sorted_kg[kind])) if kind in sorted_kg else (None, 0) for kind in kinds]
     for report in ["/stock", "/advice", "/warnings", f"/kinds/{kinds[2]}/yield"]:
         check("GET", report)
     check("POST", "/sales", dict(grade_id=1, buyer="Mill", kg=1, due_on="2027-04-01"))
+
+for history, heap_of_job in TRIALS.items():
+    print(f"Where {history}:", flush=True)
+    load(heap_of_job, kg=1, hours="n / 100.0")  # Only the latest jobs add up to the most hours.
+    learned = check("GET", f"/kinds/{kinds[0]}/yield")["learned"]
+    assert (learned["jobs"], learned["input_kg"]) == (1000, 1000)
+    assert learned["hours_per_tonne"] * 100 == sum(range(JOBS - 999, JOBS + 1))
