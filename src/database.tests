@@ -119,3 +119,23 @@ test "a token that was stored for the admin is ended, and the database takes no 
     expect refusal([stored[0]]).contains("admin_has_no_stored_token")
   })
 }
+
+test "a job that was saved with a large difference still teaches, and can be voided" {
+  earlier = Migrations.steps[..19]
+  stored: Sql = """
+    with motors as (insert into kind (name, unsorted_price_per_kg) values ('Motors', 0.5)),
+      bay as (insert into heap (name, kind_id, kg) values ('Bay 1', 1, 49000)),
+      opening as (insert into adjustment (heap_id, change_kg, reason, recorded_by)
+        values (1, 50000, 'opening stock', 1))
+    insert into job (heap_id, hours, input_kg, waste_kg, difference_kg, difference_reason, recorded_by)
+    values (1, 1, 1000, 0, 1000, 'lost', 1)
+    """
+
+  test_db.run(main.main, earlier, inserts: [stored], () => {
+    taught = owner().get("/kinds/1/yield")
+    expect taught.int_at("learned.jobs") == 1 and taught.json_at("learned.input_kg") == "1000.000"
+    expect owner().get("/jobs/1").json_at("difference_kg") == "1000.000"
+    expect owner().post("/jobs/1/void", "").status() == 200
+    expect scene.heap_kg(1) == "50000.000"
+  })
+}

@@ -1,6 +1,6 @@
 import keys
 import tasks
-import server/scenarios { Reply }
+import server/scenarios { Reply, TestClient }
 import ./scene { Yard, body, heap_kg, hire, owner, pile_kg, with_server }
 
 with scenarios
@@ -51,6 +51,63 @@ test "a difference can't make metal or waste out of nothing" {
       == "outweighs_input"
     expect sort_100(yard, "1", "'waste_kg':101,'difference_kg':-12,{why}").text_at("code")
       == "outweighs_input"
+  })
+}
+
+// Records a job that gave `copper`, and blames its difference on `reason`.
+fn sort_with_difference(
+  hand: TestClient,
+  input: Str = "100",
+  copper: Str = "12",
+  waste: Str,
+  difference: Str,
+  reason: Str = "scales",
+) -> Reply {
+  hand.post("/jobs", body("""
+    'heap_id':1,'hours':1,'input_kg':{input},{scene.outputs([(1, copper)])},'waste_kg':{waste},
+    'difference_kg':{difference},'difference_reason':'{reason}'
+    """))
+}
+
+test "a difference may be 5% of the input either way, whoever records it" {
+  is_owner = each(false, true)
+  with_server(() => {
+    yard = scene.open_priced_yard()
+    hand = if is_owner { owner() } else { hire("hal", "hand") }
+    expect sort_with_difference(hand, waste: "83", difference: "5").status() == 201
+    expect sort_with_difference(hand, waste: "93", difference: "-5").status() == 201
+
+    for (refused, most) in [
+      (sort_with_difference(hand, waste: "82.999", difference: "5.001"), "5.000"),
+      (sort_with_difference(hand, waste: "93.001", difference: "-5.001"), "5.000"),
+      (sort_with_difference(hand, copper: "100", waste: "88", difference: "-88"), "5.000"),
+      (sort_with_difference(hand, input: "1012", waste: "0", difference: "1000"), "50.600"),
+      (sort_with_difference(hand, input: "20.019", waste: "7.018", difference: "1.001"), "1.000"),
+    ] {
+      expect refused.status() == 422 and refused.text_at("code") == "difference_too_large"
+      expect refused.text_at("error").contains(" {most} kg")
+    }
+
+    expect sort_with_difference(hand, waste: "50", difference: "20").text_at("code") == "unbalanced"
+    expect heap_kg(yard.heap) == "49800.000" and pile_kg(yard.copper) == "24.000"
+    expect owner().get("/jobs").int_at("items.size") == 2
+  })
+}
+
+test "a job's other faults are reported before a difference that's too large" {
+  with_server(() => {
+    yard = scene.open_yard()
+    rest = "'waste_kg':50,'difference_kg':20"
+    expect sort_100(yard, "20", rest).text_at("code") == "reason_needed"
+    expect sort_100(Yard { ..yard, copper: yard.aluminum }, "20", "{rest},'difference_reason':'x'")
+        .text_at("code")
+      == "repeated_grade"
+    expect sort_with_difference(owner(), waste: "101", difference: "-13").text_at("code")
+      == "outweighs_input"
+    for reason in [" ", `a\u0000b`] {
+      expect sort_with_difference(owner(), waste: "68", difference: "20", reason: reason).status()
+        == 400
+    }
   })
 }
 
