@@ -25,13 +25,18 @@ pub type Balanced { pub readonly weights: Weights }
   // No stated difference can put more metal in the piles than left the heap.
   claim @weights.outputs.sum(output => output.kg) <= @weights.input
   claim @weights.waste <= @weights.input
+  // What came off the scale is within 5% of what went on, so little is written off or made up.
+  claim 95 * @weights.input.units
+    <= 100 * (@weights.outputs.sum(output => output.kg.units) + @weights.waste.units)
+    <= 105 * @weights.input.units
 
 pub fn check(weights: Weights) -> Balanced {
   spec metal_out = weights.outputs.sum(output => output.kg)
   claim succeeds
     == (weights.input == metal_out + weights.waste + weights.difference
       and metal_out <= weights.input
-      and weights.waste <= weights.input)
+      and weights.waste <= weights.input
+      and 100 * weights.difference.units.abs() <= 5 * weights.input.units)
   claim if succeeds { result.weights == weights }
 
   metal = weights.outputs.sum(output => output.kg)

@@ -77,6 +77,10 @@ fn add_job(hand: Hand, edit tx: Tx, new: NewJob) -> Created<Job> {
     heaps.change_weight returned _ and new.outputs.sum(output => output.kg) <= new.input_kg
   }
 
+  claim if succeeds {
+    100 * new.difference_kg.units.abs() <= 5 * new.input_kg.units
+  }
+
   // Each output goes to its own pile, once.
   claim before grades.change_pile(_, grade_id, change) {
     in_grade_order(new.outputs).get(grades.change_pile.calls.size) is some(output)

@@ -195,6 +195,7 @@ fn Model.record(edit self, action: Action) -> Int {
     :sort(job) => {
       if job.input() < 1000 { return 400 }
       if job.outputs.sum() > job.input() or job.waste > job.input() { return 422 }
+      if 100 * job.difference.abs() > 5 * job.input() { return 422 }
       @jobs.push(Done { job })
       201
     }
