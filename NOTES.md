@@ -1,13 +1,7 @@
 # Notes
 
 ## Open questions
-SPEC.md is silent on these. Each says what the service does until the owner decides otherwise.
-
-- **May the stated difference be negative, and how large may it be?** It may be negative, since
-  scales disagree and waste gets wet, and any difference needs a reason. But neither the metal nor
-  the waste may by itself outweigh the input. There's no other tolerance. So 100 kg of motors can be
-  saved as 100 kg of copper, 88 of waste and a difference of -88, which teaches a yield of 100%. And
-  a hand can write off a tonne as a job that's all difference. A limit, such as 5%, would stop both.
+None.
 
 ## Rules that must always hold
 1. A sorting job's input kilograms equal its outputs plus its waste plus its stated difference.
@@ -18,6 +12,7 @@ SPEC.md is silent on these. Each says what the service does until the owner deci
 6. The owner is warned whenever more of a grade is promised than the yard can recover.
 7. Only the owner sets prices, promises sales and corrects the books.
 8. A yield rests on at least 1,000 kg of sorting, or on every job of that kind that isn't voided.
+9. No new job leaves more than 5% of its input to the difference, either way.
 
 ## Other rules
 - A database serves one yard, with one currency. Each grade has one pile.
@@ -29,6 +24,11 @@ SPEC.md is silent on these. Each says what the service does until the owner deci
   price or a wage is at most 1,000,000.
 - A job takes at least 1 kg, and more than 0 and at most 1,000 hours, counted over all its hands. It
   lists each grade once, and may have no outputs.
+- A difference may be negative, and any difference needs a reason. Neither the metal nor the waste
+  may by itself outweigh the input.
+- A difference of over 5% gets 422 with `difference_too_large`, whoever records it, and the message
+  gives the most that's allowed, rounded down to the gram. Any other 400 or 422 comes first, and a
+  404 or a 409 after. A job that was saved with more stays, still teaches, and can be voided.
 - Stripping isn't a stage of its own. One job takes scrap from a heap to finished piles.
 - A heap of under 1 kg is estimated and advised on like any other, though no job can take it until
   more is added.

@@ -38,6 +38,9 @@ List the stripped carcasses among its `outputs`, as a grade of their own, which 
 with the metal `other`. If you weigh in only the 12 kg of copper that you took from a tonne of
 motors, the service learns that motors are pure copper.
 
+What the outputs and the waste don't account for is the job's `difference_kg`. It needs a reason, and
+may be at most 5% of the input, either way.
+
 ## Routes
 An account is a `hand`, a `clerk` or an `owner`, and signs in with a bearer token. An owner may call
 every route. A field with a `?` may be left out.
@@ -83,7 +86,7 @@ rows is only tested. The proofs cover the calls that return.
 
 | Rule in NOTES.md | Proved | Checked by the database at every commit | Only tested |
 |-|-|-|-|
-| 1. A job balances | Its weights are accepted exactly when the input equals the outputs plus the waste plus the stated difference, and neither the metal nor the waste outweighs the input | Every job balances, and neither outweighs its input | That the job is saved as it was sent |
+| 1. A job balances | Its weights are accepted exactly when the input equals the outputs plus the waste plus the stated difference, neither the metal nor the waste outweighs the input, and rule 9 is met | Every job balances, and neither outweighs its input | That the job is saved as it was sent |
 | 2. Metal is counted once | How jobs move weight, and how the stock report adds it up. See below | Every heap and pile equals the sum of its records | That a report reads the heaps and the piles at one moment |
 | 3. Nothing leaves that wasn't there | A new weight is refused exactly when it would be less than nothing, or more than the limit | No heap or pile is negative, and no sale is delivered beyond its weight | That it's worked out from the right heap or pile |
 | 4. Sorting has to pay | The advice's figures, lists and order. See below | | Reading the heaps, the prices and the rates, and the order of two heaps that tie |
@@ -91,6 +94,7 @@ rows is only tested. The proofs cover the calls that return.
 | 6. Shortages are warned of | Which grades, by how much, and the first sale at risk. See below | | Finding the open sales and what each is owed, and the warning in a new sale's reply |
 | 7. Only the owner sets prices, promises and corrects | | | All of it |
 | 8. A yield rests on 1,000 kg | Jobs are taken in the order that they're read, until there are 20 and they come to 1,000 kg, or none is left. None is taken after that | | That a kind's jobs are read newest first, each once, without the voided ones |
+| 9. A difference is at most 5% | No request to add a job succeeds with more | No job is added with more | The refusal's code and message, and that an older job with more can be voided |
 
 Rules 2, 4, 5 and 6 rest on a kind's sample. Adding up its jobs is only tested. That the sample's
 metal doesn't outweigh its input is checked each time that one is read.

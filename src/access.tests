@@ -18,8 +18,8 @@ fn set_up_crew(name: Str) -> Customer {
   heap = scene.add_heap("{name} bay", scene.add_kind("{name} motors"))
   purchase = "'heap_id':{heap},'seller':'{name} seller','kg':100,'price_per_kg':1"
   job = """
-    'heap_id':{heap},'hours':1,'input_kg':10,{scene.outputs([(grade, "4")])},'waste_kg':5,
-    'difference_kg':1,'difference_reason':'{name} dust'
+    'heap_id':{heap},'hours':1,'input_kg':10,{scene.outputs([(grade, "4")])},'waste_kg':5.5,
+    'difference_kg':0.5,'difference_reason':'{name} dust'
     """
   sale = "'grade_id':{grade},'buyer':'{name} buyer','kg':20,'due_on':'2027-04-01'"
   for _ in 0..2 {

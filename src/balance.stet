@@ -13,6 +13,8 @@ pub type Waste = Kg where 0 <= it <= 1_000_000
 // It's positive if weight went missing, and negative if more came off the scale than went on.
 pub type Difference = Kg where -1_000_000 <= it <= 1_000_000
 
+const max_difference_percent = 5
+
 pub data Output is Json, Row { grade_id: Id<Grades>, kg: Load }
 pub type Outputs = List<Output> where it.size <= 200
 
@@ -54,6 +56,15 @@ pub fn check(weights: Weights) -> Balanced {
       422,
       "the input less the outputs and waste is {unexplained} kg, but the stated difference is {weights.difference} kg",
       code: "unbalanced",
+    )
+  }
+
+  allowed = weights.input.mul_div(max_difference_percent, 100, :floor) else never
+  if weights.difference.abs() > allowed {
+    fail error.new(
+      422,
+      "the difference can be at most {allowed} kg either way, which is {max_difference_percent}% of the input",
+      code: "difference_too_large",
     )
   }
 

@@ -334,13 +334,17 @@ fn draw_job(edit rng: random.Rng) -> Job {
     if rng.chance(0.6) { grams = rng.between(1, 3000) }
   }
 
-  Job {
+  var job = Job {
     heap: rng.choice([1, 1, 1, 3, 3, 3, 2, 4, 5]) else never,
     outputs,
     waste: rng.between(500, 5000),
     difference: rng.between(-500, 500),
     hours: rng.between(1, 120),
   }
+
+  // A light job's difference is scaled down, so that only a few are over the limit.
+  job.difference = job.difference * min(outputs.sum() + job.waste, 10_000) / 10_000
+  job
 }
 
 // Returns a weight that's exactly at the limit, a gram over it, or somewhere under it.

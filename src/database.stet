@@ -228,5 +228,12 @@ pub Migrations is db.Schema {
           check (id <> 1 or token_hash is null)
         """,
     ).ignorable(),
+
+    // A constraint would refuse to void a job that was saved before there was a limit.
+    db_rules.on_insert(
+      "difference_is_small",
+      "job",
+      "100 * abs(new.difference_kg) <= 5 * new.input_kg",
+    ),
   ]
 }

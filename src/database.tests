@@ -120,6 +120,17 @@ test "a token that was stored for the admin is ended, and the database takes no 
   })
 }
 
+test "the database refuses a new job whose difference is over 5%" {
+  with_server(() => {
+    _ = scene.open_yard()
+    add_job: Sql = """
+      insert into job (heap_id, hours, input_kg, waste_kg, difference_kg, difference_reason, recorded_by)
+      values (1, 1, 100, 94.999, 5.001, 'dust', 1)
+      """
+    expect refusal([add_job, "update heap set kg = 900"]).contains("difference_is_small")
+  })
+}
+
 test "a job that was saved with a large difference still teaches, and can be voided" {
   earlier = Migrations.steps[..19]
   stored: Sql = """

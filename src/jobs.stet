@@ -108,7 +108,14 @@ fn add_job(hand: Hand, edit tx: Tx, new: NewJob) -> Created<Job> {
     outputs: new.outputs,
     waste: new.waste_kg,
     difference: new.difference_kg,
-  })
+  }) catch e {
+    // Saving a reason that has a NUL would get 400, and that goes before the limit.
+    if e.code == "difference_too_large" and new.difference_reason is some(reason) {
+      error.check(not reason.has(0), "a value is invalid")
+    }
+
+    fail e
+  }
 
   id = save(edit tx, hand, new, balanced)
   Created(find(edit tx, id))
