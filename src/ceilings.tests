@@ -7,7 +7,7 @@ with Keys, KeyChecks = scene.test_keys()
 
 fn first_ceiling() -> Text { owner().get("/ceilings").json_at("items.0.ceiling_per_kg") }
 
-test "a ceiling needs rates and a job, and then follows the prices" {
+test "a ceiling needs rates and something to go by, and then follows the prices" {
   with_server(() => {
     yard = scene.open_yard()
     expect owner().get("/ceilings").text_at("code") == "rates_not_set"
@@ -34,5 +34,34 @@ test "a purchase keeps the ceiling of its day, and is marked if it's above that"
     scene.set_rates(labor: "1", disposal: "0", margin: "0")
     over = owner().get("/purchases?is_over_ceiling=true")
     expect over.int_at("items.size") == 1 and over.json_at("items.0.ceiling_per_kg") == "0.7290"
+  })
+}
+
+test "a kind that has never been sorted is priced by what it fetches unsorted" {
+  with_server(() => {
+    _ = scene.open_priced_yard()
+    cable =
+      scene.created(owner().post("/kinds", body("'name':'Cable','unsorted_price_per_kg':1.2345")))
+    heap = scene.add_heap("Bay 2", cable)
+    expect buy(owner(), heap, kg: "5", price: "50").json_at("is_over_ceiling") == "true"
+    expect buy(owner(), heap, kg: "5", price: "1.1110").json_at("is_over_ceiling") == "false"
+    expect buy(owner(), heap, kg: "5", price: "1.1111").json_at("is_over_ceiling") == "true"
+    expect owner().get("/ceilings").json_at("items.1")
+      == body("'kind_id':{cable},'name':'Cable','ceiling_per_kg':1.1110,'jobs':0,'sorted_kg':0.000")
+    expect owner().get("/advice").int_at("unknown.1.id") == heap
+    expect owner().get("/stock").json_at("heaps.1.copper_kg") == "null"
+
+    _ = owner().patch("/kinds/{cable}", body("'unsorted_price_per_kg':0"))
+    expect owner().get("/ceilings").json_at("items.1.ceiling_per_kg") == "null"
+    expect buy(owner(), heap, kg: "5", price: "50").json_at("is_over_ceiling") == "false"
+  })
+}
+
+test "an unsorted price that's rounded down to nothing is still a ceiling" {
+  with_server(() => {
+    yard = scene.open_priced_yard()
+    _ = owner().patch("/kinds/{yard.motors}", body("'unsorted_price_per_kg':0.0001"))
+    expect first_ceiling() == "0.0000"
+    expect buy(owner(), yard.heap, kg: "5", price: "0.0001").json_at("is_over_ceiling") == "true"
   })
 }
