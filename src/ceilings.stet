@@ -26,13 +26,18 @@ Ceiling is Json { writes_null = true }
 
 fn ceiling_of(edit tx: Tx, kind: Kind, costs: Rates) -> Ceiling {
   // A kind's ceiling comes from its own jobs and its own unsorted price, and there's one whenever
-  // it has jobs.
+  // it has either.
   claim before yields.sample_of(_, kind_id) { kind_id == kind.id }
   claim if succeeds {
     result.kind_id == kind.id and last yields.sample_of returned found and match found {
       some(tried) =>
         result.ceiling_per_kg == worth.ceiling(tried, kind.unsorted_price_per_kg, costs)
-      none => result.ceiling_per_kg is none
+      none => result.jobs == 0 and result.sorted_kg == 0 and match result.ceiling_per_kg {
+        some(most) => kind.unsorted_price_per_kg > 0
+          and worth.leaves_margin_unsorted(most.units, kind.unsorted_price_per_kg, costs)
+          and not worth.leaves_margin_unsorted(most.units + 1, kind.unsorted_price_per_kg, costs)
+        none => kind.unsorted_price_per_kg == 0
+      }
     }
   }
 

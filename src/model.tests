@@ -155,7 +155,12 @@ fn Model.figures(self, kind: Int) -> Figures {
 
 pub fn Model.ceiling(self, kind: Int) -> Int? {
   input = @latest(kind).sum(job => job.input())
-  if input == 0 { return none }
+  if input == 0 {
+    price = @kind_prices[kind - 1]
+    if price == 0 { return none }
+    return price - (price * @rates.margin).ceil_div(10_000)
+  }
+
   figures = @figures(kind)
   brought_in = figures.unsorted + max(figures.profit(), 0)
   brought_in * (10_000 - @rates.margin) / (10_000 * input)

@@ -40,6 +40,12 @@ spec fn leaves_margin(price: Int, tried: Sample, unsorted_price: Price, costs: R
   kept * 10_000 >= earned * costs.margin_percent.units
 }
 
+// The same, for scrap that the yard can only sell as it is.
+pub spec fn leaves_margin_unsorted(price: Int, unsorted_price: Price, costs: Rates) -> Bool {
+  kept = unsorted_price.units - price
+  kept * 10_000 >= unsorted_price.units * costs.margin_percent.units
+}
+
 // ## Valuing a sample
 
 data Sums { metal: i128, unsorted: i128, labor: i128, disposal: i128 }
