@@ -9,6 +9,7 @@ None.
 3. Nothing leaves a heap or a pile that wasn't in it.
 4. Sorting is recommended only when the expected gain exceeds its labor and disposal costs.
 5. Paying the ceiling price leaves the yard its margin, if the scrap yields what it has before.
+   That also goes for a kind that can only be sold as it is.
 6. The owner is warned whenever more of a grade is promised than the yard can recover.
 7. Only the owner sets prices, promises sales and corrects the books.
 8. A yield rests on at least 1,000 kg of sorting, or on every job of that kind that isn't voided.
@@ -41,7 +42,8 @@ None.
 - A kind's yield comes from its latest 20 jobs that aren't voided, added up by weight. If their
   inputs come to less than 1,000 kg, older jobs join them, whole and newest first, until the inputs
   reach 1,000 kg or none is left. Every report uses those same jobs, and `jobs` counts them all.
-- A kind with no job to learn from has no estimate, ceiling or advice.
+- A kind with no job to learn from has no estimate or advice. Its ceiling is its unsorted price less
+  the margin's share, with `jobs` and `sorted_kg` at 0. If that price is 0, it has no ceiling.
 - The expected gain of sorting is what the sorted metal would sell for, less what the heap would
   fetch unsorted. A kind's unsorted price is 0 until the owner sets one.
 - A heap's metal is recoverable even if sorting it doesn't pay, or the promise is due today.

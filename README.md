@@ -76,8 +76,9 @@ isn't recorded twice. A refusal is JSON with an `error`, and often a `code`.
 `/healthz` needs no token. It doesn't try the database, so it answers 200 even while that's down.
 
 A kind's ceiling is what a kilogram brings in, less the margin's share of that. It brings in its
-metal less labor and disposal, or its unsorted price if that's more. A heap's gain is its sorted
-value less its unsorted value.
+metal less labor and disposal, or its unsorted price if that's more or it has never been sorted. A
+kind with neither a job nor an unsorted price has no ceiling. A heap's gain is its sorted value less
+its unsorted value.
 
 ## How the rules are checked
 No proof sees what a SQL statement reads or writes. So each starts from the rows that it's handed,
@@ -90,7 +91,7 @@ rows is only tested. The proofs cover the calls that return.
 | 2. Metal is counted once | How jobs move weight, and how the stock report adds it up. See below | Every heap and pile equals the sum of its records | That a report reads the heaps and the piles at one moment |
 | 3. Nothing leaves that wasn't there | A new weight is refused exactly when it would be less than nothing, or more than the limit | No heap or pile is negative, and no sale is delivered beyond its weight | That it's worked out from the right heap or pile |
 | 4. Sorting has to pay | The advice's figures, lists and order. See below | | Reading the heaps, the prices and the rates, and the order of two heaps that tie |
-| 5. A ceiling leaves the margin | It's the highest price that does, by that kind's own sample and unsorted price. Paying it makes no loss if the scrap yields what it has before, and is sold unsorted where that brings in more | | Reading the prices and the rates, and marking a purchase that's above it |
+| 5. A ceiling leaves the margin | It's the highest price that does, by that kind's own sample and unsorted price. Paying it makes no loss if the scrap yields what it has before, and is sold unsorted where that brings in more. A kind with no sample has the highest price that leaves the margin on its unsorted price, and none exactly when that's 0 | | Reading the prices and the rates, and marking a purchase that's above it |
 | 6. Shortages are warned of | Which grades, by how much, and the first sale at risk. See below | | Finding the open sales and what each is owed, and the warning in a new sale's reply |
 | 7. Only the owner sets prices, promises and corrects | | | All of it |
 | 8. A yield rests on 1,000 kg | Jobs are taken in the order that they're read, until there are 20 and they come to 1,000 kg, or none is left. None is taken after that | | That a kind's jobs are read newest first, each once, without the voided ones |

@@ -13,7 +13,8 @@ import ./yields
 
 pub fn add_routes(edit router: http.Router<Text>) { router.query("GET /ceilings", list_ceilings) }
 
-// `jobs` and `sorted_kg` say how much experience the price rests on. With none, there's no price.
+// `jobs` and `sorted_kg` say how much experience the price rests on. With none, it rests on the
+// unsorted price alone.
 data Ceiling {
   kind_id: Id<Kinds>,
   name: Text,
@@ -41,8 +42,12 @@ fn ceiling_of(edit tx: Tx, kind: Kind, costs: Rates) -> Ceiling {
     }
   }
 
-  tried = yields.sample_of(edit tx, kind.id)
-    else return Ceiling { kind_id: kind.id, name: kind.name }
+  tried = yields.sample_of(edit tx, kind.id) else return Ceiling {
+    kind_id: kind.id,
+    name: kind.name,
+    ceiling_per_kg: worth.unsorted_ceiling(kind.unsorted_price_per_kg, costs),
+  }
+
   Ceiling {
     kind_id: kind.id,
     name: kind.name,
@@ -52,7 +57,7 @@ fn ceiling_of(edit tx: Tx, kind: Kind, costs: Rates) -> Ceiling {
   }
 }
 
-// Returns none if the kind has never been sorted, or the rates haven't been set.
+// Returns none if the kind has neither a job nor an unsorted price, or the rates haven't been set.
 pub fn price_for(edit tx: Tx, kind_id: Id<Kinds>) -> Price? {
   costs = try rates.find(edit tx)
   kind = kinds.find(edit tx, kind_id)

@@ -82,6 +82,12 @@ pub fn ceiling(tried: Sample, unsorted_price: Price, costs: Rates) -> Price {
   PerKg.units(Int(for_seller / (10_000 * tried.input.units)))
 }
 
+// For a kind that has no sample. An unsorted price of 0 says nothing about what it's worth.
+pub fn unsorted_ceiling(unsorted_price: Price, costs: Rates) -> Price? {
+  if unsorted_price == 0 { return none }
+  PerKg.units(unsorted_price.units * (10_000 - costs.margin_percent.units) / 10_000)
+}
+
 // ## Whether a heap repays sorting
 
 pub data Appraisal is Json {
