@@ -24,3 +24,13 @@ test "a grade's price can change, but not its metal" {
     expect owner().patch("/grades/99", body("'price_per_kg':9")).status() == 404
   })
 }
+
+test "a grade can't be renamed to another's name" {
+  with_server(() => {
+    _ = scene.add_grade("Bright", "copper", "8.5")
+    burnt = scene.add_grade("Burnt", "copper", "8")
+    refused = owner().patch("/grades/{burnt}", body("'name':'Bright'"))
+    expect refused.status() == 409 and refused.text_at("code") == "name_taken"
+    expect owner().patch("/grades/{burnt}", body("'name':'Burnt'")).status() == 200
+  })
+}

@@ -19,7 +19,10 @@ test "no two kinds have the same name" {
   with_server(() => {
     _ = scene.add_kind("Motors")
     expect owner().post("/kinds", body("'name':'Motors'")).status() == 409
-    expect owner().patch("/kinds/{scene.add_kind("Cable")}", body("'name':'Motors'")).status()
-      == 409
+
+    cable = scene.add_kind("Cable")
+    refused = owner().patch("/kinds/{cable}", body("'name':'Motors'"))
+    expect refused.status() == 409 and refused.text_at("code") == "name_taken"
+    expect owner().patch("/kinds/{cable}", body("'name':'Cable'")).status() == 200
   })
 }
