@@ -18,7 +18,8 @@ None.
 ## Other rules
 - A database serves one yard, with one currency. Each grade has one pile.
 - Names are compared exactly, so "Motors", "motors" and "Motors " can be three kinds, each with its
-  own yield. The same goes for grades and heaps.
+  own yield. The same goes for grades and heaps. Adding one with a name in use, or renaming one to
+  it, gets 409 with `name_taken`.
 - Weights have three decimal places, prices per kilogram four, and money and hours two. A number
   with more is refused, not rounded.
 - One weighing or sale is at most 1,000,000 kg, and a heap or a pile holds at most 10,000,000 kg. A

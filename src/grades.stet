@@ -48,6 +48,10 @@ fn list_grades(_: Worker, edit tx: Tx) -> GradeList { GradeList { items: all(edi
 
 data NewGrade is Json { name: Name, metal: Metal, price_per_kg: Price }
 
+fn name_taken() -> error.Error {
+  error.conflict("another grade has that name", code: "name_taken")
+}
+
 fn add_grade(owner: Owner, edit tx: Tx, new: NewGrade) -> Created<Grade> {
   Created(
     tx.execute_one<Grade>("""
@@ -55,7 +59,7 @@ fn add_grade(owner: Owner, edit tx: Tx, new: NewGrade) -> Created<Grade> {
       values ({new.name}, {new.metal}, {new.price_per_kg})
       on conflict (name) do nothing returning *
       """)
-      else fail error.conflict("another grade has that name", code: "name_taken")
+      else fail name_taken()
   )
 }
 
@@ -66,6 +70,13 @@ fn edit_grade(owner: Owner, edit tx: Tx, id: Id<Grades>, patch: http.Patch<Detai
   grade = find(edit tx, id)
   new = patch.applied_to(Details { name: grade.name, price_per_kg: grade.price_per_kg })
   edited = Grade { ..grade, name: new.name, price_per_kg: new.price_per_kg }
-  tx.save(access.grades_to_manage(owner), grade, edited)
+
+  // Outside a savepoint, the save would be sent too late to catch its refusal.
+  tx.savepoint(same => {
+    same.save(access.grades_to_manage(owner), grade, edited)
+  }) catch error.Error { cause: :duplicate(_), .. } {
+    fail name_taken()
+  }
+
   edited
 }

@@ -30,6 +30,10 @@ fn list_kinds(_: Worker, edit tx: Tx) -> KindList { KindList { items: all(edit t
 
 data Details is Json { name: Name, unsorted_price_per_kg: Price = 0 }
 
+fn name_taken() -> error.Error {
+  error.conflict("another kind has that name", code: "name_taken")
+}
+
 fn add_kind(owner: Owner, edit tx: Tx, new: Details) -> Created<Kind> {
   Created(
     tx.execute_one<Kind>("""
@@ -37,7 +41,7 @@ fn add_kind(owner: Owner, edit tx: Tx, new: Details) -> Created<Kind> {
       values ({new.name}, {new.unsorted_price_per_kg})
       on conflict (name) do nothing returning *
       """)
-      else fail error.conflict("another kind has that name", code: "name_taken")
+      else fail name_taken()
   )
 }
 
@@ -49,6 +53,13 @@ fn edit_kind(owner: Owner, edit tx: Tx, id: Id<Kinds>, patch: http.Patch<Details
   })
 
   edited = Kind { id, name: new.name, unsorted_price_per_kg: new.unsorted_price_per_kg }
-  tx.save(access.kinds_to_manage(owner), kind, edited)
+
+  // Outside a savepoint, the save would be sent too late to catch its refusal.
+  tx.savepoint(same => {
+    same.save(access.kinds_to_manage(owner), kind, edited)
+  }) catch error.Error { cause: :duplicate(_), .. } {
+    fail name_taken()
+  }
+
   edited
 }
