@@ -143,7 +143,7 @@ so that two can't deadlock over those. The other locks that Postgres takes are o
   500. A clerk can work out the rates from the ceilings and the yields.
 - src/database.tests writes to the database directly, to see that its rules refuse bad books.
 - Retries and races are only tested. The scripts in test/ run the built server as two racing copies,
-  at its quotas, and with 50,000 jobs on record. The last two need `psql`.
+  at its quotas with 100,000 open sales, and with 50,000 jobs on record. The last two need `psql`.
 
 The database's checks add up the history of each heap and pile that a write touches. With 300,000
 purchases and 50,000 jobs of eight grades each on record, a purchase took 0.03 s, a report 0.1 s and

@@ -94,3 +94,18 @@ test "a sale that's partly delivered keeps its place, for what's still owed" {
       == scene.body("'sale_id':{older},'grade_id':{copper},'due_on':'2027-04-01','kg':6.000")
   })
 }
+
+test "the 101st promise counts as much as the first" {
+  with_server(() => {
+    copper = scene.open_priced_yard().copper
+    _ = created(scene.adjust("'grade_id':{copper}", "100"))
+    for _ in 0..100 { expect promise(copper, kg: "1").json_at("warning") == "null" }
+
+    last = promise(copper, kg: "1")
+    listed = owner().get("/warnings")
+    expect listed.int_at("items.size") == 1 and listed.json_at("items.0") == last.json_at("warning")
+    expect listed.json_at("items.0.promised_kg") == "101.000"
+    expect listed.json_at("items.0.short_kg") == "1.000"
+    expect listed.int_at("items.0.first_at_risk.sale_id") == created(last)
+  })
+}

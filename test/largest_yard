@@ -10,6 +10,7 @@ import yard
 
 GRADES, KINDS, HEAPS = 200, 200, 10_000
 MOST = 1_000_000
+SALES = 100_000  # They have no quota, so this is just far more than a page.
 
 
 def timed(method, path, body=None):
@@ -41,6 +42,14 @@ def load_full_heaps(first, last):
         """], check=True)
 
 
+def load_sales():
+    """Promises each grade an equal share of SALES, each as large as a sale can be."""
+    subprocess.run(["psql", os.environ["DATABASE_URL"], "-qc", f"""
+        insert into sale (grade_id, buyer, kg, due_on)
+        select {grades[0]} + n % {GRADES}, 'Mill', {MOST}, '2027-04-01' from generate_series(1, {SALES}) n
+        """], check=True)
+
+
 with yard.server() as owner:
     owner.must("PUT", "/rates", dict(labor_per_hour=MOST, disposal_per_kg=MOST, margin_percent=10))
     grades = [owner.add("/grades", name=name(n), metal="copper", price_per_kg=MOST) for n in range(GRADES)]
@@ -68,3 +77,8 @@ with yard.server() as owner:
     timed("POST", "/sales", dict(grade_id=grades[0], buyer=name(0), kg=MOST, due_on="9999-12-31"))
     assert timed("GET", "/warnings")["items"] == []
     timed("POST", "/jobs/1/void")
+
+    # Every grade is now short, so each sale has to show up in a warning.
+    load_sales()
+    promised = [warning["promised_kg"] for warning in timed("GET", "/warnings")["items"]]
+    assert len(promised) == GRADES and sum(promised) == (SALES + 1) * MOST
