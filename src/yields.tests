@@ -72,11 +72,12 @@ test "twenty small trials don't push out a big job" {
 }
 
 test "older jobs join until there's 1,000 kg, and another joins if one is voided" {
+  voided = each(2, 26)  // The oldest of the small jobs, and the newest.
   with_server(() => {
     yard = yard_with_big_job()
     for _ in 0..25 { sort_for_copper(yard, input: 40, copper: 6, hours: 0.4) }
     expect ceiling() == ["0.8235", "25", "1000.000"]
-    expect owner().post("/jobs/12/void", "").status() == 200
+    expect owner().post("/jobs/{voided}/void", "").status() == 200
     expect ceiling() == ["0.6239", "25", "10960.000"]
   })
 }
