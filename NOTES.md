@@ -1,7 +1,9 @@
 # Notes
 
 ## Open questions
-None.
+- **Should a new kind's first small trial set its ceiling?** It does, since a yield rests on every
+  job when there's less than 1,000 kg. So one rich 1 kg trial can take a ceiling from 0.45 to 4.104.
+  The alternative is to keep the unsorted ceiling until 1,000 kg have been sorted.
 
 ## Rules that must always hold
 1. A sorting job's input kilograms equal its outputs plus its waste plus its stated difference.

@@ -38,8 +38,8 @@ List the stripped carcasses among its `outputs`, as a grade of their own, which 
 with the metal `other`. If you weigh in only the 12 kg of copper that you took from a tonne of
 motors, the service learns that motors are pure copper.
 
-What the outputs and the waste don't account for is the job's `difference_kg`. It needs a reason, and
-may be at most 5% of the input, either way.
+What the outputs and the waste don't account for is the job's `difference_kg`. It needs a reason,
+and may be at most 5% of the input, either way.
 
 ## Routes
 An account is a `hand`, a `clerk` or an `owner`, and signs in with a bearer token. An owner may call
@@ -94,7 +94,7 @@ rows is only tested. The proofs cover the calls that return.
 | 5. A ceiling leaves the margin | It's the highest price that does, by that kind's own sample and unsorted price. Paying it makes no loss if the scrap yields what it has before, and is sold unsorted where that brings in more. A kind with no sample has the highest price that leaves the margin on its unsorted price, and none exactly when that's 0 | | Reading the prices and the rates, and marking a purchase that's above it |
 | 6. Shortages are warned of | Which grades, by how much, and the first sale at risk. See below | | Finding the open sales and what each is owed, and the warning in a new sale's reply |
 | 7. Only the owner sets prices, promises and corrects | | | All of it |
-| 8. A yield rests on 1,000 kg | Jobs are taken in the order that they're read, until there are 20 and they come to 1,000 kg, or none is left. None is taken after that | | That a kind's jobs are read newest first, each once, without the voided ones |
+| 8. A yield rests on 1,000 kg | Jobs are taken in the order that they're read, until there are 20 and they come to 1,000 kg, or the reading ends. None is taken after that | | That the reading gives all of a kind's jobs, newest first and once each, without the voided ones |
 | 9. A difference is at most 5% | No request to add a job succeeds with more | No job is added with more | The refusal's code and message, and that an older job with more can be voided |
 
 Rules 2, 4, 5 and 6 rest on a kind's sample. Adding up its jobs is only tested. That the sample's
@@ -141,6 +141,7 @@ so that two can't deadlock over those. The other locks that Postgres takes are o
 - src/access.tests finds the routes by itself. It has clerks and hands try each write, checks that a
   hand can't tell the rates, the prices paid or the promises, and searches for a request that gets a
   500. A clerk can work out the rates from the ceilings and the yields.
+- src/naming.tests draws adds and renames, and races requests for one name.
 - src/database.tests writes to the database directly, to see that its rules refuse bad books.
 - Retries and races are only tested. The scripts in test/ run the built server as two racing copies,
   at its quotas with 100,000 open sales, and with 50,000 jobs on record. The last two need `psql`.
@@ -148,3 +149,6 @@ so that two can't deadlock over those. The other locks that Postgres takes are o
 The database's checks add up the history of each heap and pile that a write touches. With 300,000
 purchases and 50,000 jobs of eight grades each on record, a purchase took 0.03 s, a report 0.1 s and
 a job 0.5 to 1 s. Jobs that share a grade take turns.
+
+Light jobs make for longer samples. With 200 kinds, a report took 0.3 s when every job was 10 kg,
+and up to 2 s when every kind's sample had 1,000 jobs of 1 kg.

@@ -32,7 +32,7 @@ pub fn latest_jobs(edit tx: Tx, kind_id: Id<Kinds>) -> List<PastJob> {
   // An old job only counts if the newer ones aren't enough.
   claim if succeeds and not result.is_empty() { not is_enough(result[..result.size - 1]) }
 
-  // No job is passed over, or counted twice.
+  // It has just the jobs that the history gave, in that order.
   claim if succeeds {
     History.next.calls.size <= result.size + 1
       and every at, job in result { History.next.calls[at].result == some(job) }
@@ -57,7 +57,7 @@ const page = 20
 type History {
   waiting: List<PastJob>,  // These have been read and not yet given out. The newest is last.
   given: Map<Id<Heaps>, Int> = Map(),
-  used_up_at: PastJob? = none,
+  used_up_at: PastJob? = none,  // The last job that was given, if it ended its heap's page.
 }
 
 fn open(edit tx: Tx, kind_id: Id<Kinds>) -> History {

@@ -77,6 +77,7 @@ fn add_job(hand: Hand, edit tx: Tx, new: NewJob) -> Created<Job> {
     heaps.change_weight returned _ and new.outputs.sum(output => output.kg) <= new.input_kg
   }
 
+  // No job leaves more than 5% of its input to the difference.
   claim if succeeds {
     100 * new.difference_kg.units.abs() <= 5 * new.input_kg.units
   }
