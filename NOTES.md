@@ -1,13 +1,12 @@
 # Notes
 
 ## Open questions
-- **Should a new kind's first small trial set its ceiling?** It does, since a yield rests on every
-  job when there's less than 1,000 kg. So one rich 1 kg trial can take a ceiling from 0.45 to 4.104.
-  The alternative is to keep the unsorted ceiling until 1,000 kg have been sorted.
+There are none.
 
 ## Rules that must always hold
-1. A sorting job's input kilograms equal its outputs plus its waste plus its stated difference.
-2. Metal is never counted both in an unsorted heap and in a finished pile.
+1. A sorting job's input kilograms equal its outputs plus what it passed on to other heaps plus its
+   waste plus its stated difference.
+2. Metal is never counted in two heaps, or both in an unsorted heap and in a finished pile.
 3. Nothing leaves a heap or a pile that wasn't in it.
 4. Sorting is recommended only when the expected gain exceeds its labor and disposal costs.
 5. Paying the ceiling price leaves the yard its margin, if the scrap yields what it has before.
@@ -16,6 +15,8 @@
 7. Only the owner sets prices, promises sales and corrects the books.
 8. A yield rests on at least 1,000 kg of sorting, or on every job of that kind that isn't voided.
 9. No new job leaves more than 5% of its input to the difference, either way.
+10. No kind ever leads back to itself, even when jobs are recorded at the same moment.
+11. Ceilings and advice allow for the labor and disposal of every stage that they count on.
 
 ## Other rules
 - A database serves one yard, with one currency. Each grade has one pile.
@@ -28,12 +29,18 @@
   price or a wage is at most 1,000,000.
 - A job takes at least 1 kg, and more than 0 and at most 1,000 hours, counted over all its hands. It
   lists each grade once, and may have no outputs.
-- A difference may be negative, and any difference needs a reason. Neither the metal nor the waste
-  may by itself outweigh the input.
+- A difference may be negative, and any difference needs a reason. The outputs and what's passed on
+  may not together outweigh the input, and nor may the waste.
 - A difference of over 5% gets 422 with `difference_too_large`, whoever records it, and the message
   gives the most that's allowed, rounded down to the gram. Any other 400 or 422 comes first, and a
   404 or a 409 after. A job that was saved with more stays, still teaches, and can be voided.
-- Stripping isn't a stage of its own. One job takes scrap from a heap to finished piles.
+- A job may pass weight on to as many as 20 heaps. One that's listed twice gets 400 with
+  `repeated_heap`, an unknown one 404, and one that would overflow 409. A job shows its `to_heaps`
+  in order of heap id, and `?to_heap_id=` lists voided jobs too.
+- One kind leads to another if any job that isn't voided, however old, passed weight from a heap of
+  the first to a heap of the second. A job that would make a kind lead back to itself, directly or
+  through others, gets 409 with `kind_loop`. So does one that passes weight to its own kind. Any 400
+  or 422 comes first, then the 404 for an unknown heap, and other refusals after.
 - A heap of under 1 kg is estimated and advised on like any other, though no job can take it until
   more is added.
 - A yard can have 200 grades, 200 kinds and 10,000 heaps, each with a name of its own. None can be
@@ -45,10 +52,21 @@
 - A kind's yield comes from its latest 20 jobs that aren't voided, added up by weight. If their
   inputs come to less than 1,000 kg, older jobs join them, whole and newest first, until the inputs
   reach 1,000 kg or none is left. Every report uses those same jobs, and `jobs` counts them all.
+- A new kind's first trial sets its ceiling, however small.
+- A yield's `to_kinds` says what share those jobs passed on to each kind, in order of kind id. Its
+  grades, hours and waste are those of its own jobs.
+- Estimates look through every stage, whether or not it pays. What the jobs passed on to each kind
+  is estimated as a heap of that kind would be, with each grade rounded down to the gram, and added
+  to what they got out themselves. Weight that reaches any kind with no job to learn from is carried
+  along and rounded like one more grade, and counts in `unestimated_kg`.
+- A passed-on kilogram is worth the better of its kind's unsorted price and sorting it, after labor
+  and disposal, rounded down to four places. If that kind has no job, it's worth the unsorted price.
+  This counts beside the metal in a ceiling and in `sorted_value`. The margin is taken once, on the
+  kind that's bought, and `labor_cost` and `disposal_cost` are those of the heap's own stage.
 - A kind with no job to learn from has no estimate or advice. Its ceiling is its unsorted price less
   the margin's share, with `jobs` and `sorted_kg` at 0. If that price is 0, it has no ceiling.
-- The expected gain of sorting is what the sorted metal would sell for, less what the heap would
-  fetch unsorted. A kind's unsorted price is 0 until the owner sets one.
+- The expected gain of sorting is the heap's sorted value, less what it would fetch unsorted. A
+  kind's unsorted price is 0 until the owner sets one.
 - A heap's metal is recoverable even if sorting it doesn't pay, or the promise is due today.
   Promises are compared by grade: one copper grade doesn't cover another.
 - Ceilings and warnings forbid nothing. A purchase above the ceiling is recorded and marked, and a
@@ -63,8 +81,9 @@
   be more than is still owed.
 - A warning's `first_at_risk` is the first sale that goes short if they're filled by due date, with
   the older of two on one day first. It doesn't consider how long sorting takes.
-- A void is refused if the heap or a pile no longer holds the weight that it would take back. So to
-  correct a record whose weight has moved on, enter the right one first, where that's possible.
+- A void is refused if a heap or a pile no longer holds the weight that it would take back, which
+  includes what a job passed on. So to correct a record whose weight has moved on, enter the right
+  one first, where that's possible.
 - A voided job teaches no yield, and nor does an adjustment. Voiding a delivery reopens its sale,
   unless that was canceled.
 - ADMIN_TOKEN signs in as account 1, an owner. It can only be ended by changing the setting, and
