@@ -165,6 +165,12 @@ JobOutputs is tables.Shared { name = "output" }
 pub fn outputs() -> sql.Rows<JobOutputs> { JobOutputs.rows().read_only() }
 pub fn outputs_to_add(_: Hand) -> sql.Writable<JobOutputs, sql.Everyone> { JobOutputs.rows() }
 
+pub type Transfers {}
+Transfers is tables.Shared { name = "transfer" }
+
+pub fn transfers() -> sql.Rows<Transfers> { Transfers.rows().read_only() }
+pub fn transfers_to_add(_: Hand) -> sql.Writable<Transfers, sql.Everyone> { Transfers.rows() }
+
 pub type Sales {}
 
 Sales is tables.Shared {

@@ -16,6 +16,7 @@ fn set_up_crew(name: Str) -> Customer {
   scene.set_rates(labor: "123456.78", disposal: "4321.9876", margin: "10")
   grade = scene.add_grade("{name} copper", "copper", "8")
   heap = scene.add_heap("{name} bay", scene.add_kind("{name} motors"))
+  next_heap = scene.add_heap("{name} bin", scene.add_kind("{name} stators"))
   purchase = "'heap_id':{heap},'seller':'{name} seller','kg':100,'price_per_kg':1"
   job = """
     'heap_id':{heap},'hours':1,'input_kg':10,{scene.outputs([(grade, "4")])},'waste_kg':5.5,
@@ -26,6 +27,10 @@ fn set_up_crew(name: Str) -> Customer {
     _ = created(clerk.post("/purchases", body(purchase)))
     _ = created(hand.post("/jobs", body(job)))
   }
+
+  strip = "'heap_id':{heap},'hours':1,'input_kg':10,'outputs':[],'waste_kg':4"
+  passed = body("'heap_id':{next_heap},'kg':6")
+  _ = created(hand.post("/jobs", body("{strip},'to_heaps':[{passed}]")))
 
   sale_id = created(owner().post("/sales", body(sale)))
   _ = created(clerk.post("/deliveries", body("'sale_id':{sale_id},'kg':1")))
@@ -51,6 +56,7 @@ fn set_up_crew(name: Str) -> Customer {
       (workers, "select id from delivery where voided_at is not null"),
       (workers, "select id, name, role, token_hash::text from account"),
       ([clerk], "select * from job"),
+      ([clerk], "select * from transfer"),
       ([hand], "select * from purchase"),
       ([hand], "select * from delivery"),
     ],

@@ -3,7 +3,7 @@ import error
 import json { Json }
 import sql { Row }
 import server/row_ids { Id }
-import ./access { Grades }
+import ./access { Grades, Heaps }
 import ./units { Kg, Load }
 
 // An hour spent on a few grams would teach an absurd cost for each kilogram.
@@ -18,30 +18,43 @@ const max_difference_percent = 5
 pub data Output is Json, Row { grade_id: Id<Grades>, kg: Load }
 pub type Outputs = List<Output> where it.size <= 200
 
-pub data Weights { input: Input, outputs: Outputs, waste: Waste, difference: Difference }
+// Weight that's passed on to a heap, to be sorted further.
+pub data Transfer is Json, Row { heap_id: Id<Heaps>, kg: Load }
+pub type Transfers = List<Transfer> where it.size <= 20
+
+pub data Weights {
+  input: Input,
+  outputs: Outputs,
+  to_heaps: Transfers,
+  waste: Waste,
+  difference: Difference,
+}
+
+// The grams that stay in the yard, in a pile or on another heap.
+spec fn kept(weights: Weights) -> Int {
+  weights.outputs.sum(output => output.kg.units) + weights.to_heaps.sum(each => each.kg.units)
+}
 
 // Weights that have passed `check`.
 pub type Balanced { pub readonly weights: Weights }
-  claim @weights.input
-    == @weights.outputs.sum(output => output.kg) + @weights.waste + @weights.difference
-  // No stated difference can put more metal in the piles than left the heap.
-  claim @weights.outputs.sum(output => output.kg) <= @weights.input
+  claim @weights.input.units == kept(@weights) + @weights.waste.units + @weights.difference.units
+  // No stated difference can put more in the piles and the next heaps than left this one.
+  claim kept(@weights) <= @weights.input.units
   claim @weights.waste <= @weights.input
   // What came off the scale is within 5% of what went on, so little is written off or made up.
   claim 95 * @weights.input.units
-    <= 100 * (@weights.outputs.sum(output => output.kg.units) + @weights.waste.units)
+    <= 100 * (kept(@weights) + @weights.waste.units)
     <= 105 * @weights.input.units
 
 pub fn check(weights: Weights) -> Balanced {
-  spec metal_out = weights.outputs.sum(output => output.kg)
   claim succeeds
-    == (weights.input == metal_out + weights.waste + weights.difference
-      and metal_out <= weights.input
+    == (weights.input.units == kept(weights) + weights.waste.units + weights.difference.units
+      and kept(weights) <= weights.input.units
       and weights.waste <= weights.input
       and 100 * weights.difference.units.abs() <= 5 * weights.input.units)
   claim if succeeds { result.weights == weights }
 
-  metal = weights.outputs.sum(output => output.kg)
+  metal = weights.outputs.sum(output => output.kg) + weights.to_heaps.sum(each => each.kg)
   if metal > weights.input or weights.waste > weights.input {
     fail error.new(
       422,

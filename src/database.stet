@@ -235,5 +235,45 @@ pub Migrations is db.Schema {
       "job",
       "100 * abs(new.difference_kg) <= 5 * new.input_kg",
     ),
+
+    // A transfer is the weight that a job passed on to one heap.
+    db.step(
+      "create_transfer",
+      """
+        create table transfer (
+          job_id bigint not null references job,
+          heap_id bigint not null references heap,
+          kg numeric(10, 3) not null check (kg > 0),
+          primary key (job_id, heap_id));
+        create index transfer_by_heap on transfer (heap_id, job_id)
+        """,
+    ),
+
+    // Each of these is added before the rule that it replaces is dropped, so there's no gap.
+    db_rules.always(
+      "job_balances_with_transfers",
+      "job",
+      """
+        input_kg = (select coalesce(sum(kg), 0) from output where job_id = job.id)
+          + (select coalesce(sum(kg), 0) from transfer where job_id = job.id)
+          + waste_kg + difference_kg
+        """,
+    ),
+    db_rules.always(
+      "heap_adds_up_with_transfers",
+      "heap",
+      """
+        kg = (select coalesce(sum(kg), 0) from purchase
+            where heap_id = heap.id and voided_at is null)
+          + (select coalesce(sum(change_kg), 0) from adjustment where heap_id = heap.id)
+          + (select coalesce(sum(transfer.kg), 0)
+            from transfer join job on job.id = transfer.job_id
+            where transfer.heap_id = heap.id and job.voided_at is null)
+          - (select coalesce(sum(input_kg), 0) from job
+            where heap_id = heap.id and voided_at is null)
+        """,
+    ),
+    db_rules.drop("job_balances"),
+    db_rules.drop("heap_adds_up"),
   ]
 }

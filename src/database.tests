@@ -4,6 +4,7 @@ import sql
 import server/scenarios
 import server/test_db
 import ./main
+import ./motor_yard
 import ./scene { owner, with_server }
 
 with scenarios
@@ -148,5 +149,45 @@ test "a job that was saved with a large difference still teaches, and can be voi
     expect owner().get("/jobs/1").json_at("difference_kg") == "1000.000"
     expect owner().post("/jobs/1/void", "").status() == 200
     expect scene.heap_kg(1) == "50000.000"
+  })
+}
+
+test "the database refuses weight that's on two heaps, or is passed on from nothing" {
+  with_server(() => {
+    motor_yard.open_yard()
+    _ = motor_yard.strip()
+    expect refusal(["update transfer set kg = 501", "update heap set kg = 501 where id = 2"])
+      .contains("job_balances")
+    expect refusal(["update transfer set heap_id = 3"]).contains("heap_adds_up")
+
+    void_job: Sql = "update job set voided_at = now(), voided_by = 1"
+    back_on_heap: Sql = "update heap set kg = 10000 where id = 1"
+    off_the_piles: Sql = "update grade set pile_kg = 0"
+    off_the_next: Sql = "update heap set kg = 0 where id = 2"
+    expect refusal([void_job, back_on_heap, off_the_piles]).contains("heap_adds_up")
+    expect refusal([void_job, back_on_heap, off_the_piles, off_the_next]) == "saved"
+  })
+}
+
+test "a job from before there were transfers passed nothing on, and can be voided" {
+  earlier = Migrations.steps[..20]
+  stored: Sql = """
+    with motors as (insert into kind (name, unsorted_price_per_kg) values ('Motors', 0.5)),
+      copper as (insert into grade (name, metal, price_per_kg, pile_kg) values ('Copper', 'copper', 8, 120)),
+      bay as (insert into heap (name, kind_id, kg) values ('Bay 1', 1, 9000)),
+      opening as (insert into adjustment (heap_id, change_kg, reason, recorded_by)
+        values (1, 10000, 'opening stock', 1)),
+      sorted as (insert into job (heap_id, hours, input_kg, waste_kg, difference_kg, recorded_by)
+        values (1, 10, 1000, 880, 0, 1))
+    insert into output (job_id, grade_id, kg) values (1, 1, 120)
+    """
+
+  test_db.run(main.main, earlier, inserts: [stored], () => {
+    scene.set_rates(labor: "20", disposal: "0.1", margin: "10")
+    expect owner().get("/jobs/1").json_at("to_heaps") == "[]"
+    expect motor_yard.ceiling(1) == "0.6048"
+    expect owner().get("/stock").json_at("heaps.0.copper_kg") == "1080.000"
+    expect owner().post("/jobs/1/void", "").status() == 200
+    expect scene.heap_kg(1) == "10000.000"
   })
 }

@@ -1,4 +1,5 @@
-// Sorting jobs. Each takes scrap off one heap and adds metal to the piles, in one transaction.
+// Sorting jobs. Each takes scrap off one heap, adds metal to the piles and may pass half-stripped
+// scrap on to other heaps, in one transaction.
 import error
 import json { Json }
 import sql { Row }
@@ -8,10 +9,12 @@ import server/row
 import server/row_ids { Id }
 import server/verbs { Verbs }
 import ./access { Hand, Heaps, Jobs, Owner, Worker }
-import ./balance { Balanced, Difference, Input, Output, Outputs, Waste, Weights }
+import ./balance {
+  Balanced, Difference, Input, Output, Outputs, Transfer, Transfers, Waste, Weights,
+}
 import ./grades
 import ./heaps
-import ./units { Hours, Paging, Reason }
+import ./units { Hours, Kg, Paging, Reason }
 import ./voiding
 
 pub fn add_routes(edit router: http.Router<Text>) {
@@ -27,6 +30,7 @@ data Job is Json, Row {
   hours: Hours,
   input_kg: Input,
   outputs: json.AsText<List<Output>>,
+  to_heaps: json.AsText<List<Transfer>>,
   waste_kg: Waste,
   difference_kg: Difference,
   difference_reason: Text?,
@@ -40,18 +44,26 @@ fn with_outputs() -> sql.Rows<Job> {
   """
     select job.*, (
       select coalesce(jsonb_agg(jsonb_build_object('grade_id', grade_id, 'kg', kg) order by grade_id), '[]')
-      from {access.outputs()} where job_id = job.id) as outputs
+      from {access.outputs()} where job_id = job.id) as outputs, (
+      select coalesce(jsonb_agg(jsonb_build_object('heap_id', transfer.heap_id, 'kg', kg) order by transfer.heap_id), '[]')
+      from {access.transfers()} where job_id = job.id) as to_heaps
     from {access.jobs()}
     """
 }
 
 fn find(edit tx: Tx, id: Id<Jobs>) -> Job { error.found(tx.find<Job>(with_outputs(), id)) }
 
-data Filter is http.Query { heap_id: Int? = none }
+data Filter is http.Query { heap_id: Int? = none, to_heap_id: Int? = none }
 
 fn list_jobs(_: Worker, filter: Filter, paging: Paging) -> Page<Job> {
   var rows = with_outputs()
   if filter.heap_id is some(heap_id) { rows = rows.where("heap_id = {heap_id}") }
+  if filter.to_heap_id is some(heap_id) {
+    rows = rows.where(
+      "id in (select job_id from {access.transfers()} where transfer.heap_id = {heap_id})"
+    )
+  }
+
   db.page<Job>(rows, "id desc", paging.page())
 }
 
@@ -62,19 +74,29 @@ data NewJob is Json {
   hours: Hours,
   input_kg: Input,
   outputs: Outputs,
+  to_heaps: Transfers = [],
   waste_kg: Waste,
   difference_kg: Difference = 0,
   difference_reason: Reason? = none,
 }
 
 fn add_job(hand: Hand, edit tx: Tx, new: NewJob) -> Created<Job> {
-  // The input leaves its heap before any metal reaches a pile, and weighs at least as much.
+  // The input leaves its heap, and what's passed on reaches each of the others, once.
+  spec moves = in_heap_order(new.heap_id, new.input_kg, new.to_heaps)
   claim before heaps.change_weight(_, heap_id, change) {
-    heap_id == new.heap_id and change == -new.input_kg
+    moves.get(heaps.change_weight.calls.size) is some(move)
+      and move.heap_id == heap_id
+      and move.change == change
   }
 
+  // The input has left before any metal reaches a pile.
   claim before grades.change_pile(_, _, _) {
-    heaps.change_weight returned _ and new.outputs.sum(output => output.kg) <= new.input_kg
+    heaps.change_weight.calls.size == moves.size and heaps.change_weight never failed
+  }
+
+  // The piles and the other heaps never gain more than it weighs.
+  claim before heaps.change_weight(_, _, _) {
+    new.outputs.sum(output => output.kg) + new.to_heaps.sum(each => each.kg) <= new.input_kg
   }
 
   // No job leaves more than 5% of its input to the difference.
@@ -90,7 +112,7 @@ fn add_job(hand: Hand, edit tx: Tx, new: NewJob) -> Created<Job> {
   }
 
   claim if succeeds {
-    heaps.change_weight.calls.size == 1
+    heaps.change_weight.calls.size == 1 + new.to_heaps.size
       and grades.change_pile.calls.size == new.outputs.size
       and grades.change_pile never failed
       and heaps.change_weight never failed
@@ -98,6 +120,8 @@ fn add_job(hand: Hand, edit tx: Tx, new: NewJob) -> Created<Job> {
 
   grade_ids = Set.of(new.outputs.map(output => output.grade_id))
   error.check(grade_ids.size == new.outputs.size, "list each grade once", code: "repeated_grade")
+  heap_ids = Set.of(new.to_heaps.map(each => each.heap_id))
+  error.check(heap_ids.size == new.to_heaps.size, "list each heap once", code: "repeated_heap")
   error.check(
     new.difference_kg == 0 or new.difference_reason is not none,
     "a difference needs a difference_reason",
@@ -107,6 +131,7 @@ fn add_job(hand: Hand, edit tx: Tx, new: NewJob) -> Created<Job> {
   balanced = balance.check(Weights {
     input: new.input_kg,
     outputs: new.outputs,
+    to_heaps: new.to_heaps,
     waste: new.waste_kg,
     difference: new.difference_kg,
   }) catch e {
@@ -120,6 +145,26 @@ fn add_job(hand: Hand, edit tx: Tx, new: NewJob) -> Created<Job> {
 
   id = save(edit tx, hand, new, balanced)
   Created(find(edit tx, id))
+}
+
+data Move { heap_id: Id<Heaps>, change: Kg }
+
+// What a job does to each of its heaps. They're changed in this order, so that two jobs can't
+// deadlock over them.
+fn in_heap_order(source: Id<Heaps>, input: Input, to_heaps: [Transfer]) -> List<Move> {
+  claim result.is_sorted_by(move => move.heap_id)
+
+  // A heap loses the input if it's the source, and gains just what's passed to it.
+  claim result.size == 1 + to_heaps.size
+  claim every id: Id<Heaps> {
+    result.sum(move => if move.heap_id == id { move.change.units } else { 0 })
+      == to_heaps.sum(each => if each.heap_id == id { each.kg.units } else { 0 })
+        - if id == source { input.units } else { 0 }
+  }
+
+  var moves = to_heaps.map(each => Move { heap_id: each.heap_id, change: each.kg })
+  moves.push(Move { heap_id: source, change: -input })
+  moves.sorted_by(move => move.heap_id)
 }
 
 // Piles are changed in this order, so that two jobs can't deadlock over them.
@@ -136,10 +181,14 @@ fn in_grade_order(outputs: [Output]) -> List<Output> {
 }
 
 data OutputRow is Row { job_id: Id<Jobs>, output: Output }
+data TransferRow is Row { job_id: Id<Jobs>, transfer: Transfer }
 
 fn save(edit tx: Tx, hand: Hand, new: NewJob, balanced: Balanced) -> Id<Jobs> {
   weights = balanced.weights
-  heaps.change_weight(edit tx, new.heap_id, -weights.input)
+  for move in in_heap_order(new.heap_id, weights.input, weights.to_heaps) {
+    heaps.change_weight(edit tx, move.heap_id, move.change)
+  }
+
   for output in in_grade_order(weights.outputs) {
     grades.change_pile(edit tx, output.grade_id, output.kg)
   }
@@ -154,6 +203,10 @@ fn save(edit tx: Tx, hand: Hand, new: NewJob, balanced: Balanced) -> Id<Jobs> {
   _ = tx.insert_all(
     access.outputs_to_add(hand),
     weights.outputs.map(output => OutputRow { job_id, output }),
+  )
+  _ = tx.insert_all(
+    access.transfers_to_add(hand),
+    weights.to_heaps.map(transfer => TransferRow { job_id, transfer }),
   )
   job_id
 }
@@ -177,9 +230,12 @@ fn void_job(owner: Owner, edit tx: Tx, id: Id<Jobs>) -> Job {
 }
 
 fn undo(edit tx: Tx, job: Job) {
-  // The scrap can't go back on its heap while any of its metal stays in a pile.
+  // The scrap can't go back on its heap while any of it stays in a pile, or on another heap.
+  spec moves = in_heap_order(job.heap_id, job.input_kg, job.to_heaps.value)
   claim before heaps.change_weight(_, heap_id, change) {
-    heap_id == job.heap_id and change == job.input_kg
+    moves.get(heaps.change_weight.calls.size) is some(move)
+      and move.heap_id == heap_id
+      and move.change == -change
   }
 
   claim before grades.change_pile(_, grade_id, change) {
@@ -189,13 +245,16 @@ fn undo(edit tx: Tx, job: Job) {
   }
 
   claim if succeeds {
-    heaps.change_weight.calls.size == 1
+    heaps.change_weight.calls.size == 1 + job.to_heaps.value.size
       and grades.change_pile.calls.size == job.outputs.value.size
       and grades.change_pile never failed
       and heaps.change_weight never failed
   }
 
-  heaps.change_weight(edit tx, job.heap_id, job.input_kg)
+  for move in in_heap_order(job.heap_id, job.input_kg, job.to_heaps.value) {
+    heaps.change_weight(edit tx, move.heap_id, -move.change)
+  }
+
   for output in in_grade_order(job.outputs.value) {
     grades.change_pile(edit tx, output.grade_id, -output.kg)
   }

@@ -51,16 +51,16 @@ claim never uses jobs.undo except [jobs.void_job]
 claim never uses access.heaps_to_reweigh except [heaps.change_weight]
 claim never uses access.piles_to_reweigh except [grades.change_pile]
 
-// Each of these changes at most one heap, then its piles in order of id, and then a sale. So no two
-// can each hold a weight that the other is waiting for.
-claim before heaps.change_weight(_, _, _) inside jobs.add_job,
+// Each of these changes its heaps in order of id, then its piles in order of id, and then a sale.
+// So no two can each hold a weight that the other is waiting for.
+claim before heaps.change_weight(_, id, _) inside jobs.add_job,
     jobs.undo,
     purchases.add_purchase,
     purchases.void_purchase,
     adjustments.add_adjustment {
-  heaps.change_weight never called
-    and grades.change_pile never called
+  grades.change_pile never called
     and sales.change_delivered never called
+    and every heaps.change_weight(_, earlier, _) returned _ { earlier <= id }
 }
 
 claim before grades.change_pile(_, id, _) inside jobs.add_job,
