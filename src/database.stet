@@ -275,5 +275,27 @@ pub Migrations is db.Schema {
     ),
     db_rules.drop("job_balances"),
     db_rules.drop("heap_adds_up"),
+
+    // This reads every transfer, so a job's first transfer is checked for all of them.
+    db_rules.on_insert(
+      "no_kind_loop",
+      "transfer",
+      """
+        exists (select from transfer where job_id = new.job_id and heap_id < new.heap_id)
+          or not exists (
+            with recursive link as (
+              select distinct source.kind_id as from_kind, target.kind_id as to_kind
+              from transfer join job on job.id = transfer.job_id
+                join heap source on source.id = job.heap_id
+                join heap target on target.id = transfer.heap_id
+              where job.voided_at is null),
+            own as (
+              select heap.kind_id from job join heap on heap.id = job.heap_id where job.id = new.job_id),
+            reached as (
+              select link.to_kind from link join own on own.kind_id = link.from_kind
+              union select link.to_kind from link join reached on reached.to_kind = link.from_kind)
+            select from reached join own on own.kind_id = reached.to_kind)
+        """,
+    ),
   ]
 }

@@ -169,6 +169,23 @@ test "the database refuses weight that's on two heaps, or is passed on from noth
   })
 }
 
+test "the database refuses a job that makes a kind lead back to itself" {
+  with_server(() => {
+    motor_yard.open_yard()
+    _ = motor_yard.strip()
+    _ = motor_yard.pass(motor_yard.stators, motor_yard.windings)
+    expect refusal([
+      """
+        insert into job (id, heap_id, hours, input_kg, waste_kg, difference_kg, recorded_by)
+        values (3, 3, 1, 10, 0, 0, 1)
+        """,
+      "insert into transfer (job_id, heap_id, kg) values (3, 1, 10)",
+      "update heap set kg = 0 where id = 3",
+      "update heap set kg = 9010 where id = 1",
+    ]).contains("no_kind_loop")
+  })
+}
+
 test "a job from before there were transfers passed nothing on, and can be voided" {
   earlier = Migrations.steps[..20]
   stored: Sql = """

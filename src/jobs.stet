@@ -14,6 +14,7 @@ import ./balance {
 }
 import ./grades
 import ./heaps
+import ./loops
 import ./units { Hours, Kg, Paging, Reason }
 import ./voiding
 
@@ -128,15 +129,20 @@ fn add_job(hand: Hand, edit tx: Tx, new: NewJob) -> Created<Job> {
     code: "reason_needed",
   )
 
-  balanced = balance.check(Weights {
-    input: new.input_kg,
-    outputs: new.outputs,
-    to_heaps: new.to_heaps,
-    waste: new.waste_kg,
-    difference: new.difference_kg,
-  }) catch e {
-    // Saving a reason that has a NUL would get 400, and that goes before the limit.
-    if e.code == "difference_too_large" and new.difference_reason is some(reason) {
+  balanced = {
+    checked = balance.check(Weights {
+      input: new.input_kg,
+      outputs: new.outputs,
+      to_heaps: new.to_heaps,
+      waste: new.waste_kg,
+      difference: new.difference_kg,
+    })
+
+    loops.refuse(edit tx, new.heap_id, new.to_heaps)
+    checked
+  } catch e {
+    // Saving a reason that has a NUL would get 400, and that goes before these two.
+    if e.code is "difference_too_large" | "kind_loop" and new.difference_reason is some(reason) {
       error.check(not reason.has(0), "a value is invalid")
     }
 
