@@ -189,7 +189,7 @@ fn learned(jobs: [Job]) -> Text {
     "'jobs':{jobs.size},'input_kg':{kg(input)}",
     "'hours_per_tonne':{two_places(nearest(1_000_000 * jobs.sum(job => job.hours), input))}",
     "'waste_percent':{two_places(nearest(10_000 * jobs.sum(job => job.waste), input))}",
-    "'grades':{list(by_grade)}",
+    "'grades':{list(by_grade)},'to_kinds':[]",
   ])
 }
 

@@ -202,6 +202,7 @@ test "a job from before there were transfers passed nothing on, and can be voide
   test_db.run(main.main, earlier, inserts: [stored], () => {
     scene.set_rates(labor: "20", disposal: "0.1", margin: "10")
     expect owner().get("/jobs/1").json_at("to_heaps") == "[]"
+    expect owner().get("/kinds/1/yield").json_at("learned.to_kinds") == "[]"
     expect motor_yard.ceiling(1) == "0.6048"
     expect owner().get("/stock").json_at("heaps.0.copper_kg") == "1080.000"
     expect owner().post("/jobs/1/void", "").status() == 200

@@ -3,7 +3,7 @@ import sql { Row }
 import server/db { Tx }
 import server/row_ids { Id }
 import ./access { Heaps, Jobs, Kinds }
-import ./balance { Input, Waste }
+import ./balance { Difference, Input, Waste }
 import ./units { Hours, Kg }
 
 // A sample has at least this many jobs and this much input, if the kind has that much on record.
@@ -19,6 +19,7 @@ pub data PastJob is Row {
   input_kg: Input,
   hours: Hours,
   waste_kg: Waste,
+  difference_kg: Difference,
 }
 
 spec fn is_enough(jobs: [PastJob]) -> Bool {
@@ -64,7 +65,7 @@ fn open(edit tx: Tx, kind_id: Id<Kinds>) -> History {
   // With `=` in place of `between`, Postgres may search all jobs by id instead.
   latest = tx.all<PastJob>("""
     select latest.* from {access.heaps()} cross join lateral (
-      select job.id, heap_id, input_kg, hours, waste_kg from {access.jobs()}
+      select job.id, heap_id, input_kg, hours, waste_kg, difference_kg from {access.jobs()}
       where job.heap_id between heap.id and heap.id and job.voided_at is null
       order by job.heap_id desc, job.id desc limit {page}) latest
     where heap.kind_id = {kind_id}
@@ -75,7 +76,7 @@ fn open(edit tx: Tx, kind_id: Id<Kinds>) -> History {
 
 fn page_before(edit tx: Tx, last: PastJob) -> List<PastJob> {
   tx.all<PastJob>("""
-    select id, heap_id, input_kg, hours, waste_kg from {access.jobs()}
+    select id, heap_id, input_kg, hours, waste_kg, difference_kg from {access.jobs()}
     where heap_id >= {last.heap_id} and (heap_id, id) < ({last.heap_id}, {last.id})
       and voided_at is null
     order by heap_id desc, id desc limit {page}

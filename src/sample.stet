@@ -1,7 +1,7 @@
 // What a kind of scrap has yielded, and what that predicts for a heap of it.
 import sql { Row }
 import server/row_ids { Id }
-import ./access { Grades }
+import ./access { Grades, Kinds }
 import ./grades { Metal }
 import ./units { Held, Kg, Labor, Price }
 
@@ -11,13 +11,23 @@ pub type Total = Kg where 0 <= it <= 20_000_000
 // How much of one grade the jobs got out, and what that grade sells for today.
 pub data Recovered is Row { grade_id: Id<Grades>, metal: Metal, price_per_kg: Price, kg: Total }
 
+// How much the jobs passed on to heaps of one kind.
+pub data Passed is Row { kind_id: Id<Kinds>, kg: Total }
+
 // Some jobs, added up. So a large job counts for more than a small one. The conditions hold of each
 // job that was saved, and so of their sum.
-pub data Sample { jobs: Int, input: Total, hours: Labor, waste: Total, recovered: List<Recovered> }
+pub data Sample {
+  jobs: Int,
+  input: Total,
+  hours: Labor,
+  waste: Total,
+  recovered: List<Recovered>,
+  passed: List<Passed> = [],
+}
   where input >= 1
     and 0 <= hours.units <= 100 * input.units
     and waste <= input
-    and recovered.sum(each => each.kg) <= input
+    and recovered.sum(each => each.kg) + passed.sum(each => each.kg) <= input
 
 // The weight of one grade that's expected from a heap.
 pub data Hidden { grade_id: Id<Grades>, metal: Metal, kg: Held }

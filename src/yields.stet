@@ -5,12 +5,12 @@ import server/db { Tx }
 import server/http
 import server/row_ids { Id }
 import server/verbs { Verbs }
-import ./access { Grades, Kinds, Worker }
+import ./access { Grades, Jobs, Kinds, Worker }
 import ./grades { Metal }
 import ./heaps { Heap }
 import ./history
 import ./kinds
-import ./sample { Recovered, Sample, Total }
+import ./sample { Passed, Recovered, Sample, Total }
 import ./units { Kg, Labor, Percent }
 
 pub fn add_routes(edit router: http.Router<Text>) {
@@ -39,6 +39,11 @@ pub fn sample_of(edit tx: Tx, kind_id: Id<Kinds>) -> Sample? {
     group by grade.id, metal, price_per_kg order by grade.id
     """)
 
+  // Every job balances, so this is what they passed on. Most kinds then need no more statements.
+  left = jobs.sum(job => job.input_kg - job.waste_kg - job.difference_kg)
+    - recovered.sum(each => each.kg)
+  passed = if left == 0 { List<Passed>() } else { passed_by(edit tx, job_ids) }
+
   // allow(slow-guard): the proofs rely on these sums, so what the database returns is tested once.
   Sample {
     jobs: jobs.size,
@@ -46,7 +51,17 @@ pub fn sample_of(edit tx: Tx, kind_id: Id<Kinds>) -> Sample? {
     hours: jobs.sum(job => job.hours),
     waste: jobs.sum(job => job.waste_kg),
     recovered,
+    passed,
   }
+}
+
+fn passed_by(edit tx: Tx, job_ids: [Id<Jobs>]) -> List<Passed> {
+  tx.all<Passed>("""
+    select kind_id, sum(transfer.kg) as kg
+    from {access.transfers()} join {access.heaps()} on heap.id = transfer.heap_id
+    where job_id = any((select {job_ids}::bigint[])::bigint[])
+    group by kind_id order by kind_id
+    """)
 }
 
 // Returns a sample for each of these heaps' kinds that has one.
@@ -76,6 +91,7 @@ pub fn samples_for(edit tx: Tx, unsorted: [Heap]) -> Map<Id<Kinds>, Sample> {
 }
 
 data GradeYield is Json { grade_id: Id<Grades>, metal: Metal, percent: Percent }
+data KindShare is Json { kind_id: Id<Kinds>, percent: Percent }
 
 data Learned is Json {
   jobs: Int,
@@ -83,6 +99,7 @@ data Learned is Json {
   hours_per_tonne: Labor,
   waste_percent: Percent,
   grades: List<GradeYield>,
+  to_kinds: List<KindShare>,
 }
 
 data KindYield { kind_id: Id<Kinds>, learned: Learned? }
@@ -103,6 +120,10 @@ fn describe(found: Sample) -> Learned {
     grades: found.recovered.map(each => GradeYield {
       grade_id: each.grade_id,
       metal: each.metal,
+      percent: percent_of_input(found, each.kg),
+    }),
+    to_kinds: found.passed.map(each => KindShare {
+      kind_id: each.kind_id,
       percent: percent_of_input(found, each.kg),
     }),
   }

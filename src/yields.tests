@@ -1,5 +1,6 @@
 import keys
 import server/scenarios { Reply }
+import ./motor_yard { motors, stators, windings }
 import ./scene { Yard, body, owner, with_server }
 import ./units { Kg }
 
@@ -87,5 +88,24 @@ test "no older job joins 20 that have the weight" {
     yard = yard_with_big_job()
     for _ in 0..21 { sort_for_copper(yard, input: 100, copper: 15) }
     expect ceiling() == ["0.8235", "20", "2000.000"]
+  })
+}
+
+test "a yield shows what was passed on to each kind, and only its own jobs' grades" {
+  with_server(() => {
+    motor_yard.open_yard()
+    _ = (motor_yard.strip(), motor_yard.sort())
+    stripped = learned(motors)
+    expect stripped.json_at("learned.to_kinds") == "[{body("'kind_id':{stators},'percent':50.00")}]"
+    expect stripped.json_at("learned.grades.0.percent") == "2.00"
+    expect stripped.json_at("learned.waste_percent") == "38.00"
+    expect stripped.json_at("learned.hours_per_tonne") == "5.00"
+    expect learned(stators).json_at("learned.to_kinds") == "[]"
+
+    // A kind's heaps are added up, and a share of 0.005% is rounded up.
+    more = scene.add_heap("More stators", stators)
+    _ = motor_yard.job(motors, "1000", to_heaps: [(windings, "0.1"), (more, "999.9")])
+    expect learned(motors).json_at("learned.to_kinds")
+      == "[{body("'kind_id':2,'percent':75.00")},{body("'kind_id':3,'percent':0.01")}]"
   })
 }
