@@ -34,7 +34,7 @@ data Advice is Json {
 fn advise(_: Owner, edit tx: Tx) -> Advice {
   costs = rates.required(edit tx)
   unsorted = heaps.not_empty(edit tx)
-  samples = yields.samples_for(edit tx, unsorted)
+  samples = yields.samples_for(edit tx, unsorted.map(heap => heap.kind_id))
   rank(unsorted, kinds.all(edit tx), samples, costs)
 }
 

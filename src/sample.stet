@@ -1,9 +1,9 @@
-// What a kind of scrap has yielded, and what that predicts for a heap of it.
+// What a kind of scrap has yielded in its own jobs.
 import sql { Row }
 import server/row_ids { Id }
 import ./access { Grades, Kinds }
 import ./grades { Metal }
-import ./units { Held, Kg, Labor, Price }
+import ./units { Kg, Labor, Price }
 
 // A weight that's added up over a sample's jobs.
 pub type Total = Kg where 0 <= it <= 20_000_000
@@ -29,50 +29,26 @@ pub data Sample {
     and waste <= input
     and recovered.sum(each => each.kg) + passed.sum(each => each.kg) <= input
 
-// The weight of one grade that's expected from a heap.
-pub data Hidden { grade_id: Id<Grades>, metal: Metal, kg: Held }
+// Has a sample for some kinds, and for all that those passed weight on to, unless they have no job.
+pub type Samples = Map<Id<Kinds>, Sample>
 
-// Returns what `heap` kilograms would give of something that the sample gave `part` of. It rounds
-// down, so that the yard never counts on a gram that isn't there.
-pub fn Sample.scale(self, part: Total, heap: Held) -> Held {
-  require part <= @input
-  claim result.units * @input.units <= heap.units * part.units
-  claim heap.units * part.units < (result.units + 1) * @input.units
-
-  heap.mul_div_decimal(part, @input, :floor) else never
+// Whether each kind that these jobs passed weight on to is done, or has no sample to work from.
+pub fn Sample.is_ready<T>(self, samples: Samples, done: Map<Id<Kinds>, T>) -> Bool {
+  @passed.all(each => done.has(each.kind_id) or not samples.has(each.kind_id))
 }
 
-// The grams of one of the sample's grades that a heap would hold in the same proportion.
-pub spec fn Sample.share(self, each: Recovered, heap: Held) -> Int {
-  heap.units * each.kg.units / @input.units
-}
-
-pub proof fn shares_fit(tried: Sample, heap: Held) {
-  claim tried.recovered.sum(each => tried.share(each, heap)) <= heap.units
-
-  prove every n in 0..=tried.recovered.size {
-    tried.recovered[..n].sum(each => tried.share(each, heap)) * tried.input.units
-      <= heap.units * tried.recovered[..n].sum(each => each.kg.units)
-  }
-}
-
-pub fn Sample.hidden_in(self, heap: Held) -> List<Hidden> {
-  // Each grade has the same share of the heap as it had of the sample.
-  claim result.size == @recovered.size
-  claim every at, hidden in result {
-    hidden.grade_id == @recovered[at].grade_id
-      and hidden.metal == @recovered[at].metal
-      and hidden.kg.units == @share(@recovered[at], heap)
+// Returns a kind to work on next, so that the last stage of a chain is done first.
+pub fn next_stage<T>(samples: Samples, done: Map<Id<Kinds>, T>) -> Id<Kinds>? {
+  claim match result {
+    some(next) =>
+      not done.has(next) and samples.get(next) is some(tried) and tried.is_ready(samples, done)
+    none => every kind_id, _ in samples { done.has(kind_id) }
   }
 
-  // A heap never holds more metal than it weighs, so one that has been sorted away holds none.
-  claim result.sum(hidden => hidden.kg) <= heap
-
-  proof shares_fit(self, heap)
-  var found = List<Hidden>()
-  for each in @recovered {
-    found.push(Hidden { grade_id: each.grade_id, metal: each.metal, kg: @scale(each.kg, heap) })
+  for kind_id, tried in samples {
+    if not done.has(kind_id) and tried.is_ready(samples, done) { return kind_id }
   }
 
-  found
+  if samples.any((kind_id, _) => not done.has(kind_id)) { panic("no kind leads back to itself") }
+  none
 }

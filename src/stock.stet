@@ -6,10 +6,10 @@ import server/db { Tx }
 import server/http
 import server/row_ids { Id }
 import server/verbs { Verbs }
-import ./access { Grades, Heaps, Kinds, Worker }
+import ./access { Grades, Heaps, Worker }
 import ./grades { Grade, Metal }
 import ./heaps { Heap }
-import ./sample { Hidden, Sample }
+import ./makeup { Hidden, Makeup, Makeups }
 import ./units { Held, Kg }
 import ./yields
 
@@ -34,7 +34,7 @@ pub HeapStock is Json { writes_null = true }
 pub data Stock is Json {
   copper: MetalStock,
   aluminum: MetalStock,
-  unestimated_kg: Kg,  // The weight of the heaps that have no estimate.
+  unestimated_kg: Kg,  // The weight that's of a kind with no job, or will be passed on to one.
   grades: List<GradeStock>,
   heaps: List<HeapStock>,
 }
@@ -42,29 +42,29 @@ pub data Stock is Json {
 // `tx` has to see one moment, or a job that's saved between two reads would be counted twice.
 pub fn take_stock(edit tx: Tx) -> Stock {
   unsorted = heaps.not_empty(edit tx)
-  samples = yields.samples_for(edit tx, unsorted)
-  count(grades.all(edit tx), unsorted, samples)
+  samples = yields.samples_for(edit tx, unsorted.map(heap => heap.kind_id))
+  count(grades.all(edit tx), unsorted, makeup.of_each(samples))
 }
 
 // ## The terms that the claims use
 
-// The grams of one grade in a heap, going by its kind's sample.
-spec fn grams_of_grade(id: Id<Grades>, heap: Heap, samples: Map<Id<Kinds>, Sample>) -> Int {
-  tried = samples.get(heap.kind_id) else return 0
-  tried.recovered.sum(each => if each.grade_id == id { tried.share(each, heap.kg) } else { 0 })
+// The grams of one grade in a heap, going by its kind's makeup.
+spec fn grams_of_grade(id: Id<Grades>, heap: Heap, makeups: Makeups) -> Int {
+  made = makeups.get(heap.kind_id) else return 0
+  made.grades.sum(each => if each.grade_id == id { made.share(each.kg, heap.kg) } else { 0 })
 }
 
-spec fn grams_of_metal(metal: Metal, heap: Heap, tried: Sample) -> Int {
-  tried.recovered.sum(each => if each.metal == metal { tried.share(each, heap.kg) } else { 0 })
+spec fn grams_of_metal(metal: Metal, heap: Heap, made: Makeup) -> Int {
+  made.grades.sum(each => if each.metal == metal { made.share(each.kg, heap.kg) } else { 0 })
 }
 
-spec fn describes(line: HeapStock, heap: Heap, samples: Map<Id<Kinds>, Sample>) -> Bool {
+spec fn describes(line: HeapStock, heap: Heap, makeups: Makeups) -> Bool {
   if line.heap_id != heap.id or line.kg != heap.kg { return false }
-  tried = samples.get(heap.kind_id) else return line.copper_kg is none and line.aluminum_kg is none
+  made = makeups.get(heap.kind_id) else return line.copper_kg is none and line.aluminum_kg is none
   line.copper_kg is some(copper)
-    and copper.units == grams_of_metal(:copper, heap, tried)
+    and copper.units == grams_of_metal(:copper, heap, made)
     and line.aluminum_kg is some(aluminum)
-    and aluminum.units == grams_of_metal(:aluminum, heap, tried)
+    and aluminum.units == grams_of_metal(:aluminum, heap, made)
 }
 
 spec fn adds_up(total: MetalStock, metal: Metal, by_grade: [GradeStock]) -> Bool {
@@ -76,7 +76,7 @@ spec fn adds_up(total: MetalStock, metal: Metal, by_grade: [GradeStock]) -> Bool
 
 // ## Counting
 
-fn count(all_grades: [Grade], unsorted: [Heap], samples: Map<Id<Kinds>, Sample>) -> Stock {
+fn count(all_grades: [Grade], unsorted: [Heap], makeups: Makeups) -> Stock {
   // A grade's two figures have separate sources: its pile, and what's still in each heap.
   claim result.grades.size == all_grades.size
   claim every at, line in result.grades {
@@ -84,15 +84,15 @@ fn count(all_grades: [Grade], unsorted: [Heap], samples: Map<Id<Kinds>, Sample>)
       and line.metal == all_grades[at].metal
       and line.in_pile_kg == all_grades[at].pile_kg
       and line.in_heaps_kg.units
-        == unsorted.sum(heap => grams_of_grade(line.grade_id, heap, samples))
+        == unsorted.sum(heap => grams_of_grade(line.grade_id, heap, makeups))
   }
 
   claim adds_up(result.copper, :copper, result.grades)
   claim adds_up(result.aluminum, :aluminum, result.grades)
   claim result.heaps.size == unsorted.size
-  claim every at, line in result.heaps { describes(line, unsorted[at], samples) }
+  claim every at, line in result.heaps { describes(line, unsorted[at], makeups) }
   claim result.unestimated_kg.units
-    == unsorted.sum(heap => if samples.has(heap.kind_id) { 0 } else { heap.kg.units })
+    == unsorted.sum(heap => makeup.unestimated_grams(heap.kind_id, heap.kg, makeups))
 
   // The estimates count only weight that's still in a heap, and the piles' totals only weight
   // that's in a pile, and neither counts it twice. The database gives each grade its own id.
@@ -112,11 +112,11 @@ fn count(all_grades: [Grade], unsorted: [Heap], samples: Map<Id<Kinds>, Sample>)
   for at, heap in unsorted {
     invariant every id: Id<Grades> {
       (in_heaps.get(id) else 0).units
-        == unsorted[..at].sum(done => grams_of_grade(id, done, samples))
+        == unsorted[..at].sum(done => grams_of_grade(id, done, makeups))
     }
 
     invariant by_heap.size == at
-      and every i, line in by_heap { describes(line, unsorted[i], samples) }
+      and every i, line in by_heap { describes(line, unsorted[i], makeups) }
 
     var line = HeapStock {
       heap_id: heap.id,
@@ -126,15 +126,14 @@ fn count(all_grades: [Grade], unsorted: [Heap], samples: Map<Id<Kinds>, Sample>)
       aluminum_kg: none,
     }
 
-    if samples.get(heap.kind_id) is some(known) {
+    if makeups.get(heap.kind_id) is some(known) {
       hidden = known.hidden_in(heap.kg)
       add_by_grade(edit in_heaps, hidden)
       line.copper_kg = weight_of(:copper, hidden)
       line.aluminum_kg = weight_of(:aluminum, hidden)
-    } else {
-      unestimated_kg += heap.kg
     }
 
+    unestimated_kg += makeup.unestimated_in(heap.kind_id, heap.kg, makeups)
     by_heap.push(line)
   }
 
@@ -146,7 +145,7 @@ fn count(all_grades: [Grade], unsorted: [Heap], samples: Map<Id<Kinds>, Sample>)
     in_heaps_kg: in_heaps.get(grade.id) else 0,
   })
 
-  proof estimates_fit(all_grades, unsorted, samples)
+  proof estimates_fit(all_grades, unsorted, makeups)
   proof two_metals_fit(by_grade)
   Stock {
     copper: total_of(:copper, by_grade),

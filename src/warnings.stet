@@ -12,7 +12,7 @@ pub fn add_routes(edit router: http.Router<Text>) {
   router.query("GET /warnings", (_: Owner, edit tx: Tx) => current(edit tx))
 }
 
-// Heaps that have no estimate count for nothing, so `unestimated_kg` of scrap may hold more.
+// Scrap that has no estimate counts for nothing, so `unestimated_kg` of it may hold more.
 pub data Warnings is Json { items: List<Warning>, unestimated_kg: Kg }
 
 pub fn current(edit tx: Tx) -> Warnings {

@@ -7,10 +7,9 @@ import server/row_ids { Id }
 import server/verbs { Verbs }
 import ./access { Grades, Jobs, Kinds, Worker }
 import ./grades { Metal }
-import ./heaps { Heap }
 import ./history
 import ./kinds
-import ./sample { Passed, Recovered, Sample, Total }
+import ./sample { Passed, Recovered, Sample, Samples, Total }
 import ./units { Kg, Labor, Percent }
 
 pub fn add_routes(edit router: http.Router<Text>) {
@@ -64,27 +63,31 @@ fn passed_by(edit tx: Tx, job_ids: [Id<Jobs>]) -> List<Passed> {
     """)
 }
 
-// Returns a sample for each of these heaps' kinds that has one.
-pub fn samples_for(edit tx: Tx, unsorted: [Heap]) -> Map<Id<Kinds>, Sample> {
-  // No kind is passed over, or given another's sample.
+// Returns a sample for each of these kinds that has one, and for all of their later stages.
+pub fn samples_for(edit tx: Tx, kind_ids: [Id<Kinds>]) -> Samples {
+  // No kind is passed over, or given another's sample, and no chain is cut short.
   claim if succeeds {
-    every heap in unsorted {
-      any sample_of(_, kind_id) returned found {
-        kind_id == heap.kind_id and found == result.get(kind_id)
+    every kind_id in kind_ids {
+      any sample_of(_, asked) returned found { asked == kind_id and found == result.get(asked) }
+    }
+  }
+
+  claim if succeeds {
+    every _, tried in result {
+      every next in tried.passed {
+        any sample_of(_, asked) returned found {
+          asked == next.kind_id and found == result.get(asked)
+        }
       }
     }
   }
 
-  var samples = Map<Id<Kinds>, Sample>()
-  kind_ids = Set.of(unsorted.map(heap => heap.kind_id))
-  for kind_id in kind_ids {
-    invariant every done, _ in samples { not _rest.has(done) }
-    invariant every done in kind_ids {
-      _rest.has(done)
-        or any sample_of(_, asked) returned found { asked == done and found == samples.get(done) }
-    }
-
-    if sample_of(edit tx, kind_id) is some(found) { samples[kind_id] = found }
+  var samples = Samples(), seen = Set<Id<Kinds>>(), waiting = copy kind_ids
+  while waiting.pop() is some(kind_id) {
+    if not seen.add(kind_id) { continue }
+    found = sample_of(edit tx, kind_id) else continue
+    waiting.append(found.passed.map(next => next.kind_id))
+    samples[kind_id] = found
   }
 
   samples

@@ -8,41 +8,41 @@ proof fn found_once(all_grades: [Grade], id: Id<Grades>, grams: Int) {
     == if all_grades.any(grade => grade.id == id) { grams } else { 0 }
 }
 
-proof fn one_heap_fits(all_grades: [Grade], heap: Heap, samples: Map<Id<Kinds>, Sample>) {
+proof fn one_heap_fits(all_grades: [Grade], heap: Heap, makeups: Makeups) {
   require all_grades.all_distinct(grade => grade.id)
-  claim all_grades.sum(grade => grams_of_grade(grade.id, heap, samples))
-    <= if samples.has(heap.kind_id) { heap.kg.units } else { 0 }
+  claim all_grades.sum(grade => grams_of_grade(grade.id, heap, makeups))
+    <= heap.kg.units - makeup.unestimated_grams(heap.kind_id, heap.kg, makeups)
 
-  if samples.get(heap.kind_id) is some(tried) {
+  if makeups.get(heap.kind_id) is some(made) {
     sum_by_rows_or_columns(
       all_grades,
-      tried.recovered,
-      (grade, each) => if each.grade_id == grade.id { tried.share(each, heap.kg) } else { 0 },
-      grade => grams_of_grade(grade.id, heap, samples),
+      made.grades,
+      (grade, each) => if each.grade_id == grade.id { made.share(each.kg, heap.kg) } else { 0 },
+      grade => grams_of_grade(grade.id, heap, makeups),
       each => all_grades.sum(grade => if each.grade_id == grade.id {
-        tried.share(each, heap.kg)
+        made.share(each.kg, heap.kg)
       } else {
         0
       }),
     )
-    prove every each in tried.recovered {
+    prove every each in made.grades {
       all_grades.sum(grade => if each.grade_id == grade.id {
-        tried.share(each, heap.kg)
+        made.share(each.kg, heap.kg)
       } else {
         0
-      }) <= tried.share(each, heap.kg)
+      }) <= made.share(each.kg, heap.kg)
     } by {
-      found_once(all_grades, each.grade_id, tried.share(each, heap.kg))
+      found_once(all_grades, each.grade_id, made.share(each.kg, heap.kg))
     }
 
-    sample.shares_fit(tried, heap.kg)
+    makeup.shares_fit(made, heap.kg)
   }
 }
 
-proof fn estimates_fit(all_grades: [Grade], unsorted: [Heap], samples: Map<Id<Kinds>, Sample>) {
+proof fn estimates_fit(all_grades: [Grade], unsorted: [Heap], makeups: Makeups) {
   claim if all_grades.all_distinct(grade => grade.id) {
-    all_grades.sum(grade => unsorted.sum(heap => grams_of_grade(grade.id, heap, samples)))
-        + unsorted.sum(heap => if samples.has(heap.kind_id) { 0 } else { heap.kg.units })
+    all_grades.sum(grade => unsorted.sum(heap => grams_of_grade(grade.id, heap, makeups)))
+        + unsorted.sum(heap => makeup.unestimated_grams(heap.kind_id, heap.kg, makeups))
       <= unsorted.sum(heap => heap.kg.units)
   }
 
@@ -50,15 +50,15 @@ proof fn estimates_fit(all_grades: [Grade], unsorted: [Heap], samples: Map<Id<Ki
     sum_by_rows_or_columns(
       all_grades,
       unsorted,
-      (grade, heap) => grams_of_grade(grade.id, heap, samples),
-      grade => unsorted.sum(heap => grams_of_grade(grade.id, heap, samples)),
-      heap => all_grades.sum(grade => grams_of_grade(grade.id, heap, samples)),
+      (grade, heap) => grams_of_grade(grade.id, heap, makeups),
+      grade => unsorted.sum(heap => grams_of_grade(grade.id, heap, makeups)),
+      heap => all_grades.sum(grade => grams_of_grade(grade.id, heap, makeups)),
     )
     prove every heap in unsorted {
-      all_grades.sum(grade => grams_of_grade(grade.id, heap, samples))
-        <= if samples.has(heap.kind_id) { heap.kg.units } else { 0 }
+      all_grades.sum(grade => grams_of_grade(grade.id, heap, makeups))
+        <= heap.kg.units - makeup.unestimated_grams(heap.kind_id, heap.kg, makeups)
     } by {
-      one_heap_fits(all_grades, heap, samples)
+      one_heap_fits(all_grades, heap, makeups)
     }
   }
 }
