@@ -5,13 +5,13 @@ import server/db { Tx }
 import server/http
 import server/row_ids { Id }
 import server/verbs { Verbs }
-import ./access { Heaps, Kinds, Owner }
+import ./access { Heaps, Owner }
 import ./heaps { Heap }
 import ./kinds { Kind }
 import ./rates { Rates }
-import ./sample { Sample }
+import ./sample { Samples }
 import ./units { Held }
-import ./worth { Appraisal }
+import ./worth { Appraisal, Returns }
 import ./yields
 
 pub fn add_routes(edit router: http.Router<Text>) { router.query("GET /advice", advise) }
@@ -35,7 +35,7 @@ fn advise(_: Owner, edit tx: Tx) -> Advice {
   costs = rates.required(edit tx)
   unsorted = heaps.not_empty(edit tx)
   samples = yields.samples_for(edit tx, unsorted.map(heap => heap.kind_id))
-  rank(unsorted, kinds.all(edit tx), samples, costs)
+  rank(unsorted, kinds.all(edit tx), samples, worth.returns_of(samples, costs), costs)
 }
 
 spec fn is_most_profitable_first(lines: [HeapAdvice]) -> Bool {
@@ -47,9 +47,12 @@ spec fn is_most_profitable_first(lines: [HeapAdvice]) -> Bool {
 fn rank(
   unsorted: [Heap],
   all_kinds: [Kind],
-  samples: Map<Id<Kinds>, Sample>,
+  samples: Samples,
+  later: Returns,
   costs: Rates,
 ) -> Advice {
+  proved require worth.covers_every_stage(later, samples, costs)
+
   // Each line appraises its heap by the sample and the unsorted price of that heap's own kind.
   claim every line in result.sort + result.leave {
     any heap in unsorted {
@@ -60,7 +63,7 @@ fn rank(
         and any kind in all_kinds {
           kind.id == heap.kind_id
             and line.appraisal.value
-              == worth.appraise(heap.kg, tried, kind.unsorted_price_per_kg, costs)
+              == worth.appraise(heap.kg, tried, later, kind.unsorted_price_per_kg, costs)
         }
     }
   }
@@ -71,7 +74,8 @@ fn rank(
       heap.id == line.heap_id
         and samples.get(heap.kind_id) is some(tried)
         and any kind in all_kinds {
-          kind.id == heap.kind_id and worth.repays_sorting(tried, kind.unsorted_price_per_kg, costs)
+          kind.id == heap.kind_id
+            and worth.repays_sorting(tried, later, kind.unsorted_price_per_kg, costs)
         }
     }
   }
@@ -96,7 +100,7 @@ fn rank(
     }
 
     unsorted_price = prices.get(heap.kind_id) else panic("every heap has a kind")
-    appraisal = worth.appraise(heap.kg, tried, unsorted_price, costs)
+    appraisal = worth.appraise(heap.kg, tried, later, unsorted_price, costs)
     edit list = if appraisal.is_recommended { advice.sort } else { advice.leave }
     list.push(HeapAdvice {
       heap_id: heap.id,

@@ -1,5 +1,6 @@
 import keys
 import server/scenarios
+import ./motor_yard { stators }
 import ./scene { body, buy, owner, with_server }
 
 with scenarios
@@ -70,5 +71,26 @@ test "each list has the most profitable heap first, and the older of two that ti
     expect listed("sort") == [3, 1, 4, 2]
     scene.set_rates(labor: "90", disposal: "0.1", margin: "10")  // Now the smallest loses least.
     expect listed("leave") == [2, 1, 4, 3]
+  })
+}
+
+test "a sorted value counts what's passed on, and the costs are the heap's own stage" {
+  with_server(() => {
+    motor_yard.open_yard()
+    _ = motor_yard.strip()
+    expect owner().get("/advice").int_at("unknown.0.id") == stators
+
+    _ = motor_yard.sort()
+    reply = owner().get("/advice")
+    expect listed("sort") == [motor_yard.motors, stators]
+    figures = ["sorted_value", "labor_cost", "disposal_cost", "profit"]
+    expect figures.map(name => reply.json_at("sort.0.{name}"))
+      == ["9652.50", "900.00", "342.00", "3910.50"]
+    expect reply.json_at("sort.1.profit") == "217.50"
+
+    _ = owner().patch("/kinds/{stators}", body("'unsorted_price_per_kg':2"))
+    dearer = owner().get("/advice")
+    expect dearer.json_at("sort.0.profit") == "6048.00"
+    expect listed("leave") == [stators] and dearer.json_at("leave.0.profit") == "-142.50"
   })
 }

@@ -7,8 +7,9 @@ import server/verbs { Verbs }
 import ./access { Clerk, Kinds }
 import ./kinds { Kind }
 import ./rates { Rates }
+import ./sample { Samples }
 import ./units { Kg, Price }
-import ./worth
+import ./worth { Returns }
 import ./yields
 
 pub fn add_routes(edit router: http.Router<Text>) { router.query("GET /ceilings", list_ceilings) }
@@ -25,24 +26,48 @@ data Ceiling {
 
 Ceiling is Json { writes_null = true }
 
-fn ceiling_of(edit tx: Tx, kind: Kind, costs: Rates) -> Ceiling {
-  // A kind's ceiling comes from its own jobs and its own unsorted price, and there's one whenever
-  // it has either.
-  claim before yields.sample_of(_, kind_id) { kind_id == kind.id }
-  claim if succeeds {
-    result.kind_id == kind.id and last yields.sample_of returned found and match found {
-      some(tried) =>
-        result.ceiling_per_kg == worth.ceiling(tried, kind.unsorted_price_per_kg, costs)
-      none => result.jobs == 0 and result.sorted_kg == 0 and match result.ceiling_per_kg {
-        some(most) => kind.unsorted_price_per_kg > 0
-          and worth.leaves_margin_unsorted(most.units, kind.unsorted_price_per_kg, costs)
-          and not worth.leaves_margin_unsorted(most.units + 1, kind.unsorted_price_per_kg, costs)
-        none => kind.unsorted_price_per_kg == 0
-      }
+// A kind's ceiling comes from its own jobs and its own unsorted price, and there's one whenever it
+// has either.
+spec fn is_ceiling_of(
+  line: Ceiling,
+  kind: Kind,
+  samples: Samples,
+  later: Returns,
+  costs: Rates,
+) -> Bool {
+  price = kind.unsorted_price_per_kg
+  line.kind_id == kind.id and match samples.get(kind.id) {
+    some(tried) => line.ceiling_per_kg is some(most)
+      and worth.leaves_margin(most.units, tried, later, price, costs)
+      and not worth.leaves_margin(most.units + 1, tried, later, price, costs)
+    none => line.jobs == 0 and line.sorted_kg == 0 and match line.ceiling_per_kg {
+      some(most) => price > 0
+        and worth.leaves_margin_unsorted(most.units, price, costs)
+        and not worth.leaves_margin_unsorted(most.units + 1, price, costs)
+      none => price == 0
     }
   }
+}
 
-  tried = yields.sample_of(edit tx, kind.id) else return Ceiling {
+fn ceilings_of(edit tx: Tx, wanted: [Kind], costs: Rates) -> List<Ceiling> {
+  claim before yields.samples_for(_, kind_ids) { kind_ids == wanted.map(kind => kind.id) }
+  claim if succeeds {
+    result.size == wanted.size
+      and last yields.samples_for returned samples
+      and last worth.returns_of returned later
+      and worth.covers_every_stage(later, samples, costs)
+      and every at, line in result { is_ceiling_of(line, wanted[at], samples, later, costs) }
+  }
+
+  samples = yields.samples_for(edit tx, wanted.map(kind => kind.id))
+  later = worth.returns_of(samples, costs)
+  wanted.map(kind => ceiling_of(kind, samples, later, costs))
+}
+
+fn ceiling_of(kind: Kind, samples: Samples, later: Returns, costs: Rates) -> Ceiling {
+  claim is_ceiling_of(result, kind, samples, later, costs)
+
+  tried = samples.get(kind.id) else return Ceiling {
     kind_id: kind.id,
     name: kind.name,
     ceiling_per_kg: worth.unsorted_ceiling(kind.unsorted_price_per_kg, costs),
@@ -51,7 +76,7 @@ fn ceiling_of(edit tx: Tx, kind: Kind, costs: Rates) -> Ceiling {
   Ceiling {
     kind_id: kind.id,
     name: kind.name,
-    ceiling_per_kg: worth.ceiling(tried, kind.unsorted_price_per_kg, costs),
+    ceiling_per_kg: worth.ceiling(tried, later, kind.unsorted_price_per_kg, costs),
     jobs: tried.jobs,
     sorted_kg: tried.input,
   }
@@ -61,7 +86,7 @@ fn ceiling_of(edit tx: Tx, kind: Kind, costs: Rates) -> Ceiling {
 pub fn price_for(edit tx: Tx, kind_id: Id<Kinds>) -> Price? {
   costs = try rates.find(edit tx)
   kind = kinds.find(edit tx, kind_id)
-  ceiling_of(edit tx, kind, costs).ceiling_per_kg
+  ceilings_of(edit tx, [kind], costs)[0].ceiling_per_kg
 }
 
 data CeilingList is Json { items: List<Ceiling> }
@@ -69,5 +94,5 @@ data CeilingList is Json { items: List<Ceiling> }
 fn list_ceilings(_: Clerk, edit tx: Tx) -> CeilingList {
   costs = rates.required(edit tx)
   all_kinds = kinds.all(edit tx)
-  CeilingList { items: all_kinds.map(kind => ceiling_of(edit tx, kind, costs)) }
+  CeilingList { items: ceilings_of(edit tx, all_kinds, costs) }
 }

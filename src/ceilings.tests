@@ -1,5 +1,6 @@
 import keys
 import server/scenarios
+import ./motor_yard { ceiling, copper, job, motors, stators, windings }
 import ./scene { body, buy, owner, with_server }
 
 with scenarios
@@ -63,5 +64,33 @@ test "an unsorted price that's rounded down to nothing is still a ceiling" {
     _ = owner().patch("/kinds/{yard.motors}", body("'unsorted_price_per_kg':0.0001"))
     expect first_ceiling() == "0.0000"
     expect buy(owner(), yard.heap, kg: "5", price: "0.0001").json_at("is_over_ceiling") == "true"
+  })
+}
+
+test "what's passed on is worth the better of its unsorted price and sorting it" {
+  with_server(() => {
+    motor_yard.open_yard()
+    _ = motor_yard.strip()
+    expect ceiling(motors) == "0.5148"  // (160 + 150 + 500 * 0.8 - 100 - 38) * 0.9 / 1000
+
+    _ = motor_yard.sort()
+    expect ceiling(motors) == "0.8410" and ceiling(stators) == "1.3725"
+    _ = owner().patch("/kinds/{stators}", body("'unsorted_price_per_kg':2"))
+    expect ceiling(motors) == "1.0548"
+  })
+}
+
+test "a ceiling looks through three stages, for a purchase too" {
+  with_server(() => {
+    motor_yard.open_yard()
+    _ = motor_yard.strip()
+    _ = job(stators, "300", hours: "2", to_heaps: [(windings, "100")], waste: "200")
+    expect ceiling(motors) == "0.5148"
+
+    _ = job(windings, "70", outputs: [(copper, "60")], waste: "10")
+    expect [motors, stators, windings].map(kind => ceiling(kind)) == ["1.0483", "1.7871", "5.9014"]
+    expect owner().get("/advice").json_at("sort.0.sorted_value") == "11725.65"
+    expect buy(owner(), motors, kg: "5", price: "1.0483").json_at("is_over_ceiling") == "false"
+    expect buy(owner(), motors, kg: "5", price: "1.0484").json_at("is_over_ceiling") == "true"
   })
 }

@@ -79,7 +79,7 @@ test "jobs can pass on more than a heap can hold" {
     hours: 1,
     waste: 0,
     recovered: [],
-    passed: [Passed { kind_id: Id(2), kg: 20_000_000 }],
+    passed: [Passed { kind_id: Id(2), unsorted_price_per_kg: 0, kg: 20_000_000 }],
   }
 
   gold = sample.Recovered { grade_id: Id(1), metal: :other, price_per_kg: 1, kg: 20_000_000 }

@@ -11,8 +11,8 @@ pub type Total = Kg where 0 <= it <= 20_000_000
 // How much of one grade the jobs got out, and what that grade sells for today.
 pub data Recovered is Row { grade_id: Id<Grades>, metal: Metal, price_per_kg: Price, kg: Total }
 
-// How much the jobs passed on to heaps of one kind.
-pub data Passed is Row { kind_id: Id<Kinds>, kg: Total }
+// How much the jobs passed on to heaps of one kind, and what that fetches unsorted today.
+pub data Passed is Row { kind_id: Id<Kinds>, unsorted_price_per_kg: Price, kg: Total }
 
 // Some jobs, added up. So a large job counts for more than a small one. The conditions hold of each
 // job that was saved, and so of their sum.

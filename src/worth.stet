@@ -4,14 +4,27 @@
 // that unit, so they're exact, and each answer is rounded once, to the side that's safe for the
 // yard.
 import json { Json }
+import server/row_ids { Id }
+import ./access { Kinds }
 import ./rates { Rates }
-import ./sample { Sample }
+import ./sample { Passed, Sample, Samples }
 import ./units { Held, Money, PerKg, Price }
+
+// What sorting a kilogram of each kind brings in after labor and disposal, or 0 if it makes a loss.
+// A kind with no sample has no entry.
+pub type Returns = Map<Id<Kinds>, Price>
 
 // ## The terms that the claims use
 
-spec fn metal_value(tried: Sample) -> Int {
+spec fn passed_value(passed: Passed, later: Returns) -> Int {
+  unsorted = passed.kg.units * passed.unsorted_price_per_kg.units
+  sorted = later.get(passed.kind_id) else return unsorted
+  max(passed.kg.units * sorted.units, unsorted)
+}
+
+spec fn sorted_value(tried: Sample, later: Returns) -> Int {
   tried.recovered.sum(each => each.kg.units * each.price_per_kg.units)
+    + tried.passed.sum(each => passed_value(each, later))
 }
 
 spec fn labor_cost(tried: Sample, costs: Rates) -> Int {
@@ -22,20 +35,31 @@ spec fn disposal_cost(tried: Sample, costs: Rates) -> Int {
   tried.waste.units * costs.disposal_per_kg.units
 }
 
-pub spec fn repays_sorting(tried: Sample, unsorted_price: Price, costs: Rates) -> Bool {
-  gain = metal_value(tried) - tried.input.units * unsorted_price.units
+pub spec fn repays_sorting(
+  tried: Sample,
+  later: Returns,
+  unsorted_price: Price,
+  costs: Rates,
+) -> Bool {
+  gain = sorted_value(tried, later) - tried.input.units * unsorted_price.units
   gain > labor_cost(tried, costs) + disposal_cost(tried, costs)
 }
 
 // What the sample brings in by the better of sorting it and selling it as it is.
-spec fn best_return(tried: Sample, unsorted_price: Price, costs: Rates) -> Int {
-  sorted = metal_value(tried) - labor_cost(tried, costs) - disposal_cost(tried, costs)
+spec fn best_return(tried: Sample, later: Returns, unsorted_price: Price, costs: Rates) -> Int {
+  sorted = sorted_value(tried, later) - labor_cost(tried, costs) - disposal_cost(tried, costs)
   max(sorted, tried.input.units * unsorted_price.units)
 }
 
 // Whether the yard would keep its margin if it bought the sample for `price` ten-thousandths a kg.
-spec fn leaves_margin(price: Int, tried: Sample, unsorted_price: Price, costs: Rates) -> Bool {
-  earned = best_return(tried, unsorted_price, costs)
+pub spec fn leaves_margin(
+  price: Int,
+  tried: Sample,
+  later: Returns,
+  unsorted_price: Price,
+  costs: Rates,
+) -> Bool {
+  earned = best_return(tried, later, unsorted_price, costs)
   kept = earned - price * tried.input.units
   kept * 10_000 >= earned * costs.margin_percent.units
 }
@@ -48,36 +72,81 @@ pub spec fn leaves_margin_unsorted(price: Int, unsorted_price: Price, costs: Rat
 
 // ## Valuing a sample
 
-data Sums { metal: i128, unsorted: i128, labor: i128, disposal: i128 }
+data Sums { sorted: i128, unsorted: i128, labor: i128, disposal: i128 }
 
-fn add_up(tried: Sample, unsorted_price: Price, costs: Rates) -> Sums {
-  claim result.metal == metal_value(tried)
+fn per_kg_passed(passed: Passed, later: Returns) -> Price {
+  claim passed.kg.units * result.units == passed_value(passed, later)
+
+  sorted = later.get(passed.kind_id) else return passed.unsorted_price_per_kg
+  max(sorted, passed.unsorted_price_per_kg)
+}
+
+fn add_up(tried: Sample, later: Returns, unsorted_price: Price, costs: Rates) -> Sums {
+  claim result.sorted == sorted_value(tried, later)
   claim result.unsorted == tried.input.units * unsorted_price.units
   claim result.labor == labor_cost(tried, costs)
   claim result.disposal == disposal_cost(tried, costs)
 
+  metal = tried.recovered.sum(each => i128(each.kg.units) * each.price_per_kg.units)
+  passed_on = tried.passed.sum(each => i128(each.kg.units) * per_kg_passed(each, later).units)
   Sums {
-    metal: tried.recovered.sum(each => i128(each.kg.units) * each.price_per_kg.units),
+    sorted: metal + passed_on,
     unsorted: i128(tried.input.units) * unsorted_price.units,
     labor: i128(tried.hours.units) * costs.labor_per_hour.units * 1000,
     disposal: i128(tried.waste.units) * costs.disposal_per_kg.units,
   }
 }
 
+// ## Looking through the stages
+
+// Whether it's what's left of a kilogram once this stage is paid for, rounded down. It has no
+// margin taken off, since the yard only buys the scrap once.
+spec fn is_return(price: Price, tried: Sample, later: Returns, costs: Rates) -> Bool {
+  left = sorted_value(tried, later) - labor_cost(tried, costs) - disposal_cost(tried, costs)
+  price.units * tried.input.units <= max(left, 0) < (price.units + 1) * tried.input.units
+}
+
+// Whether each kind's return allows for its own costs, and rests on returns that allow for theirs.
+pub spec fn covers_every_stage(later: Returns, samples: Samples, costs: Rates) -> Bool {
+  (every kind_id: Id<Kinds> { later.has(kind_id) == samples.has(kind_id) })
+    and every kind_id, price in later {
+      samples.get(kind_id) is some(tried) and is_return(price, tried, later, costs)
+    }
+}
+
+// Each kind is worked out once, however many chains lead to it.
+pub fn returns_of(samples: Samples, costs: Rates) -> Returns {
+  claim covers_every_stage(result, samples, costs)
+
+  var later = Returns()
+  while sample.next_stage(samples, later) is some(kind_id) {
+    later[kind_id] = return_of(samples[kind_id], later, costs)
+  }
+
+  later
+}
+
+fn return_of(tried: Sample, later: Returns, costs: Rates) -> Price {
+  claim is_return(result, tried, later, costs)
+
+  sums = add_up(tried, later, 0, costs)
+  PerKg.units(Int(max(sums.sorted - sums.labor - sums.disposal, 0) / tried.input.units))
+}
+
 // ## The most that the yard can pay
 
-pub fn ceiling(tried: Sample, unsorted_price: Price, costs: Rates) -> Price {
+pub fn ceiling(tried: Sample, later: Returns, unsorted_price: Price, costs: Rates) -> Price {
   // It's the highest price that leaves the margin.
-  claim leaves_margin(result.units, tried, unsorted_price, costs)
-  claim not leaves_margin(result.units + 1, tried, unsorted_price, costs)
+  claim leaves_margin(result.units, tried, later, unsorted_price, costs)
+  claim not leaves_margin(result.units + 1, tried, later, unsorted_price, costs)
 
   // Scrap that's bought at the ceiling can be sold without a loss, either sorted or as it is.
   claim result <= unsorted_price
     or result.units * tried.input.units + labor_cost(tried, costs) + disposal_cost(tried, costs)
-      <= metal_value(tried)
+      <= sorted_value(tried, later)
 
-  sums = add_up(tried, unsorted_price, costs)
-  earned = max(sums.metal - sums.labor - sums.disposal, sums.unsorted)
+  sums = add_up(tried, later, unsorted_price, costs)
+  earned = max(sums.sorted - sums.labor - sums.disposal, sums.unsorted)
   for_seller = earned * (10_000 - costs.margin_percent.units)
   PerKg.units(Int(for_seller / (10_000 * tried.input.units)))
 }
@@ -119,8 +188,14 @@ fn in_cents(sum: i128, tried: Sample, heap: Held, rounding: Rounding) -> Money {
   Money.units(Int(if rounding == :up { (exact + cent - 1) / cent } else { exact / cent }))
 }
 
-pub fn appraise(heap: Held, tried: Sample, unsorted_price: Price, costs: Rates) -> Appraisal {
-  spec gain_on_sample = metal_value(tried) - tried.input.units * unsorted_price.units
+pub fn appraise(
+  heap: Held,
+  tried: Sample,
+  later: Returns,
+  unsorted_price: Price,
+  costs: Rates,
+) -> Appraisal {
+  spec gain_on_sample = sorted_value(tried, later) - tried.input.units * unsorted_price.units
   spec costs_on_sample = labor_cost(tried, costs) + disposal_cost(tried, costs)
 
   // The advice agrees with the figures that are shown beside it.
@@ -138,7 +213,7 @@ pub fn appraise(heap: Held, tried: Sample, unsorted_price: Price, costs: Rates) 
   claim result.profit.units * cent <= exact_profit < (result.profit.units + 4) * cent
 
   // Each figure is the heap's share of the sample's, rounded to the side that's safe for the yard.
-  claim is_rounded_down(result.sorted_value, metal_value(tried) * heap.units, cent)
+  claim is_rounded_down(result.sorted_value, sorted_value(tried, later) * heap.units, cent)
   claim is_rounded_up(
     result.unsorted_value,
     tried.input.units * unsorted_price.units * heap.units,
@@ -147,17 +222,17 @@ pub fn appraise(heap: Held, tried: Sample, unsorted_price: Price, costs: Rates) 
   claim is_rounded_up(result.labor_cost, labor_cost(tried, costs) * heap.units, cent)
   claim is_rounded_up(result.disposal_cost, disposal_cost(tried, costs) * heap.units, cent)
 
-  sums = add_up(tried, unsorted_price, costs)
-  sorted_value = in_cents(sums.metal, tried, heap, :down)
+  sums = add_up(tried, later, unsorted_price, costs)
+  sorted = in_cents(sums.sorted, tried, heap, :down)
   unsorted_value = in_cents(sums.unsorted, tried, heap, :up)
   labor = in_cents(sums.labor, tried, heap, :up)
   disposal = in_cents(sums.disposal, tried, heap, :up)
 
-  gain = sorted_value - unsorted_value
+  gain = sorted - unsorted_value
   profit = gain - labor - disposal
   Appraisal {
     is_recommended: profit > 0,
-    sorted_value,
+    sorted_value: sorted,
     unsorted_value,
     gain,
     labor_cost: labor,

@@ -56,10 +56,11 @@ pub fn sample_of(edit tx: Tx, kind_id: Id<Kinds>) -> Sample? {
 
 fn passed_by(edit tx: Tx, job_ids: [Id<Jobs>]) -> List<Passed> {
   tx.all<Passed>("""
-    select kind_id, sum(transfer.kg) as kg
+    select kind_id, unsorted_price_per_kg, sum(transfer.kg) as kg
     from {access.transfers()} join {access.heaps()} on heap.id = transfer.heap_id
+      join {access.kinds()} on kind.id = heap.kind_id
     where job_id = any((select {job_ids}::bigint[])::bigint[])
-    group by kind_id order by kind_id
+    group by kind_id, unsorted_price_per_kg order by kind_id
     """)
 }
 
