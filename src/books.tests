@@ -3,7 +3,9 @@
 import keys
 import random
 import server/scenarios { Reply }
-import ./model { Action, Grams, Job, Model, Part, Pick, Rates, days, heap_kinds, metals, picked }
+import ./model {
+  Action, Grams, Job, Model, Part, Pick, Rates, Transfer, days, heap_kinds, metals, picked,
+}
 import ./scene { body, owner, with_server }
 
 with scenarios
@@ -48,7 +50,7 @@ fn send(books: Model, action: Action) -> Reply {
     :buy(heap, grams, price) => scene.buy(owner(), heap, kg(grams), per_kg(price))
     :sort(job) => owner().post("/jobs", body("""
       'heap_id':{job.heap},'hours':{two_places(job.hours)},'input_kg':{kg(job.input())},
-      {outputs_of(job)},'waste_kg':{kg(job.waste)},
+      {outputs_of(job)},{transfers_of(job)},'waste_kg':{kg(job.waste)},
       'difference_kg':{kg(job.difference)},'difference_reason':'scales'
       """))
     :promise(grade, grams, day) => scene.promise(grade, kg(grams), days[day])
@@ -76,6 +78,11 @@ fn outputs_of(job: Job) -> Text {
   "'outputs':{list(weights)}"
 }
 
+fn transfers_of(job: Job) -> Text {
+  weights = job.to_heaps.map(each => body("'heap_id':{each.heap},'kg':{kg(each.grams)}"))
+  "'to_heaps':{list(weights)}"
+}
+
 fn void(records: Str, id: Int) -> Reply { owner().post("/{records}/{id}/void", "") }
 
 // ## What each report should say
@@ -88,7 +95,7 @@ fn unknown_heaps(books: Model) -> List<Int> {
 }
 
 fn unestimated(books: Model) -> Text {
-  "'unestimated_kg':{kg(unknown_heaps(books).sum(heap => books.heap(heap)))}"
+  "'unestimated_kg':{kg(ids.sum(heap => books.unestimated(heap)))}"
 }
 
 fn heap_line(books: Model, heap: Int) -> Text {
@@ -185,11 +192,16 @@ fn learned(jobs: [Job]) -> Text {
     some(body("'grade_id':{grade},'metal':'{metals[grade - 1]}','percent':{percent}"))
   })
 
+  by_kind = [1, 2, 3].filter(kind => model.passed_to(kind, jobs) > 0).map(kind => {
+    percent = two_places(nearest(10_000 * model.passed_to(kind, jobs), input))
+    body("'kind_id':{kind},'percent':{percent}")
+  })
+
   object([
     "'jobs':{jobs.size},'input_kg':{kg(input)}",
     "'hours_per_tonne':{two_places(nearest(1_000_000 * jobs.sum(job => job.hours), input))}",
     "'waste_percent':{two_places(nearest(10_000 * jobs.sum(job => job.waste), input))}",
-    "'grades':{list(by_grade)},'to_kinds':[]",
+    "'grades':{list(by_grade)},'to_kinds':{list(by_kind)}",
   ])
 }
 
@@ -419,6 +431,76 @@ test "they still agree all through a long season" {
       action = draw(edit rng, books)
       if step(edit books, action) >= 400 { continue }
       for (name, is_met) in situations(books, action) {
+        times_met.get_or_insert(name, 0) += Int(is_met)
+      }
+    }
+
+    expect times_met.keys().filter(name => times_met[name] == 0) == []
+  })
+}
+
+// ## A season of stripping
+
+fn draw_strip(edit rng: random.Rng) -> Job {
+  var job = draw_job(edit rng)
+  job.heap = rng.between(1, 5)
+  job.hours = rng.between(1, 200)
+  job.to_heaps = ids
+    .filter(_ => rng.chance(0.3))
+    .first_items(3)
+    .map(heap => Transfer { heap, grams: rng.between(1, 5000) })
+  job
+}
+
+// Jobs are often voided, so that the kinds come to be in other orders.
+fn draw_in_stages(edit rng: random.Rng, books: Model) -> Action {
+  standing = List.filled_by(books.jobs.size, at => at).filter(at => books.jobs[at].stands)
+  match rng.below(10) {
+    0..=5 => :sort(draw_strip(edit rng))
+    6 | 7 => :void_job(rng.choice(standing) else 0)
+    else => draw(edit rng, books)
+  }
+}
+
+fn stage_situations(books: Model) -> List<(Text, Bool)> {
+  kinds = [1, 2, 3]
+  links = kinds.flat_map(from => kinds.filter(to => books.leads(from, to)).map(to => (from, to)))
+  next_kinds = links.map(((_, to)) => to).filter(kind => not books.latest(kind).is_empty())
+  has_chain = links.any(((_, middle)) => links.any(((from, _)) => from == middle))
+  [
+    ("three stages", has_chain),
+    ("a chain that branches and rejoins", links.size == 3),
+    ("a later stage with no job", links.size > next_kinds.size),
+    (
+      "a later stage that pays",
+      next_kinds.any(kind => books.worth(kind) > books.kind_prices[kind - 1]),
+    ),
+    (
+      "a later stage that doesn't",
+      next_kinds.any(kind => books.worth(kind) == books.kind_prices[kind - 1]),
+    ),
+    (
+      "a link and later its reverse",
+      links.any(((from, to)) => {
+        model.passed_to(
+          from,
+          books.jobs.map(done => done.job).filter(job => heap_kinds[job.heap - 1] == to),
+        ) > 0
+      }),
+    ),
+  ]
+}
+
+test "they agree while scrap is passed from heap to heap" {
+  set_time_limit(5m)
+  seed = each(1, 2)
+  with_server(() => {
+    var books = Model {}, rng = random.new(seed), times_met = Map<Text, Int>()
+    set_up(books)
+    for heap in ids { _ = step(edit books, :buy(heap, 200_000, 1)) }
+    for _ in 0..200 {
+      _ = step(edit books, draw_in_stages(edit rng, books))
+      for (name, is_met) in stage_situations(books) {
         times_met.get_or_insert(name, 0) += Int(is_met)
       }
     }

@@ -23,15 +23,25 @@ pub type Pick = Int where 0 <= it <= 99
 
 pub data Rates { wage: Part, disposal: Part, margin: Part }
 
+pub data Transfer { heap: HeapId, grams: Int where 1 <= it <= 5000 }
+
 pub data Job {
   heap: HeapId,
   outputs: [Part; 5],  // By grade, with 0 for one that it didn't yield.
   waste: Int where 500 <= it <= 200_000,
   difference: Int where -500 <= it <= 500,
   hours: Int where 1 <= it <= 300,
+  to_heaps: List<Transfer> where it.size <= 3 = [],
 }
 
-pub fn Job.input(self) -> Int { @outputs.sum() + @waste + @difference }
+pub fn Job.kept(self) -> Int { @outputs.sum() + @to_heaps.sum(each => each.grams) }
+pub fn Job.input(self) -> Int { @kept() + @waste + @difference }
+
+pub fn passed_to(kind: Int, jobs: [Job]) -> Int {
+  jobs.sum(
+    job => job.to_heaps.filter(each => heap_kinds[each.heap - 1] == kind).sum(each => each.grams)
+  )
+}
 
 pub type Action =
   | buy(HeapId, Grams, Price)
@@ -82,6 +92,7 @@ pub fn Model.owed(self, sale: Sale) -> Int {
 pub fn Model.heap(self, heap: Int) -> Int {
   total(@purchases, heap)
     + total(@heap_adjustments, heap)
+    + @standing().sum(job => job.to_heaps.filter(each => each.heap == heap).sum(each => each.grams))
     - @standing().filter(job => job.heap == heap).sum(job => job.input())
 }
 
@@ -108,11 +119,32 @@ pub fn Model.latest(self, kind: Int) -> List<Job> {
   copy jobs.last_items(count)
 }
 
+// The kinds that a kind's latest jobs passed weight on to, and how much.
+pub fn Model.next_kinds(self, kind: Int) -> List<(Int, Int)> {
+  [1, 2, 3].map(next => (next, passed_to(next, @latest(kind)))).filter(((_, grams)) => grams > 0)
+}
+
+// How much of a grade is in some scrap. With no grade, it's how much reaches a kind with no job.
+pub fn Model.estimate(self, kind: Int, grams: Int, grade: Int?) -> Int {
+  jobs = @latest(kind)
+  if jobs.is_empty() {
+    return if grade is none { grams } else { 0 }
+  }
+
+  own = if grade is some(id) { jobs.sum(job => job.outputs[id - 1]) } else { 0 }
+  later = @next_kinds(kind).sum(((next, passed)) => @estimate(next, passed, grade))
+  grams * (own + later) / jobs.sum(job => job.input())
+}
+
 // Returns none if the heap's kind has never been sorted.
 pub fn Model.hidden(self, heap: Int, grade: Int) -> Int? {
-  jobs = @latest(heap_kinds[heap - 1])
-  if jobs.is_empty() { return none }
-  @heap(heap) * jobs.sum(job => job.outputs[grade - 1]) / jobs.sum(job => job.input())
+  kind = heap_kinds[heap - 1]
+  if @latest(kind).is_empty() { return none }
+  @estimate(kind, @heap(heap), grade)
+}
+
+pub fn Model.unestimated(self, heap: Int) -> Int {
+  @estimate(heap_kinds[heap - 1], @heap(heap), none)
 }
 
 pub fn Model.in_heaps(self, grade: Int) -> Int {
@@ -146,11 +178,19 @@ pub fn Figures.profit(self) -> Int { @sorted - @unsorted - @labor - @disposal }
 fn Model.figures(self, kind: Int) -> Figures {
   jobs = @latest(kind)
   Figures {
-    sorted: jobs.sum(job => [0, 1, 2, 3, 4].sum(at => job.outputs[at] * @grade_prices[at])),
+    sorted: jobs.sum(job => [0, 1, 2, 3, 4].sum(at => job.outputs[at] * @grade_prices[at]))
+      + @next_kinds(kind).sum(((next, grams)) => grams * @worth(next)),
     unsorted: jobs.sum(job => job.input() * @kind_prices[kind - 1]),
     labor: jobs.sum(job => job.hours * @rates.wage * 1000),
     disposal: jobs.sum(job => job.waste * @rates.disposal),
   }
+}
+
+// What a kilogram brings in.
+pub fn Model.worth(self, kind: Int) -> Int {
+  input = @latest(kind).sum(job => job.input())
+  if input == 0 { return @kind_prices[kind - 1] }
+  @kind_prices[kind - 1] + max(@figures(kind).profit(), 0) / input
 }
 
 pub fn Model.ceiling(self, kind: Int) -> Int? {
@@ -194,15 +234,34 @@ pub fn Model.apply(edit self, action: Action) -> Int {
   status
 }
 
+pub fn Model.leads(self, from: Int, to: Int) -> Bool { passed_to(to, @jobs_of(from)) > 0 }
+
+// With three kinds, these are all the loops that there can be.
+fn Model.has_loop(self) -> Bool {
+  loops: List<List<(Int, Int)>> = [
+    [(1, 1)],
+    [(2, 2)],
+    [(3, 3)],
+    [(1, 2), (2, 1)],
+    [(1, 3), (3, 1)],
+    [(2, 3), (3, 2)],
+    [(1, 2), (2, 3), (3, 1)],
+    [(3, 2), (2, 1), (1, 3)],
+  ]
+
+  loops.any(links => links.all(((from, to)) => @leads(from, to)))
+}
+
 fn Model.record(edit self, action: Action) -> Int {
   match action {
     :buy(heap, grams, _) => add(edit @purchases, heap, grams)
     :sort(job) => {
       if job.input() < 1000 { return 400 }
-      if job.outputs.sum() > job.input() or job.waste > job.input() { return 422 }
+      if Set.of(job.to_heaps.map(each => each.heap)).size < job.to_heaps.size { return 400 }
+      if job.kept() > job.input() or job.waste > job.input() { return 422 }
       if 100 * job.difference.abs() > 5 * job.input() { return 422 }
       @jobs.push(Done { job })
-      201
+      if @has_loop() { 409 } else { 201 }
     }
     :promise(grade, grams, day) => {
       @sales.push(Sale { id: @sales.size + 1, grade, grams, day })
