@@ -25,3 +25,23 @@ with yard.server() as first, yard.server(1) as second:
 
     assert statuses == [201] * 100 + [409] * 20, statuses
     assert second.must("GET", "/stock")["copper"] == dict(in_piles_kg=404, in_heaps_kg=0)
+
+    # Then they race to close a ring of eight kinds. No two of the jobs share a heap.
+    kinds = [first.add("/kinds", name=f"Stage {n}") for n in range(8)]
+    sources = [first.add("/heaps", name=f"Out {kind}", kind_id=kind) for kind in kinds]
+    targets = [first.add("/heaps", name=f"In {kind}", kind_id=kind) for kind in kinds]
+    for heap in sources:
+        first.add("/adjustments", heap_id=heap, change_kg=1, reason="opening stock")
+
+    def pass_on(turn):
+        job = dict(heap_id=sources[turn], hours=1, input_kg=1, waste_kg=0, outputs=[])
+        return (first, second)[turn % 2].call("POST", "/jobs", dict(job, to_heaps=[dict(heap_id=targets[turn - 1], kg=1)]))
+
+    for _ in range(10):
+        with concurrent.futures.ThreadPoolExecutor(8) as pool:
+            replies = list(pool.map(pass_on, range(8)))
+
+        assert [reply.get("code") for status, reply in replies if status != 201] == ["kind_loop"], replies
+        for status, reply in replies:
+            if status == 201:
+                first.must("POST", f"/jobs/{reply['id']}/void")
