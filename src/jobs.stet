@@ -100,6 +100,11 @@ fn add_job(hand: Hand, edit tx: Tx, new: NewJob) -> Created<Job> {
     new.outputs.sum(output => output.kg) + new.to_heaps.sum(each => each.kg) <= new.input_kg
   }
 
+  // Nothing moves until the job is known to make no loop.
+  claim before heaps.change_weight(_, _, _) {
+    loops.refuse(_, new.heap_id, new.to_heaps) returned _
+  }
+
   // No job leaves more than 5% of its input to the difference.
   claim if succeeds {
     100 * new.difference_kg.units.abs() <= 5 * new.input_kg.units

@@ -11,13 +11,39 @@ import ./heaps
 // Some job that isn't voided passed weight from a heap of one kind to a heap of the other.
 data Link is Row { from_kind: Id<Kinds>, to_kind: Id<Kinds> }
 
+spec fn is_chain(chain: [Id<Kinds>], links: [Link]) -> Bool {
+  chain.size > 0 and every at in 1..chain.size {
+    links.has(Link { from_kind: chain[at - 1], to_kind: chain[at] })
+  }
+}
+
 // `tx` has to be serializable, or two jobs could each add half of a loop.
 pub fn refuse(edit tx: Tx, source: Id<Heaps>, to_heaps: [Transfer]) {
+  // A job is only let through if no chain of links, however long, goes from a kind that it passes
+  // weight to back to its own. A chain may be just one kind.
+  claim if succeeds and not to_heaps.is_empty() {
+    last kinds_of returned kinds
+      and last all_links returned links
+      and every chain: List<Id<Kinds>> {
+        if is_chain(chain, links) and kinds.next.has(chain[0]) {
+          chain[chain.size - 1] != kinds.own
+        }
+      }
+  }
+
   if to_heaps.is_empty() { return }
-  own_kind = heaps.find(edit tx, source).kind_id
-  next_kinds = to_heaps.map(each => heaps.find(edit tx, each.heap_id).kind_id)
-  if reached(next_kinds, all_links(edit tx)).has(own_kind) {
+  kinds = kinds_of(edit tx, source, to_heaps)
+  if leads_to(kinds.own, kinds.next, all_links(edit tx)) {
     fail error.conflict("that would make a kind lead back to itself", code: "kind_loop")
+  }
+}
+
+data JobKinds { own: Id<Kinds>, next: List<Id<Kinds>> }
+
+fn kinds_of(edit tx: Tx, source: Id<Heaps>, to_heaps: [Transfer]) -> JobKinds {
+  JobKinds {
+    own: heaps.find(edit tx, source).kind_id,
+    next: to_heaps.map(each => heaps.find(edit tx, each.heap_id).kind_id),
   }
 }
 
@@ -33,9 +59,33 @@ fn all_links(edit tx: Tx) -> List<Link> {
     """)
 }
 
-// Returns `starts`, and every kind that they lead to.
-fn reached(starts: [Id<Kinds>], links: [Link]) -> Set<Id<Kinds>> {
-  graph.reachable(starts, kind => {
+fn leads_to(goal: Id<Kinds>, starts: [Id<Kinds>], links: [Link]) -> Bool {
+  claim result or every chain: List<Id<Kinds>> {
+    if is_chain(chain, links) and starts.has(chain[0]) { chain[chain.size - 1] != goal }
+  }
+
+  reached = graph.reachable(starts, kind => {
     links.filter(link => link.from_kind == kind).map(link => link.to_kind)
   })
+
+  prove every link in links {
+    if reached.has(link.from_kind) { reached.has(link.to_kind) }
+  }
+
+  prove every chain: List<Id<Kinds>> {
+    if is_chain(chain, links) and starts.has(chain[0]) { reached.has(chain[chain.size - 1]) }
+  } by {
+    stays_inside(chain, links, reached)
+  }
+
+  reached.has(goal)
+}
+
+proof fn stays_inside(chain: [Id<Kinds>], links: [Link], reached: Set<Id<Kinds>>) {
+  require is_chain(chain, links), reached.has(chain[0])
+  require every link in links {
+    if reached.has(link.from_kind) { reached.has(link.to_kind) }
+  }
+
+  claim every at in 0..chain.size { reached.has(chain[at]) }
 }

@@ -1,5 +1,7 @@
 // What a kind of scrap holds once it has been through every stage, and what that predicts for a
 // heap of it.
+part proofs/makeup
+
 import server/row_ids { Id }
 import ./access { Grades, Kinds }
 import ./grades { Metal }
@@ -126,7 +128,11 @@ pub fn of_each(samples: Samples) -> Makeups {
 
   var known = Makeups()
   while sample.next_stage(samples, known) is some(kind_id) {
+    invariant are_settled(known, samples)
+
+    spec earlier = known
     known[kind_id] = look_through(samples[kind_id], known)
+    proof stay_settled(earlier, known, samples, kind_id)
   }
 
   known
@@ -136,18 +142,54 @@ fn look_through(tried: Sample, known: Makeups) -> Makeup {
   claim is_made_from(result, tried, known)
 
   var totals = Map<Grade, Kg>(), unestimated: Kg = 0
-  for each in tried.recovered {
-    totals.get_or_insert((each.grade_id, each.metal), 0) += each.kg
-  }
+  add_by_grade(edit totals, tried.recovered.map(each => Hidden {
+    grade_id: each.grade_id,
+    metal: each.metal,
+    kg: each.kg,
+  }))
 
-  for passed in tried.passed {
+  spec own = totals
+  for at, passed in tried.passed {
+    invariant unestimated.units
+      == tried.passed[..at].sum(each => unestimated_grams(each.kind_id, each.kg, known))
+    invariant every grade: Grade {
+      (totals.get(grade) else 0).units
+        == (own.get(grade) else 0).units
+          + tried.passed[..at].sum(each => grams_passed(grade, each, known))
+    }
+
+    invariant grams_in(totals) + unestimated.units
+      <= grams_in(own) + tried.passed[..at].sum(each => each.kg.units)
+
     unestimated += unestimated_in(passed.kind_id, passed.kg, known)
-    next = known.get(passed.kind_id) else continue
-    for each in next.hidden_in(passed.kg) {
-      totals.get_or_insert((each.grade_id, each.metal), 0) += each.kg
+    if known.get(passed.kind_id) is some(next) {
+      add_by_grade(edit totals, next.hidden_in(passed.kg))
     }
   }
 
-  grades = totals.map(((grade_id, metal), kg) => Hidden { grade_id, metal, kg })
-  Makeup { input: tried.input, grades, unestimated }
+  Makeup { input: tried.input, grades: listed(totals), unestimated }
+}
+
+spec fn grams_in(totals: Map<Grade, Kg>) -> Int {
+  totals.entry_list().sum(entry => entry.value.units)
+}
+
+fn add_by_grade(edit totals: Map<Grade, Kg>, found: [Hidden]) {
+  claim grams_in(totals) == grams_in(old totals) + found.sum(each => each.kg.units)
+  claim every grade: Grade {
+    (totals.get(grade) else 0).units
+      == ((old totals).get(grade) else 0).units + grams_of(grade, found)
+  }
+
+  for each in found {
+    totals.get_or_insert((each.grade_id, each.metal), 0) += each.kg
+  }
+}
+
+fn listed(totals: Map<Grade, Kg>) -> List<Hidden> {
+  claim result.sum(each => each.kg.units) == grams_in(totals)
+  claim result.all_distinct(each => (each.grade_id, each.metal))
+  claim every grade: Grade { grams_of(grade, result) == (totals.get(grade) else 0).units }
+
+  totals.map(((grade_id, metal), kg) => Hidden { grade_id, metal, kg })
 }

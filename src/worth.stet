@@ -3,6 +3,8 @@
 // A gram times a price is a whole number of ten-millionths of the currency. The sums here are in
 // that unit, so they're exact, and each answer is rounded once, to the side that's safe for the
 // yard.
+part proofs/worth
+
 import json { Json }
 import server/row_ids { Id }
 import ./access { Kinds }
@@ -120,7 +122,11 @@ pub fn returns_of(samples: Samples, costs: Rates) -> Returns {
 
   var later = Returns()
   while sample.next_stage(samples, later) is some(kind_id) {
+    invariant are_settled(later, samples, costs)
+
+    spec earlier = later
     later[kind_id] = return_of(samples[kind_id], later, costs)
+    proof stay_settled(earlier, later, samples, costs, kind_id)
   }
 
   later
@@ -149,6 +155,30 @@ pub fn ceiling(tried: Sample, later: Returns, unsorted_price: Price, costs: Rate
   earned = max(sums.sorted - sums.labor - sums.disposal, sums.unsorted)
   for_seller = earned * (10_000 - costs.margin_percent.units)
   PerKg.units(Int(for_seller / (10_000 * tried.input.units)))
+}
+
+// A load is bought at the ceiling, and what its first stage passes on is the input of its second.
+// The yard can get its money back at some stage, after paying for all the work up to there.
+pub proof fn two_stages_make_no_loss(
+  first: Sample,
+  second: Sample,
+  samples: Samples,
+  later: Returns,
+  unsorted_price: Price,
+  costs: Rates,
+) {
+  require covers_every_stage(later, samples, costs)
+  require first.passed.size == 1, first.passed[0].kg == second.input
+  require samples.get(first.passed[0].kind_id) == some(second)
+
+  spec paid = ceiling(first, later, unsorted_price, costs).units * first.input.units
+  spec metal = first.recovered.sum(each => each.kg.units * each.price_per_kg.units)
+  spec first_costs = labor_cost(first, costs) + disposal_cost(first, costs)
+  spec second_costs = labor_cost(second, costs) + disposal_cost(second, costs)
+  claim paid <= first.input.units * unsorted_price.units
+    or paid + first_costs
+      <= metal + second.input.units * first.passed[0].unsorted_price_per_kg.units
+    or paid + first_costs + second_costs <= metal + sorted_value(second, later)
 }
 
 // For a kind that has no sample. An unsorted price of 0 says nothing about what it's worth.
@@ -230,6 +260,8 @@ pub fn appraise(
 
   gain = sorted - unsorted_value
   profit = gain - labor - disposal
+  prove profit.units * cent <= exact_profit
+  prove if profit > 0 { exact_profit > 0 }
   Appraisal {
     is_recommended: profit > 0,
     sorted_value: sorted,

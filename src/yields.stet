@@ -85,6 +85,16 @@ pub fn samples_for(edit tx: Tx, kind_ids: [Id<Kinds>]) -> Samples {
 
   var samples = Samples(), seen = Set<Id<Kinds>>(), waiting = copy kind_ids
   while waiting.pop() is some(kind_id) {
+    invariant every done, _ in samples { seen.has(done) }
+    invariant every done in seen {
+      any sample_of(_, asked) returned found { asked == done and found == samples.get(done) }
+    }
+
+    invariant every wanted in kind_ids { seen.has(wanted) or waiting.has(wanted) }
+    invariant every _, tried in samples {
+      every next in tried.passed { seen.has(next.kind_id) or waiting.has(next.kind_id) }
+    }
+
     if not seen.add(kind_id) { continue }
     found = sample_of(edit tx, kind_id) else continue
     waiting.append(found.passed.map(next => next.kind_id))
