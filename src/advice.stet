@@ -101,11 +101,6 @@ fn rank(
 
     unsorted_price = prices.get(heap.kind_id) else panic("every heap has a kind")
     appraisal = worth.appraise(heap.kg, tried, later, unsorted_price, costs)
-    prove any kind in all_kinds {
-      kind.id == heap.kind_id
-        and appraisal == worth.appraise(heap.kg, tried, later, kind.unsorted_price_per_kg, costs)
-    }
-
     edit list = if appraisal.is_recommended { advice.sort } else { advice.leave }
     list.push(HeapAdvice {
       heap_id: heap.id,

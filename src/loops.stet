@@ -74,18 +74,7 @@ fn leads_to(goal: Id<Kinds>, starts: [Id<Kinds>], links: [Link]) -> Bool {
 
   prove every chain: List<Id<Kinds>> {
     if is_chain(chain, links) and starts.has(chain[0]) { reached.has(chain[chain.size - 1]) }
-  } by {
-    stays_inside(chain, links, reached)
   }
 
   reached.has(goal)
-}
-
-proof fn stays_inside(chain: [Id<Kinds>], links: [Link], reached: Set<Id<Kinds>>) {
-  require is_chain(chain, links), reached.has(chain[0])
-  require every link in links {
-    if reached.has(link.from_kind) { reached.has(link.to_kind) }
-  }
-
-  claim every at in 0..chain.size { reached.has(chain[at]) }
 }

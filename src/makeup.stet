@@ -128,6 +128,7 @@ pub fn of_each(samples: Samples) -> Makeups {
 
   var known = Makeups()
   while sample.next_stage(samples, known) is some(kind_id) {
+    // What's been worked out rests only on kinds that are done, so no later turn can change it.
     invariant are_settled(known, samples)
 
     spec earlier = known

@@ -122,6 +122,7 @@ pub fn returns_of(samples: Samples, costs: Rates) -> Returns {
 
   var later = Returns()
   while sample.next_stage(samples, later) is some(kind_id) {
+    // What's been worked out rests only on kinds that are done, so no later turn can change it.
     invariant are_settled(later, samples, costs)
 
     spec earlier = later

@@ -16,22 +16,6 @@ proof fn rests_on_next_kinds(made: Makeup, tried: Sample, earlier: Makeups, know
   }
 
   claim is_made_from(made, tried, known)
-
-  sum_same(
-    tried.passed,
-    each => unestimated_grams(each.kind_id, each.kg, earlier),
-    each => unestimated_grams(each.kind_id, each.kg, known),
-  )
-  prove every grade: Grade {
-    tried.passed.sum(each => grams_passed(grade, each, earlier))
-      == tried.passed.sum(each => grams_passed(grade, each, known))
-  } by {
-    sum_same(
-      tried.passed,
-      each => grams_passed(grade, each, earlier),
-      each => grams_passed(grade, each, known),
-    )
-  }
 }
 
 proof fn stay_settled(earlier: Makeups, known: Makeups, samples: Samples, added: Id<Kinds>) {

@@ -12,8 +12,6 @@ spec fn are_settled(later: Returns, samples: Samples, costs: Rates) -> Bool {
 proof fn rests_on_next_kinds(tried: Sample, earlier: Returns, later: Returns) {
   require every each in tried.passed { later.get(each.kind_id) == earlier.get(each.kind_id) }
   claim sorted_value(tried, later) == sorted_value(tried, earlier)
-
-  sum_same(tried.passed, each => passed_value(each, earlier), each => passed_value(each, later))
 }
 
 proof fn stay_settled(
