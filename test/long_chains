@@ -13,6 +13,7 @@ sys.dont_write_bytecode = True
 import yard
 
 KINDS = GRADES = 200
+HEAPS_EACH = 50
 
 # The first heap of each kind has its id. Weights are in grams, and prices in ten-thousandths.
 HEAP, INPUT, WAGE, DISPOSAL = 9_000_000_000, 1_000_000_000, 20, 1000
@@ -41,6 +42,11 @@ def waste(job):
     return INPUT - sum(job.outputs.values()) - sum(job.passed.values())
 
 
+def psql(statements):
+    command = ["psql", os.environ["DATABASE_URL"], "-q", "-v", "ON_ERROR_STOP=1"]
+    subprocess.run(command, input=statements, text=True, check=True)
+
+
 def load(jobs):
     def rows(values):
         return ",".join(f"({job}, {other}, {grams} / 1000.0)" for job, other, grams in values)
@@ -49,7 +55,7 @@ def load(jobs):
     tables = ["job", "output", "transfer"]
 
     # The rules would read the history again for each row. An adjustment brings each heap to HEAP.
-    statements = f"""
+    psql(f"""
         begin;
         {"".join(f"alter table {table} disable trigger user;" for table in tables)}
         delete from transfer; delete from output; delete from job; delete from adjustment;
@@ -70,9 +76,7 @@ def load(jobs):
         update grade set pile_kg = (select coalesce(sum(kg), 0) from output where grade_id = grade.id);
         commit;
         vacuum analyze heap, job, output, transfer, adjustment;
-        """
-    command = ["psql", os.environ["DATABASE_URL"], "-q", "-v", "ON_ERROR_STOP=1"]
-    subprocess.run(command, input=statements, text=True, check=True)
+        """)
 
 
 def work_out(jobs):
@@ -127,6 +131,8 @@ with yard.server() as owner:
     for kind, price in KIND_PRICES.items():
         owner.add("/kinds", name=f"Kind {kind}", unsorted_price_per_kg=price / 10_000)
         owner.add("/heaps", name=f"Bay {kind}", kind_id=kind)
+    psql(f"""insert into heap (name, kind_id)
+        select 'Spare ' || n, 1 + n % {KINDS} from generate_series({KINDS}, {KINDS * HEAPS_EACH - 1}) n""")
 
     for jobs_of in [one_chain, every_chain]:
         print(f"With {jobs_of.__name__}:", flush=True)
@@ -135,11 +141,12 @@ with yard.server() as owner:
         ceilings, estimates = work_out(jobs)
 
         counted = timed("GET", "/stock")
-        assert counted["unestimated_kg"] * 1000 == sum(each[None] for each in estimates.values())
+        assert counted["unestimated_kg"] * 1000 == HEAPS_EACH * sum(each[None] for each in estimates.values())
         for line in counted["grades"]:
-            assert line["in_heaps_kg"] * 1000 == sum(each.get(line["grade_id"], 0) for each in estimates.values())
+            grams = sum(each.get(line["grade_id"], 0) for each in estimates.values())
+            assert line["in_heaps_kg"] * 1000 == HEAPS_EACH * grams
         assert {line["kind_id"]: line["ceiling_per_kg"] * 10_000 for line in timed("GET", "/ceilings")["items"]} == ceilings
-        assert [heap["id"] for heap in timed("GET", "/advice")["unknown"]] == ORDER[-1:]
+        assert [heap["kind_id"] for heap in timed("GET", "/advice")["unknown"]] == ORDER[-1:] * HEAPS_EACH
         assert timed("GET", "/warnings")["unestimated_kg"] == counted["unestimated_kg"]
         timed("POST", "/sales", dict(grade_id=1, buyer="Mill", kg=1, due_on="2027-04-01"))
         bought = timed("POST", "/purchases", dict(heap_id=ORDER[0], seller="Sam", kg=1, price_per_kg=1))

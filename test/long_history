@@ -62,7 +62,7 @@ def rows_read():
     while int(psql(others)):
         time.sleep(0.1)
     return int(psql("""select sum(seq_tup_read + idx_tup_fetch) from pg_stat_user_tables
-        where relname in ('job', 'output')"""))
+        where relname in ('job', 'output', 'transfer')"""))
 
 
 def check(method, path, body=None):
@@ -100,3 +100,23 @@ for history, heap_of_job in TRIALS.items():
     learned = check("GET", f"/kinds/{kinds[0]}/yield")["learned"]
     assert (learned["jobs"], learned["input_kg"]) == (1000, 1000)
     assert learned["hours_per_tonne"] * 100 == sum(range(JOBS - 999, JOBS + 1))
+
+# Each job now passes half of its waste on to the next kind, so the kinds make one chain.
+print("Where the jobs pass weight on:", flush=True)
+load(f"1 + n % {KINDS - 1}", kg=100)
+psql("""
+    begin;
+    alter table job disable trigger user;
+    alter table transfer disable trigger user;
+    update job set waste_kg = 30;
+    insert into transfer (job_id, heap_id, kg) select id, heap_id + 1, 30 from job;
+    alter table job enable trigger user;
+    alter table transfer enable trigger user;
+    update heap set kg = kg + 30 * (select count(*) from transfer where heap_id = heap.id);
+    commit;
+    vacuum analyze heap, job, transfer;
+    """)
+for report in ["/stock", "/ceilings", "/advice", "/warnings", "/jobs?to_heap_id=2"]:
+    check("GET", report)
+bought = check("POST", "/purchases", dict(heap_id=1, seller="Sam", kg=1, price_per_kg=1))
+assert bought["ceiling_per_kg"] * 10_000 == 45_428  # A kilogram brings in 3.18, and 0.3 kg of the next kind.
