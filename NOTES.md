@@ -1,7 +1,10 @@
 # Notes
 
 ## Open questions
-There are none.
+- **Should scrap that nobody will take be charged for disposal?** By the rule for prices, what's
+  passed on is never worth less than its unsorted price, which can't be under 0. So 500 kg of
+  carcasses that don't repay sorting cost nothing if a hand passes them to a heap, but cost their
+  disposal if they're listed as waste, and the first gives a higher ceiling.
 
 ## Rules that must always hold
 1. A sorting job's input kilograms equal its outputs plus what it passed on to other heaps plus its

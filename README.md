@@ -1,9 +1,10 @@
 # Scrap Sorted Into Grades
 
 An HTTP service on Postgres for a scrap yard. The clerk records purchases onto unsorted heaps, and
-yard hands record the jobs that sort those into piles of graded metal. From the jobs it learns what
-each kind of scrap yields. It then estimates the copper and aluminum in the heaps, sets the most the
-yard can pay, says which heaps repay sorting, and warns of sales that the yard can't fill.
+yard hands record the jobs that sort those into piles of graded metal, or pass half-stripped scrap
+on to the next heap. From the jobs it learns what each kind of scrap yields. It then estimates the
+copper and aluminum in the heaps, sets the most the yard can pay, says which heaps repay sorting,
+and warns of sales that the yard can't fill.
 
 NOTES.md has the open questions, the rules and the limits.
 
@@ -14,32 +15,41 @@ Build it with `stet release`. It needs Postgres 14 or later, and creates its own
     export ADMIN_TOKEN=$(openssl rand -hex 16)    # the first owner's token
     out/main &                                    # HOST and PORT default to 127.0.0.1 and 8080
 
-This sets up a yard, buys a tonne of motors, sorts 100 kg of them, and asks for the reports.
+This sets up a yard, buys ten tonnes of motors, and takes a load through two stages. It strips a
+tonne of the motors, sorts 200 kg of their stators, and asks for the reports.
 
     yard() { curl -s -H "Authorization: Bearer $ADMIN_TOKEN" "127.0.0.1:8080$@"; echo; }
     yard /rates -X PUT --json '{"labor_per_hour":20,"disposal_per_kg":0.1,"margin_percent":10}'
     yard /grades --json '{"name":"Burnt copper","metal":"copper","price_per_kg":8}'
     yard /grades --json '{"name":"Cast aluminum","metal":"aluminum","price_per_kg":1.5}'
     yard /kinds --json '{"name":"Motors","unsorted_price_per_kg":0.5}'
+    yard /kinds --json '{"name":"Stators","unsorted_price_per_kg":0.8}'
     yard /heaps --json '{"name":"Bay 1","kind_id":1}'
-    yard /purchases --json '{"heap_id":1,"seller":"Sam","kg":1000,"price_per_kg":0.45}'
-    yard /jobs --json '{"heap_id":1,"hours":2,"input_kg":100,"waste_kg":79,
-      "outputs":[{"grade_id":1,"kg":12},{"grade_id":2,"kg":8}],
-      "difference_kg":1,"difference_reason":"oil drained off"}'
-    yard /sales --json '{"grade_id":1,"buyer":"Mill","kg":150,"due_on":"2027-04-01"}'
-    yard /stock       # 12 kg of copper in the pile, and 108 kg in the heap
-    yard /ceilings    # pay at most 0.5409 a kg for motors
-    yard /advice      # sort Bay 1, for a profit of 90.90
-    yard /warnings    # the copper is 30 kg short
+    yard /heaps --json '{"name":"Bay 2","kind_id":2}'
+    yard /purchases --json '{"heap_id":1,"seller":"Sam","kg":10000,"price_per_kg":0.45}'
+    yard /jobs --json '{"heap_id":1,"hours":5,"input_kg":1000,"waste_kg":380,
+      "outputs":[{"grade_id":1,"kg":20},{"grade_id":2,"kg":100}],
+      "to_heaps":[{"heap_id":2,"kg":500}]}'
+    yard /jobs --json '{"heap_id":2,"hours":4,"input_kg":200,"waste_kg":150,
+      "outputs":[{"grade_id":1,"kg":50}]}'
+    yard /sales --json '{"grade_id":1,"buyer":"Mill","kg":1500,"due_on":"2027-04-01"}'
+    yard /stock       # 70 kg of copper in the pile, 1,305 kg in the motors and 75 kg in the stators
+    yard /ceilings    # pay at most 0.8410 a kg for motors, and 1.3725 for stators
+    yard /advice      # sort Bay 1 for a profit of 3,910.50, and then Bay 2 for 217.50
+    yard /warnings    # the copper is 50 kg short
 
 ## For yard hands
-Weigh in the whole load as a job's `input_kg`, even if you only strip part of the metal from it.
-List the stripped carcasses among its `outputs`, as a grade of their own, which the owner can add
-with the metal `other`. If you weigh in only the 12 kg of copper that you took from a tonne of
-motors, the service learns that motors are pure copper.
+Weigh in the whole load as a job's `input_kg`, even if you only strip part of the metal from it. If
+you weigh in only the 20 kg of copper that you took from a tonne of motors, the service learns that
+motors are pure copper.
 
-What the outputs and the waste don't account for is the job's `difference_kg`. It needs a reason,
-and may be at most 5% of the input, either way.
+Weigh whatever still has to be sorted, such as stators or stripped carcasses, and list it in
+`to_heaps` with the heap that it went onto. That heap has to be of another kind, which the owner can
+add. Scrap can't go back to a kind that it came from, however many stages ago. Sorting that heap is
+then a job of its own.
+
+What the outputs, `to_heaps` and the waste don't account for is the job's `difference_kg`. It needs
+a `difference_reason`, and may be at most 5% of the input, either way.
 
 ## Routes
 An account is a `hand`, a `clerk` or an `owner`, and signs in with a bearer token. An owner may call
@@ -48,14 +58,14 @@ every route. A field with a `?` may be left out.
 | Route | Who | Body, or what it shows |
 |-|-|-|
 | `POST /purchases` | clerk | `heap_id, seller, kg, price_per_kg` |
-| `POST /jobs` | hand | `heap_id, hours, input_kg, outputs: [{grade_id, kg}], waste_kg, difference_kg?, difference_reason?` |
+| `POST /jobs` | hand | `heap_id, hours, input_kg, outputs: [{grade_id, kg}], to_heaps?: [{heap_id, kg}], waste_kg, difference_kg?, difference_reason?` |
 | `POST /sales` | owner | `grade_id, buyer, kg, due_on`. The reply has any warning for that grade |
 | `POST /sales/:id/cancel` | owner | Drops what's still owed |
 | `POST /deliveries` | clerk | `sale_id, kg` |
 | `POST /purchases/:id/void`, and the same for jobs and deliveries | owner | Undoes a mistake, and keeps its record |
 | `POST /adjustments` | owner | `heap_id` or `grade_id`, `change_kg, reason`. For opening stock, a stocktake or a heap sold unsorted |
-| `GET /stock` | all | Metal in the piles, and estimated in the heaps |
-| `GET /kinds/:id/yield` | all | What a kind has yielded, and the hours that it took |
+| `GET /stock` | all | Metal in the piles, and estimated in the heaps through every stage |
+| `GET /kinds/:id/yield` | all | What a kind's own jobs have yielded and passed on to other kinds, and the hours that they took |
 | `GET /ceilings` | clerk | The most to pay for each kind |
 | `GET /advice` | owner | Heaps to `sort` and to `leave`, and those whose yield is `unknown` |
 | `GET /warnings` | owner | Grades that are promised beyond their pile and the heaps' estimate |
@@ -65,7 +75,7 @@ every route. A field with a `?` may be left out.
 | `POST /heaps` | clerk | `name, kind_id` |
 | `POST /accounts` | owner | `name, role` |
 | `POST /accounts/:id/token`, or `DELETE` | owner | Replaces or ends the account's token. The admin's is only changed by `ADMIN_TOKEN` |
-| `GET /grades`, `/kinds`, `/heaps`, `/heaps/:id`, `/jobs?heap_id=`, `/jobs/:id` | all | |
+| `GET /grades`, `/kinds`, `/heaps`, `/heaps/:id`, `/jobs?heap_id=&to_heap_id=`, `/jobs/:id` | all | |
 | `GET /purchases?heap_id=&is_over_ceiling=`, `/sales?status=`, `/deliveries?sale_id=` | clerk | |
 | `GET /rates`, `/adjustments`, `/accounts` | owner | |
 
@@ -76,9 +86,10 @@ isn't recorded twice. A refusal is JSON with an `error`, and often a `code`.
 `/healthz` needs no token. It doesn't try the database, so it answers 200 even while that's down.
 
 A kind's ceiling is what a kilogram brings in, less the margin's share of that. It brings in its
-metal less labor and disposal, or its unsorted price if that's more or it has never been sorted. A
-kind with neither a job nor an unsorted price has no ceiling. A heap's gain is its sorted value less
-its unsorted value.
+sorted value less labor and disposal, or its unsorted price if that's more or it has never been
+sorted. The sorted value is that of its metal, plus what the weight that it passes on brings in as
+its next kind. A kind with neither a job nor an unsorted price has no ceiling. A heap's gain is its
+sorted value less its unsorted value.
 
 ## How the rules are checked
 No proof sees what a SQL statement reads or writes. So each starts from the rows that it's handed,
@@ -87,28 +98,36 @@ rows is only tested. The proofs cover the calls that return.
 
 | Rule in NOTES.md | Proved | Checked by the database at every commit | Only tested |
 |-|-|-|-|
-| 1. A job balances | Its weights are accepted exactly when the input equals the outputs plus the waste plus the stated difference, neither the metal nor the waste outweighs the input, and rule 9 is met | Every job balances, and neither outweighs its input | That the job is saved as it was sent |
+| 1. A job balances | Its weights are accepted exactly when the input equals the outputs plus what's passed on plus the waste plus the stated difference, neither the first two together nor the waste outweighs the input, and rule 9 is met | Every job balances, and neither outweighs its input | That the job is saved as it was sent |
 | 2. Metal is counted once | How jobs move weight, and how the stock report adds it up. See below | Every heap and pile equals the sum of its records | That a report reads the heaps and the piles at one moment |
 | 3. Nothing leaves that wasn't there | A new weight is refused exactly when it would be less than nothing, or more than the limit | No heap or pile is negative, and no sale is delivered beyond its weight | That it's worked out from the right heap or pile |
 | 4. Sorting has to pay | The advice's figures, lists and order. See below | | Reading the heaps, the prices and the rates, and the order of two heaps that tie |
-| 5. A ceiling leaves the margin | It's the highest price that does, by that kind's own sample and unsorted price. Paying it makes no loss if the scrap yields what it has before, and is sold unsorted where that brings in more. A kind with no sample has the highest price that leaves the margin on its unsorted price, and none exactly when that's 0 | | Reading the prices and the rates, and marking a purchase that's above it |
+| 5. A ceiling leaves the margin | It's the highest price that does, by that kind's own sample and unsorted price, and what its later stages bring in. Paying it makes no loss if the scrap yields what it has before, and is sold unsorted where that brings in more. A kind with no sample has the highest price that leaves the margin on its unsorted price, and none exactly when that's 0 | | Reading the prices and the rates, and marking a purchase that's above it |
 | 6. Shortages are warned of | Which grades, by how much, and the first sale at risk. See below | | Finding the open sales and what each is owed, and the warning in a new sale's reply |
 | 7. Only the owner sets prices, promises and corrects | | | All of it |
 | 8. A yield rests on 1,000 kg | Jobs are taken in the order that they're read, until there are 20 and they come to 1,000 kg, or the reading ends. None is taken after that | | That the reading gives all of a kind's jobs, newest first and once each, without the voided ones |
 | 9. A difference is at most 5% | No request to add a job succeeds with more | No job is added with more | The refusal's code and message, and that an older job with more can be voided |
+| 10. No kind leads back to itself | A job moves no weight if the links that were read have a chain, of any length, from a kind that it passes to back to its own | No job is added that makes a loop | Reading the links and the heaps' kinds, jobs that race, and that no other job is refused |
+| 11. Every stage is paid for | What a passed-on kilogram is worth. See below | | Reading the prices and the rates |
 
-Rules 2, 4, 5 and 6 rest on a kind's sample. Adding up its jobs is only tested. That the sample's
-metal doesn't outweigh its input is checked each time that one is read.
+Rules 2, 4, 5, 6 and 11 rest on a kind's sample. Adding up its jobs is only tested. That the sample's
+metal and what it passed on don't outweigh its input is checked each time that one is read. It's
+proved that a sample is asked for each kind that another has passed weight to.
 
 **Proved of rule 2:**
 - A job adds to no pile until it has taken its whole input off its heap. It adds each output once,
-  to that grade's pile, and together they weigh no more than the input.
-- Voiding a job succeeds only if it hadn't been voided, its input has gone back to its heap, and
-  every output has come off its pile. An adjustment changes a heap or a pile, and never both.
+  to that grade's pile, and what it passes on once, to that heap. Together they weigh no more than
+  the input.
+- Voiding a job succeeds only if it hadn't been voided, its input has gone back to its heap, every
+  output has come off its pile, and all that it passed on has come off those heaps. An adjustment
+  changes a heap or a pile, and never both.
+- A kind's total of each grade is what its jobs got out, plus the estimate of what they passed on to
+  each kind. The unestimated weight is carried along in the same way. Together they never outweigh
+  the jobs' input, however the chains branch and rejoin.
 - A heap's estimate gives each grade its share of the sample's input, rounded down to the gram.
 - In the stock report, a grade shows its own pile, and apart from that the sum of its estimates over
   the heaps. Copper's and aluminum's totals are the sums of their grades.
-- All the estimates, with the heaps that have none, never come to more than the heaps weigh. This
+- All the estimates, with the unestimated weight, never come to more than the heaps weigh. This
   takes it that no two grades have one id.
 
 The compiler lists the functions that may call `heaps.change_weight` and `grades.change_pile`. What
@@ -116,8 +135,8 @@ those two write, that no other statement writes a weight, and that a refused req
 is left to the database and the tests.
 
 **Proved of rule 4:**
-- Each heap is appraised by its own kind's sample and unsorted price. It's in `sort` only if the gain
-  exceeds labor and disposal, both exactly and as shown.
+- Each heap is appraised by its own kind's sample and unsorted price, and what its later stages bring
+  in. It's in `sort` only if the gain exceeds labor and disposal, both exactly and as shown.
 - Its sorted value is rounded down to the cent, and its unsorted value and costs up. So the profit
   is never too high, and a heap that would clear four cents is always in `sort`.
 - Each heap is in just one list, and is `unknown` exactly when its kind has no sample. `sort` and
@@ -128,23 +147,32 @@ is left to the database and the tests.
   shortage is the exact difference.
 - `first_at_risk` is the sale at which the metal runs out, going by due date and then by age.
 
+**Proved of rule 11:**
+- Ceilings and advice count a passed-on kilogram at the better of its kind's unsorted price and what
+  sorting it leaves after that stage's labor and disposal, rounded down to four places. That holds
+  at every stage of a chain, and no margin is taken there.
+- Where a kind's jobs passed on just the weight that one other kind's jobs sorted, buying their input
+  at the ceiling makes no loss. The yard gets its money back unsorted, after the first stage or after
+  the second, with all the work up to there paid for.
+
 A purchase's amount is also proved to be rounded to the nearest cent. So one that's made at the
 ceiling can cost up to half a cent more than the margin allows.
 
-Each function that moves weight is proved to change its heap, its piles and its sale in one order,
+Each function that moves weight is proved to change its heaps, its piles and its sale in one order,
 so that two can't deadlock over those. The other locks that Postgres takes are outside that proof.
 
 **The tests:**
 - src/books.tests compares the stock, yields, ceilings, advice, warnings and sales with a plain model,
   to the last digit. It runs generated lists of actions, generated runs of light and heavy jobs,
-  and two seasons of 250 steps.
+  two seasons of 250 steps, and two of 200 that pass scrap from heap to heap.
 - src/access.tests finds the routes by itself. It has clerks and hands try each write, checks that a
   hand can't tell the rates, the prices paid or the promises, and searches for a request that gets a
   500. A clerk can work out the rates from the ceilings and the yields.
 - src/naming.tests draws adds and renames, and races requests for one name.
 - src/database.tests writes to the database directly, to see that its rules refuse bad books.
 - Retries and races are only tested. The scripts in test/ run the built server as two racing copies,
-  at its quotas with 100,000 open sales, and with 50,000 jobs on record. The last two need `psql`.
+  at its quotas with 100,000 open sales, with 50,000 jobs on record, and with 200 kinds in chains.
+  The last three need `psql`.
 
 The database's checks add up the history of each heap and pile that a write touches. With 300,000
 purchases and 50,000 jobs of eight grades each on record, a purchase took 0.03 s, a report 0.1 s and
@@ -152,3 +180,12 @@ a job 0.5 to 1 s. Jobs that share a grade take turns.
 
 Light jobs make for longer samples. With 200 kinds, a report took 0.3 s when every job was 10 kg,
 and up to 2 s when every kind's sample had 1,000 jobs of 1 kg.
+
+With 200 kinds in one chain, a report took 0.1 s. With 10,000 heaps, 200 grades and each kind
+passing to every later one, it took up to 0.8 s. A purchase reads all the later stages of its kind,
+so at the head of such a chain it takes about as long as a report. It can then take several seconds
+if jobs are being saved without a pause.
+
+A job that passes weight on reads every earlier transfer, to look for a loop, and such jobs take
+turns. One took 0.1 to 0.2 s with 50,000 transfers on record, and up to 2 s with a million. With a
+million, some got 503 when eight callers sent jobs and purchases without a pause.
