@@ -1,10 +1,10 @@
 # Notes
 
 ## Open questions
-- **Should scrap that nobody will take be charged for disposal?** By the rule for prices, what's
-  passed on is never worth less than its unsorted price, which can't be under 0. So 500 kg of
-  carcasses that don't repay sorting cost nothing if a hand passes them to a heap, but cost their
-  disposal if they're listed as waste, and the first gives a higher ceiling.
+- **What should happen to a correction that would make a kind lead back to itself?** The ticket
+  doesn't say, and rule 10 forbids the loop, so it's refused. If Bay 1 is Motors and has passed weight
+  to Bay 3, then Bay 3 can't become Motors until that job is voided or Bay 1 is corrected. Two such
+  heaps that were entered as each other's kind can be swapped by way of a third kind.
 
 ## Rules that must always hold
 1. A sorting job's input kilograms equal its outputs plus what it passed on to other heaps plus its
@@ -18,8 +18,11 @@
 7. Only the owner sets prices, promises sales and corrects the books.
 8. A yield rests on at least 1,000 kg of sorting, or on every job of that kind that isn't voided.
 9. No new job leaves more than 5% of its input to the difference, either way.
-10. No kind ever leads back to itself, even when jobs are recorded at the same moment.
+10. No kind ever leads back to itself, even when jobs are recorded and heaps are corrected at the
+    same moment.
 11. Ceilings and advice allow for the labor and disposal of every stage that they count on.
+12. Correcting a heap moves no weight, and alters no purchase, job or delivery.
+13. A job teaches just one kind, the one that its heap has now.
 
 ## Other rules
 - A database serves one yard, with one currency. Each grade has one pile.
@@ -47,7 +50,13 @@
 - A heap of under 1 kg is estimated and advised on like any other, though no job can take it until
   more is added.
 - A yard can have 200 grades, 200 kinds and 10,000 heaps, each with a name of its own. None can be
-  deleted, and an empty heap can be filled again. A heap's kind and a grade's metal can't change.
+  deleted, and an empty heap can be filled again. A grade's metal can't change.
+- The owner can correct a heap's name and its kind, even if it's empty. It then counts as if it had
+  always been of the new kind. Its jobs take their places among that kind's others in the order that
+  they were recorded, and what was passed to it counts as passed to that kind. Its earlier name and
+  kind aren't kept.
+- A correction that would make a kind lead back to itself gets 409 with `kind_loop`. An unknown
+  heap's 404 comes first, then a bad field's 400, an unknown kind's 404, `name_taken` and `kind_loop`.
 - A purchase's amount is rounded to the nearest cent, with a tie going to the seller.
 - Estimates, ceilings and a heap's sorted value are rounded down. Its costs and its unsorted value
   are rounded up.
@@ -70,6 +79,8 @@
   the margin's share, with `jobs` and `sorted_kg` at 0. If that price is 0, it has no ceiling.
 - The expected gain of sorting is the heap's sorted value, less what it would fetch unsorted. A
   kind's unsorted price is 0 until the owner sets one.
+- An unsorted price of 0 means that someone hauls the scrap away for nothing. So what's passed on
+  never costs any disposal unless it's sorted.
 - A heap's metal is recoverable even if sorting it doesn't pay, or the promise is due today.
   Promises are compared by grade: one copper grade doesn't cover another.
 - Ceilings and warnings forbid nothing. A purchase above the ceiling is recorded and marked, and a
@@ -79,7 +90,7 @@
 - The advice's `sort` and `leave` each have the most profitable heap first, and the older of two that
   tie. An empty heap is in no list.
 - Past hours and waste are costed at today's rates, and metal at today's prices. A purchase keeps
-  the ceiling that applied when it was recorded.
+  the ceiling and the mark that it was recorded with, even if its heap is corrected.
 - A sale stays open after its due date, until it's delivered in full or canceled. A delivery can't
   be more than is still owed.
 - A warning's `first_at_risk` is the first sale that goes short if they're filled by due date, with
