@@ -131,6 +131,7 @@ pub Heaps is row_ids.Table {
 
 pub fn heaps() -> sql.Rows<Heaps> { Heaps.rows().read_only() }
 pub fn heaps_to_add(_: Clerk) -> sql.Writable<Heaps, sql.Everyone> { Heaps.rows() }
+pub fn heaps_to_correct(_: Owner) -> sql.Writable<Heaps, sql.Everyone> { Heaps.rows() }
 
 // This takes no caller, since a weight only moves along with a record, which does.
 pub fn heaps_to_reweigh() -> sql.Writable<Heaps, sql.Everyone> { Heaps.rows() }

@@ -6,7 +6,7 @@ import server/db { Page, Tx }
 import server/http { Created }
 import server/row_ids { Id }
 import server/verbs { Verbs }
-import ./access { Clerk, Heaps, Kinds, Worker }
+import ./access { Clerk, Heaps, Kinds, Owner, Worker }
 import ./holding
 import ./kinds
 import ./units { Held, Kg, Name, Paging }
@@ -15,6 +15,7 @@ pub fn add_routes(edit router: http.Router<Text>) {
   router.read("GET /heaps", list_heaps)
   router.query("GET /heaps/:id", show_heap)
   router.change("POST /heaps", add_heap)
+  router.change("PATCH /heaps/:id", correct_heap)
 }
 
 pub data Heap is Json, Row { id: Id<Heaps>, name: Text, kind_id: Id<Kinds>, kg: Held }
@@ -41,6 +42,10 @@ fn show_heap(_: Worker, edit tx: Tx, id: Id<Heaps>) -> Heap { find(edit tx, id) 
 
 data NewHeap is Json { name: Name, kind_id: Id<Kinds> }
 
+fn name_taken() -> error.Error {
+  error.conflict("another heap has that name", code: "name_taken")
+}
+
 fn add_heap(clerk: Clerk, edit tx: Tx, new: NewHeap) -> Created<Heap> {
   kind = kinds.find(edit tx, new.kind_id)
   Created(
@@ -48,6 +53,23 @@ fn add_heap(clerk: Clerk, edit tx: Tx, new: NewHeap) -> Created<Heap> {
       insert into {access.heaps_to_add(clerk)} (name, kind_id) values ({new.name}, {kind.id})
       on conflict (name) do nothing returning *
       """)
-      else fail error.conflict("another heap has that name", code: "name_taken")
+      else fail name_taken()
   )
+}
+
+data Details is Json { name: Name }
+
+fn correct_heap(owner: Owner, edit tx: Tx, id: Id<Heaps>, patch: http.Patch<Details>) -> Heap {
+  heap = find(edit tx, id)
+  new = patch.applied_to(Details { name: heap.name })
+  corrected = Heap { ..heap, name: new.name }
+
+  // Outside a savepoint, the save would be sent too late to catch its refusal.
+  tx.savepoint(same => {
+    same.save(access.heaps_to_correct(owner), heap, corrected)
+  }) catch error.Error { cause: :duplicate(_), .. } {
+    fail name_taken()
+  }
+
+  corrected
 }

@@ -112,6 +112,7 @@ const routes: List<(Str, Str)> = [
   ("PATCH /grades/1", ""),
   ("POST /kinds", ""),
   ("PATCH /kinds/1", ""),
+  ("PATCH /heaps/1", ""),
   ("GET /rates", ""),
   ("PUT /rates", ""),
   ("GET /advice", ""),

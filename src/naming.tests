@@ -47,7 +47,7 @@ test "a name is refused with name_taken just when another has it" (steps: Steps)
             expect outcome(reply) == if is_taken { "409 name_taken" } else { "saved" }
             if not is_taken { held.push((reply.int_at("id"), names[choice])) }
           }
-          :rename(pick, choice) => if named != :heap {
+          :rename(pick, choice) => {
             id = held[pick % held.size].0
             is_taken = held.any(((other, name)) => other != id and name == names[choice])
             expect outcome(rename(named, id, names[choice]))
@@ -65,8 +65,9 @@ test "a name is refused with name_taken just when another has it" (steps: Steps)
 
 test "of those who ask for one name at once, one gets it and the rest get name_taken" {
   set_time_limit(5m)
-  named = each(Named.kind, :grade)
+  named = each(Named.all)
   with_server(() => {
+    if named == :heap { _ = scene.add_kind("Motors") }
     for name in ["One", "Two"] { _ = scene.created(add(named, name)) }
     outcomes = simulate(only: [], () => tasks.map_index(3, turn => {
       outcome(if turn == 0 { add(named, "Cable") } else { rename(named, turn, "Cable") })
