@@ -118,11 +118,7 @@ pub fn rates() -> sql.Rows<RateRows> { RateRows.rows().read_only() }
 pub fn rates_to_manage(_: Owner) -> sql.Writable<RateRows, sql.Everyone> { RateRows.rows() }
 
 pub type Heaps {}
-
-Heaps is tables.Shared {
-  name = "heap"
-  fixed = ["kind_id"]
-}
+Heaps is tables.Shared { name = "heap" }
 
 pub Heaps is row_ids.Table {
   Key = Int

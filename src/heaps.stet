@@ -9,6 +9,7 @@ import server/verbs { Verbs }
 import ./access { Clerk, Heaps, Kinds, Owner, Worker }
 import ./holding
 import ./kinds
+import ./loops
 import ./units { Held, Kg, Name, Paging }
 
 pub fn add_routes(edit router: http.Router<Text>) {
@@ -40,13 +41,13 @@ fn list_heaps(_: Worker, paging: Paging) -> Page<Heap> {
 
 fn show_heap(_: Worker, edit tx: Tx, id: Id<Heaps>) -> Heap { find(edit tx, id) }
 
-data NewHeap is Json { name: Name, kind_id: Id<Kinds> }
+data Details is Json { name: Name, kind_id: Id<Kinds> }
 
 fn name_taken() -> error.Error {
   error.conflict("another heap has that name", code: "name_taken")
 }
 
-fn add_heap(clerk: Clerk, edit tx: Tx, new: NewHeap) -> Created<Heap> {
+fn add_heap(clerk: Clerk, edit tx: Tx, new: Details) -> Created<Heap> {
   kind = kinds.find(edit tx, new.kind_id)
   Created(
     tx.execute_one<Heap>("""
@@ -57,12 +58,13 @@ fn add_heap(clerk: Clerk, edit tx: Tx, new: NewHeap) -> Created<Heap> {
   )
 }
 
-data Details is Json { name: Name }
-
+// Records only name their heap, and nothing that's learned from them is stored. So once a heap has
+// a new kind, every report counts it as if it always had.
 fn correct_heap(owner: Owner, edit tx: Tx, id: Id<Heaps>, patch: http.Patch<Details>) -> Heap {
   heap = find(edit tx, id)
-  new = patch.applied_to(Details { name: heap.name })
-  corrected = Heap { ..heap, name: new.name }
+  new = patch.applied_to(Details { name: heap.name, kind_id: heap.kind_id })
+  kind = kinds.find(edit tx, new.kind_id)
+  corrected = Heap { ..heap, name: new.name, kind_id: kind.id }
 
   // Outside a savepoint, the save would be sent too late to catch its refusal.
   tx.savepoint(same => {
@@ -71,5 +73,7 @@ fn correct_heap(owner: Owner, edit tx: Tx, id: Id<Heaps>, patch: http.Patch<Deta
     fail name_taken()
   }
 
+  // The links now go by the new kind. If they make a loop, the save is rolled back.
+  if corrected.kind_id != heap.kind_id { loops.refuse_through(edit tx, corrected.kind_id) }
   corrected
 }

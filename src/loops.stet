@@ -33,9 +33,18 @@ pub fn refuse(edit tx: Tx, source: Id<Heaps>, to_heaps: [Transfer]) {
 
   if to_heaps.is_empty() { return }
   kinds = kinds_of(edit tx, source, to_heaps)
-  if leads_to(kinds.own, kinds.next, all_links(edit tx)) {
-    fail error.conflict("that would make a kind lead back to itself", code: "kind_loop")
-  }
+  if leads_to(kinds.own, kinds.next, all_links(edit tx)) { fail kind_loop() }
+}
+
+// This is for a heap that has just been given this kind. Each link that moved with it now starts or
+// ends there, so any new loop goes through it. `tx` has to be serializable here too.
+pub fn refuse_through(edit tx: Tx, kind_id: Id<Kinds>) {
+  links = all_links(edit tx)
+  if leads_to(kind_id, next_kinds(kind_id, links), links) { fail kind_loop() }
+}
+
+fn kind_loop() -> error.Error {
+  error.conflict("that would make a kind lead back to itself", code: "kind_loop")
 }
 
 data JobKinds { own: Id<Kinds>, next: List<Id<Kinds>> }
@@ -59,14 +68,16 @@ fn all_links(edit tx: Tx) -> List<Link> {
     """)
 }
 
+fn next_kinds(kind_id: Id<Kinds>, links: [Link]) -> List<Id<Kinds>> {
+  links.filter(link => link.from_kind == kind_id).map(link => link.to_kind)
+}
+
 fn leads_to(goal: Id<Kinds>, starts: [Id<Kinds>], links: [Link]) -> Bool {
   claim result or every chain: List<Id<Kinds>> {
     if is_chain(chain, links) and starts.has(chain[0]) { chain[chain.size - 1] != goal }
   }
 
-  reached = graph.reachable(starts, kind => {
-    links.filter(link => link.from_kind == kind).map(link => link.to_kind)
-  })
+  reached = graph.reachable(starts, kind => next_kinds(kind, links))
 
   prove every link in links {
     if reached.has(link.from_kind) { reached.has(link.to_kind) }

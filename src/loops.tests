@@ -2,7 +2,7 @@ import keys
 import tasks
 import server/scenarios { Reply }
 import ./motor_yard { job, motors, pass, stators, strip, void, weights, windings }
-import ./scene { created, owner, with_server }
+import ./scene { body, change_kind, created, owner, with_server }
 
 with scenarios
 with Keys, KeyChecks = scene.test_keys()
@@ -80,5 +80,78 @@ test "jobs that are recorded at the same moment can't close a loop between them"
     )
     expect replies.count(reply => reply.status() == 201) == length - 1
     expect replies.count(reply => is_loop(reply)) == 1
+  })
+}
+
+test "a heap can't be corrected to a kind that would lead back to itself" {
+  with_server(() => {
+    motor_yard.open_yard()
+    _ = strip()
+    last = created(pass(stators, windings))
+    before = owner().get("/heaps").body
+    for (heap, kind) in [
+      (motors, stators),
+      (stators, motors),
+      (windings, motors),
+      (motors, windings),
+    ] {
+      expect is_loop(change_kind(heap, kind))
+    }
+
+    expect is_loop(owner().patch("/heaps/{windings}", body("'name':'Bin','kind_id':{motors}")))
+    expect owner()
+        .patch("/heaps/{windings}", body("'name':'Motors','kind_id':{motors}"))
+        .text_at("code")
+      == "name_taken"
+    expect owner().get("/heaps").body == before
+
+    expect void(last).status() == 200
+    expect change_kind(windings, motors).status() == 200
+  })
+}
+
+test "a correction is refused for a job that's no longer learned from, at a heap that's empty" {
+  with_server(() => {
+    motor_yard.open_yard()
+    _ = strip()
+    for _ in 0..20 { _ = created(job(motors, "50", waste: "50")) }
+    _ = created(job(stators, "500", waste: "500"))
+    expect is_loop(change_kind(stators, motors))
+  })
+}
+
+test "a corrected heap takes its links with it, and leaves none behind" {
+  with_server(() => {
+    motor_yard.open_yard()
+    _ = strip()
+    for (heap, kind) in [(stators, windings), (motors, stators), (stators, motors)] {
+      expect change_kind(heap, kind).status() == 200
+    }
+
+    // The two have swapped kinds, so Stators now lead to Motors.
+    expect is_loop(pass(stators, scene.add_heap("More stators", stators)))
+    expect pass(motors, scene.add_heap("More motors", motors)).status() == 201
+  })
+}
+
+// One change makes Motors lead to Windings, and the other makes Windings lead to Motors.
+test "a correction can't close a loop with a job or another correction at the same moment" {
+  set_time_limit(5m)
+  is_job = each(true, false)
+  with_server(() => {
+    motor_yard.open_yard()
+    _ = strip()
+    bin = scene.add_heap("Bin", scene.add_kind("Cores"))
+    _ = created(scene.adjust("'heap_id':{windings}", "20"))
+    if not is_job { _ = created(pass(windings, bin)) }
+    more_motors = scene.add_heap("More motors", motors)
+    replies = simulate(only: [], () => tasks.map_index(2, turn => {
+      if turn == 0 { return change_kind(stators, windings) }
+      if is_job { pass(windings, more_motors) } else { change_kind(bin, motors) }
+    }))
+
+    expect replies.count(reply => reply.status() is 200 | 201) == 1
+    expect replies.count(reply => is_loop(reply)) == 1
+    expect owner().get("/stock").status() == 200
   })
 }

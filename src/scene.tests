@@ -54,6 +54,10 @@ pub fn add_heap(name: Str, kind: Int) -> Int {
   created(owner().post("/heaps", body("'name':'{name}','kind_id':{kind}")))
 }
 
+pub fn change_kind(heap: Int, kind: Int) -> Reply {
+  owner().patch("/heaps/{heap}", body("'kind_id':{kind}"))
+}
+
 pub fn buy(clerk: TestClient, heap: Int, kg: Str, price: Str = "1") -> Reply {
   clerk.post("/purchases", body("'heap_id':{heap},'seller':'Sam','kg':{kg},'price_per_kg':{price}"))
 }
