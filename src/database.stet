@@ -297,5 +297,35 @@ pub Migrations is db.Schema {
             select from reached join own on own.kind_id = reached.to_kind)
         """,
     ),
+
+    // `db_rules.on_update` would also run whenever a heap's weight changes, and make all of those
+    // writes take turns. This only runs when its kind does.
+    db.step(
+      "no_kind_loop_by_correction",
+      """
+        create function refuse_kind_loop() returns trigger language plpgsql as $$
+        begin
+          if exists (
+            with recursive link as (
+              select distinct source.kind_id as from_kind, target.kind_id as to_kind
+              from transfer join job on job.id = transfer.job_id
+                join heap source on source.id = job.heap_id
+                join heap target on target.id = transfer.heap_id
+              where job.voided_at is null),
+            reached as (
+              select to_kind from link where from_kind = new.kind_id
+              union select link.to_kind from link join reached on reached.to_kind = link.from_kind)
+            select from reached where to_kind = new.kind_id)
+          then
+            raise check_violation using constraint = 'no_kind_loop_by_correction',
+              message = 'a kind would lead back to itself';
+          end if;
+          return null;
+        end $$;
+        create constraint trigger no_kind_loop_by_correction after update of kind_id on heap
+          deferrable initially deferred for each row when (new.kind_id <> old.kind_id)
+          execute function refuse_kind_loop()
+        """,
+    ),
   ]
 }

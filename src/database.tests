@@ -186,6 +186,18 @@ test "the database refuses a job that makes a kind lead back to itself" {
   })
 }
 
+test "the database refuses a heap's new kind if that makes a kind lead back to itself" {
+  with_server(() => {
+    motor_yard.open_yard()
+    _ = motor_yard.strip()
+    _ = motor_yard.pass(motor_yard.stators, motor_yard.windings)
+    expect refusal(["update heap set kind_id = 1 where id = 2"]).contains("no_kind_loop")
+    expect refusal(["update heap set kind_id = 1 where id = 3"]).contains("no_kind_loop")
+    expect refusal(["update heap set kind_id = 3 where id = 1"]).contains("no_kind_loop")
+    expect refusal(["update heap set kind_id = 4 - id"]) == "saved"
+  })
+}
+
 test "a job from before there were transfers passed nothing on, and can be voided" {
   earlier = Migrations.steps[..20]
   stored: Sql = """

@@ -62,6 +62,8 @@ fn add_heap(clerk: Clerk, edit tx: Tx, new: Details) -> Created<Heap> {
 // a new kind, every report counts it as if it always had.
 fn correct_heap(owner: Owner, edit tx: Tx, id: Id<Heaps>, patch: http.Patch<Details>) -> Heap {
   heap = find(edit tx, id)
+
+  // allow(slow-guard): it tests one name, which passed the same test when it was saved.
   new = patch.applied_to(Details { name: heap.name, kind_id: heap.kind_id })
   kind = kinds.find(edit tx, new.kind_id)
   corrected = Heap { ..heap, name: new.name, kind_id: kind.id }
