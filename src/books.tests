@@ -4,7 +4,7 @@ import keys
 import random
 import server/scenarios { Reply }
 import ./model {
-  Action, Grams, Job, Model, Part, Pick, Rates, Transfer, days, heap_kinds, metals, picked,
+  Action, Grams, Job, KindId, Model, Part, Pick, Rates, Transfer, days, metals, picked,
 }
 import ./scene { body, owner, with_server }
 
@@ -40,7 +40,7 @@ fn set_up(books: Model) {
     _ = scene.created(owner().post("/kinds", kind))
   }
 
-  for at, kind in heap_kinds { _ = scene.add_heap("Bay {at + 1}", kind) }
+  for at, kind in books.heap_kinds { _ = scene.add_heap("Bay {at + 1}", kind) }
 
   expect send(books, :set_rates(books.rates)).status() == 200
 }
@@ -69,6 +69,7 @@ fn send(books: Model, action: Action) -> Reply {
       'labor_per_hour':{two_places(rates.wage)},'disposal_per_kg':{per_kg(rates.disposal)},
       'margin_percent':{two_places(rates.margin)}
       """))
+    :correct_heap(heap, kind) => scene.change_kind(heap, kind)
   }
 }
 
@@ -91,7 +92,7 @@ fn grades_of(metal: Str) -> List<Int> { ids.filter(grade => metals[grade - 1] ==
 fn filled_heaps(books: Model) -> List<Int> { ids.filter(heap => books.heap(heap) > 0) }
 
 fn unknown_heaps(books: Model) -> List<Int> {
-  filled_heaps(books).filter(heap => books.latest(heap_kinds[heap - 1]).is_empty())
+  filled_heaps(books).filter(heap => books.latest(books.kind_of(heap)).is_empty())
 }
 
 fn unestimated(books: Model) -> Text {
@@ -100,7 +101,7 @@ fn unestimated(books: Model) -> Text {
 
 fn heap_line(books: Model, heap: Int) -> Text {
   body(
-    "'id':{heap},'name':'Bay {heap}','kind_id':{heap_kinds[heap - 1]},'kg':{kg(books.heap(heap))}"
+    "'id':{heap},'name':'Bay {heap}','kind_id':{books.kind_of(heap)},'kg':{kg(books.heap(heap))}"
   )
 }
 
@@ -182,7 +183,7 @@ fn advice(books: Model) -> Text {
   body("'sort':{list(sort)},'leave':{list(leave)},'unknown':{list(unknown)}")
 }
 
-fn learned(jobs: [Job]) -> Text {
+fn learned(books: Model, jobs: [Job]) -> Text {
   input = jobs.sum(job => job.input())
   if input == 0 { return "null" }
   by_grade = ids.filter_map(grade => {
@@ -192,8 +193,8 @@ fn learned(jobs: [Job]) -> Text {
     some(body("'grade_id':{grade},'metal':'{metals[grade - 1]}','percent':{percent}"))
   })
 
-  by_kind = [1, 2, 3].filter(kind => model.passed_to(kind, jobs) > 0).map(kind => {
-    percent = two_places(nearest(10_000 * model.passed_to(kind, jobs), input))
+  by_kind = [1, 2, 3].filter(kind => books.passed_to(kind, jobs) > 0).map(kind => {
+    percent = two_places(nearest(10_000 * books.passed_to(kind, jobs), input))
     body("'kind_id':{kind},'percent':{percent}")
   })
 
@@ -232,7 +233,7 @@ fn step(edit books: Model, action: Action) -> Int {
 
   if action is :buy(heap, grams, price) {
     expect reply.json_at("paid") == two_places(nearest(grams * price, 100_000))
-    ceiling = books.ceiling(heap_kinds[heap - 1])
+    ceiling = books.ceiling(books.kind_of(heap))
     expect reply.contains("ceiling_per_kg") == (ceiling is not none)
     if ceiling is some(most) { expect reply.json_at("ceiling_per_kg") == per_kg(most) }
     expect reply.json_at("is_over_ceiling") == "{ceiling is some(most) and price > most}"
@@ -248,9 +249,10 @@ fn step(edit books: Model, action: Action) -> Int {
   expect owner().get("/warnings").body == warnings(books)
   expect owner().get("/ceilings").json_at("items") == ceilings(books)
   expect owner().get("/advice").body == advice(books)
-  if action is :sort(_) | :void_job(_) {
+  if action is :sort(_) | :void_job(_) | :correct_heap(_, _) {
     for kind in 1..=3 {
-      expect owner().get("/kinds/{kind}/yield").json_at("learned") == learned(books.latest(kind))
+      expect owner().get("/kinds/{kind}/yield").json_at("learned")
+        == learned(books, books.latest(kind))
     }
   }
 
@@ -309,8 +311,16 @@ table Length | jobs: Int {
 
 type Bay = Int where 1 <= it <= 3
 
-// The jobs take turns between two heaps, which may be the same one. Heaps 1 and 3 share a kind.
-data Run { heaps: [Bay; 2], batch: Batch, length: Length, then_void: Pick }
+// The jobs take turns between two heaps, which may be the same one. Heaps 1 and 3 start with one
+// kind.
+data Run {
+  heaps: [Bay; 2],
+  batch: Batch,
+  length: Length,
+  then_void: Pick,
+  then_correct: (Bay, KindId)?,
+}
+
 type Runs = List<Run> where 2 <= it.size <= 5
 
 test "every report rests on the right jobs, whatever their weights and heaps" (runs: Runs) {
@@ -332,6 +342,9 @@ test "every report rests on the right jobs, whatever their weights and heaps" (r
 
       _ = step(edit books, :promise(1, 200_000, 0))
       _ = step(edit books, :void_job(run.then_void))
+      if run.then_correct is some((heap, kind)) {
+        expect step(edit books, :correct_heap(heap, kind)) == 200
+      }
     }
   })
 }
@@ -482,9 +495,9 @@ fn stage_situations(books: Model) -> List<(Text, Bool)> {
     (
       "a link and later its reverse",
       links.any(((from, to)) => {
-        model.passed_to(
+        books.passed_to(
           from,
-          books.jobs.map(done => done.job).filter(job => heap_kinds[job.heap - 1] == to),
+          books.jobs.map(done => done.job).filter(job => books.kind_of(job.heap) == to),
         ) > 0
       }),
     ),
@@ -503,6 +516,47 @@ test "they agree while scrap is passed from heap to heap" {
       for (name, is_met) in stage_situations(books) {
         times_met.get_or_insert(name, 0) += Int(is_met)
       }
+    }
+
+    expect times_met.keys().filter(name => times_met[name] == 0) == []
+  })
+}
+
+// ## A season of corrections
+
+// These are about a correction that's yet to be made.
+fn correction_situations(books: Model, heap: Int, kind: Int) -> List<(Text, Bool)> {
+  standing = books.jobs.filter(done => done.stands).map(done => done.job)
+  is_source = standing.any(job => job.heap == heap and not job.to_heaps.is_empty())
+  is_target = standing.any(job => job.to_heaps.any(each => each.heap == heap))
+  var after = copy books
+  is_loop = after.apply(:correct_heap(heap, kind)) == 409
+  is_moved = after.kind_of(heap) != books.kind_of(heap)
+  [
+    ("a heap that passed weight on", is_moved and is_source),
+    ("a heap that was passed weight", is_moved and is_target),
+    ("a new kind that has jobs", is_moved and not books.jobs_of(kind).is_empty()),
+    ("a heap's own kind", kind == books.kind_of(heap)),
+    ("a loop, from a heap that only passed weight on", is_loop and not is_target),
+    ("a loop, from a heap that was only passed weight", is_loop and not is_source),
+  ]
+}
+
+test "they agree while heaps are corrected" {
+  set_time_limit(5m)
+  seed = each(1, 2)
+  with_server(() => {
+    var books = Model {}, rng = random.new(seed), times_met = Map<Text, Int>()
+    set_up(books)
+    for heap in ids { _ = step(edit books, :buy(heap, 200_000, 1)) }
+    for _ in 0..80 {
+      _ = step(edit books, draw_in_stages(edit rng, books))
+      (heap, kind) = (rng.between(1, 5), rng.between(1, 3))
+      for (name, is_met) in correction_situations(books, heap, kind) {
+        times_met.get_or_insert(name, 0) += Int(is_met)
+      }
+
+      _ = step(edit books, :correct_heap(heap, kind))
     }
 
     expect times_met.keys().filter(name => times_met[name] == 0) == []

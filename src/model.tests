@@ -4,9 +4,8 @@
 // Each number is a count of its last place: grams, cents, hundredths of an hour or of a percent,
 // and ten-thousandths for the price of a kilogram.
 
-// Grades, kinds and heaps are numbered from 1. No heap has the same number as its kind.
+// Grades, kinds and heaps are numbered from 1.
 pub const metals: List<Text> = ["copper", "aluminum", "copper", "other", "aluminum"]
-pub const heap_kinds: List<Int> = [2, 1, 2, 3, 1]
 pub const days: List<Text> = ["2026-12-31", "2027-04-01", "2027-04-02", "9999-12-31"]
 
 pub type GradeId = Int where 1 <= it <= 5
@@ -37,12 +36,6 @@ pub data Job {
 pub fn Job.kept(self) -> Int { @outputs.sum() + @to_heaps.sum(each => each.grams) }
 pub fn Job.input(self) -> Int { @kept() + @waste + @difference }
 
-pub fn passed_to(kind: Int, jobs: [Job]) -> Int {
-  jobs.sum(
-    job => job.to_heaps.filter(each => heap_kinds[each.heap - 1] == kind).sum(each => each.grams)
-  )
-}
-
 pub type Action =
   | buy(HeapId, Grams, Price)
   | sort(Job)
@@ -57,6 +50,7 @@ pub type Action =
   | price_grade(GradeId, Price)
   | price_kind(KindId, Price)
   | set_rates(Rates)
+  | correct_heap(HeapId, KindId)
 
 // `of` is the heap, the pile or the sale that the weight belongs to.
 pub data Entry { of: Int, grams: Int, stands: Bool = true }
@@ -70,6 +64,7 @@ pub data Model {
   deliveries: List<Entry> = [],
   heap_adjustments: List<Entry> = [],
   pile_adjustments: List<Entry> = [],
+  heap_kinds: List<Int> = [2, 1, 2, 3, 1],  // At first, no heap has the same number as its kind.
   grade_prices: List<Int> = [80_000, 15_500, 91_234, 2001, 9999],
   kind_prices: List<Int> = [5000, 21_234, 0],
   rates: Rates = Rates { wage: 1850, disposal: 1234, margin: 1250 },
@@ -104,8 +99,15 @@ pub fn Model.pile(self, grade: Int) -> Int {
 
 // ## Estimates
 
+// A heap counts as if it had always been of the kind that it has now.
+pub fn Model.kind_of(self, heap: Int) -> Int { @heap_kinds[heap - 1] }
+
+pub fn Model.passed_to(self, kind: Int, jobs: [Job]) -> Int {
+  jobs.sum(job => job.to_heaps.filter(each => @kind_of(each.heap) == kind).sum(each => each.grams))
+}
+
 pub fn Model.jobs_of(self, kind: Int) -> List<Job> {
-  @standing().filter(job => heap_kinds[job.heap - 1] == kind)
+  @standing().filter(job => @kind_of(job.heap) == kind)
 }
 
 // The latest 20, and as many older ones as it takes to reach 1,000 kg.
@@ -121,7 +123,7 @@ pub fn Model.latest(self, kind: Int) -> List<Job> {
 
 // The kinds that a kind's latest jobs passed weight on to, and how much.
 pub fn Model.next_kinds(self, kind: Int) -> List<(Int, Int)> {
-  [1, 2, 3].map(next => (next, passed_to(next, @latest(kind)))).filter(((_, grams)) => grams > 0)
+  [1, 2, 3].map(next => (next, @passed_to(next, @latest(kind)))).filter(((_, grams)) => grams > 0)
 }
 
 // How much of a grade is in some scrap. With no grade, it's how much reaches a kind with no job.
@@ -138,14 +140,12 @@ pub fn Model.estimate(self, kind: Int, grams: Int, grade: Int?) -> Int {
 
 // Returns none if the heap's kind has never been sorted.
 pub fn Model.hidden(self, heap: Int, grade: Int) -> Int? {
-  kind = heap_kinds[heap - 1]
+  kind = @kind_of(heap)
   if @latest(kind).is_empty() { return none }
   @estimate(kind, @heap(heap), grade)
 }
 
-pub fn Model.unestimated(self, heap: Int) -> Int {
-  @estimate(heap_kinds[heap - 1], @heap(heap), none)
-}
+pub fn Model.unestimated(self, heap: Int) -> Int { @estimate(@kind_of(heap), @heap(heap), none) }
 
 pub fn Model.in_heaps(self, grade: Int) -> Int {
   [1, 2, 3, 4, 5].sum(heap => @hidden(heap, grade) else 0)
@@ -208,7 +208,7 @@ pub fn Model.ceiling(self, kind: Int) -> Int? {
 
 // A heap's share of those, in cents.
 pub fn Model.appraisal(self, heap: Int) -> Figures? {
-  kind = heap_kinds[heap - 1]
+  kind = @kind_of(heap)
   cent = 100_000 * @latest(kind).sum(job => job.input())
   if cent == 0 { return none }
   (figures, grams) = (@figures(kind), @heap(heap))
@@ -234,7 +234,7 @@ pub fn Model.apply(edit self, action: Action) -> Int {
   status
 }
 
-pub fn Model.leads(self, from: Int, to: Int) -> Bool { passed_to(to, @jobs_of(from)) > 0 }
+pub fn Model.leads(self, from: Int, to: Int) -> Bool { @passed_to(to, @jobs_of(from)) > 0 }
 
 // With three kinds, these are all the loops that there can be.
 fn Model.has_loop(self) -> Bool {
@@ -296,6 +296,10 @@ fn Model.record(edit self, action: Action) -> Int {
     :set_rates(rates) => {
       @rates = rates
       200
+    }
+    :correct_heap(heap, kind) => {
+      @heap_kinds[heap - 1] = kind
+      if @has_loop() { 409 } else { 200 }
     }
   }
 }
