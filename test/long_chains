@@ -155,3 +155,12 @@ with yard.server() as owner:
         assert timed("POST", "/jobs", passing(ORDER[-1], ORDER[:1]), status=409)["code"] == "kind_loop"
         saved = timed("POST", "/jobs", passing(ORDER[0], ORDER[1:21]))
         timed("POST", f"/jobs/{saved['id']}/void")
+
+        # The heap at the end of the chains can't join the first kind.
+        assert timed("PATCH", f"/heaps/{ORDER[-1]}", dict(kind_id=ORDER[0]), status=409)["code"] == "kind_loop"
+
+    # With one chain cut short, its first heap can join the last kind, and takes its job with it.
+    load([job for at in range(KINDS - 2) for job in one_chain(at)])
+    timed("PATCH", f"/heaps/{ORDER[0]}", dict(name="x" * 100, kind_id=ORDER[-1]), status=200)
+    jobs = {line["kind_id"]: line["jobs"] for line in timed("GET", "/ceilings")["items"]}
+    assert (jobs[ORDER[0]], jobs[ORDER[-1]]) == (0, 1)

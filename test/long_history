@@ -101,6 +101,13 @@ for history, heap_of_job in TRIALS.items():
     assert (learned["jobs"], learned["input_kg"]) == (1000, 1000)
     assert learned["hours_per_tonne"] * 100 == sum(range(JOBS - 999, JOBS + 1))
 
+# The heap that has half of those trials is corrected, and its new kind learns from the latest of them.
+with yard.server() as owner:
+    owner.must("PATCH", f"/heaps/{HEAPS + 1}", dict(kind_id=kinds[1]))
+moved = [n for n in range(1, JOBS + 1) if n % 2 * (n // 2 % SPARE_HEAPS) == 0]
+learned = check("GET", f"/kinds/{kinds[1]}/yield")["learned"]
+assert (learned["jobs"], learned["hours_per_tonne"] * 100) == (1000, sum(moved[-1000:]))
+
 # Each job now passes half of its waste on to the next kind, so the kinds make one chain.
 print("Where the jobs pass weight on:", flush=True)
 load(f"1 + n % {KINDS - 1}", kg=100)

@@ -45,3 +45,21 @@ with yard.server() as first, yard.server(1) as second:
         for status, reply in replies:
             if status == 201:
                 first.must("POST", f"/jobs/{reply['id']}/void")
+
+    # Each kind now passes weight to a heap that leads nowhere, and corrections race to close the ring.
+    spare = first.add("/kinds", name="Spare")
+    for turn in range(8):
+        assert pass_on(turn)[0] == 201
+        first.must("PATCH", f"/heaps/{targets[turn - 1]}", dict(kind_id=spare))
+
+    def correct(turn):
+        return (first, second)[turn % 2].call("PATCH", f"/heaps/{targets[turn]}", dict(kind_id=kinds[turn]))
+
+    for _ in range(10):
+        with concurrent.futures.ThreadPoolExecutor(8) as pool:
+            replies = list(pool.map(correct, range(8)))
+
+        assert [reply.get("code") for status, reply in replies if status != 200] == ["kind_loop"], replies
+        second.must("GET", "/stock")
+        for heap in targets:
+            first.must("PATCH", f"/heaps/{heap}", dict(kind_id=spare))
