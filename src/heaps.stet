@@ -2,7 +2,7 @@
 import error
 import json { Json }
 import sql { Row }
-import server/db { Page, Tx }
+import server/db { Db, Page, Tx }
 import server/http { Created }
 import server/row_ids { Id }
 import server/verbs { Verbs }
@@ -61,6 +61,26 @@ fn add_heap(clerk: Clerk, edit tx: Tx, new: Details) -> Created<Heap> {
 // Records only name their heap, and nothing that's learned from them is stored. So once a heap has
 // a new kind, every report counts it as if it always had.
 fn correct_heap(owner: Owner, edit tx: Tx, id: Id<Heaps>, patch: http.Patch<Details>) -> Heap {
+  // It saves this heap alone, with the weight that it had.
+  claim before Tx.save<Heaps, sql.Everyone, Heap>(_, _, stored, saved) {
+    last find(_, id) returned found
+      and stored == found
+      and saved.id == found.id
+      and saved.kg == found.kg
+  }
+
+  // Nothing is saved after the links have been read, and a new kind is never kept without that.
+  claim before Tx.save(_, _, _, _) { loops.refuse_through never called }
+  claim if succeeds {
+    last find(_, id) returned found
+      and last Tx.save<Heaps, sql.Everyone, Heap>(_, _, _, result) returned _
+      and (result.kind_id == found.kind_id or loops.refuse_through(_, result.kind_id) returned _)
+  }
+
+  // That save is its only write, so no purchase, job or delivery is altered.
+  claim Tx.save.calls.size <= 1
+  claim never uses Db.write except [Tx.save, Tx.savepoint]
+
   heap = find(edit tx, id)
 
   // allow(slow-guard): it tests one name, which passed the same test when it was saved.

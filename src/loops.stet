@@ -39,6 +39,15 @@ pub fn refuse(edit tx: Tx, source: Id<Heaps>, to_heaps: [Transfer]) {
 // This is for a heap that has just been given this kind. Each link that moved with it now starts or
 // ends there, so any new loop goes through it. `tx` has to be serializable here too.
 pub fn refuse_through(edit tx: Tx, kind_id: Id<Kinds>) {
+  // It's only let through if no chain of links, however long, leaves this kind and comes back.
+  claim if succeeds {
+    last all_links returned links and every chain: List<Id<Kinds>> {
+      if is_chain(chain, links) and links.has(Link { from_kind: kind_id, to_kind: chain[0] }) {
+        chain[chain.size - 1] != kind_id
+      }
+    }
+  }
+
   links = all_links(edit tx)
   if leads_to(kind_id, next_kinds(kind_id, links), links) { fail kind_loop() }
 }

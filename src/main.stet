@@ -49,6 +49,7 @@ claim never uses grades.change_pile except [
 // a heap or edits a grade could still write a weight, and only the database's rules would stop it.
 claim never uses jobs.undo except [jobs.void_job]
 claim never uses access.transfers_to_add except [jobs.add_job]
+claim never uses access.heaps_to_correct except [heaps.correct_heap]
 claim never uses access.heaps_to_reweigh except [heaps.change_weight]
 claim never uses access.piles_to_reweigh except [grades.change_pile]
 
