@@ -48,8 +48,23 @@ Weigh whatever still has to be sorted, such as stators or stripped carcasses, an
 add. Scrap can't go back to a kind that it came from, however many stages ago. Sorting that heap is
 then a job of its own.
 
+List as waste whatever the yard pays to be rid of. Don't pass it to a heap, where an unsorted price
+of 0 means that someone hauls it away for nothing, and the ceiling would leave out its disposal.
+
 What the outputs, `to_heaps` and the waste don't account for is the job's `difference_kg`. It needs
 a `difference_reason`, and may be at most 5% of the input, either way.
+
+## Correcting a heap
+If a heap was entered as the wrong kind, the owner can correct it. This makes heap 2 one of kind 3:
+
+    yard /heaps/2 -X PATCH --json '{"kind_id":3}'
+
+The heap then counts as if it had always been of that kind. Its jobs teach that kind instead, and
+what was passed to it counts as passed to that kind. No weight moves, and earlier purchases keep
+their ceilings and marks. It's refused with `kind_loop` if a kind would then lead back to itself.
+
+This is for mistakes. A bay that's reused for other scrap needs a new heap, or its old jobs would
+teach the new kind.
 
 ## Routes
 An account is a `hand`, a `clerk` or an `owner`, and signs in with a bearer token. An owner may call
@@ -73,6 +88,7 @@ every route. A field with a `?` may be left out.
 | `POST /grades`, `PATCH /grades/:id` | owner | `name, price_per_kg`, and when it's new, `metal`: `copper`, `aluminum` or `other` |
 | `POST /kinds`, `PATCH /kinds/:id` | owner | `name, unsorted_price_per_kg?` |
 | `POST /heaps` | clerk | `name, kind_id` |
+| `PATCH /heaps/:id` | owner | `name?, kind_id?`. Corrects a mistake |
 | `POST /accounts` | owner | `name, role` |
 | `POST /accounts/:id/token`, or `DELETE` | owner | Replaces or ends the account's token. The admin's is only changed by `ADMIN_TOKEN` |
 | `GET /grades`, `/kinds`, `/heaps`, `/heaps/:id`, `/jobs?heap_id=&to_heap_id=`, `/jobs/:id` | all | |
@@ -107,8 +123,10 @@ rows is only tested. The proofs cover the calls that return.
 | 7. Only the owner sets prices, promises and corrects | | | All of it |
 | 8. A yield rests on 1,000 kg | Jobs are taken in the order that they're read, until there are 20 and they come to 1,000 kg, or the reading ends. None is taken after that | | That the reading gives all of a kind's jobs, newest first and once each, without the voided ones |
 | 9. A difference is at most 5% | No request to add a job succeeds with more | No job is added with more | The refusal's code and message, and that an older job with more can be voided |
-| 10. No kind leads back to itself | A job moves no weight if the links that were read have a chain, of any length, from a kind that it passes to back to its own | No job is added that makes a loop | Reading the links and the heaps' kinds, jobs that race, and that no other job is refused |
+| 10. No kind leads back to itself | A job moves no weight if the links that were read have a chain, of any length, from a kind that it passes to back to its own. A change of a heap's kind fails if the links that are read after it have a chain from the new kind back to itself | No job is added, and no heap's kind is changed, that makes a loop | Reading the links and the heaps' kinds, jobs and corrections that race, that a correction can make no other loop, and that nothing else is refused |
 | 11. Every stage is paid for | What a passed-on kilogram is worth. See below | | Reading the prices and the rates |
+| 12. A correction moves no weight | Its only write is one save of that heap, with the weight that it was read with | Every heap and pile equals the sum of its records | That the records read the same afterwards, and that a refused correction is rolled back |
+| 13. A job teaches its heap's present kind | | | All of it. A job has no kind of its own, and nothing that's learned is stored |
 
 Rules 2, 4, 5, 6 and 11 rest on a kind's sample. Adding up its jobs is only tested. That the sample's
 metal and what it passed on don't outweigh its input is checked each time that one is read. It's
@@ -164,7 +182,8 @@ so that two can't deadlock over those. The other locks that Postgres takes are o
 **The tests:**
 - src/books.tests compares the stock, yields, ceilings, advice, warnings and sales with a plain model,
   to the last digit. It runs generated lists of actions, generated runs of light and heavy jobs,
-  two seasons of 250 steps, and two of 200 that pass scrap from heap to heap.
+  two seasons of 250 steps, two of 200 that pass scrap from heap to heap, and two of 160 in which
+  every other step corrects a heap.
 - src/access.tests finds the routes by itself. It has clerks and hands try each write, checks that a
   hand can't tell the rates, the prices paid or the promises, and searches for a request that gets a
   500. A clerk can work out the rates from the ceilings and the yields.
@@ -189,3 +208,7 @@ if jobs are being saved without a pause.
 A job that passes weight on reads every earlier transfer, to look for a loop, and such jobs take
 turns. One took 0.1 to 0.2 s with 50,000 transfers on record, and up to 2 s with a million. With a
 million, some got 503 when eight callers sent jobs and purchases without a pause.
+
+Changing a heap's kind reads every transfer too. It took 0.3 s with 50,000 on record, and 1 s with a
+million. While eight callers sent jobs and purchases without a pause it took up to 23 s, and with a
+million it could get 503. Renaming a heap reads none.
