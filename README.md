@@ -55,8 +55,9 @@ What the outputs, `to_heaps` and the waste don't account for is the job's `diffe
 a `difference_reason`, and may be at most 5% of the input, either way.
 
 ## Correcting a heap
-If a heap was entered as the wrong kind, the owner can correct it. This makes heap 2 one of kind 3:
+If a heap was entered as the wrong kind, the owner can correct it. Say that Bay 2 holds windings:
 
+    yard /kinds --json '{"name":"Windings"}'
     yard /heaps/2 -X PATCH --json '{"kind_id":3}'
 
 The heap then counts as if it had always been of that kind. Its jobs teach that kind instead, and
