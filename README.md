@@ -109,15 +109,18 @@ its next kind. A kind with neither a job nor an unsorted price has no ceiling. A
 sorted value less its unsorted value.
 
 ## How the rules are checked
-No proof sees what a SQL statement reads or writes. So each starts from the rows that it's handed,
-and ends at the answer or at the call that saves a weight. That a report hands over all of the right
-rows is only tested. The proofs cover the calls that return.
+No proof sees what a SQL statement reads or writes. So it's only tested that a report is worked out
+from all of the right rows, and that what's worked out is what gets saved. The proofs say that an
+answer is right, and not that a request always gets one.
+
+A kind's *sample* is the jobs that its yield is learned from, added up. Every profit and margin below
+takes it that the scrap yields what its sample did, at today's prices and rates.
 
 | Rule in NOTES.md | Proved | Checked by the database at every commit | Only tested |
 |-|-|-|-|
 | 1. A job balances | Its weights are accepted exactly when the input equals the outputs plus what's passed on plus the waste plus the stated difference, neither the first two together nor the waste outweighs the input, and rule 9 is met | Every job balances, and neither outweighs its input | That the job is saved as it was sent |
 | 2. Metal is counted once | How jobs move weight, and how the stock report adds it up. See below | Every heap and pile equals the sum of its records | That a report reads the heaps and the piles at one moment |
-| 3. Nothing leaves that wasn't there | A new weight is refused exactly when it would be less than nothing, or more than the limit | No heap or pile is negative, and no sale is delivered beyond its weight | That it's worked out from the right heap or pile |
+| 3. Nothing leaves that wasn't there | A new weight is refused exactly when it would be less than nothing, or more than the limit | No heap or pile is negative, and no sale is delivered beyond its weight | That every change goes through this check, with the right heap or pile |
 | 4. Sorting has to pay | The advice's figures, lists and order. See below | | Reading the heaps, the prices and the rates, and the order of two heaps that tie |
 | 5. A ceiling leaves the margin | It's the highest price that does, by that kind's own sample and unsorted price, and what its later stages bring in. Paying it makes no loss if the scrap yields what it has before, and is sold unsorted where that brings in more. A kind with no sample has the highest price that leaves the margin on its unsorted price, and none exactly when that's 0 | | Reading the prices and the rates, and marking a purchase that's above it |
 | 6. Shortages are warned of | Which grades, by how much, and the first sale at risk. See below | | Finding the open sales and what each is owed, and the warning in a new sale's reply |
@@ -129,9 +132,9 @@ rows is only tested. The proofs cover the calls that return.
 | 12. A correction moves no weight | Its only write is one save of that heap, with the weight that it was read with | Every heap and pile equals the sum of its records | That the records read the same afterwards, and that a refused correction is rolled back |
 | 13. A job teaches its heap's present kind | | | All of it. A job has no kind of its own, and nothing that's learned is stored |
 
-Rules 2, 4, 5, 6 and 11 rest on a kind's sample. Adding up its jobs is only tested. That the sample's
-metal and what it passed on don't outweigh its input is checked each time that one is read. It's
-proved that a sample is asked for each kind that another has passed weight to.
+Rules 2, 4, 5, 6 and 11 rest on a kind's sample. Adding up its jobs is only tested. Each time that a
+sample is read, it's checked that its metal and what it passed on don't outweigh its input. It's
+proved that no stage is skipped: if a sample passed weight to a kind, that kind's sample is looked up.
 
 **Proved of rule 2:**
 - A job adds to no pile until it has taken its whole input off its heap. It adds each output once,
@@ -139,7 +142,7 @@ proved that a sample is asked for each kind that another has passed weight to.
   the input.
 - Voiding a job succeeds only if it hadn't been voided, its input has gone back to its heap, every
   output has come off its pile, and all that it passed on has come off those heaps. An adjustment
-  changes a heap or a pile, and never both.
+  never changes both a heap and a pile.
 - A kind's total of each grade is what its jobs got out, plus the estimate of what they passed on to
   each kind. The unestimated weight is carried along in the same way. Together they never outweigh
   the jobs' input, however the chains branch and rejoin.
@@ -149,17 +152,19 @@ proved that a sample is asked for each kind that another has passed weight to.
 - All the estimates, with the unestimated weight, never come to more than the heaps weigh. This
   takes it that no two grades have one id.
 
-The compiler lists the functions that may call `heaps.change_weight` and `grades.change_pile`. What
-those two write, that no other statement writes a weight, and that a refused request is rolled back,
-is left to the database and the tests.
+The compiler lets only jobs, purchases, deliveries, adjustments and their voids call the two functions
+that change a heap's or a pile's weight. The rest is left to the database and the tests: that a
+purchase, a delivery or an adjustment moves the right weight, that nothing else writes a weight, and
+that a refused request is rolled back.
 
 **Proved of rule 4:**
 - Each heap is appraised by its own kind's sample and unsorted price, and what its later stages bring
   in. It's in `sort` only if the gain exceeds labor and disposal, both exactly and as shown.
 - Its sorted value is rounded down to the cent, and its unsorted value and costs up. So the profit
-  is never too high, and a heap that would clear four cents is always in `sort`.
-- Each heap is in just one list, and is `unknown` exactly when its kind has no sample. `sort` and
-  `leave` have the most profitable first.
+  is never too high, and this rounding takes less than four cents off it. What's passed on has been
+  rounded down already (rule 11), so a large heap that barely pays can still be in `leave`.
+- Each heap that isn't empty is in just one list, and is `unknown` exactly when its kind has no
+  sample. `sort` and `leave` have the most profitable first.
 
 **Proved of rule 6:**
 - A grade is in the warnings exactly when more is promised than its pile and its estimate, and the
@@ -170,9 +175,10 @@ is left to the database and the tests.
 - Ceilings and advice count a passed-on kilogram at the better of its kind's unsorted price and what
   sorting it leaves after that stage's labor and disposal, rounded down to four places. That holds
   at every stage of a chain, and no margin is taken there.
-- Where a kind's jobs passed on just the weight that one other kind's jobs sorted, buying their input
-  at the ceiling makes no loss. The yard gets its money back unsorted, after the first stage or after
-  the second, with all the work up to there paid for.
+- Say that a load is bought at the ceiling, and all that its first stage passes on is sorted in a
+  second, just as in the two kinds' samples. The yard can then get back what it paid, and the cost of
+  the work so far: by selling the load unsorted, after the first stage or after the second. Anything
+  that the second stage passes on is counted as above, so it may have to be sorted too.
 
 A purchase's amount is also proved to be rounded to the nearest cent. So one that's made at the
 ceiling can cost up to half a cent more than the margin allows.
