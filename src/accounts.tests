@@ -53,3 +53,72 @@ test "an owner whose token has been ended can't finish renewing another owner's"
     expect third.get("/rates").status() == 200
   })
 }
+
+// One request for each route that writes, and the least role that it needs. Each works in turn.
+fn writes() -> List<(Text, Text, Text)> {
+  job = "'heap_id':1,'hours':1,'input_kg':10,'outputs':[],'waste_kg':10"
+  [
+    ("owner", "PUT /rates", "'labor_per_hour':1,'disposal_per_kg':0,'margin_percent':0"),
+    ("owner", "POST /accounts", "'name':'tom','role':'owner'"),
+    ("owner", "POST /accounts/5/token", ""),
+    ("owner", "DELETE /accounts/5/token", ""),
+    ("owner", "POST /grades", "'name':'Steel','metal':'other','price_per_kg':1"),
+    ("owner", "PATCH /grades/1", "'price_per_kg':9"),
+    ("owner", "POST /kinds", "'name':'Cable'"),
+    ("owner", "PATCH /kinds/1", "'unsorted_price_per_kg':1"),
+    ("clerk", "POST /heaps", "'name':'Bay 2','kind_id':1"),
+    ("owner", "PATCH /heaps/1", "'name':'Bay 0'"),
+    ("clerk", "POST /purchases", "'heap_id':1,'seller':'Sam','kg':10,'price_per_kg':1"),
+    ("owner", "POST /purchases/2/void", ""),
+    ("hand", "POST /jobs", job),
+    ("owner", "POST /jobs/1/void", ""),
+    ("owner", "POST /adjustments", "'grade_id':1,'change_kg':10,'reason':'stocktake'"),
+    ("owner", "POST /sales", "'grade_id':1,'buyer':'Mill','kg':10,'due_on':'2027-04-01'"),
+    ("clerk", "POST /deliveries", "'sale_id':1,'kg':1"),
+    ("owner", "POST /deliveries/1/void", ""),
+    ("owner", "POST /sales/1/cancel", ""),
+  ]
+}
+
+fn every_row() -> List<List<Text?>> {
+  test_db.rows("""
+    select query_to_xml('select * from ' || tablename || ' order by 1', false, false, '')::text
+    from pg_tables where schemaname = 'public' and tablename not like 'st\\_%' order by tablename
+    """)
+}
+
+fn new_token(id: Int) -> TestClient {
+  scene.with_token("holder", owner().post("/accounts/{id}/token", "").text_at("token"))
+}
+
+test "no route saves a write that was begun before its token was ended or replaced" {
+  set_time_limit(5m)
+
+  // After a few seconds, the server library looks the token up again by itself.
+  (ending, pause) = (each("DELETE", "POST"), each(0s, 10s))
+  with_server(() => {
+    _ = crew_yard.open_yard()
+    expect scenarios.served_routes().count(((method, _)) => method != "GET") == writes().size
+
+    accounts = Map.of_pairs([("owner", 2), ("clerk", 3), ("hand", 4)])
+    for (role, route, fields) in writes() {
+      for id in Set.of([accounts[role], accounts["owner"]]) {
+        leaver = new_token(id)
+        hold(leaver, route, fields)
+        expect owner().call(ending, "/accounts/{id}/token", "").status() is 201 | 204
+        before = every_row()
+        scenarios.wait(pause)
+        expect release(leaver).status() == 401
+        expect every_row() == before
+      }
+
+      // The same request is saved if its token lasts.
+      stayer = new_token(accounts[role])
+      before = every_row()
+      hold(stayer, route, fields)
+      scenarios.wait(pause)
+      expect release(stayer).status() is 200 | 201 | 204
+      expect every_row() != before
+    }
+  })
+}

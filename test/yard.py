@@ -11,12 +11,12 @@ TOKEN = "the owner's token for scripts"
 
 
 class Client:
-    def __init__(self, port):
-        self.port = port
+    def __init__(self, port, token=TOKEN):
+        self.port, self.token = port, token
 
     def call(self, method, path, body=None):
         """Returns the status and the reply, whose numbers are exact."""
-        headers = {"authorization": f"Bearer {TOKEN}", "content-type": "application/json"}
+        headers = {"authorization": f"Bearer {self.token}", "content-type": "application/json"}
         with contextlib.closing(http.client.HTTPConnection("127.0.0.1", self.port, timeout=60)) as link:
             link.request(method, path, None if body is None else json.dumps(body), headers)
             reply = link.getresponse()
