@@ -23,6 +23,7 @@
 11. Ceilings and advice allow for the labor and disposal of every stage that they count on.
 12. Correcting a heap moves no weight, and alters no purchase, job or delivery.
 13. A job teaches just one kind, the one that its heap has now.
+14. Once a token is ended or replaced, it saves nothing and gets no other token.
 
 ## Other rules
 - A database serves one yard, with one currency. Each grade has one pile.
@@ -100,5 +101,7 @@
   one first, where that's possible.
 - A voided job teaches no yield, and nor does an adjustment. Voiding a delivery reopens its sale,
   unless that was canceled.
-- ADMIN_TOKEN signs in as account 1, an owner. It can only be ended by changing the setting, and
-  that account can have no other token.
+- Ending or replacing a token waits for any write that's being saved with it. Every other write with
+  that token gets 401, however long ago it was begun. A read that was begun may still be answered.
+- ADMIN_TOKEN signs in as account 1, an owner. It can only be ended by changing the setting and
+  restarting every copy, and that account can have no other token.

@@ -131,6 +131,7 @@ takes it that the scrap yields what its sample did, at today's prices and rates.
 | 11. Every stage is paid for | What a passed-on kilogram is worth. See below | | Reading the prices and the rates |
 | 12. A correction moves no weight | Its only write is one save of that heap, with the weight that it was read with | Every heap and pile equals the sum of its records | That the records read the same afterwards, and that a refused correction is rolled back |
 | 13. A job teaches its heap's present kind | | | All of it. A job has no kind of its own, and nothing that's learned is stored |
+| 14. An ended token saves nothing | | | All of it, on every route that writes, and with two copies racing |
 
 Rules 2, 4, 5, 6 and 11 rest on a kind's sample. Adding up its jobs is only tested. Each time that a
 sample is read, it's checked that its metal and what it passed on don't outweigh its input. It's
@@ -194,11 +195,12 @@ so that two can't deadlock over those. The other locks that Postgres takes are o
 - src/access.tests finds the routes by itself. It has clerks and hands try each write, checks that a
   hand can't tell the rates, the prices paid or the promises, and searches for a request that gets a
   500. A clerk can work out the rates from the ceilings and the yields.
+- src/accounts.tests ends or replaces a token in the middle of a request to each route that writes.
 - src/naming.tests draws adds and renames, and races requests for one name.
 - src/database.tests writes to the database directly, to see that its rules refuse bad books.
 - Retries and races are only tested. The scripts in test/ run the built server as two racing copies,
-  at its quotas with 100,000 open sales, with 50,000 jobs on record, and with 200 kinds in chains.
-  The last three need `psql`.
+  while tokens are ended, at its quotas with 100,000 open sales, with 50,000 jobs on record, and with
+  200 kinds in chains. The last four need `psql`.
 
 The database's checks add up the history of each heap and pile that a write touches. With 300,000
 purchases and 50,000 jobs of eight grades each on record, a purchase took 0.03 s, a report 0.1 s and

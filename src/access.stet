@@ -6,6 +6,7 @@ import json { Json }
 import keys
 import sql { Row }
 import server/auth
+import server/db { Tx }
 import server/http { SignedIn, Staff }
 import server/row_ids { Id }
 import server/tables
@@ -18,34 +19,50 @@ pub type Role = hand | clerk | owner
 pub Role is Json
 pub Role is Row
 
-pub type Worker = SignedIn<Text>  // Anyone who works at the yard.
-pub type Owner = Staff<Text>
+// Whose token a request came with. The admin's has no hash, since it's a setting.
+pub type Bearer { account_id: Int, token_hash: [u8; 32]? }
+
+// Anyone who works at the yard. It's only for reading, since it doesn't hold their token.
+pub type Worker = SignedIn<Bearer>
+
+pub check Owner { pub account_id: Int, staff: Staff<Bearer> }
+
+pub Owner is verbs.Caller<Bearer> {
+  checks = ["owner", "token held"]
+
+  fn admit(take by: Staff<Bearer>, _: (), edit tx: Tx) -> Owner {
+    hold_token(edit tx, http.caller_of_staff(by))
+    Owner { account_id: by.id.account_id, staff: by }
+  }
+}
 
 // The scale clerk, or an owner who is standing in.
 pub check Clerk { pub account_id: Int }
 
-pub Clerk is verbs.Caller<Text> {
-  checks = ["clerk or owner"]
+pub Clerk is verbs.Caller<Bearer> {
+  checks = ["clerk or owner", "token held"]
 
-  fn admit(take by: Worker, _: (), edit _tx: verbs.NoDatabase) -> Clerk {
+  fn admit(take by: Worker, _: (), edit tx: Tx) -> Clerk {
     if by.role == Int(Role.hand) { fail error.forbidden("that's for the clerk or the owner") }
-    Clerk { account_id: account_id(by.id) }
+    hold_token(edit tx, by)
+    Clerk { account_id: by.id.account_id }
   }
 }
 
 // A yard hand, or an owner who is standing in.
 pub check Hand { pub account_id: Int }
 
-pub Hand is verbs.Caller<Text> {
-  checks = ["hand or owner"]
+pub Hand is verbs.Caller<Bearer> {
+  checks = ["hand or owner", "token held"]
 
-  fn admit(take by: Worker, _: (), edit _tx: verbs.NoDatabase) -> Hand {
+  fn admit(take by: Worker, _: (), edit tx: Tx) -> Hand {
     if by.role == Int(Role.clerk) { fail error.forbidden("that's for a hand or the owner") }
-    Hand { account_id: account_id(by.id) }
+    hold_token(edit tx, by)
+    Hand { account_id: by.id.account_id }
   }
 }
 
-pub fn account_id(caller_id: Str) -> Int { caller_id.to_int() else panic("sign_in gives a number") }
+// ## Tokens
 
 // The first migration adds this account, which is an owner's.
 pub const admin_id = 1
@@ -53,19 +70,77 @@ pub const admin_id = 1
 data TokenOwner is Row { id: Int, role: Role }
 
 // The admin's token is a setting. Every other is stored, as its hash.
-pub fn sign_in(request: http.SignInRequest, admin_token: keys.Key) -> auth.SignIn<Text> {
+pub fn sign_in(request: http.SignInRequest, admin_token: keys.Key) -> auth.SignIn<Bearer> {
   proof = auth.verify_key("ADMIN_TOKEN", request.bearer(), admin_token) catch e {
     return auth.key_unavailable(e)
   }
 
   if proof is not none {
-    return auth.by_proof_lookup(proof, _ => :found("{admin_id}", Int(Role.owner)))
+    admin = Bearer { account_id: admin_id, token_hash: none }
+    return auth.by_proof_lookup_with_id(proof, _ => :found(admin, Int(Role.owner)), account_of)
   }
 
-  auth.by_hash(request.bearer(), hash => {
-    owner = Accounts.whole().find_by_token<TokenOwner>("token_hash", hash) else return :unknown
-    :found("{owner.id}", Int(owner.role))
-  })
+  auth.by_hash_with_id(request.bearer(), find_bearer, account_of)
+}
+
+fn find_bearer(take hash: [u8; 32]) -> auth.LookupResult<Bearer> {
+  owner = Accounts.whole().find_by_token<TokenOwner>("token_hash", hash) else return :unknown
+  :found(Bearer { account_id: owner.id, token_hash: hash }, Int(owner.role))
+}
+
+// Idempotency keys belong to this, so they outlast a token.
+fn account_of(bearer: Bearer) -> Text { "{bearer.account_id}" }
+
+// A request signs in as it arrives, which can be long before it saves. So a write looks its token
+// up again in its own transaction, and keeps it from being changed until the commit.
+fn hold_token(edit tx: Tx, by: Worker) {
+  hash = by.id.token_hash else return
+
+  // A caller is also admitted in a snapshot, which can neither save nor lock a row.
+  _ = tx.one<Text>("""
+    select pg_advisory_xact_lock_shared(hashtextextended(current_schema(), {by.id.account_id}))::text
+    where current_setting('transaction_read_only') = 'off'
+    """)
+    else return
+
+  // Without `for share`, this could see a token that was ended after the transaction began.
+  own = Accounts.writable(by.owner())
+  if tx.one<Int>("select id from {own} where token_hash = {hash} for share") is none {
+    fail token_ended()
+  }
+}
+
+// Waits for the writes that hold this account's token, and has later ones wait. The row's lock
+// alone would let those go first, so writes that always overlap could put a change off for good.
+pub fn wait_for_writes(_: Owner, edit tx: Tx, account_id: Int) {
+  _ = tx.one<Text>(
+    "select pg_advisory_xact_lock(hashtextextended(current_schema(), {account_id}))::text"
+  )
+}
+
+fn token_ended() -> error.Error { error.new(401, "that token has been ended or replaced") }
+
+// The library signs a request in again if it has waited for over 3 s, and answers 503 if that
+// fails. This is its usual order, but with 401 for a token that was ended in that time.
+pub data RequestOrder {}
+
+pub RequestOrder is http.Order<Bearer> {
+  fn answer(
+    self,
+    edit arrived: http.Arrived<Bearer>,
+    steps: http.OrderSteps<Bearer>,
+  ) -> http.Response {
+    arrived.require_path()
+    route = arrived.require_route()
+    hash = arrived.caller()?.token_hash
+    arrived.run(steps, route) catch e {
+      if e.cause is :not_started and hash is some(sent) and find_bearer(sent) is :unknown {
+        fail token_ended()
+      }
+
+      fail e
+    }
+  }
 }
 
 // ## Tables
@@ -79,7 +154,7 @@ Accounts is tables.OfMember {
 }
 
 pub fn accounts_to_manage(owner: Owner) -> sql.Writable<Accounts, sql.Everyone> {
-  Accounts.whole().for_staff(owner)
+  Accounts.whole().for_staff(owner.staff)
 }
 
 pub type Grades {}

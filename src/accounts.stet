@@ -7,10 +7,10 @@ import server/db { Page, Tx }
 import server/http { Created }
 import server/row
 import server/verbs { Verbs }
-import ./access { Owner, Role }
+import ./access { Bearer, Owner, Role }
 import ./units { Name, Paging }
 
-pub fn add_routes(edit router: http.Router<Text>) {
+pub fn add_routes(edit router: http.Router<Bearer>) {
   router.read("GET /accounts", list_accounts)
   router.change("POST /accounts", add_account)
   router.change("DELETE /accounts/:id/token", revoke_token)
@@ -44,6 +44,7 @@ fn refuse_admin(id: Int) {
 // The account's last token stops working. `must_change` fails with 404 if no row matches.
 fn replace_token(owner: Owner, edit tx: Tx, id: Int) -> http.Response {
   refuse_admin(id)
+  access.wait_for_writes(owner, edit tx, id)
   token = auth.new_token()
   tx.must_change(
     "update {access.accounts_to_manage(owner)} set token_hash = {token.hash} where id = {id}"
@@ -54,5 +55,6 @@ fn replace_token(owner: Owner, edit tx: Tx, id: Int) -> http.Response {
 // For someone who has left. The account stays, since their records name it.
 fn revoke_token(owner: Owner, edit tx: Tx, id: Int) {
   refuse_admin(id)
+  access.wait_for_writes(owner, edit tx, id)
   tx.must_change("update {access.accounts_to_manage(owner)} set token_hash = null where id = {id}")
 }

@@ -122,3 +122,13 @@ test "no route saves a write that was begun before its token was ended or replac
     }
   })
 }
+
+test "a body that's too large gets 413 from a caller whose token is stored" {
+  with_server(() => {
+    crew = crew_yard.open_yard()
+    large = body(" ".repeat(70_000))
+    expect crew.partner.post("/kinds", large).status() == 413
+    expect crew.clerk.post("/purchases", large).status() == 413
+    expect crew.hand.post("/jobs", large).status() == 413
+  })
+}

@@ -8,12 +8,12 @@ import server/http { Created }
 import server/row
 import server/row_ids { Id }
 import server/verbs { Verbs }
-import ./access { Adjustments, Grades, Heaps, Owner }
+import ./access { Adjustments, Bearer, Grades, Heaps, Owner }
 import ./grades
 import ./heaps
 import ./units { Kg, Paging, Reason }
 
-pub fn add_routes(edit router: http.Router<Text>) {
+pub fn add_routes(edit router: http.Router<Bearer>) {
   router.read("GET /adjustments", list_adjustments)
   router.change("POST /adjustments", add_adjustment)
 }
@@ -53,7 +53,7 @@ fn add_adjustment(owner: Owner, edit tx: Tx, new: NewAdjustment) -> Created<Adju
     else => fail error.bad_request("give either a heap_id or a grade_id")
   }
 
-  by = access.account_id(owner.id)
+  by = owner.account_id
   Created(row.required(tx.execute_one<Adjustment>("""
     insert into {access.adjustments(owner)} (heap_id, grade_id, change_kg, reason, recorded_by)
     values ({new.heap_id}, {new.grade_id}, {new.change_kg}, {new.reason}, {by}) returning *

@@ -5,7 +5,7 @@ import server/db { Tx }
 import server/http
 import server/row_ids { Id }
 import server/verbs { Verbs }
-import ./access { Heaps, Owner }
+import ./access { Bearer, Heaps, Owner }
 import ./heaps { Heap }
 import ./kinds { Kind }
 import ./rates { Rates }
@@ -14,7 +14,7 @@ import ./units { Held }
 import ./worth { Appraisal, Returns }
 import ./yields
 
-pub fn add_routes(edit router: http.Router<Text>) { router.query("GET /advice", advise) }
+pub fn add_routes(edit router: http.Router<Bearer>) { router.query("GET /advice", advise) }
 
 data HeapAdvice is Json {
   heap_id: Id<Heaps>,

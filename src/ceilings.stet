@@ -4,7 +4,7 @@ import server/db { Tx }
 import server/http
 import server/row_ids { Id }
 import server/verbs { Verbs }
-import ./access { Clerk, Kinds }
+import ./access { Bearer, Clerk, Kinds }
 import ./kinds { Kind }
 import ./rates { Rates }
 import ./sample { Samples }
@@ -12,7 +12,7 @@ import ./units { Kg, Price }
 import ./worth { Returns }
 import ./yields
 
-pub fn add_routes(edit router: http.Router<Text>) { router.query("GET /ceilings", list_ceilings) }
+pub fn add_routes(edit router: http.Router<Bearer>) { router.query("GET /ceilings", list_ceilings) }
 
 // `jobs` and `sorted_kg` say how much experience the price rests on. With none, it rests on the
 // unsorted price alone.

@@ -7,13 +7,13 @@ import server/http { Created }
 import server/row
 import server/row_ids { Id }
 import server/verbs { Verbs }
-import ./access { Clerk, Deliveries, Grades, Owner, Sales }
+import ./access { Bearer, Clerk, Deliveries, Grades, Owner, Sales }
 import ./grades
 import ./sales
 import ./units { Load, Paging }
 import ./voiding
 
-pub fn add_routes(edit router: http.Router<Text>) {
+pub fn add_routes(edit router: http.Router<Bearer>) {
   router.read("GET /deliveries", list_deliveries)
   router.change("POST /deliveries", add_delivery)
   router.change("POST /deliveries/:id/void", void_delivery)
@@ -62,7 +62,7 @@ fn void_delivery(owner: Owner, edit tx: Tx, id: Id<Deliveries>) -> Delivery {
   grades.change_pile(edit tx, delivery.grade_id, delivery.kg)
   sales.change_delivered(edit tx, delivery.sale_id, -delivery.kg)
 
-  by = access.account_id(owner.id)
+  by = owner.account_id
   tx.must_change("update {rows} set voided_by = {by}, voided_at = now() where id = {id}")
   row.required(tx.find<Delivery>(rows, id))
 }

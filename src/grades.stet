@@ -6,11 +6,11 @@ import server/db { Tx }
 import server/http { Created }
 import server/row_ids { Id }
 import server/verbs { Verbs }
-import ./access { Grades, Owner, Worker }
+import ./access { Bearer, Grades, Owner, Worker }
 import ./holding
 import ./units { Held, Kg, Name, Price }
 
-pub fn add_routes(edit router: http.Router<Text>) {
+pub fn add_routes(edit router: http.Router<Bearer>) {
   router.query("GET /grades", list_grades)
   router.change("POST /grades", add_grade)
   router.change("PATCH /grades/:id", edit_grade)

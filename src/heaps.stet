@@ -6,13 +6,13 @@ import server/db { Db, Page, Tx }
 import server/http { Created }
 import server/row_ids { Id }
 import server/verbs { Verbs }
-import ./access { Clerk, Heaps, Kinds, Owner, Worker }
+import ./access { Bearer, Clerk, Heaps, Kinds, Owner, Worker }
 import ./holding
 import ./kinds
 import ./loops
 import ./units { Held, Kg, Name, Paging }
 
-pub fn add_routes(edit router: http.Router<Text>) {
+pub fn add_routes(edit router: http.Router<Bearer>) {
   router.read("GET /heaps", list_heaps)
   router.query("GET /heaps/:id", show_heap)
   router.change("POST /heaps", add_heap)

@@ -8,7 +8,7 @@ import server/http { Created }
 import server/row
 import server/row_ids { Id }
 import server/verbs { Verbs }
-import ./access { Hand, Heaps, Jobs, Owner, Worker }
+import ./access { Bearer, Hand, Heaps, Jobs, Owner, Worker }
 import ./balance {
   Balanced, Difference, Input, Output, Outputs, Transfer, Transfers, Waste, Weights,
 }
@@ -18,7 +18,7 @@ import ./loops
 import ./units { Hours, Kg, Paging, Reason }
 import ./voiding
 
-pub fn add_routes(edit router: http.Router<Text>) {
+pub fn add_routes(edit router: http.Router<Bearer>) {
   router.read("GET /jobs", list_jobs)
   router.query("GET /jobs/:id", show_job)
   router.change("POST /jobs", add_job)
@@ -235,7 +235,7 @@ fn void_job(owner: Owner, edit tx: Tx, id: Id<Jobs>) -> Job {
   voiding.refuse_twice(job.voided_at)
   undo(edit tx, job)
 
-  by = access.account_id(owner.id)
+  by = owner.account_id
   tx.must_change("update {rows} set voided_by = {by}, voided_at = now() where id = {id}")
   find(edit tx, id)
 }

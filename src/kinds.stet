@@ -6,10 +6,10 @@ import server/db { Tx }
 import server/http { Created }
 import server/row_ids { Id }
 import server/verbs { Verbs }
-import ./access { Kinds, Owner, Worker }
+import ./access { Bearer, Kinds, Owner, Worker }
 import ./units { Name, Price }
 
-pub fn add_routes(edit router: http.Router<Text>) {
+pub fn add_routes(edit router: http.Router<Bearer>) {
   router.query("GET /kinds", list_kinds)
   router.change("POST /kinds", add_kind)
   router.change("PATCH /kinds/:id", edit_kind)

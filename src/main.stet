@@ -9,7 +9,7 @@ import system
 import server/config
 import server/db { Db, Tx }
 import server/http
-import ./access { Role }
+import ./access { Bearer, Role }
 import ./accounts
 import ./adjustments
 import ./advice
@@ -74,7 +74,7 @@ claim before grades.change_pile(_, id, _) inside jobs.add_job,
     and every grades.change_pile(_, earlier, _) returned _ { earlier <= id }
 }
 
-fn add_routes(edit router: http.Router<Text>) {
+fn add_routes(edit router: http.Router<Bearer>) {
   accounts.add_routes(edit router)
   grades.add_routes(edit router)
   kinds.add_routes(edit router)
@@ -129,6 +129,7 @@ fn main() {
         request => access.sign_in(request, admin_token),
         http.json_errors,
         add_routes,
+        order: access.RequestOrder {},
       )
     }
   })

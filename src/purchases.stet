@@ -7,13 +7,13 @@ import server/http { Created }
 import server/row
 import server/row_ids { Id }
 import server/verbs { Verbs }
-import ./access { Clerk, Heaps, Owner, Purchases }
+import ./access { Bearer, Clerk, Heaps, Owner, Purchases }
 import ./ceilings
 import ./heaps
 import ./units { Load, Money, Name, Paging, Price }
 import ./voiding
 
-pub fn add_routes(edit router: http.Router<Text>) {
+pub fn add_routes(edit router: http.Router<Bearer>) {
   router.read("GET /purchases", list_purchases)
   router.change("POST /purchases", add_purchase)
   router.change("POST /purchases/:id/void", void_purchase)
@@ -77,7 +77,7 @@ fn void_purchase(owner: Owner, edit tx: Tx, id: Id<Purchases>) -> Purchase {
   voiding.refuse_twice(purchase.voided_at)
   heaps.change_weight(edit tx, purchase.heap_id, -purchase.kg)
 
-  by = access.account_id(owner.id)
+  by = owner.account_id
   tx.must_change("update {rows} set voided_by = {by}, voided_at = now() where id = {id}")
   row.required(tx.find<Purchase>(rows, id))
 }

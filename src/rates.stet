@@ -5,10 +5,10 @@ import sql { Row }
 import server/db { Tx }
 import server/http
 import server/verbs { Verbs }
-import ./access { Owner }
+import ./access { Bearer, Owner }
 import ./units { Margin, Price, Wage }
 
-pub fn add_routes(edit router: http.Router<Text>) {
+pub fn add_routes(edit router: http.Router<Bearer>) {
   router.query("GET /rates", show_rates)
   router.change("PUT /rates", set_rates)
 }

@@ -10,13 +10,13 @@ import server/http { Created }
 import server/row
 import server/row_ids { Id }
 import server/verbs { Verbs }
-import ./access { Clerk, Grades, Owner, Sales }
+import ./access { Bearer, Clerk, Grades, Owner, Sales }
 import ./cover { Warning }
 import ./grades
 import ./units { Kg, Load, Name, Paging }
 import ./warnings
 
-pub fn add_routes(edit router: http.Router<Text>) {
+pub fn add_routes(edit router: http.Router<Bearer>) {
   router.read("GET /sales", list_sales)
   router.change("POST /sales", add_sale)
   router.change("POST /sales/:id/cancel", cancel)

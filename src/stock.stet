@@ -6,14 +6,14 @@ import server/db { Tx }
 import server/http
 import server/row_ids { Id }
 import server/verbs { Verbs }
-import ./access { Grades, Heaps, Worker }
+import ./access { Bearer, Grades, Heaps, Worker }
 import ./grades { Grade, Metal }
 import ./heaps { Heap }
 import ./makeup { Hidden, Makeup, Makeups }
 import ./units { Held, Kg }
 import ./yields
 
-pub fn add_routes(edit router: http.Router<Text>) {
+pub fn add_routes(edit router: http.Router<Bearer>) {
   router.query("GET /stock", (_: Worker, edit tx: Tx) => take_stock(edit tx))
 }
 

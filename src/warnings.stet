@@ -3,12 +3,12 @@ import json { Json }
 import server/db { Tx }
 import server/http
 import server/verbs { Verbs }
-import ./access { Owner }
+import ./access { Bearer, Owner }
 import ./cover { Owed, Warning }
 import ./stock { Stock }
 import ./units { Kg }
 
-pub fn add_routes(edit router: http.Router<Text>) {
+pub fn add_routes(edit router: http.Router<Bearer>) {
   router.query("GET /warnings", (_: Owner, edit tx: Tx) => current(edit tx))
 }
 
