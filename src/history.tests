@@ -1,0 +1,85 @@
+// Tests of the place that a job has among the others.
+import keys
+import server/scenarios { Reply }
+import ./crew_yard { bay, copper }
+import ./scene { created, heap_kg, owner, pile_kg, with_server }
+
+with scenarios
+with Keys, KeyChecks = scene.test_keys()
+
+fn large_job(hours: Int, in_place_of: Int) -> Text {
+  crew_yard.job(4000, hours, 1200, more: ",'in_place_of':{in_place_of}")
+}
+
+fn add_small_job() {
+  _ = created(owner().post("/jobs", crew_yard.job(100, 1, 12)))
+}
+
+fn void(job: Int) { expect owner().post("/jobs/{job}/void", "").status() == 200 }
+
+// Returns the ceiling, and the jobs and kilograms that it rests on.
+fn ceiling() -> List<Text> {
+  reply = owner().get("/ceilings")
+  ["ceiling_per_kg", "jobs", "sorted_kg"].map(field => reply.json_at("items.0.{field}"))
+}
+
+fn shortage() -> Text { owner().get("/warnings").json_at("items.0.short_kg") }
+
+// Job 1 is large and rich, and twenty small ones follow. Job 22 mends it, and this returns that.
+fn mend_old_job() -> Reply {
+  _ = created(owner().post("/jobs", crew_yard.job(4000, 40, 1200)))
+  for _ in 0..20 { add_small_job() }
+  _ = created(scene.promise(copper, kg: "2400"))
+  expect ceiling() == ["0.6048", "20", "2000.000"] and shortage() == "480.000"
+
+  void(1)
+  owner().post("/jobs", large_job(hours: 41, in_place_of: 1))
+}
+
+test "mending an old job moves neither the ceiling nor a warning" {
+  with_server(() => {
+    _ = crew_yard.open_yard()
+    mended = mend_old_job()
+    expect mended.status() == 201 and mended.int_at("in_place_of") == 1
+    expect ceiling() == ["0.6048", "20", "2000.000"] and shortage() == "480.000"
+
+    expect owner().get("/jobs/22").int_at("in_place_of") == 1
+    expect not owner().get("/jobs/21").contains("in_place_of")
+    listed = owner().get("/jobs")
+    expect listed.int_at("items.0.in_place_of") == 1
+    for at in 0..22 { expect listed.int_at("items.{at}.id") == 22 - at }
+  })
+}
+
+test "a job can take a place that was itself taken, and is the newest of those that share it" {
+  with_server(() => {
+    _ = crew_yard.open_yard()
+    first = created(mend_old_job())
+    void(2)
+    expect ceiling() == ["1.4913", "20", "5900.000"]
+
+    second = owner().post("/jobs", large_job(hours: 42, in_place_of: first))
+    expect second.int_at("in_place_of") == first
+    expect ceiling() == ["1.4883", "20", "5900.000"]
+    void(first)
+    expect ceiling() == ["1.4883", "20", "5900.000"]
+    add_small_job()
+    expect ceiling() == ["0.6048", "20", "2000.000"]
+  })
+}
+
+test "only an owner can name a job, and it has to be on record" {
+  with_server(() => {
+    crew = crew_yard.open_yard()
+    _ = created(mend_old_job())
+    expect crew.hand.post("/jobs", large_job(hours: 41, in_place_of: 1)).status() == 403
+    expect crew.hand.post("/jobs", large_job(hours: 41, in_place_of: 999)).status() == 403
+    for unknown in [999, 23, 0, -1] {
+      expect owner().post("/jobs", large_job(hours: 41, in_place_of: unknown)).status() == 404
+    }
+
+    expect heap_kg(bay) == "4000.000" and pile_kg(copper) == "1440.000"
+    _ = created(crew.hand.post("/jobs", crew_yard.job(10, 1, 1, more: ",'in_place_of':null")))
+    _ = created(crew.partner.post("/jobs", crew_yard.job(10, 1, 1, more: ",'in_place_of':1")))
+  })
+}
