@@ -51,7 +51,7 @@ fn send(books: Model, action: Action) -> Reply {
     :sort(job) => owner().post("/jobs", body("""
       'heap_id':{job.heap},'hours':{two_places(job.hours)},'input_kg':{kg(job.input())},
       {outputs_of(job)},{transfers_of(job)},'waste_kg':{kg(job.waste)},
-      'difference_kg':{kg(job.difference)},'difference_reason':'scales'
+      'difference_kg':{kg(job.difference)},'difference_reason':'scales'{place_of(books, job)}
       """))
     :promise(grade, grams, day) => scene.promise(grade, kg(grams), days[day])
     :deliver(pick, grams) => scene.deliver(picked(pick, books.sales.size), kg(grams))
@@ -82,6 +82,11 @@ fn outputs_of(job: Job) -> Text {
 fn transfers_of(job: Job) -> Text {
   weights = job.to_heaps.map(each => body("'heap_id':{each.heap},'kg':{kg(each.grams)}"))
   "'to_heaps':{list(weights)}"
+}
+
+fn place_of(books: Model, job: Job) -> Text {
+  pick = job.in_place_of else return ""
+  ",'in_place_of':{picked(pick, books.jobs.size)}"
 }
 
 fn void(records: Str, id: Int) -> Reply { owner().post("/{records}/{id}/void", "") }
@@ -311,20 +316,28 @@ table Length | jobs: Int {
 
 type Bay = Int where 1 <= it <= 3
 
+// A run's jobs may take the places of earlier ones. With a stride of 0 they all name the same one.
+data Mending { first: Pick, stride: Int where 0 <= it <= 3 }
+
+fn Mending.pick(self, turn: Int, recorded: Size) -> Pick? {
+  if recorded == 0 { return none }
+  (@first + turn * @stride) % min(recorded, 100)
+}
+
 // The jobs take turns between two heaps, which may be the same one. Heaps 1 and 3 start with one
 // kind.
 data Run {
   heaps: [Bay; 2],
   batch: Batch,
   length: Length,
+  mending: Mending? = none,
   then_void: Pick,
-  then_correct: (Bay, KindId)?,
+  then_correct: (Bay, KindId)? = none,
 }
 
 type Runs = List<Run> where 2 <= it.size <= 5
 
-test "every report rests on the right jobs, whatever their weights and heaps" (runs: Runs) {
-  set_time_limit(5m)
+fn compare_runs(runs: [Run]) {
   with_server(() => {
     var books = Model {}
     set_up(books)
@@ -334,7 +347,8 @@ test "every report rests on the right jobs, whatever their weights and heaps" (r
         // No two jobs yield the same, so one can't pass for another.
         (heap, copper) = (run.heaps[turn % 2], books.jobs.size + 1)
         waste = run.batch.grams - copper
-        job = Job { heap, outputs: [copper, 0, 0, 0, 0], waste, difference: 0, hours: 1 }
+        var job = Job { heap, outputs: [copper, 0, 0, 0, 0], waste, difference: 0, hours: 1 }
+        if run.mending is some(mending) { job.in_place_of = mending.pick(turn, books.jobs.size) }
         for action in [Action.buy(heap, run.batch.grams, 1), :sort(job)] {
           expect send(books, action).status() == 201 and books.apply(action) == 201
         }
@@ -347,6 +361,22 @@ test "every report rests on the right jobs, whatever their weights and heaps" (r
       }
     }
   })
+}
+
+test "every report rests on the right jobs, whatever their weights, heaps and places" (runs: Runs) {
+  set_time_limit(5m)
+  compare_runs(runs)
+}
+
+test "they agree when more jobs share a place than are read at once" {
+  set_time_limit(5m)
+  run = Run { heaps: [1, 3], batch: :small, length: :long, then_void: 30 }
+  compare_runs([
+    run,
+    Run { ..run, heaps: [1, 1], mending: Mending { first: 20, stride: 0 } },
+    Run { ..run, heaps: [3, 2], mending: Mending { first: 7, stride: 3 }, then_correct: (2, 2) },
+    Run { ..run, batch: :forty, length: :twenty, then_void: 60 },
+  ])
 }
 
 // ## A long season

@@ -83,3 +83,32 @@ test "only an owner can name a job, and it has to be on record" {
     _ = created(crew.partner.post("/jobs", crew_yard.job(10, 1, 1, more: ",'in_place_of':1")))
   })
 }
+
+// No two jobs yield the same, and a yield rests on the newest 25.
+fn nth_job(n: Int, more: Str = "") -> Text { crew_yard.job(40, 1, n, more) }
+
+fn reports() -> List<Text> {
+  ["/ceilings", "/stock", "/advice", "/warnings", "/kinds/1/yield"].map(
+    path => owner().get(path).body
+  )
+}
+
+type Nth = Int where 1 <= it <= 35
+type Mends = List<Nth> where 3 <= it.size <= 12
+
+test "voiding any jobs, and entering each again in its own place, changes no report" (
+  mends: Mends,
+) {
+  set_time_limit(5m)
+  with_server(() => {
+    _ = crew_yard.open_yard()
+    var ids = List.filled_by(35, at => created(owner().post("/jobs", nth_job(at + 1))))
+    _ = created(scene.promise(copper, kg: "9000"))
+    before = reports()
+    for n in mends {
+      void(ids[n - 1])
+      ids[n - 1] = created(owner().post("/jobs", nth_job(n, ",'in_place_of':{ids[n - 1]}")))
+      expect reports() == before
+    }
+  })
+}

@@ -31,6 +31,7 @@ pub data Job {
   difference: Int where -500 <= it <= 500,
   hours: Int where 1 <= it <= 300,
   to_heaps: List<Transfer> where it.size <= 3 = [],
+  in_place_of: Pick? = none,
 }
 
 pub fn Job.kept(self) -> Int { @outputs.sum() + @to_heaps.sum(each => each.grams) }
@@ -54,7 +55,7 @@ pub type Action =
 
 // `of` is the heap, the pile or the sale that the weight belongs to.
 pub data Entry { of: Int, grams: Int, stands: Bool = true }
-pub data Done { job: Job, stands: Bool = true }
+pub data Done { job: Job, in_place_of: Int?, stands: Bool = true }
 pub data Sale { id: Int, grade: Int, grams: Int, day: Day, is_canceled: Bool = false }
 
 pub data Model {
@@ -106,8 +107,17 @@ pub fn Model.passed_to(self, kind: Int, jobs: [Job]) -> Int {
   jobs.sum(job => job.to_heaps.filter(each => @kind_of(each.heap) == kind).sum(each => each.grams))
 }
 
+// The job that first had this one's place.
+fn Model.original(self, id: Int) -> Int {
+  if @jobs[id - 1].in_place_of is some(named) { @original(named) } else { id }
+}
+
+// Oldest first: by place, and then as they were recorded.
 pub fn Model.jobs_of(self, kind: Int) -> List<Job> {
-  @standing().filter(job => @kind_of(job.heap) == kind)
+  List.filled_by(@jobs.size, at => at + 1)
+    .filter(id => @jobs[id - 1].stands and @kind_of(@jobs[id - 1].job.heap) == kind)
+    .sorted_by(id => @original(id))
+    .map(id => copy @jobs[id - 1].job)
 }
 
 // The latest 20, and as many older ones as it takes to reach 1,000 kg.
@@ -260,7 +270,9 @@ fn Model.record(edit self, action: Action) -> Int {
       if Set.of(job.to_heaps.map(each => each.heap)).size < job.to_heaps.size { return 400 }
       if job.kept() > job.input() or job.waste > job.input() { return 422 }
       if 100 * job.difference.abs() > 5 * job.input() { return 422 }
-      @jobs.push(Done { job })
+      in_place_of = job.in_place_of.map(pick => picked(pick, @jobs.size))
+      if in_place_of is some(named) and named > @jobs.size { return 404 }
+      @jobs.push(Done { job, in_place_of })
       if @has_loop() { 409 } else { 201 }
     }
     :promise(grade, grams, day) => {
