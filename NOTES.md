@@ -24,6 +24,7 @@
 12. Correcting a heap moves no weight, and alters no purchase, job or delivery.
 13. A job teaches just one kind, the one that its heap has now.
 14. Once a token is ended or replaced, it saves nothing and gets no other token.
+15. A job entered in place of another stays older than the jobs that came after the original.
 
 ## Other rules
 - A database serves one yard, with one currency. Each grade has one pile.
@@ -53,9 +54,9 @@
 - A yard can have 200 grades, 200 kinds and 10,000 heaps, each with a name of its own. None can be
   deleted, and an empty heap can be filled again. A grade's metal can't change.
 - The owner can correct a heap's name and its kind, even if it's empty. It then counts as if it had
-  always been of the new kind. Its jobs take their places among that kind's others in the order that
-  they were recorded, and what was passed to it counts as passed to that kind. Its earlier name and
-  kind aren't kept.
+  always been of the new kind. Its jobs take their places among that kind's others, in the order
+  below, and what was passed to it counts as passed to that kind. Its earlier name and kind aren't
+  kept.
 - A correction that would make a kind lead back to itself gets 409 with `kind_loop`. An unknown
   heap's 404 comes first, then a bad field's 400, an unknown kind's 404, `name_taken` and `kind_loop`.
 - A purchase's amount is rounded to the nearest cent, with a tie going to the seller.
@@ -65,6 +66,12 @@
 - A kind's yield comes from its latest 20 jobs that aren't voided, added up by weight. If their
   inputs come to less than 1,000 kg, older jobs join them, whole and newest first, until the inputs
   reach 1,000 kg or none is left. Every report uses those same jobs, and `jobs` counts them all.
+- Jobs are in the order that they were recorded, but one with `in_place_of` has the place of the job
+  that it names, which may have taken that from another. That job can be on any heap, of any kind,
+  and voided or not. Among jobs that share a place, the last recorded is the newest.
+- `in_place_of` voids nothing, and lists stay in order of id. A job that names none doesn't show the
+  field, and null names none. A hand who names a job gets 403, once the body can be read. An unknown
+  job gets 404, after any 400 or 422 and before any 409.
 - A new kind's first trial sets its ceiling, however small.
 - A yield's `to_kinds` says what share those jobs passed on to each kind, in order of kind id. Its
   grades, hours and waste are those of its own jobs.

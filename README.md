@@ -67,6 +67,21 @@ their ceilings and marks. It's refused with `kind_loop` if a kind would then lea
 This is for mistakes. A bay that's reused for other scrap needs a new heap, or its old jobs would
 teach the new kind.
 
+## Mending a job
+To mend a job, the owner voids it, and enters the right one with `in_place_of`. Say that job 2 took
+5 hours, and not 4:
+
+    yard /jobs/2/void -X POST
+    yard /jobs --json '{"in_place_of":2,"heap_id":2,"hours":5,"input_kg":200,"waste_kg":150,
+      "outputs":[{"grade_id":1,"kg":50}]}'
+
+Yields then take the new job to be as old as job 2. **A job that's entered again without
+`in_place_of` counts as new,** so it can push later jobs out of a yield, and move the ceiling and the
+warnings.
+
+`in_place_of` voids nothing, so both jobs count until the wrong one is voided. If that's refused
+because its metal has moved on, enter the right one first.
+
 ## Routes
 An account is a `hand`, a `clerk` or an `owner`, and signs in with a bearer token. An owner may call
 every route. A field with a `?` may be left out.
@@ -74,7 +89,7 @@ every route. A field with a `?` may be left out.
 | Route | Who | Body, or what it shows |
 |-|-|-|
 | `POST /purchases` | clerk | `heap_id, seller, kg, price_per_kg` |
-| `POST /jobs` | hand | `heap_id, hours, input_kg, outputs: [{grade_id, kg}], to_heaps?: [{heap_id, kg}], waste_kg, difference_kg?, difference_reason?` |
+| `POST /jobs` | hand | `heap_id, hours, input_kg, outputs: [{grade_id, kg}], to_heaps?: [{heap_id, kg}], waste_kg, difference_kg?, difference_reason?`, and from an owner `in_place_of?` |
 | `POST /sales` | owner | `grade_id, buyer, kg, due_on`. The reply has any warning for that grade |
 | `POST /sales/:id/cancel` | owner | Drops what's still owed |
 | `POST /deliveries` | clerk | `sale_id, kg` |
@@ -132,6 +147,7 @@ takes it that the scrap yields what its sample did, at today's prices and rates.
 | 12. A correction moves no weight | Its only write is one save of that heap, with the weight that it was read with | Every heap and pile equals the sum of its records | That the records read the same afterwards, and that a refused correction is rolled back |
 | 13. A job teaches its heap's present kind | | | All of it. A job has no kind of its own, and nothing that's learned is stored |
 | 14. An ended token saves nothing | | | All of it, on every route that writes, and with two copies racing |
+| 15. A mended job keeps its place | | A job's place is never later than the job that it names | That it's that job's place, and that yields go by it |
 
 Rules 2, 4, 5, 6 and 11 rest on a kind's sample. Adding up its jobs is only tested. Each time that a
 sample is read, it's checked that its metal and what it passed on don't outweigh its input. It's
@@ -189,9 +205,9 @@ so that two can't deadlock over those. The other locks that Postgres takes are o
 
 **The tests:**
 - src/books.tests compares the stock, yields, ceilings, advice, warnings and sales with a plain model,
-  to the last digit. It runs generated lists of actions, generated runs of light and heavy jobs,
-  two seasons of 250 steps, two of 200 that pass scrap from heap to heap, and two of 160 in which
-  every other step corrects a heap.
+  to the last digit. It runs generated lists of actions, generated runs of light and heavy jobs that
+  may take each other's places, two seasons of 250 steps, two of 200 that pass scrap from heap to
+  heap, and two of 160 in which every other step corrects a heap.
 - src/access.tests finds the routes by itself. It has clerks and hands try each write, checks that a
   hand can't tell the rates, the prices paid or the promises, and searches for a request that gets a
   500. A clerk can work out the rates from the ceilings and the yields.

@@ -50,7 +50,7 @@ pub Clerk is verbs.Caller<Bearer> {
 }
 
 // A yard hand, or an owner who is standing in.
-pub check Hand { pub account_id: Int }
+pub check Hand { pub account_id: Int, is_owner: Bool }
 
 pub Hand is verbs.Caller<Bearer> {
   checks = ["hand or owner", "token held"]
@@ -58,7 +58,14 @@ pub Hand is verbs.Caller<Bearer> {
   fn admit(take by: Worker, _: (), edit tx: Tx) -> Hand {
     if by.role == Int(Role.clerk) { fail error.forbidden("that's for a hand or the owner") }
     hold_token(edit tx, by)
-    Hand { account_id: by.id.account_id }
+    Hand { account_id: by.id.account_id, is_owner: by.role == Int(Role.owner) }
+  }
+}
+
+// Taking another job's place corrects the books.
+pub fn Hand.check_may_name_job(self) {
+  if not @is_owner {
+    fail error.forbidden("only the owner can enter a job in place of another")
   }
 }
 

@@ -28,6 +28,8 @@ fn set_up_crew(name: Str) -> Customer {
     _ = created(hand.post("/jobs", body(job)))
   }
 
+  _ = created(owner().post("/jobs", body("{job},'in_place_of':1")))
+
   strip = "'heap_id':{heap},'hours':1,'input_kg':10,'outputs':[],'waste_kg':4"
   passed = body("'heap_id':{next_heap},'kg':6")
   _ = created(hand.post("/jobs", body("{strip},'to_heaps':[{passed}]")))
@@ -55,6 +57,7 @@ fn set_up_crew(name: Str) -> Customer {
       (workers, "select id from job where voided_at is not null"),
       (workers, "select id from delivery where voided_at is not null"),
       (workers, "select id, name, role, token_hash::text from account"),
+      (workers, "select id from job where in_place_of is not null"),
       ([clerk], "select * from job"),
       ([clerk], "select * from transfer"),
       ([hand], "select * from purchase"),

@@ -327,5 +327,26 @@ pub Migrations is db.Schema {
           execute function refuse_kind_loop()
         """,
     ),
+
+    // A job's place is its own id, unless it has taken another job's. It's stored, so that an index
+    // can have jobs in order however often a place has changed hands.
+    db.step(
+      "job_takes_a_place",
+      """
+        alter table job
+          add column in_place_of bigint references job,
+          add column taken_place bigint,
+          add constraint place_is_named check ((in_place_of is null) = (taken_place is null)),
+          add constraint place_is_earlier check (taken_place <= in_place_of and in_place_of < id);
+        create index job_by_named on job (in_place_of) where in_place_of is not null
+        """,
+    ),
+    db.step(
+      "index_job_by_place",
+      """
+        create index concurrently if not exists job_by_place
+          on job ((heap_id + 0), coalesce(taken_place, id), id)
+        """,
+    ),
   ]
 }

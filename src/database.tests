@@ -221,3 +221,16 @@ test "a job from before there were transfers passed nothing on, and can be voide
     expect scene.heap_kg(1) == "10000.000"
   })
 }
+
+test "the database refuses a job whose place is later than the one that it names" {
+  with_server(() => {
+    yard = scene.open_yard()
+    for _ in 0..3 { _ = yard.sort(owner()) }
+    expect refusal(["update job set in_place_of = 1 where id = 3"]).contains("place_is_named")
+    expect refusal(["update job set in_place_of = 1, taken_place = 2 where id = 3"])
+      .contains("place_is_earlier")
+    expect refusal(["update job set in_place_of = 3, taken_place = 3 where id = 2"])
+      .contains("place_is_earlier")
+    expect refusal(["update job set in_place_of = 2, taken_place = 2 where id = 3"]) == "saved"
+  })
+}

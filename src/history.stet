@@ -1,4 +1,5 @@
 // Finds the jobs that a kind's yield is learned from, without reading all that are on record.
+import error
 import sql { Row }
 import server/db { Tx }
 import server/row_ids { Id }
@@ -13,8 +14,17 @@ const min_input: Kg = 1000
 // No sample needs more, since a job takes at least 1 kg.
 const max_jobs = 1000
 
+// Jobs are in order of place, and then of id. A place is the id of the first job that had it.
+pub type Place = Int
+
+pub fn place_of(edit tx: Tx, id: Id<Jobs>) -> Place {
+  tx.one<Place>("select coalesce(taken_place, id) from {access.jobs()} where id = {id}")
+    else fail error.not_found("there's no such job")
+}
+
 pub data PastJob is Row {
   id: Id<Jobs>,
+  place: Place,
   heap_id: Id<Heaps>,
   input_kg: Input,
   hours: Hours,
@@ -50,8 +60,9 @@ pub fn latest_jobs(edit tx: Tx, kind_id: Id<Kinds>) -> List<PastJob> {
 }
 
 // ## Reading a kind's jobs, newest first
-// Only the index job_by_heap has jobs in order, so this merges the kind's heaps. It reads a page of
-// each, and another of any heap whose page has been used up.
+// Only the index job_by_place has jobs in order, so this merges the kind's heaps. It reads a page
+// of each, and another of any heap whose page has been used up. The index and these statements say
+// `heap_id + 0`, or Postgres may read all of a heap's jobs by job_by_heap, and sort them.
 
 const page = 20
 
@@ -62,31 +73,33 @@ type History {
 }
 
 fn open(edit tx: Tx, kind_id: Id<Kinds>) -> History {
-  // With `=` in place of `between`, Postgres may search all jobs by id instead.
+  // With `=` in place of `between`, Postgres would plan for a heap of average size.
   latest = tx.all<PastJob>("""
     select latest.* from {access.heaps()} cross join lateral (
-      select job.id, heap_id, input_kg, hours, waste_kg, difference_kg from {access.jobs()}
-      where job.heap_id between heap.id and heap.id and job.voided_at is null
-      order by job.heap_id desc, job.id desc limit {page}) latest
+      select job.id, coalesce(taken_place, job.id) as place, heap_id, input_kg, hours, waste_kg, difference_kg
+      from {access.jobs()}
+      where job.heap_id + 0 between heap.id and heap.id and job.voided_at is null
+      order by job.heap_id + 0 desc, place desc, job.id desc limit {page}) latest
     where heap.kind_id = {kind_id}
-    order by latest.id desc limit {max_jobs}
+    order by latest.place desc, latest.id desc limit {max_jobs}
     """)
   History { waiting: latest.reversed() }
 }
 
 fn page_before(edit tx: Tx, last: PastJob) -> List<PastJob> {
   tx.all<PastJob>("""
-    select id, heap_id, input_kg, hours, waste_kg, difference_kg from {access.jobs()}
-    where heap_id >= {last.heap_id} and (heap_id, id) < ({last.heap_id}, {last.id})
-      and voided_at is null
-    order by heap_id desc, id desc limit {page}
+    select id, coalesce(taken_place, id) as place, heap_id, input_kg, hours, waste_kg, difference_kg
+    from {access.jobs()}
+    where heap_id + 0 >= {last.heap_id} and voided_at is null
+      and (heap_id + 0, coalesce(taken_place, id), id) < ({last.heap_id}, {last.place}, {last.id})
+    order by heap_id + 0 desc, place desc, id desc limit {page}
     """)
 }
 
 fn History.next(edit self, edit tx: Tx) -> PastJob? {
   if @used_up_at.take() is some(last) {
     @waiting.append(page_before(edit tx, last))
-    @waiting.sort_by(job => job.id)
+    @waiting.sort_by(job => (job.place, job.id))
   }
 
   job = try @waiting.pop()

@@ -14,6 +14,7 @@ import ./balance {
 }
 import ./grades
 import ./heaps
+import ./history { Place }
 import ./loops
 import ./units { Hours, Kg, Paging, Reason }
 import ./voiding
@@ -35,6 +36,7 @@ data Job is Json, Row {
   waste_kg: Waste,
   difference_kg: Difference,
   difference_reason: Text?,
+  in_place_of: Id<Jobs>?,
   recorded_by: Int,
   recorded_at: Moment,
   voided_by: Int?,
@@ -79,6 +81,7 @@ data NewJob is Json {
   waste_kg: Waste,
   difference_kg: Difference = 0,
   difference_reason: Reason? = none,
+  in_place_of: Id<Jobs>? = none,
 }
 
 fn add_job(hand: Hand, edit tx: Tx, new: NewJob) -> Created<Job> {
@@ -124,6 +127,8 @@ fn add_job(hand: Hand, edit tx: Tx, new: NewJob) -> Created<Job> {
       and heaps.change_weight never failed
   }
 
+  if new.in_place_of is not none { hand.check_may_name_job() }
+
   grade_ids = Set.of(new.outputs.map(output => output.grade_id))
   error.check(grade_ids.size == new.outputs.size, "list each grade once", code: "repeated_grade")
   heap_ids = Set.of(new.to_heaps.map(each => each.heap_id))
@@ -134,7 +139,7 @@ fn add_job(hand: Hand, edit tx: Tx, new: NewJob) -> Created<Job> {
     code: "reason_needed",
   )
 
-  balanced = {
+  (balanced, taken_place) = {
     checked = balance.check(Weights {
       input: new.input_kg,
       outputs: new.outputs,
@@ -143,8 +148,9 @@ fn add_job(hand: Hand, edit tx: Tx, new: NewJob) -> Created<Job> {
       difference: new.difference_kg,
     })
 
+    place = new.in_place_of.map(named => history.place_of(edit tx, named))
     loops.refuse(edit tx, new.heap_id, new.to_heaps)
-    checked
+    (checked, place)
   } catch e {
     // Saving a reason that has a NUL would get 400, and that goes before these two.
     if e.code is "difference_too_large" | "kind_loop" and new.difference_reason is some(reason) {
@@ -154,7 +160,7 @@ fn add_job(hand: Hand, edit tx: Tx, new: NewJob) -> Created<Job> {
     fail e
   }
 
-  id = save(edit tx, hand, new, balanced)
+  id = save(edit tx, hand, new, balanced, taken_place)
   Created(find(edit tx, id))
 }
 
@@ -194,7 +200,7 @@ fn in_grade_order(outputs: [Output]) -> List<Output> {
 data OutputRow is Row { job_id: Id<Jobs>, output: Output }
 data TransferRow is Row { job_id: Id<Jobs>, transfer: Transfer }
 
-fn save(edit tx: Tx, hand: Hand, new: NewJob, balanced: Balanced) -> Id<Jobs> {
+fn save(edit tx: Tx, hand: Hand, new: NewJob, balanced: Balanced, taken_place: Place?) -> Id<Jobs> {
   weights = balanced.weights
   for move in in_heap_order(new.heap_id, weights.input, weights.to_heaps) {
     heaps.change_weight(edit tx, move.heap_id, move.change)
@@ -206,9 +212,10 @@ fn save(edit tx: Tx, hand: Hand, new: NewJob, balanced: Balanced) -> Id<Jobs> {
 
   job_id = row.required(tx.execute_one<Id<Jobs>>("""
     insert into {access.jobs_to_add(hand)}
-      (heap_id, hours, input_kg, waste_kg, difference_kg, difference_reason, recorded_by)
+      (heap_id, hours, input_kg, waste_kg, difference_kg, difference_reason, in_place_of, taken_place,
+        recorded_by)
     values ({new.heap_id}, {new.hours}, {weights.input}, {weights.waste}, {weights.difference},
-      {new.difference_reason}, {hand.account_id})
+      {new.difference_reason}, {new.in_place_of}, {taken_place}, {hand.account_id})
     returning id
     """))
   _ = tx.insert_all(

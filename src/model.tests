@@ -114,7 +114,8 @@ fn Model.original(self, id: Int) -> Int {
 
 // Oldest first: by place, and then as they were recorded.
 pub fn Model.jobs_of(self, kind: Int) -> List<Job> {
-  List.filled_by(@jobs.size, at => at + 1)
+  List
+    .filled_by(@jobs.size, at => at + 1)
     .filter(id => @jobs[id - 1].stands and @kind_of(@jobs[id - 1].job.heap) == kind)
     .sorted_by(id => @original(id))
     .map(id => copy @jobs[id - 1].job)

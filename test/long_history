@@ -108,6 +108,18 @@ moved = [n for n in range(1, JOBS + 1) if n % 2 * (n // 2 % SPARE_HEAPS) == 0]
 learned = check("GET", f"/kinds/{kinds[1]}/yield")["learned"]
 assert (learned["jobs"], learned["hours_per_tonne"] * 100) == (1000, sum(moved[-1000:]))
 
+# The later half of the jobs now stand in for the first ten, so the earlier half has the newest.
+print("Where the latest jobs mend old ones:", flush=True)
+load(TRIALS["half of the trials are on one heap"], kg=1, hours="n / 100.0")
+psql(f"""
+    alter table job disable trigger user;
+    update job set in_place_of = 1 + id % 10, taken_place = 1 + id % 10 where id > {JOBS // 2};
+    alter table job enable trigger user;
+    vacuum analyze job;
+    """)
+learned = check("GET", f"/kinds/{kinds[1]}/yield")["learned"]
+assert learned["hours_per_tonne"] * 100 == sum([n for n in moved if n <= JOBS // 2][-1000:])
+
 # Each job now passes half of its waste on to the next kind, so the kinds make one chain.
 print("Where the jobs pass weight on:", flush=True)
 load(f"1 + n % {KINDS - 1}", kg=100)
