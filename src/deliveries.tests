@@ -1,6 +1,7 @@
 import keys
 import tasks
-import server/scenarios
+import server/scenarios { Reply, TestClient }
+import ./crew_yard { copper }
 import ./scene { created, deliver, owner, pile_kg, promise, with_server }
 
 with scenarios
@@ -43,5 +44,80 @@ test "two buyers can't be given the same metal at once" {
     promised = [created(promise(yard.copper, kg: "10")), created(promise(yard.copper, kg: "10"))]
     expect tasks.map_index(2, i => deliver(promised[i], "10").status()).sorted() == [201, 409]
     expect pile_kg(yard.copper) == "2.000"
+  })
+}
+
+fn deliver_as(client: TestClient, sale: Int, kg: Str) -> Reply {
+  client.post("/deliveries", scene.body("'sale_id':{sale},'kg':{kg}"))
+}
+
+fn void(delivery: Int) {
+  expect owner().post("/deliveries/{delivery}/void", "").status() == 200
+}
+
+fn add_to_pile(kg: Str) { _ = created(scene.adjust("'grade_id':{copper}", kg)) }
+fn warning_count() -> Int { owner().get("/warnings").int_at("items.size") }
+
+// Returns the first sale's status, and what has been delivered on it.
+fn first_sale() -> (Text, Text) {
+  listed = owner().get("/sales")
+  at = listed.int_at("items.size") - 1
+  (listed.text_at("items.{at}.status"), listed.json_at("items.{at}.delivered_kg"))
+}
+
+test "the owner can mend a delivery on a canceled sale" {
+  with_server(() => {
+    crew = crew_yard.open_yard()
+    add_to_pile("700")
+    sale = created(promise(copper, kg: "1000"))
+    wrong = created(deliver_as(crew.clerk, sale, "660"))
+    expect owner().post("/sales/{sale}/cancel", "").status() == 200
+    void(wrong)
+
+    expect deliver_as(crew.clerk, sale, "600").text_at("code") == "sale_closed"
+    expect deliver_as(crew.partner, sale, "600").status() == 201
+    expect first_sale() == ("canceled", "600.000")
+    expect pile_kg(copper) == "100.000" and warning_count() == 0
+    expect promise(copper, kg: "700").json_at("warning.short_kg") == "600.000"
+  })
+}
+
+test "a sale takes up to 5% over its weight, which does nothing for another sale" {
+  with_server(() => {
+    clerk = crew_yard.open_yard().clerk
+    add_to_pile("1100")
+    sale = created(promise(copper, kg: "1000"))
+    other = created(promise(copper, kg: "100"))
+    load = created(deliver_as(clerk, sale, "1020"))
+    expect first_sale() == ("delivered", "1020.000") and pile_kg(copper) == "80.000"
+    warned = owner().get("/warnings")
+    expect warned.json_at("items.0.promised_kg") == "100.000"
+    expect warned.json_at("items.0.short_kg") == "20.000"
+    expect warned.int_at("items.0.first_at_risk.sale_id") == other
+
+    expect deliver_as(clerk, sale, "1").text_at("code") == "sale_closed"
+    expect deliver(sale, "30.001").text_at("code") == "more_than_owed"
+    void(created(deliver(sale, "30")))
+    expect first_sale() == ("delivered", "1020.000")
+    void(load)
+    expect first_sale() == ("open", "0.000") and warning_count() == 0
+
+    expect deliver_as(clerk, sale, "1050.001").text_at("code") == "more_than_owed"
+    expect deliver_as(clerk, sale, "1050").status() == 201
+  })
+}
+
+test "the most that a load may weigh is rounded down, and the pile has to hold all of it" {
+  with_server(() => {
+    _ = crew_yard.open_yard()
+    add_to_pile("10")
+    sale = created(promise(copper, kg: "10.019"))
+    refused = deliver(sale, "10.520")
+    expect refused.status() == 409 and refused.text_at("code") == "more_than_owed"
+    expect refused.text_at("error").contains(" 10.519 kg")
+    expect deliver(sale, "10.519").text_at("code") == "not_enough"
+    add_to_pile("1")
+    expect deliver(sale, "10.519").status() == 201 and pile_kg(copper) == "0.481"
+    expect deliver(sale, "0.001").text_at("error").contains(" 0.000 kg")
   })
 }
