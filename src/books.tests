@@ -4,7 +4,7 @@ import keys
 import random
 import server/scenarios { Reply }
 import ./model {
-  Action, Grams, Job, KindId, Model, Part, Pick, Rates, Transfer, days, metals, picked,
+  Action, Grams, Job, KindId, Model, Part, Pick, Rates, Transfer, Weigher, days, metals, picked,
 }
 import ./scene { body, owner, with_server }
 
@@ -54,7 +54,10 @@ fn send(books: Model, action: Action) -> Reply {
       'difference_kg':{kg(job.difference)},'difference_reason':'scales'{place_of(books, job)}
       """))
     :promise(grade, grams, day) => scene.promise(grade, kg(grams), days[day])
-    :deliver(pick, grams) => scene.deliver(picked(pick, books.sales.size), kg(grams))
+    :deliver(pick, grams, by) => {
+      weigher = if by == :clerk { scene.hire("cleo", "clerk") } else { owner() }
+      scene.deliver(picked(pick, books.sales.size), kg(grams), by: weigher)
+    }
     :cancel(pick) => owner().post("/sales/{picked(pick, books.sales.size)}/cancel", "")
     :void_purchase(pick) => void("purchases", picked(pick, books.purchases.size))
     :void_job(pick) => void("jobs", picked(pick, books.jobs.size))
@@ -282,7 +285,7 @@ const opening: List<Action> = [
   :buy(4, 200_000, 100),
   :sort(first_job),
   :promise(1, 15_250, 1),
-  :deliver(0, 1001),
+  :deliver(0, 1001, :clerk),
 ]
 
 test "the books and the reports agree with a plain model" (actions: Actions) {
@@ -415,8 +418,9 @@ fn draw(edit rng: random.Rng, books: Model) -> Action {
     6..=18 => :sort(draw_job(edit rng))
     19..=22 => :promise(id, rng.between(1, 40_000), rng.below(4))
     23..=27 => {
-      sale = books.sales.get(picked(pick, books.sales.size) - 1) else return :deliver(pick, 1)
-      :deliver(pick, draw_near(edit rng, min(books.owed(sale), books.pile(sale.grade))))
+      sale =
+        books.sales.get(picked(pick, books.sales.size) - 1) else return :deliver(pick, 1, :owner)
+      :deliver(pick, draw_near(edit rng, min(books.owed(sale), books.pile(sale.grade))), :clerk)
     }
     28 => :cancel(pick)
     29 | 30 => :void_purchase(pick)
@@ -590,5 +594,60 @@ test "they agree while heaps are corrected" {
     }
 
     expect times_met.keys().filter(name => times_met[name] == 0) == []
+  })
+}
+
+// ## A season of deliveries
+// All its sales are of grade 1. Most loads go to one of the latest, and are near one of its limits.
+
+fn draw_at_gate(edit rng: random.Rng, books: Model) -> Action {
+  sale = copy rng.choice(books.sales.last_items(3)) else return :promise(1, 10_019, 0)
+  room = sale.grams + sale.grams / 20 - books.delivered(sale)
+  by: Weigher = if rng.chance(0.5) { :clerk } else { :owner }
+  match rng.below(16) {
+    0 | 1 => :promise(1, rng.between(1, 40_000), rng.below(4))
+    2..=4 => :deliver(sale.id - 1, draw_near(edit rng, books.owed(sale)), by)
+    5..=9 => :deliver(sale.id - 1, draw_near(edit rng, room), by)
+    10 => :cancel(sale.id - 1)
+    11..=13 => :void_delivery(max(books.deliveries.size - rng.between(1, 3), 0))
+    else => :adjust_pile(1, rng.between(1, 40_000))
+  }
+}
+
+// These are about a step that has been saved.
+fn gate_situations(before: Model, after: Model) -> List<(Text, Bool)> {
+  changed = before.sales.first_where(sale => before.delivered(sale) != after.delivered(sale))
+  sale = changed else return []
+  (was, now) = (before.delivered(sale), after.delivered(sale))
+  is_live = not sale.is_canceled
+  [
+    ("a load on a canceled sale", sale.is_canceled and was < now),
+    ("a load on a delivered sale", is_live and sale.grams <= was < now),
+    ("a load that takes an open sale over", is_live and was < sale.grams < now),
+    ("a sale at its limit", now == sale.grams + sale.grams / 20),
+    ("a void that leaves a sale delivered", is_live and sale.grams <= now < was),
+    ("a void that reopens a sale", is_live and now < sale.grams <= was),
+    (
+      "a shortage beside a sale that's over",
+      now > sale.grams and after.first_at_risk(1) is not none,
+    ),
+  ]
+}
+
+test "they agree while sales are delivered over their weight, and after they've closed" {
+  set_time_limit(5m)
+  seed = each(1, 2)
+  with_server(() => {
+    var books = Model {}, rng = random.new(seed), times_met = Map<Text, Int>()
+    set_up(books)
+    for _ in 0..150 {
+      before = copy books
+      _ = step(edit books, draw_at_gate(edit rng, books))
+      for (name, is_met) in gate_situations(before, books) {
+        times_met.get_or_insert(name, 0) += Int(is_met)
+      }
+    }
+
+    expect times_met.size > 0 and times_met.keys().filter(name => times_met[name] == 0) == []
   })
 }

@@ -1,6 +1,6 @@
 import keys
 import tasks
-import server/scenarios { Reply, TestClient }
+import server/scenarios
 import ./crew_yard { copper }
 import ./scene { created, deliver, owner, pile_kg, promise, with_server }
 
@@ -47,10 +47,6 @@ test "two buyers can't be given the same metal at once" {
   })
 }
 
-fn deliver_as(client: TestClient, sale: Int, kg: Str) -> Reply {
-  client.post("/deliveries", scene.body("'sale_id':{sale},'kg':{kg}"))
-}
-
 fn void(delivery: Int) {
   expect owner().post("/deliveries/{delivery}/void", "").status() == 200
 }
@@ -70,12 +66,12 @@ test "the owner can mend a delivery on a canceled sale" {
     crew = crew_yard.open_yard()
     add_to_pile("700")
     sale = created(promise(copper, kg: "1000"))
-    wrong = created(deliver_as(crew.clerk, sale, "660"))
+    wrong = created(deliver(sale, "660", by: crew.clerk))
     expect owner().post("/sales/{sale}/cancel", "").status() == 200
     void(wrong)
 
-    expect deliver_as(crew.clerk, sale, "600").text_at("code") == "sale_closed"
-    expect deliver_as(crew.partner, sale, "600").status() == 201
+    expect deliver(sale, "600", by: crew.clerk).text_at("code") == "sale_closed"
+    expect deliver(sale, "600", by: crew.partner).status() == 201
     expect first_sale() == ("canceled", "600.000")
     expect pile_kg(copper) == "100.000" and warning_count() == 0
     expect promise(copper, kg: "700").json_at("warning.short_kg") == "600.000"
@@ -88,22 +84,22 @@ test "a sale takes up to 5% over its weight, which does nothing for another sale
     add_to_pile("1100")
     sale = created(promise(copper, kg: "1000"))
     other = created(promise(copper, kg: "100"))
-    load = created(deliver_as(clerk, sale, "1020"))
+    load = created(deliver(sale, "1020", by: clerk))
     expect first_sale() == ("delivered", "1020.000") and pile_kg(copper) == "80.000"
     warned = owner().get("/warnings")
     expect warned.json_at("items.0.promised_kg") == "100.000"
     expect warned.json_at("items.0.short_kg") == "20.000"
     expect warned.int_at("items.0.first_at_risk.sale_id") == other
 
-    expect deliver_as(clerk, sale, "1").text_at("code") == "sale_closed"
+    expect deliver(sale, "1", by: clerk).text_at("code") == "sale_closed"
     expect deliver(sale, "30.001").text_at("code") == "more_than_owed"
     void(created(deliver(sale, "30")))
     expect first_sale() == ("delivered", "1020.000")
     void(load)
     expect first_sale() == ("open", "0.000") and warning_count() == 0
 
-    expect deliver_as(clerk, sale, "1050.001").text_at("code") == "more_than_owed"
-    expect deliver_as(clerk, sale, "1050").status() == 201
+    expect deliver(sale, "1050.001", by: clerk).text_at("code") == "more_than_owed"
+    expect deliver(sale, "1050", by: clerk).status() == 201
   })
 }
 

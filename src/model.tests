@@ -37,11 +37,13 @@ pub data Job {
 pub fn Job.kept(self) -> Int { @outputs.sum() + @to_heaps.sum(each => each.grams) }
 pub fn Job.input(self) -> Int { @kept() + @waste + @difference }
 
+pub type Weigher = clerk | owner
+
 pub type Action =
   | buy(HeapId, Grams, Price)
   | sort(Job)
   | promise(GradeId, Grams, Day)
-  | deliver(Pick, Grams)
+  | deliver(Pick, Grams, Weigher)
   | cancel(Pick)
   | void_purchase(Pick)
   | void_job(Pick)
@@ -82,7 +84,7 @@ fn Model.standing(self) -> List<Job> { @jobs.filter(done => done.stands).map(don
 pub fn Model.delivered(self, sale: Sale) -> Int { total(@deliveries, sale.id) }
 
 pub fn Model.owed(self, sale: Sale) -> Int {
-  if sale.is_canceled { 0 } else { sale.grams - @delivered(sale) }
+  if sale.is_canceled { 0 } else { max(sale.grams - @delivered(sale), 0) }
 }
 
 pub fn Model.heap(self, heap: Int) -> Int {
@@ -280,9 +282,11 @@ fn Model.record(edit self, action: Action) -> Int {
       @sales.push(Sale { id: @sales.size + 1, grade, grams, day })
       201
     }
-    :deliver(pick, grams) => {
+    :deliver(pick, grams, by) => {
       sale = @sales.get(picked(pick, @sales.size) - 1) else return 404
-      if grams > @owed(sale) { 409 } else { add(edit @deliveries, sale.id, grams) }
+      if by == :clerk and @owed(sale) == 0 { return 409 }
+      over = @delivered(sale) + grams - sale.grams
+      if 20 * over > sale.grams { 409 } else { add(edit @deliveries, sale.id, grams) }
     }
     :cancel(pick) => {
       sale = @sales.get(picked(pick, @sales.size) - 1) else return 404

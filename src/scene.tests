@@ -95,8 +95,8 @@ pub fn promise(grade: Int, kg: Str, due_on: Str = "2027-04-01") -> Reply {
   owner().post("/sales", body("'grade_id':{grade},'buyer':'Mill','kg':{kg},'due_on':'{due_on}'"))
 }
 
-pub fn deliver(sale: Int, kg: Str) -> Reply {
-  owner().post("/deliveries", body("'sale_id':{sale},'kg':{kg}"))
+pub fn deliver(sale: Int, kg: Str, by: TestClient? = none) -> Reply {
+  (by else owner()).post("/deliveries", body("'sale_id':{sale},'kg':{kg}"))
 }
 
 // `place` is the body's field for a heap or a grade.
