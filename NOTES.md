@@ -25,6 +25,7 @@
 13. A job teaches just one kind, the one that its heap has now.
 14. Once a token is ended or replaced, it saves nothing and gets no other token.
 15. A job entered in place of another stays older than the jobs that came after the original.
+16. Delivering extra on one sale never lessens what's owed on another, or hides a shortage.
 
 ## Other rules
 - A database serves one yard, with one currency. Each grade has one pile.
@@ -99,15 +100,20 @@
   tie. An empty heap is in no list.
 - Past hours and waste are costed at today's rates, and metal at today's prices. A purchase keeps
   the ceiling and the mark that it was recorded with, even if its heap is corrected.
-- A sale stays open after its due date, until it's delivered in full or canceled. A delivery can't
-  be more than is still owed.
+- A sale that isn't canceled is delivered exactly when its `delivered_kg` is at least its weight, and
+  is otherwise open, even after its due date. Only an open sale owes anything, or can be canceled.
+- A sale's deliveries that aren't voided may total 5% over its weight. More gets 409 with
+  `more_than_owed`, and the message gives the most that the load may weigh, rounded down to the gram.
+  The whole load comes off the pile, and counts in `delivered_kg`.
+- The owner can record a delivery on a sale that's canceled or delivered, which keeps its status. A
+  clerk gets `sale_closed`. That comes first, then `more_than_owed`, and then `not_enough`.
 - A warning's `first_at_risk` is the first sale that goes short if they're filled by due date, with
   the older of two on one day first. It doesn't consider how long sorting takes.
 - A void is refused if a heap or a pile no longer holds the weight that it would take back, which
   includes what a job passed on. So to correct a record whose weight has moved on, enter the right
   one first, where that's possible.
-- A voided job teaches no yield, and nor does an adjustment. Voiding a delivery reopens its sale,
-  unless that was canceled.
+- A voided job teaches no yield, and nor does an adjustment. Voiding a delivery reopens its sale
+  only if that then falls short, and wasn't canceled.
 - Ending or replacing a token waits for any write that's being saved with it. Every other write with
   that token gets 401, however long ago it was begun. A read that was begun may still be answered.
 - ADMIN_TOKEN signs in as account 1, an owner. It can only be ended by changing the setting and

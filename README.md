@@ -92,7 +92,7 @@ every route. A field with a `?` may be left out.
 | `POST /jobs` | hand | `heap_id, hours, input_kg, outputs: [{grade_id, kg}], to_heaps?: [{heap_id, kg}], waste_kg, difference_kg?, difference_reason?`, and from an owner `in_place_of?` |
 | `POST /sales` | owner | `grade_id, buyer, kg, due_on`. The reply has any warning for that grade |
 | `POST /sales/:id/cancel` | owner | Drops what's still owed |
-| `POST /deliveries` | clerk | `sale_id, kg` |
+| `POST /deliveries` | clerk | `sale_id, kg`. A sale's loads may total 5% over its weight. Only an owner can add one to a sale that's canceled or delivered |
 | `POST /purchases/:id/void`, and the same for jobs and deliveries | owner | Undoes a mistake, and keeps its record |
 | `POST /adjustments` | owner | `heap_id` or `grade_id`, `change_kg, reason`. For opening stock, a stocktake or a heap sold unsorted |
 | `GET /stock` | all | Metal in the piles, and estimated in the heaps through every stage |
@@ -135,7 +135,7 @@ takes it that the scrap yields what its sample did, at today's prices and rates.
 |-|-|-|-|
 | 1. A job balances | Its weights are accepted exactly when the input equals the outputs plus what's passed on plus the waste plus the stated difference, neither the first two together nor the waste outweighs the input, and rule 9 is met | Every job balances, and neither outweighs its input | That the job is saved as it was sent |
 | 2. Metal is counted once | How jobs move weight, and how the stock report adds it up. See below | Every heap and pile equals the sum of its records | That a report reads the heaps and the piles at one moment |
-| 3. Nothing leaves that wasn't there | A new weight is refused exactly when it would be less than nothing, or more than the limit | No heap or pile is negative, and no sale is delivered beyond its weight | That every change goes through this check, with the right heap or pile |
+| 3. Nothing leaves that wasn't there | A new weight is refused exactly when it would be less than nothing, or more than the limit | No heap or pile is negative | That every change goes through this check, with the right heap or pile |
 | 4. Sorting has to pay | The advice's figures, lists and order. See below | | Reading the heaps, the prices and the rates, and the order of two heaps that tie |
 | 5. A ceiling leaves the margin | It's the highest price that does, by that kind's own sample and unsorted price, and what its later stages bring in. Paying it makes no loss if the scrap yields what it has before, and is sold unsorted where that brings in more. A kind with no sample has the highest price that leaves the margin on its unsorted price, and none exactly when that's 0 | | Reading the prices and the rates, and marking a purchase that's above it |
 | 6. Shortages are warned of | Which grades, by how much, and the first sale at risk. See below | | Finding the open sales and what each is owed, and the warning in a new sale's reply |
@@ -148,6 +148,7 @@ takes it that the scrap yields what its sample did, at today's prices and rates.
 | 13. A job teaches its heap's present kind | | | All of it. A job has no kind of its own, and nothing that's learned is stored |
 | 14. An ended token saves nothing | | | All of it, on every route that writes, and with two copies racing |
 | 15. A mended job keeps its place | | A job's place is never later than the job that it names | That it's that job's place, and that yields go by it |
+| 16. Extra on one sale is no help to another | | Every sale's `delivered_kg` is the sum of its own deliveries, and at most 5% over its weight | A sale's status, and that only open sales count in the warnings |
 
 Rules 2, 4, 5, 6 and 11 rest on a kind's sample. Adding up its jobs is only tested. Each time that a
 sample is read, it's checked that its metal and what it passed on don't outweigh its input. It's
@@ -207,7 +208,8 @@ so that two can't deadlock over those. The other locks that Postgres takes are o
 - src/books.tests compares the stock, yields, ceilings, advice, warnings and sales with a plain model,
   to the last digit. It runs generated lists of actions, generated runs of light and heavy jobs that
   may take each other's places, two seasons of 250 steps, two of 200 that pass scrap from heap to
-  heap, and two of 160 in which every other step corrects a heap.
+  heap, two of 160 in which every other step corrects a heap, and two of 150 that deliver loads
+  around each limit.
 - src/access.tests finds the routes by itself. It has clerks and hands try each write, checks that a
   hand can't tell the rates, the prices paid or the promises, and searches for a request that gets a
   500. A clerk can work out the rates from the ceilings and the yields.

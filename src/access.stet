@@ -37,7 +37,7 @@ pub Owner is verbs.Caller<Bearer> {
 }
 
 // The scale clerk, or an owner who is standing in.
-pub check Clerk { pub account_id: Int }
+pub check Clerk { pub account_id: Int, pub is_owner: Bool }
 
 pub Clerk is verbs.Caller<Bearer> {
   checks = ["clerk or owner", "token held"]
@@ -45,7 +45,7 @@ pub Clerk is verbs.Caller<Bearer> {
   fn admit(take by: Worker, _: (), edit tx: Tx) -> Clerk {
     if by.role == Int(Role.hand) { fail error.forbidden("that's for the clerk or the owner") }
     hold_token(edit tx, by)
-    Clerk { account_id: by.id.account_id }
+    Clerk { account_id: by.id.account_id, is_owner: by.role == Int(Role.owner) }
   }
 }
 

@@ -601,7 +601,9 @@ test "they agree while heaps are corrected" {
 // All its sales are of grade 1. Most loads go to one of the latest, and are near one of its limits.
 
 fn draw_at_gate(edit rng: random.Rng, books: Model) -> Action {
-  sale = copy rng.choice(books.sales.last_items(3)) else return :promise(1, 10_019, 0)
+  // The first three sales are large, so that the grade is often short.
+  if books.sales.size < 3 { return :promise(1, 200_000, 3) }
+  sale = copy rng.choice(books.sales.last_items(3)) else never
   room = sale.grams + sale.grams / 20 - books.delivered(sale)
   by: Weigher = if rng.chance(0.5) { :clerk } else { :owner }
   match rng.below(16) {

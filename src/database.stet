@@ -348,5 +348,26 @@ pub Migrations is db.Schema {
           on job ((heap_id + 0), coalesce(taken_place, id), id)
         """,
     ),
+
+    // A trigger takes over the status, since giving it a new expression would rewrite the table
+    // under any copy that's still serving. No sale is over its weight yet, so none changes.
+    db.step(
+      "sale_may_be_over",
+      """
+        alter table sale alter column status drop expression;
+        alter table sale alter column status set default 'open',
+          drop constraint sale_check,
+          add constraint sale_check check (delivered_kg between 0 and 1.05 * kg);
+        create function set_sale_status() returns trigger language plpgsql as $$
+        begin
+          new.status := case when new.is_canceled then 'canceled'
+            when new.delivered_kg >= new.kg then 'delivered'
+            else 'open' end;
+          return new;
+        end $$;
+        create trigger set_sale_status before insert or update on sale
+          for each row execute function set_sale_status()
+        """,
+    ),
   ]
 }

@@ -234,3 +234,41 @@ test "the database refuses a job whose place is later than the one that it names
     expect refusal(["update job set in_place_of = 2, taken_place = 2 where id = 3"]) == "saved"
   })
 }
+
+test "the database refuses a sale that's delivered more than 5% over" {
+  with_server(() => {
+    yard = scene.open_yard()
+    _ = yard.sort(owner())
+    _ = scene.deliver(scene.created(scene.promise(yard.copper, kg: "10")), "10.5")
+    expect refusal([
+      "update delivery set kg = 10.501",
+      "update sale set delivered_kg = 10.501",
+      "update grade set pile_kg = 1.499 where id = 1",
+    ]).contains("sale_check")
+  })
+}
+
+test "a sale from before a load could be over keeps its status, and can then be" {
+  earlier = Migrations.steps[..27]
+  stored: Sql = """
+    with copper as (insert into grade (name, metal, price_per_kg, pile_kg) values ('Copper', 'copper', 8, 50)),
+      opening as (insert into adjustment (grade_id, change_kg, reason, recorded_by)
+        values (1, 250, 'opening stock', 1)),
+      promised as (insert into sale (grade_id, buyer, kg, due_on, delivered_kg, is_canceled)
+        values (1, 'Mill', 100, '2027-04-01', 60, false), (1, 'Mill', 100, '2027-04-01', 100, false),
+          (1, 'Mill', 100, '2027-04-01', 40, true))
+    insert into delivery (sale_id, grade_id, kg, recorded_by)
+    values (1, 1, 60, 1), (2, 1, 100, 1), (3, 1, 40, 1)
+    """
+
+  test_db.run(main.main, earlier, inserts: [stored], () => {
+    for at, status in ["canceled", "delivered", "open"] {
+      expect owner().get("/sales").text_at("items.{at}.status") == status
+    }
+
+    expect scene.deliver(1, "45").status() == 201
+    expect owner().get("/sales?status=delivered").int_at("items.size") == 2
+    expect owner().post("/deliveries/2/void", "").status() == 200
+    expect owner().get("/sales?status=open").int_at("items.0.id") == 2
+  })
+}

@@ -41,12 +41,8 @@ fn list_deliveries(clerk: Clerk, filter: Filter, paging: Paging) -> Page<Deliver
 data NewDelivery is Json { sale_id: Id<Sales>, kg: Load }
 
 fn add_delivery(clerk: Clerk, edit tx: Tx, new: NewDelivery) -> Created<Delivery> {
-  sale = sales.find_open(edit tx, new.sale_id)
-  owed = sale.kg - sale.delivered_kg
-  if new.kg > owed {
-    fail error.conflict("only {owed} kg is still owed", code: "more_than_owed")
-  }
-
+  sale = sales.find(edit tx, new.sale_id)
+  sale.check_load(new.kg, is_by_owner: clerk.is_owner)
   grades.change_pile(edit tx, sale.grade_id, -new.kg)
   sales.change_delivered(edit tx, sale.id, new.kg)
   Created(row.required(tx.execute_one<Delivery>("""

@@ -17,7 +17,7 @@ test "a sale is delivered in loads, which come only from the pile" {
     expect deliver(sale, "12").status() == 201 and pile_kg(yard.copper) == "0.000"
 
     _ = yard.sort(owner())
-    expect deliver(sale, "8.001").text_at("code") == "more_than_owed"
+    expect deliver(sale, "9.001").text_at("code") == "more_than_owed"
     expect deliver(sale, "8").status() == 201 and pile_kg(yard.copper) == "4.000"
     expect owner().get("/sales?status=delivered").json_at("items.0.delivered_kg") == "20.000"
     expect owner().get("/deliveries?sale_id={sale}").int_at("items.size") == 2
@@ -25,14 +25,14 @@ test "a sale is delivered in loads, which come only from the pile" {
   })
 }
 
-test "a canceled sale keeps its deliveries, and takes no more" {
+test "a canceled sale keeps its deliveries, and takes no more from the clerk" {
   with_server(() => {
     yard = scene.open_yard()
     _ = yard.sort(owner())
     sale = created(promise(yard.copper, kg: "10"))
     _ = deliver(sale, "4")
     expect owner().post("/sales/{sale}/cancel", "").text_at("status") == "canceled"
-    expect deliver(sale, "1").text_at("code") == "sale_closed"
+    expect deliver(sale, "1", by: scene.hire("cleo", "clerk")).text_at("code") == "sale_closed"
     expect pile_kg(yard.copper) == "8.000"
   })
 }
@@ -115,5 +115,19 @@ test "the most that a load may weigh is rounded down, and the pile has to hold a
     add_to_pile("1")
     expect deliver(sale, "10.519").status() == 201 and pile_kg(copper) == "0.481"
     expect deliver(sale, "0.001").text_at("error").contains(" 0.000 kg")
+  })
+}
+
+test "loads that are weighed at once can't take a sale over its limit together" {
+  with_server(() => {
+    crew = crew_yard.open_yard()
+    add_to_pile("2000")
+    sale = created(promise(copper, kg: "1000"))
+    _ = created(deliver(sale, "990"))
+    weighers = [crew.clerk, crew.partner, owner()]
+    statuses =
+      simulate(only: [], () => tasks.map(weighers, each => deliver(sale, "31", by: each).status()))
+    expect statuses.sorted() == [201, 409, 409]
+    expect first_sale() == ("delivered", "1021.000") and pile_kg(copper) == "979.000"
   })
 }

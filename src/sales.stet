@@ -40,13 +40,23 @@ pub fn find(edit tx: Tx, id: Id<Sales>) -> Sale {
   tx.find<Sale>(access.sales(), id) else fail error.not_found("there's no such sale")
 }
 
-pub fn find_open(edit tx: Tx, id: Id<Sales>) -> Sale {
-  sale = find(edit tx, id)
-  if sale.status != :open {
-    fail error.conflict("that sale is {sale.status}", code: "sale_closed")
+fn Sale.check_open(self) {
+  if @status != :open {
+    fail error.conflict("that sale is {@status}", code: "sale_closed")
   }
+}
 
-  sale
+// Only the owner adds to a sale that has closed, as when mending a delivery.
+pub fn Sale.check_load(self, load: Load, is_by_owner: Bool) {
+  claim succeeds
+    == ((@status == :open or is_by_owner)
+      and 100 * (@delivered_kg.units + load.units) <= 105 * @kg.units)
+
+  if not is_by_owner { @check_open() }
+  most = Kg.units(@kg.units * 105 / 100) - @delivered_kg
+  if load > most {
+    fail error.conflict("this load may weigh at most {most} kg", code: "more_than_owed")
+  }
 }
 
 // The database refuses this unless the same transaction saves the delivery that explains it.
@@ -83,7 +93,8 @@ fn add_sale(owner: Owner, edit tx: Tx, new: NewSale) -> Created<Promised> {
 
 // Drops what's still owed. What has been delivered stays delivered.
 fn cancel(owner: Owner, edit tx: Tx, id: Id<Sales>) -> Sale {
-  sale = find_open(edit tx, id)
+  sale = find(edit tx, id)
+  sale.check_open()
   tx.must_change(
     "update {access.sales_to_manage(owner)} set is_canceled = true where id = {sale.id}"
   )
