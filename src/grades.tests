@@ -1,5 +1,6 @@
 import keys
 import server/scenarios
+import ./crew_yard
 import ./scene { body, owner, with_server }
 
 with scenarios
@@ -32,5 +33,44 @@ test "a grade can't be renamed to another's name" {
     refused = owner().patch("/grades/{burnt}", body("'name':'Bright'"))
     expect refused.status() == 409 and refused.text_at("code") == "name_taken"
     expect owner().patch("/grades/{burnt}", body("'name':'Burnt'")).status() == 200
+  })
+}
+
+// What the stock shows of one metal: in the piles, in the heaps, and on the line for Bay 1.
+fn stock_of(metal: Str) -> List<Text> {
+  counted = owner().get("/stock")
+  ["{metal}.in_piles_kg", "{metal}.in_heaps_kg", "heaps.0.{metal}_kg"].map(
+    at => counted.json_at(at)
+  )
+}
+
+fn priced_reports() -> List<Text> {
+  ["/ceilings", "/advice", "/warnings", "/heaps"].map(path => owner().get(path).body)
+}
+
+test "a grade that was entered as the wrong metal can be put right" {
+  with_server(() => {
+    crew = crew_yard.open_yard()
+    cast = scene.add_grade("Cast aluminum", "copper", "1.5")
+    outputs = scene.outputs([(crew_yard.copper, "20"), (cast, "100")])
+    job = body("'heap_id':1,'hours':5,'input_kg':1000,{outputs},'waste_kg':880")
+    _ = scene.created(crew.hand.post("/jobs", job))
+    _ = scene.created(scene.promise(cast, kg: "1001"))
+    expect stock_of("copper") == ["120.000", "1080.000", "1080.000"]
+    expect stock_of("aluminum") == ["0.000", "0.000", "0.000"]
+    before = priced_reports()
+
+    expect owner().patch("/grades/{cast}", body("'metal':'gold'")).status() == 400
+    expect crew.clerk.patch("/grades/{cast}", body("'metal':'aluminum'")).status() == 403
+    corrected = owner().patch("/grades/{cast}", body("'metal':'aluminum'"))
+    expect corrected.status() == 200
+    expect corrected.body == body(
+      "'id':2,'name':'Cast aluminum','metal':'aluminum','price_per_kg':1.5000,'pile_kg':100.000"
+    )
+
+    expect stock_of("copper") == ["20.000", "180.000", "180.000"]
+    expect stock_of("aluminum") == ["100.000", "900.000", "900.000"]
+    expect owner().get("/kinds/1/yield").text_at("learned.grades.1.metal") == "aluminum"
+    expect priced_reports() == before
   })
 }
