@@ -4,7 +4,7 @@ import keys
 import random
 import server/scenarios { Reply }
 import ./model {
-  Action, Grams, Job, KindId, Model, Part, Pick, Rates, Transfer, Weigher, days, metals, picked,
+  Action, Grams, Job, KindId, Metal, Model, Part, Pick, Rates, Transfer, Weigher, days, picked,
 }
 import ./scene { body, owner, with_server }
 
@@ -31,8 +31,8 @@ const ids: List<Int> = [1, 2, 3, 4, 5]
 // ## Requests
 
 fn set_up(books: Model) {
-  for at, metal in metals {
-    _ = scene.add_grade("Grade {at + 1}", metal, per_kg(books.grade_prices[at]))
+  for at, metal in books.metals {
+    _ = scene.add_grade("Grade {at + 1}", metal.name, per_kg(books.grade_prices[at]))
   }
 
   for at, price in books.kind_prices {
@@ -73,6 +73,7 @@ fn send(books: Model, action: Action) -> Reply {
       'margin_percent':{two_places(rates.margin)}
       """))
     :correct_heap(heap, kind) => scene.change_kind(heap, kind)
+    :correct_grade(grade, metal) => owner().patch("/grades/{grade}", body("'metal':'{metal.name}'"))
   }
 }
 
@@ -96,7 +97,10 @@ fn void(records: Str, id: Int) -> Reply { owner().post("/{records}/{id}/void", "
 
 // ## What each report should say
 
-fn grades_of(metal: Str) -> List<Int> { ids.filter(grade => metals[grade - 1] == metal) }
+fn grades_of(books: Model, metal: Str) -> List<Int> {
+  ids.filter(grade => books.metal_of(grade) == metal)
+}
+
 fn filled_heaps(books: Model) -> List<Int> { ids.filter(heap => books.heap(heap) > 0) }
 
 fn unknown_heaps(books: Model) -> List<Int> {
@@ -114,13 +118,13 @@ fn heap_line(books: Model, heap: Int) -> Text {
 }
 
 fn metal_total(books: Model, metal: Str) -> Text {
-  in_piles = grades_of(metal).sum(grade => books.pile(grade))
-  in_heaps = grades_of(metal).sum(grade => books.in_heaps(grade))
+  in_piles = grades_of(books, metal).sum(grade => books.pile(grade))
+  in_heaps = grades_of(books, metal).sum(grade => books.in_heaps(grade))
   "'{metal}':{body("'in_piles_kg':{kg(in_piles)},'in_heaps_kg':{kg(in_heaps)}")}"
 }
 
 fn metal_in_heap(books: Model, metal: Str, heap: Int) -> Text {
-  estimates = grades_of(metal).filter_map(grade => books.hidden(heap, grade))
+  estimates = grades_of(books, metal).filter_map(grade => books.hidden(heap, grade))
   "'{metal}_kg':{if estimates.is_empty() { "null" } else { kg(estimates.sum()) }}"
 }
 
@@ -130,7 +134,7 @@ fn grade_weights(books: Model, grade: Int) -> Text {
 
 fn stock(books: Model) -> Text {
   by_grade = ids.map(grade => object([
-    "'grade_id':{grade},'name':'Grade {grade}','metal':'{metals[grade - 1]}'",
+    "'grade_id':{grade},'name':'Grade {grade}','metal':'{books.metal_of(grade)}'",
     grade_weights(books, grade),
   ]))
   by_heap = filled_heaps(books).map(heap => object([
@@ -198,7 +202,7 @@ fn learned(books: Model, jobs: [Job]) -> Text {
     grams = jobs.sum(job => job.outputs[grade - 1])
     if grams == 0 { return none }
     percent = two_places(nearest(10_000 * grams, input))
-    some(body("'grade_id':{grade},'metal':'{metals[grade - 1]}','percent':{percent}"))
+    some(body("'grade_id':{grade},'metal':'{books.metal_of(grade)}','percent':{percent}"))
   })
 
   by_kind = [1, 2, 3].filter(kind => books.passed_to(kind, jobs) > 0).map(kind => {
@@ -257,7 +261,7 @@ fn step(edit books: Model, action: Action) -> Int {
   expect owner().get("/warnings").body == warnings(books)
   expect owner().get("/ceilings").json_at("items") == ceilings(books)
   expect owner().get("/advice").body == advice(books)
-  if action is :sort(_) | :void_job(_) | :correct_heap(_, _) {
+  if action is :sort(_) | :void_job(_) | :correct_heap(_, _) | :correct_grade(_, _) {
     for kind in 1..=3 {
       expect owner().get("/kinds/{kind}/yield").json_at("learned")
         == learned(books, books.latest(kind))
@@ -594,6 +598,20 @@ test "they agree while heaps are corrected" {
     }
 
     expect times_met.keys().filter(name => times_met[name] == 0) == []
+  })
+}
+
+test "they agree while grades' metals are corrected" {
+  set_time_limit(5m)
+  with_server(() => {
+    var books = Model {}, rng = random.new(1)
+    set_up(books)
+    for heap in ids { _ = step(edit books, :buy(heap, 200_000, 1)) }
+    for _ in 0..40 {
+      _ = step(edit books, draw_in_stages(edit rng, books))
+      metal = rng.choice(Metal.all) else never
+      expect step(edit books, :correct_grade(rng.between(1, 5), metal)) == 200
+    }
   })
 }
 

@@ -4,10 +4,9 @@
 // Each number is a count of its last place: grams, cents, hundredths of an hour or of a percent,
 // and ten-thousandths for the price of a kilogram.
 
-// Grades, kinds and heaps are numbered from 1.
-pub const metals: List<Text> = ["copper", "aluminum", "copper", "other", "aluminum"]
 pub const days: List<Text> = ["2026-12-31", "2027-04-01", "2027-04-02", "9999-12-31"]
 
+// Grades, kinds and heaps are numbered from 1.
 pub type GradeId = Int where 1 <= it <= 5
 pub type KindId = Int where 1 <= it <= 3
 pub type HeapId = Int where 1 <= it <= 5
@@ -37,6 +36,7 @@ pub data Job {
 pub fn Job.kept(self) -> Int { @outputs.sum() + @to_heaps.sum(each => each.grams) }
 pub fn Job.input(self) -> Int { @kept() + @waste + @difference }
 
+pub type Metal = copper | aluminum | other
 pub type Weigher = clerk | owner
 
 pub type Action =
@@ -54,6 +54,7 @@ pub type Action =
   | price_kind(KindId, Price)
   | set_rates(Rates)
   | correct_heap(HeapId, KindId)
+  | correct_grade(GradeId, Metal)
 
 // `of` is the heap, the pile or the sale that the weight belongs to.
 pub data Entry { of: Int, grams: Int, stands: Bool = true }
@@ -68,6 +69,7 @@ pub data Model {
   heap_adjustments: List<Entry> = [],
   pile_adjustments: List<Entry> = [],
   heap_kinds: List<Int> = [2, 1, 2, 3, 1],  // At first, no heap has the same number as its kind.
+  metals: List<Metal> = [:copper, :aluminum, :copper, :other, :aluminum],
   grade_prices: List<Int> = [80_000, 15_500, 91_234, 2001, 9999],
   kind_prices: List<Int> = [5000, 21_234, 0],
   rates: Rates = Rates { wage: 1850, disposal: 1234, margin: 1250 },
@@ -104,6 +106,9 @@ pub fn Model.pile(self, grade: Int) -> Int {
 
 // A heap counts as if it had always been of the kind that it has now.
 pub fn Model.kind_of(self, heap: Int) -> Int { @heap_kinds[heap - 1] }
+
+// A grade counts as if it had always been the metal that it is now.
+pub fn Model.metal_of(self, grade: Int) -> Str { @metals[grade - 1].name }
 
 pub fn Model.passed_to(self, kind: Int, jobs: [Job]) -> Int {
   jobs.sum(job => job.to_heaps.filter(each => @kind_of(each.heap) == kind).sum(each => each.grams))
@@ -317,6 +322,10 @@ fn Model.record(edit self, action: Action) -> Int {
     :correct_heap(heap, kind) => {
       @heap_kinds[heap - 1] = kind
       if @has_loop() { 409 } else { 200 }
+    }
+    :correct_grade(grade, metal) => {
+      @metals[grade - 1] = metal
+      200
     }
   }
 }
