@@ -53,7 +53,9 @@
 - A heap of under 1 kg is estimated and advised on like any other, though no job can take it until
   more is added.
 - A yard can have 200 grades, 200 kinds and 10,000 heaps, each with a name of its own. None can be
-  deleted, and an empty heap can be filled again. A grade's metal can't change.
+  deleted, and an empty heap can be filled again.
+- The owner can correct a grade's metal. It then counts as if it had always been that metal, and its
+  earlier one isn't kept. No weight, price, ceiling, advice or warning changes.
 - The owner can correct a heap's name and its kind, even if it's empty. It then counts as if it had
   always been of the new kind. Its jobs take their places among that kind's others, in the order
   below, and what was passed to it counts as passed to that kind. Its earlier name and kind aren't

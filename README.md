@@ -101,7 +101,7 @@ every route. A field with a `?` may be left out.
 | `GET /advice` | owner | Heaps to `sort` and to `leave`, and those whose yield is `unknown` |
 | `GET /warnings` | owner | Grades that are promised beyond their pile and the heaps' estimate |
 | `PUT /rates` | owner | `labor_per_hour, disposal_per_kg, margin_percent` |
-| `POST /grades`, `PATCH /grades/:id` | owner | `name, price_per_kg`, and when it's new, `metal`: `copper`, `aluminum` or `other` |
+| `POST /grades`, `PATCH /grades/:id` | owner | `name, price_per_kg, metal`, which is `copper`, `aluminum` or `other`. A grade counts as if it had always been its present metal |
 | `POST /kinds`, `PATCH /kinds/:id` | owner | `name, unsorted_price_per_kg?` |
 | `POST /heaps` | clerk | `name, kind_id` |
 | `PATCH /heaps/:id` | owner | `name?, kind_id?`. Corrects a mistake |
@@ -208,8 +208,8 @@ so that two can't deadlock over those. The other locks that Postgres takes are o
 - src/books.tests compares the stock, yields, ceilings, advice, warnings and sales with a plain model,
   to the last digit. It runs generated lists of actions, generated runs of light and heavy jobs that
   may take each other's places, two seasons of 250 steps, two of 200 that pass scrap from heap to
-  heap, two of 160 in which every other step corrects a heap, and two of 150 that deliver loads
-  around each limit.
+  heap, two of 160 in which every other step corrects a heap, one of 80 that corrects grades, and two
+  of 150 that deliver loads around each limit.
 - src/access.tests finds the routes by itself. It has clerks and hands try each write, checks that a
   hand can't tell the rates, the prices paid or the promises, and searches for a request that gets a
   500. A clerk can work out the rates from the ceilings and the yields.

@@ -165,11 +165,7 @@ pub fn accounts_to_manage(owner: Owner) -> sql.Writable<Accounts, sql.Everyone> 
 }
 
 pub type Grades {}
-
-Grades is tables.Shared {
-  name = "grade"
-  fixed = ["metal"]
-}
+Grades is tables.Shared { name = "grade" }
 
 pub Grades is row_ids.Table {
   Key = Int

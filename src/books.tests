@@ -125,7 +125,7 @@ fn metal_total(books: Model, metal: Str) -> Text {
 
 fn metal_in_heap(books: Model, metal: Str, heap: Int) -> Text {
   estimates = grades_of(books, metal).filter_map(grade => books.hidden(heap, grade))
-  "'{metal}_kg':{if estimates.is_empty() { "null" } else { kg(estimates.sum()) }}"
+  "'{metal}_kg':{if unknown_heaps(books).has(heap) { "null" } else { kg(estimates.sum()) }}"
 }
 
 fn grade_weights(books: Model, grade: Int) -> Text {

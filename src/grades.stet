@@ -46,13 +46,13 @@ data GradeList is Json { items: List<Grade> }
 
 fn list_grades(_: Worker, edit tx: Tx) -> GradeList { GradeList { items: all(edit tx) } }
 
-data NewGrade is Json { name: Name, metal: Metal, price_per_kg: Price }
+data Details is Json { name: Name, metal: Metal, price_per_kg: Price }
 
 fn name_taken() -> error.Error {
   error.conflict("another grade has that name", code: "name_taken")
 }
 
-fn add_grade(owner: Owner, edit tx: Tx, new: NewGrade) -> Created<Grade> {
+fn add_grade(owner: Owner, edit tx: Tx, new: Details) -> Created<Grade> {
   Created(
     tx.execute_one<Grade>("""
       insert into {access.grades_to_manage(owner)} (name, metal, price_per_kg)
@@ -63,13 +63,17 @@ fn add_grade(owner: Owner, edit tx: Tx, new: NewGrade) -> Created<Grade> {
   )
 }
 
-// A grade's metal is left out, since a change to it would rewrite what past jobs yielded.
-data Details is Json { name: Name, price_per_kg: Price }
-
+// Records only name their grade. So once it has a new metal, every report counts it as if it always
+// had.
 fn edit_grade(owner: Owner, edit tx: Tx, id: Id<Grades>, patch: http.Patch<Details>) -> Grade {
   grade = find(edit tx, id)
-  new = patch.applied_to(Details { name: grade.name, price_per_kg: grade.price_per_kg })
-  edited = Grade { ..grade, name: new.name, price_per_kg: new.price_per_kg }
+  new = patch.applied_to(Details {
+    name: grade.name,
+    metal: grade.metal,
+    price_per_kg: grade.price_per_kg,
+  })
+
+  edited = Grade { ..grade, name: new.name, metal: new.metal, price_per_kg: new.price_per_kg }
 
   // Outside a savepoint, the save would be sent too late to catch its refusal.
   tx.savepoint(same => {

@@ -16,12 +16,13 @@ test "a grade needs a name of its own and a price that isn't negative" {
   })
 }
 
-test "a grade's price can change, but not its metal" {
+test "a grade's price can change, but not its pile" {
   with_server(() => {
     id = scene.add_grade("Bright", "copper", "8.5")
     expect owner().patch("/grades/{id}", body("'price_per_kg':9")).status() == 200
-    expect owner().patch("/grades/{id}", body("'metal':'other'")).status() == 400
+    expect owner().patch("/grades/{id}", body("'pile_kg':1")).status() == 400
     expect owner().get("/grades").json_at("items.0.price_per_kg") == "9.0000"
+    expect owner().get("/grades").text_at("items.0.metal") == "copper"
     expect owner().patch("/grades/99", body("'price_per_kg':9")).status() == 404
   })
 }
