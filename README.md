@@ -139,7 +139,7 @@ takes it that the scrap yields what its sample did, at today's prices and rates.
 | 4. Sorting has to pay | The advice's figures, lists and order. See below | | Reading the heaps, the prices and the rates, and the order of two heaps that tie |
 | 5. A ceiling leaves the margin | It's the highest price that does, by that kind's own sample and unsorted price, and what its later stages bring in. Paying it makes no loss if the scrap yields what it has before, and is sold unsorted where that brings in more. A kind with no sample has the highest price that leaves the margin on its unsorted price, and none exactly when that's 0 | | Reading the prices and the rates, and marking a purchase that's above it |
 | 6. Shortages are warned of | Which grades, by how much, and the first sale at risk. See below | | Finding the open sales and what each is owed, and the warning in a new sale's reply |
-| 7. Only the owner sets prices, promises and corrects | | | All of it |
+| 7. Only the owner sets prices, promises and corrects | A job takes another's place, and a closed sale gets a delivery, only if the caller was let in as an owner | | Who is let in as an owner, and all the rest |
 | 8. A yield rests on 1,000 kg | Jobs are taken in the order that they're read, until there are 20 and they come to 1,000 kg, or the reading ends. None is taken after that | | That the reading gives all of a kind's jobs, newest first and once each, without the voided ones |
 | 9. A difference is at most 5% | No request to add a job succeeds with more | No job is added with more | The refusal's code and message, and that an older job with more can be voided |
 | 10. No kind leads back to itself | A job moves no weight if the links that were read have a chain, of any length, from a kind that it passes to back to its own. A change of a heap's kind fails if the links that are read after it have a chain from the new kind back to itself | No job is added, and no heap's kind is changed, that makes a loop | Reading the links and the heaps' kinds, jobs and corrections that race, that a correction can make no other loop, and that nothing else is refused |
@@ -148,7 +148,7 @@ takes it that the scrap yields what its sample did, at today's prices and rates.
 | 13. A job teaches its heap's present kind | | | All of it. A job has no kind of its own, and nothing that's learned is stored |
 | 14. An ended token saves nothing | | | All of it, on every route that writes, and with two copies racing |
 | 15. A mended job keeps its place | | A job's place is never later than the job that it names | That it's that job's place, and that yields go by it |
-| 16. Extra on one sale is no help to another | | Every sale's `delivered_kg` is the sum of its own deliveries, and at most 5% over its weight | A sale's status, and that only open sales count in the warnings |
+| 16. Extra on one sale is no help to another | A load fits its sale exactly when it takes `delivered_kg` to at most 5% over the sale's weight, and the sale is open or the owner records it. The whole load then comes off that sale's pile, and counts toward that sale alone, once | Every sale's `delivered_kg` is the sum of its own deliveries, and at most 5% over its weight | A sale's status, that only open sales count in the warnings, and the weight in a refusal's message |
 
 Rules 2, 4, 5, 6 and 11 rest on a kind's sample. Adding up its jobs is only tested. Each time that a
 sample is read, it's checked that its metal and what it passed on don't outweigh its input. It's
@@ -172,8 +172,8 @@ proved that no stage is skipped: if a sample passed weight to a kind, that kind'
 
 The compiler lets only jobs, purchases, deliveries, adjustments and their voids call the two functions
 that change a heap's or a pile's weight. The rest is left to the database and the tests: that a
-purchase, a delivery or an adjustment moves the right weight, that nothing else writes a weight, and
-that a refused request is rolled back.
+purchase, an adjustment or a voided delivery moves the right weight, that nothing else writes a weight,
+and that a refused request is rolled back.
 
 **Proved of rule 4:**
 - Each heap is appraised by its own kind's sample and unsorted price, and what its later stages bring

@@ -37,7 +37,7 @@ pub Owner is verbs.Caller<Bearer> {
 }
 
 // The scale clerk, or an owner who is standing in.
-pub check Clerk { pub account_id: Int, pub is_owner: Bool }
+pub check Clerk { pub account_id: Int, pub readonly is_owner: Bool }
 
 pub Clerk is verbs.Caller<Bearer> {
   checks = ["clerk or owner", "token held"]
@@ -50,7 +50,7 @@ pub Clerk is verbs.Caller<Bearer> {
 }
 
 // A yard hand, or an owner who is standing in.
-pub check Hand { pub account_id: Int, is_owner: Bool }
+pub check Hand { pub account_id: Int, pub readonly is_owner: Bool }
 
 pub Hand is verbs.Caller<Bearer> {
   checks = ["hand or owner", "token held"]

@@ -41,6 +41,30 @@ fn list_deliveries(clerk: Clerk, filter: Filter, paging: Paging) -> Page<Deliver
 data NewDelivery is Json { sale_id: Id<Sales>, kg: Load }
 
 fn add_delivery(clerk: Clerk, edit tx: Tx, new: NewDelivery) -> Created<Delivery> {
+  // The whole load comes off its own sale's pile, and counts toward that sale and no other.
+  claim before grades.change_pile(_, grade_id, change) {
+    last sales.find(_, new.sale_id) returned found
+      and grade_id == found.grade_id
+      and change == -new.kg
+  }
+
+  claim before sales.change_delivered(_, sale_id, change) {
+    last sales.find(_, new.sale_id) returned found and sale_id == found.id and change == new.kg
+  }
+
+  claim if succeeds {
+    grades.change_pile.calls.size == 1
+      and sales.change_delivered.calls.size == 1
+      and grades.change_pile never failed
+  }
+
+  // No sale goes more than 5% over, and a clerk adds nothing to one that has closed.
+  claim if succeeds {
+    last sales.find(_, new.sale_id) returned found
+      and 20 * (found.delivered_kg + new.kg - found.kg).units <= found.kg.units
+      and (clerk.is_owner or found.status == :open)
+  }
+
   sale = sales.find(edit tx, new.sale_id)
   sale.check_load(new.kg, is_by_owner: clerk.is_owner)
   grades.change_pile(edit tx, sale.grade_id, -new.kg)

@@ -113,6 +113,15 @@ fn add_job(hand: Hand, edit tx: Tx, new: NewJob) -> Created<Job> {
     100 * new.difference_kg.units.abs() <= 5 * new.input_kg.units
   }
 
+  // Only an owner's job takes another's place, and it's the place of the job that was named.
+  claim before save(_, _, _, _, taken) {
+    match new.in_place_of {
+      some(named) =>
+        hand.is_owner and last history.place_of(_, named) returned place and taken == some(place)
+      none => taken is none
+    }
+  }
+
   // Each output goes to its own pile, once.
   claim before grades.change_pile(_, grade_id, change) {
     in_grade_order(new.outputs).get(grades.change_pile.calls.size) is some(output)
