@@ -1,10 +1,7 @@
 # Notes
 
 ## Open questions
-- **What should happen to a correction that would make a kind lead back to itself?** The ticket
-  doesn't say, and rule 10 forbids the loop, so it's refused. If Bay 1 is Motors and has passed weight
-  to Bay 3, then Bay 3 can't become Motors until that job is voided or Bay 1 is corrected. Two such
-  heaps that were entered as each other's kind can be swapped by way of a third kind.
+None.
 
 ## Rules that must always hold
 1. A sorting job's input kilograms equal its outputs plus what it passed on to other heaps plus its
@@ -62,6 +59,7 @@
   kept.
 - A correction that would make a kind lead back to itself gets 409 with `kind_loop`. An unknown
   heap's 404 comes first, then a bad field's 400, an unknown kind's 404, `name_taken` and `kind_loop`.
+  Two heaps that were entered as each other's kind can be swapped by way of a third kind.
 - A purchase's amount is rounded to the nearest cent, with a tie going to the seller.
 - Estimates, ceilings and a heap's sorted value are rounded down. Its costs and its unsorted value
   are rounded up.
