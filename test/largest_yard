@@ -78,7 +78,18 @@ with yard.server() as owner:
     assert timed("GET", "/warnings")["items"] == []
     timed("POST", "/jobs/1/void")
 
+    # That job is mended, a grade becomes aluminum, and the sale gets all that it can take.
+    timed("POST", "/jobs", dict(heap_id=heaps[0], hours=999, input_kg=MOST, waste_kg=0, outputs=outputs, in_place_of=1))
+    timed("PATCH", f"/grades/{grades[1]}", dict(metal="aluminum"))
+    counted = timed("GET", "/stock")["aluminum"]
+    assert counted["in_piles_kg"] + counted["in_heaps_kg"] == (HEAPS * 9 + 1) * MOST // GRADES
+    owner.add("/adjustments", grade_id=grades[0], change_kg=MOST, reason="stocktake")
+    timed("POST", "/deliveries", dict(sale_id=1, kg=MOST))
+    timed("POST", "/deliveries", dict(sale_id=1, kg=MOST // 20))
+    assert owner.call("POST", "/deliveries", dict(sale_id=1, kg=0.001))[1]["code"] == "more_than_owed"
+    timed("POST", "/deliveries/1/void")
+
     # Every grade is now short, so each sale has to show up in a warning.
     load_sales()
     promised = [warning["promised_kg"] for warning in timed("GET", "/warnings")["items"]]
-    assert len(promised) == GRADES and sum(promised) == (SALES + 1) * MOST
+    assert len(promised) == GRADES and sum(promised) == (SALES + 1) * MOST - MOST // 20
