@@ -36,13 +36,28 @@ def buy(port, token, heap):
     return yard.Client(port, token).call("POST", "/purchases", dict(heap_id=heap, seller="Sam", kg=1, price_per_kg=1))[0]
 
 
-def keep_buying(port, token, heap):
-    statuses = (buy(port, token, heap) for _ in range(2000))
-    return next((status for status in statuses if status != 201), None)
+def rename(port, token, heap):
+    return yard.Client(port, token).call("PATCH", f"/heaps/{heap}", dict(name=f"Bay {heap} at {time.time_ns()}"))[0]
 
 
-def weights():
-    return [heap["kg"] for heap in admin.must("GET", "/heaps")["items"]]
+def keep_writing(write, port, token, heap):
+    statuses = (write(port, token, heap) for _ in range(2000))
+    return next((status for status in statuses if status >= 400), None)
+
+
+def all_heaps():
+    return admin.must("GET", "/heaps")["items"]
+
+
+def wait_for_queue(psql, size):
+    """Waits until that many statements in this database are waiting for locks."""
+    for _ in range(200):
+        print("""select from pg_stat_clear_snapshot(); select count(*) from pg_stat_activity
+            where datname = current_database() and wait_event_type = 'Lock';""", file=psql.stdin, flush=True)
+        if int(psql.stdout.readline()) == size:
+            return
+        time.sleep(0.05)
+    raise AssertionError(f"there were never {size} statements waiting")
 
 
 with yard.server() as admin, yard.server(1) as second, concurrent.futures.ThreadPoolExecutor(12) as pool:
@@ -63,26 +78,34 @@ with yard.server() as admin, yard.server(1) as second, concurrent.futures.Thread
         if replacement:
             yard.Client(port, replacement).must("GET", "/accounts")
 
-    # Writes that always overlap can't put the ending off, and none is saved after it.
-    for method in [*ENDINGS] * 5:
-        token = new_token(clerk)
-        buying = [pool.submit(keep_buying, ports[heap % 2], token, heap) for heap in heaps]
+    # Writes that always overlap can't put the ending off, and none is saved after it. A purchase's
+    # foreign key locks its account, so a rename, which has none, is tried too.
+    for method, (account, write), _ in itertools.product(ENDINGS, [(clerk, buy), (partner, rename)], range(5)):
+        token = new_token(account)
+        writing = [pool.submit(keep_writing, write, ports[heap % 2], token, heap) for heap in heaps]
         time.sleep(0.2)
-        end_token(method, clerk)
-        when_answered = weights()
-        assert [each.result() for each in buying] == [401] * len(heaps)
-        assert weights() == when_answered
+        end_token(method, account)
+        when_answered = all_heaps()
+        assert [each.result() for each in writing] == [401] * len(heaps)
+        assert all_heaps() == when_answered
 
-    # Nor is a write that has been let in, and is then kept waiting by the database.
+    # A write is let in, and then kept waiting by the database. The ending waits for that one, and a
+    # later write can't get ahead of it.
+    def end_and_look(method):
+        end_token(method, partner)
+        return all_heaps()
+
     for method in ENDINGS:
-        token = new_token(clerk)
-        psql = ["psql", os.environ["DATABASE_URL"], "-qAt", "-c", "begin; lock heap in exclusive mode"]
-        with subprocess.Popen([*psql, "-c", "select 1", "-c", "select pg_sleep(2)"], stdout=subprocess.PIPE) as holder:
+        token = new_token(partner)
+        psql = ["psql", os.environ["DATABASE_URL"], "-qAt"]
+        with subprocess.Popen(psql, stdin=subprocess.PIPE, stdout=subprocess.PIPE, text=True) as holder:
+            print("begin; lock heap in exclusive mode; select 1;", file=holder.stdin, flush=True)
             holder.stdout.readline()
-            waiting = pool.submit(buy, second.port, token, heaps[0])
-            time.sleep(0.5)
-            end_token(method, clerk)
-            when_answered = weights()
-            holder.communicate()
-        assert waiting.result() in (201, 401)
-        assert weights() == when_answered
+            early = pool.submit(buy, second.port, token, heaps[0])
+            wait_for_queue(holder, 1)
+            ending = pool.submit(end_and_look, method)
+            wait_for_queue(holder, 2)
+            late = pool.submit(yard.Client(second.port, token).call, "POST", "/kinds", dict(name=method))
+            wait_for_queue(holder, 3)
+        assert (early.result(), late.result()[0]) == (201, 401)
+        assert all_heaps() == ending.result()
