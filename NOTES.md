@@ -72,7 +72,7 @@ None.
   and voided or not. Among jobs that share a place, the last recorded is the newest.
 - `in_place_of` voids nothing, and lists stay in order of id. A job that names none doesn't show the
   field, and null names none. A hand who names a job gets 403, once the body can be read. An unknown
-  job gets 404, after any 400 or 422 and before any 409.
+  job gets 404 as an unknown heap does, after any 422 and before any 409.
 - A new kind's first trial sets its ceiling, however small.
 - A yield's `to_kinds` says what share those jobs passed on to each kind, in order of kind id. Its
   grades, hours and waste are those of its own jobs.
