@@ -15,7 +15,7 @@ test "an adjustment changes one heap or one pile, and teaches no yield" {
 
     expect heap_kg(yard.heap) == "600.000" and pile_kg(yard.copper) == "25.000"
     expect owner().get("/adjustments").int_at("items.size") == 2
-    expect owner().get("/kinds/{yard.motors}/yield").json_at("learned") == "null"
+    expect scene.yield_of(yard.motors).json_at("learned") == "null"
   })
 }
 

@@ -6,7 +6,7 @@ import server/scenarios { Reply }
 import ./model {
   Action, Grams, Job, KindId, Metal, Model, Part, Pick, Rates, Transfer, Weigher, days, picked,
 }
-import ./scene { body, owner, with_server }
+import ./scene { body, owner, void, with_server }
 
 with scenarios
 with Keys, KeyChecks = scene.test_keys()
@@ -92,8 +92,6 @@ fn place_of(books: Model, job: Job) -> Text {
   pick = job.in_place_of else return ""
   ",'in_place_of':{picked(pick, books.jobs.size)}"
 }
-
-fn void(records: Str, id: Int) -> Reply { owner().post("/{records}/{id}/void", "") }
 
 // ## What each report should say
 
@@ -263,8 +261,7 @@ fn step(edit books: Model, action: Action) -> Int {
   expect owner().get("/advice").body == advice(books)
   if action is :sort(_) | :void_job(_) | :correct_heap(_, _) | :correct_grade(_, _) {
     for kind in 1..=3 {
-      expect owner().get("/kinds/{kind}/yield").json_at("learned")
-        == learned(books, books.latest(kind))
+      expect scene.yield_of(kind).json_at("learned") == learned(books, books.latest(kind))
     }
   }
 

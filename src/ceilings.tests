@@ -1,26 +1,24 @@
 import keys
 import server/scenarios
-import ./motor_yard { ceiling, copper, job, motors, stators, windings }
-import ./scene { body, buy, owner, with_server }
+import ./motor_yard { copper, job, motors, stators, windings }
+import ./scene { body, buy, ceiling, owner, with_server }
 
 with scenarios
 with Keys, KeyChecks = scene.test_keys()
-
-fn first_ceiling() -> Text { owner().get("/ceilings").json_at("items.0.ceiling_per_kg") }
 
 test "a ceiling needs rates and something to go by, and then follows the prices" {
   with_server(() => {
     yard = scene.open_yard()
     expect owner().get("/ceilings").text_at("code") == "rates_not_set"
     scene.set_rates(labor: "20", disposal: "0.1", margin: "10")
-    expect first_ceiling() == "null"
+    expect ceiling(motors) == "null"
 
     _ = yard.sort(owner())
-    expect first_ceiling() == "0.7290"  // (96 + 12 + 14 - 40 - 1) * 0.9 / 100
+    expect ceiling(motors) == "0.7290"  // (96 + 12 + 14 - 40 - 1) * 0.9 / 100
     _ = owner().patch("/grades/{yard.copper}", body("'price_per_kg':7"))
-    expect first_ceiling() == "0.6210"
+    expect ceiling(motors) == "0.6210"
     _ = owner().patch("/kinds/{yard.motors}", body("'unsorted_price_per_kg':1"))
-    expect first_ceiling() == "0.9000"
+    expect ceiling(motors) == "0.9000"
   })
 }
 
@@ -53,7 +51,7 @@ test "a kind that has never been sorted is priced by what it fetches unsorted" {
     expect owner().get("/stock").json_at("heaps.1.copper_kg") == "null"
 
     _ = owner().patch("/kinds/{cable}", body("'unsorted_price_per_kg':0"))
-    expect owner().get("/ceilings").json_at("items.1.ceiling_per_kg") == "null"
+    expect ceiling(cable) == "null"
     expect buy(owner(), heap, kg: "5", price: "50").json_at("is_over_ceiling") == "false"
   })
 }
@@ -62,7 +60,7 @@ test "an unsorted price that's rounded down to nothing is still a ceiling" {
   with_server(() => {
     yard = scene.open_priced_yard()
     _ = owner().patch("/kinds/{yard.motors}", body("'unsorted_price_per_kg':0.0001"))
-    expect first_ceiling() == "0.0000"
+    expect ceiling(motors) == "0.0000"
     expect buy(owner(), yard.heap, kg: "5", price: "0.0001").json_at("is_over_ceiling") == "true"
   })
 }

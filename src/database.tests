@@ -144,10 +144,10 @@ test "a job that was saved with a large difference still teaches, and can be voi
     """
 
   test_db.run(main.main, earlier, inserts: [stored], () => {
-    taught = owner().get("/kinds/1/yield")
+    taught = scene.yield_of(1)
     expect taught.int_at("learned.jobs") == 1 and taught.json_at("learned.input_kg") == "1000.000"
     expect owner().get("/jobs/1").json_at("difference_kg") == "1000.000"
-    expect owner().post("/jobs/1/void", "").status() == 200
+    expect scene.void("jobs", 1).status() == 200
     expect scene.heap_kg(1) == "50000.000"
   })
 }
@@ -214,10 +214,10 @@ test "a job from before there were transfers passed nothing on, and can be voide
   test_db.run(main.main, earlier, inserts: [stored], () => {
     scene.set_rates(labor: "20", disposal: "0.1", margin: "10")
     expect owner().get("/jobs/1").json_at("to_heaps") == "[]"
-    expect owner().get("/kinds/1/yield").json_at("learned.to_kinds") == "[]"
-    expect motor_yard.ceiling(1) == "0.6048"
+    expect scene.yield_of(1).json_at("learned.to_kinds") == "[]"
+    expect scene.ceiling(1) == "0.6048"
     expect owner().get("/stock").json_at("heaps.0.copper_kg") == "1080.000"
-    expect owner().post("/jobs/1/void", "").status() == 200
+    expect scene.void("jobs", 1).status() == 200
     expect scene.heap_kg(1) == "10000.000"
   })
 }
@@ -268,7 +268,7 @@ test "a sale from before a load could be over keeps its status, and can then be"
 
     expect scene.deliver(1, "45").status() == 201
     expect owner().get("/sales?status=delivered").int_at("items.size") == 2
-    expect owner().post("/deliveries/2/void", "").status() == 200
+    expect scene.void("deliveries", 2).status() == 200
     expect owner().get("/sales?status=open").int_at("items.0.id") == 2
   })
 }

@@ -2,7 +2,7 @@ import keys
 import tasks
 import server/scenarios
 import ./crew_yard { copper }
-import ./scene { created, deliver, owner, pile_kg, promise, with_server }
+import ./scene { created, deliver, owner, pile_kg, promise, void, warning_count, with_server }
 
 with scenarios
 with Keys, KeyChecks = scene.test_keys()
@@ -47,12 +47,7 @@ test "two buyers can't be given the same metal at once" {
   })
 }
 
-fn void(delivery: Int) {
-  expect owner().post("/deliveries/{delivery}/void", "").status() == 200
-}
-
 fn add_to_pile(kg: Str) { _ = created(scene.adjust("'grade_id':{copper}", kg)) }
-fn warning_count() -> Int { owner().get("/warnings").int_at("items.size") }
 
 // Returns the first sale's status, and what has been delivered on it.
 fn first_sale() -> (Text, Text) {
@@ -68,7 +63,7 @@ test "the owner can mend a delivery on a canceled sale" {
     sale = created(promise(copper, kg: "1000"))
     wrong = created(deliver(sale, "660", by: crew.clerk))
     expect owner().post("/sales/{sale}/cancel", "").status() == 200
-    void(wrong)
+    expect void("deliveries", wrong).status() == 200
 
     expect deliver(sale, "600", by: crew.clerk).text_at("code") == "sale_closed"
     expect deliver(sale, "600", by: crew.partner).status() == 201
@@ -93,9 +88,9 @@ test "a sale takes up to 5% over its weight, which does nothing for another sale
 
     expect deliver(sale, "1", by: clerk).text_at("code") == "sale_closed"
     expect deliver(sale, "30.001").text_at("code") == "more_than_owed"
-    void(created(deliver(sale, "30")))
+    expect void("deliveries", created(deliver(sale, "30"))).status() == 200
     expect first_sale() == ("delivered", "1020.000")
-    void(load)
+    expect void("deliveries", load).status() == 200
     expect first_sale() == ("open", "0.000") and warning_count() == 0
 
     expect deliver(sale, "1050.001", by: clerk).text_at("code") == "more_than_owed"

@@ -46,7 +46,7 @@ fn stock_of(metal: Str) -> List<Text> {
 }
 
 fn priced_reports() -> List<Text> {
-  ["/ceilings", "/advice", "/warnings", "/heaps"].map(path => owner().get(path).body)
+  scene.read_all(["/ceilings", "/advice", "/warnings", "/heaps"])
 }
 
 test "a grade that was entered as the wrong metal can be put right" {
@@ -71,7 +71,7 @@ test "a grade that was entered as the wrong metal can be put right" {
 
     expect stock_of("copper") == ["20.000", "180.000", "180.000"]
     expect stock_of("aluminum") == ["100.000", "900.000", "900.000"]
-    expect owner().get("/kinds/1/yield").text_at("learned.grades.1.metal") == "aluminum"
+    expect scene.yield_of(1).text_at("learned.grades.1.metal") == "aluminum"
     expect priced_reports() == before
   })
 }

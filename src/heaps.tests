@@ -2,8 +2,8 @@
 import keys
 import tasks
 import server/scenarios { Reply }
-import ./motor_yard { ceiling, copper, job }
-import ./scene { body, change_kind, created, hire, owner, with_server }
+import ./motor_yard { copper, job }
+import ./scene { body, ceiling, change_kind, created, hire, owner, read_all, with_server, yield_of }
 
 with scenarios
 with Keys, KeyChecks = scene.test_keys()
@@ -34,23 +34,14 @@ fn with_yard(case: fn()) {
 
 fn correct() { expect change_kind(2, transformers).status() == 200 }
 fn patch(heap: Int, fields: Str) -> Reply { owner().patch("/heaps/{heap}", body(fields)) }
-fn yield_of(kind: Int) -> Reply { owner().get("/kinds/{kind}/yield") }
 
 fn learned_from(kind: Int) -> Text {
   taught = yield_of(kind)
   "{taught.int_at("learned.jobs")} jobs, {taught.json_at("learned.input_kg")} kg"
 }
 
-fn read(paths: [Str]) -> List<Text> {
-  paths.map(path => {
-    reply = owner().get(path)
-    expect reply.status() == 200
-    reply.body
-  })
-}
-
 fn reports() -> List<Text> {
-  read(["/heaps", "/stock", "/ceilings", "/advice", "/warnings"])
+  read_all(["/heaps", "/stock", "/ceilings", "/advice", "/warnings"])
     + [motors, transformers, stators, windings].map(kind => yield_of(kind).body)
 }
 
@@ -118,7 +109,7 @@ test "its jobs take their places among the new kind's in the order that they wer
     expect learned_from(transformers) == "20 jobs, 1000.000 kg"
     expect ceiling(transformers) == "1.0080"
 
-    expect motor_yard.void(jobs[7]).status() == 200
+    expect scene.void("jobs", jobs[7]).status() == 200
     expect learned_from(transformers) == "20 jobs, 1950.000 kg"
     expect ceiling(transformers) == "1.4741"
   })
@@ -191,10 +182,10 @@ test "a correction moves no weight, and alters no record" {
     _ = created(scene.deliver(created(scene.promise(copper, "50")), "20"))
     _ = created(scene.adjust("'heap_id':2", "-1"))
     records: [Str; 6] = ["/purchases", "/jobs", "/deliveries", "/adjustments", "/sales", "/grades"]
-    at_first = read(records)
+    at_first = read_all(records)
     expect patch(2, "'name':'Back bay','kind_id':{transformers}").status() == 200
     expect change_kind(3, windings).status() == 200
-    expect read(records) == at_first
+    expect read_all(records) == at_first
     expect [1, 2, 3].map(bay => scene.heap_kg(bay)) == ["4000.000", "3899.000", "100.000"]
   })
 }

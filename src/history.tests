@@ -1,8 +1,8 @@
 // Tests of the place that a job has among the others.
 import keys
 import server/scenarios { Reply }
-import ./crew_yard { bay, copper }
-import ./scene { created, heap_kg, owner, pile_kg, with_server }
+import ./crew_yard { bay, copper, motors }
+import ./scene { ceiling_and_sample, created, heap_kg, owner, pile_kg, void, with_server }
 
 with scenarios
 with Keys, KeyChecks = scene.test_keys()
@@ -15,14 +15,6 @@ fn add_small_job() {
   _ = created(owner().post("/jobs", crew_yard.job(100, 1, 12)))
 }
 
-fn void(job: Int) { expect owner().post("/jobs/{job}/void", "").status() == 200 }
-
-// Returns the ceiling, and the jobs and kilograms that it rests on.
-fn ceiling() -> List<Text> {
-  reply = owner().get("/ceilings")
-  ["ceiling_per_kg", "jobs", "sorted_kg"].map(field => reply.json_at("items.0.{field}"))
-}
-
 fn shortage() -> Text { owner().get("/warnings").json_at("items.0.short_kg") }
 
 // Job 1 is large and rich, and twenty small ones follow. Job 22 mends it, and this returns that.
@@ -30,9 +22,9 @@ fn mend_old_job() -> Reply {
   _ = created(owner().post("/jobs", crew_yard.job(4000, 40, 1200)))
   for _ in 0..20 { add_small_job() }
   _ = created(scene.promise(copper, kg: "2400"))
-  expect ceiling() == ["0.6048", "20", "2000.000"] and shortage() == "480.000"
+  expect ceiling_and_sample(motors) == ["0.6048", "20", "2000.000"] and shortage() == "480.000"
 
-  void(1)
+  expect void("jobs", 1).status() == 200
   owner().post("/jobs", large_job(hours: 41, in_place_of: 1))
 }
 
@@ -41,7 +33,7 @@ test "mending an old job moves neither the ceiling nor a warning" {
     _ = crew_yard.open_yard()
     mended = mend_old_job()
     expect mended.status() == 201 and mended.int_at("in_place_of") == 1
-    expect ceiling() == ["0.6048", "20", "2000.000"] and shortage() == "480.000"
+    expect ceiling_and_sample(motors) == ["0.6048", "20", "2000.000"] and shortage() == "480.000"
 
     expect owner().get("/jobs/22").int_at("in_place_of") == 1
     expect not owner().get("/jobs/21").contains("in_place_of")
@@ -55,16 +47,16 @@ test "a job can take a place that was itself taken, and is the newest of those t
   with_server(() => {
     _ = crew_yard.open_yard()
     first = created(mend_old_job())
-    void(2)
-    expect ceiling() == ["1.4913", "20", "5900.000"]
+    expect void("jobs", 2).status() == 200
+    expect ceiling_and_sample(motors) == ["1.4913", "20", "5900.000"]
 
     second = owner().post("/jobs", large_job(hours: 42, in_place_of: first))
     expect second.int_at("in_place_of") == first
-    expect ceiling() == ["1.4883", "20", "5900.000"]
-    void(first)
-    expect ceiling() == ["1.4883", "20", "5900.000"]
+    expect ceiling_and_sample(motors) == ["1.4883", "20", "5900.000"]
+    expect void("jobs", first).status() == 200
+    expect ceiling_and_sample(motors) == ["1.4883", "20", "5900.000"]
     add_small_job()
-    expect ceiling() == ["0.6048", "20", "2000.000"]
+    expect ceiling_and_sample(motors) == ["0.6048", "20", "2000.000"]
   })
 }
 
@@ -88,9 +80,7 @@ test "only an owner can name a job, and it has to be on record" {
 fn nth_job(n: Int, more: Str = "") -> Text { crew_yard.job(40, 1, n, more) }
 
 fn reports() -> List<Text> {
-  ["/ceilings", "/stock", "/advice", "/warnings", "/kinds/1/yield"].map(
-    path => owner().get(path).body
-  )
+  scene.read_all(["/ceilings", "/stock", "/advice", "/warnings", "/kinds/1/yield"])
 }
 
 type Nth = Int where 1 <= it <= 35
@@ -106,7 +96,7 @@ test "voiding any jobs, and entering each again in its own place, changes no rep
     _ = created(scene.promise(copper, kg: "9000"))
     before = reports()
     for n in mends {
-      void(ids[n - 1])
+      expect void("jobs", ids[n - 1]).status() == 200
       ids[n - 1] = created(owner().post("/jobs", nth_job(n, ",'in_place_of':{ids[n - 1]}")))
       expect reports() == before
     }

@@ -1,8 +1,8 @@
 import keys
 import tasks
 import server/scenarios { Reply }
-import ./motor_yard { job, motors, pass, stators, strip, void, weights, windings }
-import ./scene { body, change_kind, created, owner, with_server }
+import ./motor_yard { job, motors, pass, stators, strip, weights, windings }
+import ./scene { body, change_kind, created, owner, void, with_server }
 
 with scenarios
 with Keys, KeyChecks = scene.test_keys()
@@ -23,7 +23,7 @@ test "no kind may lead back to itself, though chains may branch and rejoin" {
     expect is_loop(pass(windings, motors))
     expect pass(motors, windings).status() == 201
     expect is_loop(pass(windings, stators))
-    expect void(middle).status() == 200
+    expect void("jobs", middle).status() == 200
     expect pass(windings, stators).status() == 201
     expect weights()[..3] == ["8990.000", "510.000", "0.000"]
   })
@@ -45,7 +45,7 @@ test "a job that its kind no longer learns from still leads on" {
     motor_yard.open_yard()
     _ = strip()
     for _ in 0..20 { _ = created(job(motors, "50", waste: "50")) }
-    expect owner().get("/kinds/{motors}/yield").json_at("learned.input_kg") == "1000.000"
+    expect scene.yield_of(motors).json_at("learned.input_kg") == "1000.000"
     expect is_loop(pass(stators, motors))
   })
 }
@@ -105,7 +105,7 @@ test "a heap can't be corrected to a kind that would lead back to itself" {
       == "name_taken"
     expect owner().get("/heaps").body == before
 
-    expect void(last).status() == 200
+    expect void("jobs", last).status() == 200
     expect change_kind(windings, motors).status() == 200
   })
 }

@@ -53,14 +53,8 @@ pub fn sort() -> Int {
   created(job(stators, "200", hours: "4", outputs: [(copper, "50")], waste: "150"))
 }
 
-pub fn void(job_id: Int) -> Reply { owner().post("/jobs/{job_id}/void", "") }
-
 // What the three heaps hold, and then the two piles.
 pub fn weights() -> List<Text> {
   [motors, stators, windings].map(heap => scene.heap_kg(heap))
     + [copper, aluminum].map(grade => scene.pile_kg(grade))
-}
-
-pub fn ceiling(kind: Int) -> Text {
-  owner().get("/ceilings").json_at("items.{kind - 1}.ceiling_per_kg")
 }

@@ -62,11 +62,6 @@ pub fn buy(clerk: TestClient, heap: Int, kg: Str, price: Str = "1") -> Reply {
   clerk.post("/purchases", body("'heap_id':{heap},'seller':'Sam','kg':{kg},'price_per_kg':{price}"))
 }
 
-pub fn heap_kg(heap: Int) -> Text { owner().get("/heaps/{heap}").json_at("kg") }
-
-// A new database numbers its grades from 1.
-pub fn pile_kg(grade: Int) -> Text { owner().get("/grades").json_at("items.{grade - 1}.pile_kg") }
-
 pub fn outputs(weights: [(Int, Str)]) -> Text {
   items = weights.map(((grade, kg)) => body("'grade_id':{grade},'kg':{kg}"))
   "'outputs':[{items.join(",")}]"
@@ -104,10 +99,40 @@ pub fn adjust(place: Str, change_kg: Str) -> Reply {
   owner().post("/adjustments", body("{place},'change_kg':{change_kg},'reason':'stocktake'"))
 }
 
+// `records` is "purchases", "jobs" or "deliveries".
+pub fn void(records: Str, id: Int, by: TestClient? = none) -> Reply {
+  (by else owner()).post("/{records}/{id}/void", "")
+}
+
 // Sets the rates, and makes a heap of 50,000 kg of motors that fetch 0.50 unsorted.
 pub fn open_priced_yard() -> Yard {
   yard = open_yard(kg: "50000")
   set_rates(labor: "20", disposal: "0.1", margin: "10")
   expect owner().patch("/kinds/{yard.motors}", body("'unsorted_price_per_kg':0.5")).status() == 200
   yard
+}
+
+// ## Reading the books
+// A new database numbers its grades and kinds from 1, and lists them in that order.
+
+pub fn heap_kg(heap: Int) -> Text { owner().get("/heaps/{heap}").json_at("kg") }
+pub fn pile_kg(grade: Int) -> Text { owner().get("/grades").json_at("items.{grade - 1}.pile_kg") }
+pub fn yield_of(kind: Int) -> Reply { owner().get("/kinds/{kind}/yield") }
+pub fn warning_count() -> Int { owner().get("/warnings").int_at("items.size") }
+
+// Returns a kind's ceiling, and the jobs and kilograms that it rests on.
+pub fn ceiling_and_sample(kind: Int) -> List<Text> {
+  reply = owner().get("/ceilings")
+  ["ceiling_per_kg", "jobs", "sorted_kg"].map(field => reply.json_at("items.{kind - 1}.{field}"))
+}
+
+pub fn ceiling(kind: Int) -> Text { ceiling_and_sample(kind)[0] }
+
+// Returns what each path shows, for a test that none of it changes.
+pub fn read_all(paths: [Str]) -> List<Text> {
+  paths.map(path => {
+    reply = owner().get(path)
+    expect reply.status() == 200
+    reply.body
+  })
 }

@@ -2,8 +2,8 @@
 import keys
 import tasks
 import server/scenarios
-import ./motor_yard { copper, job, motors, pass, sort, stators, strip, void, weights, windings }
-import ./scene { body, created, owner, with_server }
+import ./motor_yard { copper, job, motors, pass, sort, stators, strip, weights, windings }
+import ./scene { body, created, owner, void, with_server }
 
 with scenarios
 with Keys, KeyChecks = scene.test_keys()
@@ -25,7 +25,7 @@ test "a job adds what it passes on to those heaps, and is listed under each" {
       == "[{body("'heap_id':2,'kg':6.999")},{body("'heap_id':3,'kg':3.001")}]"
     expect owner().get("/jobs/{sort()}").json_at("to_heaps") == "[]"
     third = created(pass(stators, windings))
-    expect void(third).status() == 200
+    expect void("jobs", third).status() == 200
     expect listed("to_heap_id={stators}") == [created(second), first]
     expect listed("to_heap_id={windings}") == [third, created(second)]
     expect listed("to_heap_id={windings}&heap_id={stators}") == [third]
@@ -72,13 +72,13 @@ test "a void takes back what was passed on, if it's still there" {
   with_server(() => {
     motor_yard.open_yard()
     (first, second) = (strip(), sort())
-    refused = void(first)
+    refused = void("jobs", first)
     expect refused.status() == 409 and refused.text_at("code") == "not_enough"
     expect weights() == ["9000.000", "300.000", "0.000", "70.000", "100.000"]
 
-    expect void(second).status() == 200 and void(first).status() == 200
+    expect void("jobs", second).status() == 200 and void("jobs", first).status() == 200
     expect weights() == ["10000.000", "0.000", "0.000", "0.000", "0.000"]
-    expect motor_yard.ceiling(motors) == "0.4500"
+    expect scene.ceiling(motors) == "0.4500"
   })
 }
 
@@ -87,7 +87,7 @@ test "a job can't be voided while what it passed on is being sorted" {
     motor_yard.open_yard()
     first = strip()
     statuses = simulate(only: [], () => tasks.map_index(2, turn => {
-      if turn == 0 { void(first).status() } else { pass(stators, windings).status() }
+      if turn == 0 { void("jobs", first).status() } else { pass(stators, windings).status() }
     }))
 
     expect statuses == [200, 409] or statuses == [409, 201]

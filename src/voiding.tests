@@ -1,12 +1,10 @@
 import keys
 import tasks
-import server/scenarios { Reply }
-import ./scene { created, deliver, heap_kg, owner, pile_kg, promise, with_server }
+import server/scenarios
+import ./scene { created, deliver, heap_kg, owner, pile_kg, promise, void, with_server }
 
 with scenarios
 with Keys, KeyChecks = scene.test_keys()
-
-fn void(records: Str, id: Int) -> Reply { owner().post("/{records}/{id}/void", "") }
 
 test "records are voided in reverse, and stay in the lists" {
   with_server(() => {
@@ -22,7 +20,7 @@ test "records are voided in reverse, and stay in the lists" {
 
     expect void("jobs", job).status() == 200
     expect pile_kg(yard.copper) == "0.000" and heap_kg(yard.heap) == "100.000"
-    expect owner().get("/kinds/{yard.motors}/yield").json_at("learned") == "null"
+    expect scene.yield_of(yard.motors).json_at("learned") == "null"
 
     expect void("purchases", 1).status() == 200 and heap_kg(yard.heap) == "0.000"
     for records in ["purchases", "jobs", "deliveries"] {

@@ -1,12 +1,10 @@
 import keys
 import tasks
 import server/scenarios
-import ./scene { created, deliver, owner, promise, with_server }
+import ./scene { created, deliver, owner, promise, warning_count, with_server }
 
 with scenarios
 with Keys, KeyChecks = scene.test_keys()
-
-fn warning_count() -> Int { owner().get("/warnings").int_at("items.size") }
 
 test "a gram more than the pile and the heaps hold is warned of" {
   with_server(() => {

@@ -1,13 +1,11 @@
 import keys
-import server/scenarios { Reply }
+import server/scenarios
 import ./motor_yard { motors, stators, windings }
-import ./scene { Yard, body, owner, with_server }
+import ./scene { Yard, body, ceiling_and_sample, owner, with_server, yield_of }
 import ./units { Kg }
 
 with scenarios
 with Keys, KeyChecks = scene.test_keys()
-
-fn learned(kind: Int) -> Reply { owner().get("/kinds/{kind}/yield") }
 
 // Sorts `input` kilograms into copper and waste.
 fn sort_for_copper(yard: Yard, input: Kg, copper: Kg, hours: Labor = 1) {
@@ -20,18 +18,18 @@ fn sort_for_copper(yard: Yard, input: Kg, copper: Kg, hours: Labor = 1) {
 test "a kind's yield is learned from its own jobs, by weight" {
   with_server(() => {
     yard = scene.open_yard()
-    expect learned(yard.motors).json_at("learned") == "null"
+    expect yield_of(yard.motors).json_at("learned") == "null"
 
     _ = yard.sort(owner())
     sort_for_copper(yard, input: 300, copper: 60)
-    reply = learned(yard.motors)
+    reply = yield_of(yard.motors)
     expect reply.json_at("learned.grades.0.percent") == "18.00"  // 72 of 400
     expect reply.json_at("learned.grades.1.percent") == "2.00"   // 8 of 400
     expect reply.json_at("learned.waste_percent") == "62.50"
     expect reply.json_at("learned.hours_per_tonne") == "7.50"
 
-    expect learned(scene.add_kind("Cable")).json_at("learned") == "null"
-    expect learned(99).status() == 404
+    expect yield_of(scene.add_kind("Cable")).json_at("learned") == "null"
+    expect yield_of(99).status() == 404
   })
 }
 
@@ -40,9 +38,9 @@ test "a job is forgotten once there are 20 newer ones that come to 1,000 kg" {
     yard = scene.open_yard(kg: "1050")
     sort_for_copper(yard, input: 50, copper: 45)
     for _ in 0..19 { sort_for_copper(yard, input: 50, copper: 5) }
-    expect learned(yard.motors).json_at("learned.grades.0.percent") == "14.00"
+    expect yield_of(yard.motors).json_at("learned.grades.0.percent") == "14.00"
     sort_for_copper(yard, input: 50, copper: 5)
-    expect learned(yard.motors).json_at("learned.grades.0.percent") == "10.00"
+    expect yield_of(yard.motors).json_at("learned.grades.0.percent") == "10.00"
   })
 }
 
@@ -52,19 +50,13 @@ fn yard_with_big_job() -> Yard {
   yard
 }
 
-// Returns the first kind's ceiling, and the jobs and kilograms that it rests on.
-fn ceiling() -> List<Text> {
-  reply = owner().get("/ceilings")
-  ["ceiling_per_kg", "jobs", "sorted_kg"].map(field => reply.json_at("items.0.{field}"))
-}
-
 test "twenty small trials don't push out a big job" {
   with_server(() => {
     yard = yard_with_big_job()
-    expect ceiling() == ["0.6048", "1", "10000.000"]
+    expect ceiling_and_sample(motors) == ["0.6048", "1", "10000.000"]
     for _ in 0..20 { sort_for_copper(yard, input: 1, copper: 0.6, hours: 0.01) }
-    expect ceiling() == ["0.6117", "21", "10020.000"]
-    expect learned(yard.motors).int_at("learned.jobs") == 21
+    expect ceiling_and_sample(motors) == ["0.6117", "21", "10020.000"]
+    expect yield_of(yard.motors).int_at("learned.jobs") == 21
 
     counted = owner().get("/stock")
     expect counted.json_at("heaps.0.kg") == "39980.000"
@@ -77,9 +69,9 @@ test "older jobs join until there's 1,000 kg, and another joins if one is voided
   with_server(() => {
     yard = yard_with_big_job()
     for _ in 0..25 { sort_for_copper(yard, input: 40, copper: 6, hours: 0.4) }
-    expect ceiling() == ["0.8235", "25", "1000.000"]
-    expect owner().post("/jobs/{voided}/void", "").status() == 200
-    expect ceiling() == ["0.6239", "25", "10960.000"]
+    expect ceiling_and_sample(motors) == ["0.8235", "25", "1000.000"]
+    expect scene.void("jobs", voided).status() == 200
+    expect ceiling_and_sample(motors) == ["0.6239", "25", "10960.000"]
   })
 }
 
@@ -87,7 +79,7 @@ test "no older job joins 20 that have the weight" {
   with_server(() => {
     yard = yard_with_big_job()
     for _ in 0..21 { sort_for_copper(yard, input: 100, copper: 15) }
-    expect ceiling() == ["0.8235", "20", "2000.000"]
+    expect ceiling_and_sample(motors) == ["0.8235", "20", "2000.000"]
   })
 }
 
@@ -95,17 +87,17 @@ test "a yield shows what was passed on to each kind, and only its own jobs' grad
   with_server(() => {
     motor_yard.open_yard()
     _ = (motor_yard.strip(), motor_yard.sort())
-    stripped = learned(motors)
+    stripped = yield_of(motors)
     expect stripped.json_at("learned.to_kinds") == "[{body("'kind_id':{stators},'percent':50.00")}]"
     expect stripped.json_at("learned.grades.0.percent") == "2.00"
     expect stripped.json_at("learned.waste_percent") == "38.00"
     expect stripped.json_at("learned.hours_per_tonne") == "5.00"
-    expect learned(stators).json_at("learned.to_kinds") == "[]"
+    expect yield_of(stators).json_at("learned.to_kinds") == "[]"
 
     // A kind's heaps are added up, and a share of 0.005% is rounded up.
     more = scene.add_heap("More stators", stators)
     _ = motor_yard.job(motors, "1000", to_heaps: [(windings, "0.1"), (more, "999.9")])
-    expect learned(motors).json_at("learned.to_kinds")
+    expect yield_of(motors).json_at("learned.to_kinds")
       == "[{body("'kind_id':2,'percent':75.00")},{body("'kind_id':3,'percent':0.01")}]"
   })
 }
