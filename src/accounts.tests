@@ -2,8 +2,8 @@
 import keys
 import server/scenarios { Reply, TestClient }
 import server/test_db
-import ./crew_yard
-import ./scene { body, hire, owner, with_server }
+import ./scene { JobRequest, body, hire, new_token, owner }
+import ./yard { motor_bay, with_yard }
 
 with scenarios
 with Keys, KeyChecks = scene.test_keys()
@@ -24,8 +24,8 @@ fn release(client: TestClient) -> Reply {
 }
 
 test "a renewal that was begun before its token was ended gets no token" {
-  with_server(() => {
-    partner = crew_yard.open_yard().partner
+  with_yard(() => {
+    partner = scene.hire_crew().partner
     hold(partner, "POST /accounts/2/token")
     expect owner().delete("/accounts/2/token").status() == 204
     expect release(partner).status() == 401
@@ -34,18 +34,18 @@ test "a renewal that was begun before its token was ended gets no token" {
 }
 
 test "a renewal that was begun before its token was replaced leaves the new one working" {
-  with_server(() => {
-    partner = crew_yard.open_yard().partner
+  with_yard(() => {
+    partner = scene.hire_crew().partner
     hold(partner, "POST /accounts/2/token")
-    renewed = scene.with_token("pam", owner().post("/accounts/2/token", "").text_at("token"))
+    renewed = new_token("pam", 2)
     expect release(partner).status() == 401
     expect renewed.get("/rates").status() == 200
   })
 }
 
 test "an owner whose token has been ended can't finish renewing another owner's" {
-  with_server(() => {
-    partner = crew_yard.open_yard().partner
+  with_yard(() => {
+    partner = scene.hire_crew().partner
     third = hire("tom", "owner")
     hold(partner, "POST /accounts/5/token")
     expect owner().delete("/accounts/2/token").status() == 204
@@ -56,13 +56,13 @@ test "an owner whose token has been ended can't finish renewing another owner's"
 
 // One request for each route that writes, and the least role that it needs. Each works in turn.
 fn writes() -> List<(Text, Text, Text)> {
-  job = "'heap_id':1,'hours':1,'input_kg':10,'outputs':[],'waste_kg':10"
+  job = JobRequest { heap: motor_bay, input: "10", waste: "10" }
   [
     ("owner", "PUT /rates", "'labor_per_hour':1,'disposal_per_kg':0,'margin_percent':0"),
     ("owner", "POST /accounts", "'name':'tom','role':'owner'"),
     ("owner", "POST /accounts/5/token", ""),
     ("owner", "DELETE /accounts/5/token", ""),
-    ("owner", "POST /grades", "'name':'Steel','metal':'other','price_per_kg':1"),
+    ("owner", "POST /grades", "'name':'Brass','metal':'other','price_per_kg':1"),
     ("owner", "PATCH /grades/1", "'price_per_kg':9"),
     ("owner", "POST /kinds", "'name':'Cable'"),
     ("owner", "PATCH /kinds/1", "'unsorted_price_per_kg':1"),
@@ -70,7 +70,7 @@ fn writes() -> List<(Text, Text, Text)> {
     ("owner", "PATCH /heaps/1", "'name':'Bay 0'"),
     ("clerk", "POST /purchases", "'heap_id':1,'seller':'Sam','kg':10,'price_per_kg':1"),
     ("owner", "POST /purchases/2/void", ""),
-    ("hand", "POST /jobs", job),
+    ("hand", "POST /jobs", job.fields()),
     ("owner", "POST /jobs/1/void", ""),
     ("owner", "POST /adjustments", "'grade_id':1,'change_kg':10,'reason':'stocktake'"),
     ("owner", "POST /sales", "'grade_id':1,'buyer':'Mill','kg':10,'due_on':'2027-04-01'"),
@@ -87,23 +87,19 @@ fn every_row() -> List<List<Text?>> {
     """)
 }
 
-fn new_token(id: Int) -> TestClient {
-  scene.with_token("holder", owner().post("/accounts/{id}/token", "").text_at("token"))
-}
-
 test "no route saves a write that was begun before its token was ended or replaced" {
   set_time_limit(5m)
 
   // After a few seconds, the server library looks the token up again by itself.
   (ending, pause) = (each("DELETE", "POST"), each(0s, 10s))
-  with_server(() => {
-    _ = crew_yard.open_yard()
+  with_yard(() => {
+    _ = scene.hire_crew()
     expect scenarios.served_routes().count(((method, _)) => method != "GET") == writes().size
 
     accounts = Map.of_pairs([("owner", 2), ("clerk", 3), ("hand", 4)])
     for (role, route, fields) in writes() {
       for id in Set.of([accounts[role], accounts["owner"]]) {
-        leaver = new_token(id)
+        leaver = new_token("holder", id)
         hold(leaver, route, fields)
         expect owner().call(ending, "/accounts/{id}/token", "").status() is 201 | 204
         before = every_row()
@@ -113,7 +109,7 @@ test "no route saves a write that was begun before its token was ended or replac
       }
 
       // The same request is saved if its token lasts.
-      stayer = new_token(accounts[role])
+      stayer = new_token("holder", accounts[role])
       before = every_row()
       hold(stayer, route, fields)
       scenarios.wait(pause)
@@ -124,8 +120,8 @@ test "no route saves a write that was begun before its token was ended or replac
 }
 
 test "a body that's too large gets 413 from a caller whose token is stored" {
-  with_server(() => {
-    crew = crew_yard.open_yard()
+  with_yard(() => {
+    crew = scene.hire_crew()
     large = body(" ".repeat(70_000))
     expect crew.partner.post("/kinds", large).status() == 413
     expect crew.clerk.post("/purchases", large).status() == 413

@@ -1,24 +1,24 @@
 import keys
 import tasks
 import server/scenarios
-import ./crew_yard { copper }
 import ./scene { created, deliver, owner, pile_kg, promise, void, warning_count, with_server }
+import ./yard { copper, with_yard }
 
 with scenarios
 with Keys, KeyChecks = scene.test_keys()
 
 test "a sale is delivered in loads, which come only from the pile" {
   with_server(() => {
-    yard = scene.open_yard()
-    _ = yard.sort(owner())
-    sale = created(promise(yard.copper, kg: "20"))
-    expect pile_kg(yard.copper) == "12.000"
+    opened = scene.open_yard()
+    _ = opened.sort(owner())
+    sale = created(promise(copper, kg: "20"))
+    expect pile_kg(copper) == "12.000"
     expect deliver(sale, "12.001").text_at("code") == "not_enough"
-    expect deliver(sale, "12").status() == 201 and pile_kg(yard.copper) == "0.000"
+    expect deliver(sale, "12").status() == 201 and pile_kg(copper) == "0.000"
 
-    _ = yard.sort(owner())
+    _ = opened.sort(owner())
     expect deliver(sale, "9.001").text_at("code") == "more_than_owed"
-    expect deliver(sale, "8").status() == 201 and pile_kg(yard.copper) == "4.000"
+    expect deliver(sale, "8").status() == 201 and pile_kg(copper) == "4.000"
     expect owner().get("/sales?status=delivered").json_at("items.0.delivered_kg") == "20.000"
     expect owner().get("/deliveries?sale_id={sale}").int_at("items.size") == 2
     expect owner().post("/sales/{sale}/cancel", "").text_at("code") == "sale_closed"
@@ -27,23 +27,23 @@ test "a sale is delivered in loads, which come only from the pile" {
 
 test "a canceled sale keeps its deliveries, and takes no more from the clerk" {
   with_server(() => {
-    yard = scene.open_yard()
-    _ = yard.sort(owner())
-    sale = created(promise(yard.copper, kg: "10"))
+    opened = scene.open_yard()
+    _ = opened.sort(owner())
+    sale = created(promise(copper, kg: "10"))
     _ = deliver(sale, "4")
     expect owner().post("/sales/{sale}/cancel", "").text_at("status") == "canceled"
     expect deliver(sale, "1", by: scene.hire("cleo", "clerk")).text_at("code") == "sale_closed"
-    expect pile_kg(yard.copper) == "8.000"
+    expect pile_kg(copper) == "8.000"
   })
 }
 
 test "two buyers can't be given the same metal at once" {
   with_server(() => {
-    yard = scene.open_yard()
-    _ = yard.sort(owner())
-    promised = [created(promise(yard.copper, kg: "10")), created(promise(yard.copper, kg: "10"))]
+    opened = scene.open_yard()
+    _ = opened.sort(owner())
+    promised = [created(promise(copper, kg: "10")), created(promise(copper, kg: "10"))]
     expect tasks.map_index(2, i => deliver(promised[i], "10").status()).sorted() == [201, 409]
-    expect pile_kg(yard.copper) == "2.000"
+    expect pile_kg(copper) == "2.000"
   })
 }
 
@@ -57,8 +57,8 @@ fn first_sale() -> (Text, Text) {
 }
 
 test "the owner can mend a delivery on a canceled sale" {
-  with_server(() => {
-    crew = crew_yard.open_yard()
+  with_yard(() => {
+    crew = scene.hire_crew()
     add_to_pile("700")
     sale = created(promise(copper, kg: "1000"))
     wrong = created(deliver(sale, "660", by: crew.clerk))
@@ -74,8 +74,8 @@ test "the owner can mend a delivery on a canceled sale" {
 }
 
 test "a sale takes up to 5% over its weight, which does nothing for another sale" {
-  with_server(() => {
-    clerk = crew_yard.open_yard().clerk
+  with_yard(() => {
+    clerk = scene.hire_crew().clerk
     add_to_pile("1100")
     sale = created(promise(copper, kg: "1000"))
     other = created(promise(copper, kg: "100"))
@@ -99,8 +99,7 @@ test "a sale takes up to 5% over its weight, which does nothing for another sale
 }
 
 test "the most that a load may weigh is rounded down, and the pile has to hold all of it" {
-  with_server(() => {
-    _ = crew_yard.open_yard()
+  with_yard(() => {
     add_to_pile("10")
     sale = created(promise(copper, kg: "10.019"))
     refused = deliver(sale, "10.520")
@@ -114,8 +113,8 @@ test "the most that a load may weigh is rounded down, and the pile has to hold a
 }
 
 test "loads that are weighed at once can't take a sale over its limit together" {
-  with_server(() => {
-    crew = crew_yard.open_yard()
+  with_yard(() => {
+    crew = scene.hire_crew()
     add_to_pile("2000")
     sale = created(promise(copper, kg: "1000"))
     _ = created(deliver(sale, "990"))

@@ -1,7 +1,7 @@
 import keys
 import server/scenarios
-import ./crew_yard
-import ./scene { body, owner, with_server }
+import ./scene { JobRequest, body, owner, with_server }
+import ./yard { motor_bay, copper, motors, with_yard }
 
 with scenarios
 with Keys, keys.KeyChecks = scene.test_keys()
@@ -50,12 +50,18 @@ fn priced_reports() -> List<Text> {
 }
 
 test "a grade that was entered as the wrong metal can be put right" {
-  with_server(() => {
-    crew = crew_yard.open_yard()
+  with_yard(() => {
+    crew = scene.hire_crew()
     cast = scene.add_grade("Cast aluminum", "copper", "1.5")
-    outputs = scene.outputs([(crew_yard.copper, "20"), (cast, "100")])
-    job = body("'heap_id':1,'hours':5,'input_kg':1000,{outputs},'waste_kg':880")
-    _ = scene.created(crew.hand.post("/jobs", job))
+    job = JobRequest {
+      heap: motor_bay,
+      input: "1000",
+      hours: "5",
+      outputs: [(copper, "20"), (cast, "100")],
+      waste: "880",
+    }
+
+    _ = scene.created(job.send(by: crew.hand))
     _ = scene.created(scene.promise(cast, kg: "1001"))
     expect stock_of("copper") == ["120.000", "1080.000", "1080.000"]
     expect stock_of("aluminum") == ["0.000", "0.000", "0.000"]
@@ -66,12 +72,12 @@ test "a grade that was entered as the wrong metal can be put right" {
     corrected = owner().patch("/grades/{cast}", body("'metal':'aluminum'"))
     expect corrected.status() == 200
     expect corrected.body == body(
-      "'id':2,'name':'Cast aluminum','metal':'aluminum','price_per_kg':1.5000,'pile_kg':100.000"
+      "'id':4,'name':'Cast aluminum','metal':'aluminum','price_per_kg':1.5000,'pile_kg':100.000"
     )
 
     expect stock_of("copper") == ["20.000", "180.000", "180.000"]
     expect stock_of("aluminum") == ["100.000", "900.000", "900.000"]
-    expect scene.yield_of(1).text_at("learned.grades.1.metal") == "aluminum"
+    expect scene.yield_of(motors).text_at("learned.grades.1.metal") == "aluminum"
     expect priced_reports() == before
   })
 }

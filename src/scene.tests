@@ -1,6 +1,5 @@
 // Helpers for tests that run the real server beside an empty database, on a simulated network and
 // clock.
-import json
 import keys { FakeKeys }
 import server/db { Schema }
 import server/scenarios { Reply, TestClient, as_user }
@@ -23,11 +22,19 @@ pub fn with_token(name: Str, token: Str) -> TestClient {
 
 pub fn owner() -> TestClient { with_token("owner", admin_token) }
 
+pub fn new_token(name: Str, account: Int) -> TestClient {
+  with_token(name, owner().post("/accounts/{account}/token", "").text_at("token"))
+}
+
 pub fn hire(name: Str, role: Str) -> TestClient {
-  id = created(
-    owner().post("/accounts", json.object().put("name", name).put("role", role).finish())
-  )
-  with_token(name, owner().post("/accounts/{id}/token", "").text_at("token"))
+  new_token(name, created(owner().post("/accounts", body("'name':'{name}','role':'{role}'"))))
+}
+
+// The partner is a second owner. If nobody was hired before, their accounts are 2, 3 and 4.
+pub data Crew { partner: TestClient, clerk: TestClient, hand: TestClient }
+
+pub fn hire_crew() -> Crew {
+  Crew { partner: hire("pat", "owner"), clerk: hire("cleo", "clerk"), hand: hire("hal", "hand") }
 }
 
 // Returns the id of what a request has added.
@@ -45,6 +52,10 @@ pub fn add_grade(name: Str, metal: Str, price: Str) -> Int {
 
 pub fn add_kind(name: Str) -> Int { created(owner().post("/kinds", body("'name':'{name}'"))) }
 
+pub fn set_unsorted_price(kind: Int, price: Str) {
+  expect owner().patch("/kinds/{kind}", body("'unsorted_price_per_kg':{price}")).status() == 200
+}
+
 pub fn set_rates(labor: Str, disposal: Str, margin: Str) {
   rates = body("'labor_per_hour':{labor},'disposal_per_kg':{disposal},'margin_percent':{margin}")
   expect owner().put("/rates", rates).status() == 200
@@ -60,6 +71,39 @@ pub fn change_kind(heap: Int, kind: Int) -> Reply {
 
 pub fn buy(clerk: TestClient, heap: Int, kg: Str, price: Str = "1") -> Reply {
   clerk.post("/purchases", body("'heap_id':{heap},'seller':'Sam','kg':{kg},'price_per_kg':{price}"))
+}
+
+// Its numbers are text, so that a test can send one that isn't valid. A field that's none is left
+// out of the body.
+pub data JobRequest {
+  heap: Int,
+  input: Text,
+  hours: Text = "1",
+  outputs: List<(Int, Text)> = [],  // Each is a grade and its weight.
+  to_heaps: List<(Int, Text)>? = none,
+  waste: Text = "0",
+  difference: Text? = none,
+  reason: Text? = none,
+  in_place_of: Int? = none,
+}
+
+pub fn JobRequest.fields(self) -> Text {
+  var fields = "'heap_id':{@heap},'hours':{@hours},'input_kg':{@input},'waste_kg':{@waste}"
+  fields += ",'outputs':{weights_by("grade_id", @outputs)}"
+  if @to_heaps is some(passed) { fields += ",'to_heaps':{weights_by("heap_id", passed)}" }
+  if @difference is some(kg) { fields += ",'difference_kg':{kg}" }
+  if @reason is some(why) { fields += ",'difference_reason':'{why}'" }
+  if @in_place_of is some(named) { fields += ",'in_place_of':{named}" }
+  fields
+}
+
+fn weights_by(id_field: Str, weights: [(Int, Text)]) -> Text {
+  items = weights.map(((id, kg)) => body("'{id_field}':{id},'kg':{kg}"))
+  "[{items.join(",")}]"
+}
+
+pub fn JobRequest.send(self, by: TestClient? = none) -> Reply {
+  (by else owner()).post("/jobs", body(@fields()))
 }
 
 pub fn outputs(weights: [(Int, Str)]) -> Text {
