@@ -2,7 +2,7 @@
 import keys
 import server/scenarios { Reply, TestClient }
 import server/test_db
-import ./scene { JobRequest, body, hire, new_token, owner }
+import ./scene { body, hire, new_job, new_token, owner }
 import ./yard { motor_bay, with_yard }
 
 with scenarios
@@ -56,7 +56,7 @@ test "an owner whose token has been ended can't finish renewing another owner's"
 
 // One request for each route that writes, and the least role that it needs. Each works in turn.
 fn writes() -> List<(Text, Text, Text)> {
-  job = JobRequest { heap: motor_bay, input: "10", waste: "10" }
+  job = new_job(motor_bay, "10", waste: "10")
   [
     ("owner", "PUT /rates", "'labor_per_hour':1,'disposal_per_kg':0,'margin_percent':0"),
     ("owner", "POST /accounts", "'name':'tom','role':'owner'"),

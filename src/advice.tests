@@ -1,19 +1,19 @@
 import keys
 import server/scenarios
-import ./motor_yard { stators }
-import ./scene { body, buy, owner, with_server }
+import ./scene { body, buy, created, owner, with_server }
+import ./yard { add_stages, motor_bay, stator_bay, stator_job, stators, stripping_job, with_yard }
 
 with scenarios
 with Keys, KeyChecks = scene.test_keys()
 
 test "advice ranks the heaps, and shows its working" {
   with_server(() => {
-    yard = scene.open_yard(kg: "300")
-    _ = buy(owner(), scene.add_heap("Bay 2", yard.motors), kg: "1000")
+    opened = scene.open_yard(kg: "300")
+    _ = buy(owner(), scene.add_heap("Bay 2", opened.motors), kg: "1000")
     _ = buy(owner(), scene.add_heap("Drums", scene.add_kind("Cable")), kg: "30")
-    _ = scene.add_heap("Empty", yard.motors)
-    _ = yard.sort(owner())
-    _ = owner().patch("/kinds/{yard.motors}", body("'unsorted_price_per_kg':0.5"))
+    _ = scene.add_heap("Empty", opened.motors)
+    _ = opened.sort(owner())
+    scene.set_unsorted_price(opened.motors, "0.5")
     expect owner().get("/advice").text_at("code") == "rates_not_set"
 
     scene.set_rates(labor: "20", disposal: "0.1", margin: "10")
@@ -42,29 +42,29 @@ fn listed(list: Str) -> List<Int> {
 
 test "two kinds that yield alike are each judged by their own unsorted price" {
   with_server(() => {
-    motors = scene.open_yard()
+    opened = scene.open_yard()
     radiators = scene.add_kind("Radiators")
     stack = scene.add_heap("Stack", radiators)
     _ = buy(owner(), stack, kg: "1000")
-    _ = motors.sort(owner())
-    _ = scene.Yard { ..motors, heap: stack }.sort(owner())
+    _ = opened.sort(owner())
+    _ = scene.Yard { ..opened, heap: stack }.sort(owner())
     scene.set_rates(labor: "20", disposal: "0.1", margin: "10")  // Sorting clears 0.81 a kg.
 
-    _ = owner().patch("/kinds/{radiators}", body("'unsorted_price_per_kg':0.9"))
-    expect listed("sort") == [motors.heap] and listed("leave") == [stack]
+    scene.set_unsorted_price(radiators, "0.9")
+    expect listed("sort") == [opened.heap] and listed("leave") == [stack]
 
-    _ = owner().patch("/kinds/{radiators}", body("'unsorted_price_per_kg':0.8"))
-    _ = owner().patch("/kinds/{motors.motors}", body("'unsorted_price_per_kg':0.9"))
-    expect listed("sort") == [stack] and listed("leave") == [motors.heap]
+    scene.set_unsorted_price(radiators, "0.8")
+    scene.set_unsorted_price(opened.motors, "0.9")
+    expect listed("sort") == [stack] and listed("leave") == [opened.heap]
   })
 }
 
 test "each list has the most profitable heap first, and the older of two that tie" {
   with_server(() => {
-    yard = scene.open_yard(kg: "300")
-    _ = yard.sort(owner())
+    opened = scene.open_yard(kg: "300")
+    _ = opened.sort(owner())
     for at, kg in ["50", "900", "200"] {
-      _ = buy(owner(), scene.add_heap("Bay {at + 2}", yard.motors), kg)
+      _ = buy(owner(), scene.add_heap("Bay {at + 2}", opened.motors), kg)
     }
 
     scene.set_rates(labor: "20", disposal: "0.1", margin: "10")
@@ -75,22 +75,22 @@ test "each list has the most profitable heap first, and the older of two that ti
 }
 
 test "a sorted value counts what's passed on, and the costs are the heap's own stage" {
-  with_server(() => {
-    motor_yard.open_yard()
-    _ = motor_yard.strip()
-    expect owner().get("/advice").int_at("unknown.0.id") == stators
+  with_yard(() => {
+    add_stages()
+    _ = created(stripping_job.send())
+    expect owner().get("/advice").int_at("unknown.0.id") == stator_bay
 
-    _ = motor_yard.sort()
+    _ = created(stator_job.send())
     reply = owner().get("/advice")
-    expect listed("sort") == [motor_yard.motors, stators]
+    expect listed("sort") == [motor_bay, stator_bay]
     figures = ["sorted_value", "labor_cost", "disposal_cost", "profit"]
     expect figures.map(name => reply.json_at("sort.0.{name}"))
       == ["9652.50", "900.00", "342.00", "3910.50"]
     expect reply.json_at("sort.1.profit") == "217.50"
 
-    _ = owner().patch("/kinds/{stators}", body("'unsorted_price_per_kg':2"))
+    scene.set_unsorted_price(stators, "2")
     dearer = owner().get("/advice")
     expect dearer.json_at("sort.0.profit") == "6048.00"
-    expect listed("leave") == [stators] and dearer.json_at("leave.0.profit") == "-142.50"
+    expect listed("leave") == [stator_bay] and dearer.json_at("leave.0.profit") == "-142.50"
   })
 }

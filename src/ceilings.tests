@@ -1,34 +1,37 @@
 import keys
 import server/scenarios
-import ./motor_yard { copper, job, motors, stators, windings }
-import ./scene { body, buy, ceiling, owner, with_server }
+import ./scene { body, buy, ceiling, created, new_job, owner, with_server }
+import ./yard {
+  add_stages, copper, motor_bay, motors, stator_bay, stator_job, stators, stripping_job,
+  winding_bay, windings, with_yard,
+}
 
 with scenarios
 with Keys, KeyChecks = scene.test_keys()
 
 test "a ceiling needs rates and something to go by, and then follows the prices" {
   with_server(() => {
-    yard = scene.open_yard()
+    opened = scene.open_yard()
     expect owner().get("/ceilings").text_at("code") == "rates_not_set"
     scene.set_rates(labor: "20", disposal: "0.1", margin: "10")
     expect ceiling(motors) == "null"
 
-    _ = yard.sort(owner())
+    _ = opened.sort(owner())
     expect ceiling(motors) == "0.7290"  // (96 + 12 + 14 - 40 - 1) * 0.9 / 100
-    _ = owner().patch("/grades/{yard.copper}", body("'price_per_kg':7"))
+    _ = owner().patch("/grades/{opened.copper}", body("'price_per_kg':7"))
     expect ceiling(motors) == "0.6210"
-    _ = owner().patch("/kinds/{yard.motors}", body("'unsorted_price_per_kg':1"))
+    scene.set_unsorted_price(opened.motors, "1")
     expect ceiling(motors) == "0.9000"
   })
 }
 
 test "a purchase keeps the ceiling of its day, and is marked if it's above that" {
   with_server(() => {
-    yard = scene.open_yard()
+    opened = scene.open_yard()
     scene.set_rates(labor: "20", disposal: "0.1", margin: "10")
-    _ = yard.sort(owner())
-    expect buy(owner(), yard.heap, kg: "5", price: "0.729").json_at("is_over_ceiling") == "false"
-    expect buy(owner(), yard.heap, kg: "5", price: "0.7291").json_at("is_over_ceiling") == "true"
+    _ = opened.sort(owner())
+    expect buy(owner(), opened.heap, kg: "5", price: "0.729").json_at("is_over_ceiling") == "false"
+    expect buy(owner(), opened.heap, kg: "5", price: "0.7291").json_at("is_over_ceiling") == "true"
 
     scene.set_rates(labor: "1", disposal: "0", margin: "0")
     over = owner().get("/purchases?is_over_ceiling=true")
@@ -39,8 +42,7 @@ test "a purchase keeps the ceiling of its day, and is marked if it's above that"
 test "a kind that has never been sorted is priced by what it fetches unsorted" {
   with_server(() => {
     _ = scene.open_priced_yard()
-    cable =
-      scene.created(owner().post("/kinds", body("'name':'Cable','unsorted_price_per_kg':1.2345")))
+    cable = created(owner().post("/kinds", body("'name':'Cable','unsorted_price_per_kg':1.2345")))
     heap = scene.add_heap("Bay 2", cable)
     expect buy(owner(), heap, kg: "5", price: "50").json_at("is_over_ceiling") == "true"
     expect buy(owner(), heap, kg: "5", price: "1.1110").json_at("is_over_ceiling") == "false"
@@ -50,7 +52,7 @@ test "a kind that has never been sorted is priced by what it fetches unsorted" {
     expect owner().get("/advice").int_at("unknown.1.id") == heap
     expect owner().get("/stock").json_at("heaps.1.copper_kg") == "null"
 
-    _ = owner().patch("/kinds/{cable}", body("'unsorted_price_per_kg':0"))
+    scene.set_unsorted_price(cable, "0")
     expect ceiling(cable) == "null"
     expect buy(owner(), heap, kg: "5", price: "50").json_at("is_over_ceiling") == "false"
   })
@@ -58,37 +60,39 @@ test "a kind that has never been sorted is priced by what it fetches unsorted" {
 
 test "an unsorted price that's rounded down to nothing is still a ceiling" {
   with_server(() => {
-    yard = scene.open_priced_yard()
-    _ = owner().patch("/kinds/{yard.motors}", body("'unsorted_price_per_kg':0.0001"))
+    opened = scene.open_priced_yard()
+    scene.set_unsorted_price(opened.motors, "0.0001")
     expect ceiling(motors) == "0.0000"
-    expect buy(owner(), yard.heap, kg: "5", price: "0.0001").json_at("is_over_ceiling") == "true"
+    expect buy(owner(), opened.heap, kg: "5", price: "0.0001").json_at("is_over_ceiling") == "true"
   })
 }
 
 test "what's passed on is worth the better of its unsorted price and sorting it" {
-  with_server(() => {
-    motor_yard.open_yard()
-    _ = motor_yard.strip()
+  with_yard(() => {
+    add_stages()
+    _ = created(stripping_job.send())
     expect ceiling(motors) == "0.5148"  // (160 + 150 + 500 * 0.8 - 100 - 38) * 0.9 / 1000
 
-    _ = motor_yard.sort()
+    _ = created(stator_job.send())
     expect ceiling(motors) == "0.8410" and ceiling(stators) == "1.3725"
-    _ = owner().patch("/kinds/{stators}", body("'unsorted_price_per_kg':2"))
+    scene.set_unsorted_price(stators, "2")
     expect ceiling(motors) == "1.0548"
   })
 }
 
 test "a ceiling looks through three stages, for a purchase too" {
-  with_server(() => {
-    motor_yard.open_yard()
-    _ = motor_yard.strip()
-    _ = job(stators, "300", hours: "2", to_heaps: [(windings, "100")], waste: "200")
+  with_yard(() => {
+    add_stages()
+    _ = created(stripping_job.send())
+    _ = new_job(stator_bay, "300", hours: "2", to_heaps: [(winding_bay, "100")], waste: "200")
+      .send()
+
     expect ceiling(motors) == "0.5148"
 
-    _ = job(windings, "70", outputs: [(copper, "60")], waste: "10")
+    _ = new_job(winding_bay, "70", outputs: [(copper, "60")], waste: "10").send()
     expect [motors, stators, windings].map(kind => ceiling(kind)) == ["1.0483", "1.7871", "5.9014"]
     expect owner().get("/advice").json_at("sort.0.sorted_value") == "11725.65"
-    expect buy(owner(), motors, kg: "5", price: "1.0483").json_at("is_over_ceiling") == "false"
-    expect buy(owner(), motors, kg: "5", price: "1.0484").json_at("is_over_ceiling") == "true"
+    expect buy(owner(), motor_bay, kg: "5", price: "1.0483").json_at("is_over_ceiling") == "false"
+    expect buy(owner(), motor_bay, kg: "5", price: "1.0484").json_at("is_over_ceiling") == "true"
   })
 }

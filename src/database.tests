@@ -4,8 +4,10 @@ import sql
 import server/scenarios
 import server/test_db
 import ./main
-import ./motor_yard
-import ./scene { owner, with_server }
+import ./scene { created, owner, with_server }
+import ./yard {
+  add_stages, copper, motors, passing_job, stator_bay, stripping_job, winding_bay, with_yard,
+}
 
 with scenarios
 with Keys, KeyChecks = scene.test_keys()
@@ -54,9 +56,9 @@ test "the database refuses metal that's both in a heap and in a pile" {
 
 test "the database refuses weight that leaves without having been there" {
   with_server(() => {
-    yard = scene.open_yard()
-    _ = yard.sort(owner())
-    _ = scene.promise(yard.copper, kg: "50")
+    opened = scene.open_yard()
+    _ = opened.sort(owner())
+    _ = scene.promise(opened.copper, kg: "50")
     expect refusal(["update purchase set kg = 50", "update heap set kg = -50"])
       .contains("heap_kg_check")
     expect refusal(["update sale set delivered_kg = 50"]).contains("sale_adds_up")
@@ -70,9 +72,9 @@ test "the database refuses weight that leaves without having been there" {
 
 test "the database refuses a record whose weight hasn't moved" {
   with_server(() => {
-    yard = scene.open_yard()
-    _ = yard.sort(owner())
-    _ = scene.deliver(scene.created(scene.promise(yard.copper, kg: "5")), "5")
+    opened = scene.open_yard()
+    _ = opened.sort(owner())
+    _ = scene.deliver(created(scene.promise(opened.copper, kg: "5")), "5")
     expect refusal(["update purchase set voided_at = now(), voided_by = 1"])
       .contains("heap_adds_up")
     expect refusal([
@@ -153,9 +155,9 @@ test "a job that was saved with a large difference still teaches, and can be voi
 }
 
 test "the database refuses weight that's on two heaps, or is passed on from nothing" {
-  with_server(() => {
-    motor_yard.open_yard()
-    _ = motor_yard.strip()
+  with_yard(() => {
+    add_stages()
+    _ = created(stripping_job.send())
     expect refusal(["update transfer set kg = 501", "update heap set kg = 501 where id = 2"])
       .contains("job_balances")
     expect refusal(["update transfer set heap_id = 3"]).contains("heap_adds_up")
@@ -170,10 +172,10 @@ test "the database refuses weight that's on two heaps, or is passed on from noth
 }
 
 test "the database refuses a job that makes a kind lead back to itself" {
-  with_server(() => {
-    motor_yard.open_yard()
-    _ = motor_yard.strip()
-    _ = motor_yard.pass(motor_yard.stators, motor_yard.windings)
+  with_yard(() => {
+    add_stages()
+    _ = created(stripping_job.send())
+    _ = passing_job(stator_bay, winding_bay).send()
     expect refusal([
       """
         insert into job (id, heap_id, hours, input_kg, waste_kg, difference_kg, recorded_by)
@@ -187,10 +189,10 @@ test "the database refuses a job that makes a kind lead back to itself" {
 }
 
 test "the database refuses a heap's new kind if that makes a kind lead back to itself" {
-  with_server(() => {
-    motor_yard.open_yard()
-    _ = motor_yard.strip()
-    _ = motor_yard.pass(motor_yard.stators, motor_yard.windings)
+  with_yard(() => {
+    add_stages()
+    _ = created(stripping_job.send())
+    _ = passing_job(stator_bay, winding_bay).send()
     expect refusal(["update heap set kind_id = 1 where id = 2"]).contains("no_kind_loop")
     expect refusal(["update heap set kind_id = 1 where id = 3"]).contains("no_kind_loop")
     expect refusal(["update heap set kind_id = 3 where id = 1"]).contains("no_kind_loop")
@@ -224,8 +226,8 @@ test "a job from before there were transfers passed nothing on, and can be voide
 
 test "the database refuses a job whose place is later than the one that it names" {
   with_server(() => {
-    yard = scene.open_yard()
-    for _ in 0..3 { _ = yard.sort(owner()) }
+    opened = scene.open_yard()
+    for _ in 0..3 { _ = opened.sort(owner()) }
     expect refusal(["update job set in_place_of = 1 where id = 3"]).contains("place_is_named")
     expect refusal(["update job set in_place_of = 1, taken_place = 2 where id = 3"])
       .contains("place_is_earlier")
@@ -237,9 +239,9 @@ test "the database refuses a job whose place is later than the one that it names
 
 test "the database refuses a sale that's delivered more than 5% over" {
   with_server(() => {
-    yard = scene.open_yard()
-    _ = yard.sort(owner())
-    _ = scene.deliver(scene.created(scene.promise(yard.copper, kg: "10")), "10.5")
+    opened = scene.open_yard()
+    _ = opened.sort(owner())
+    _ = scene.deliver(created(scene.promise(opened.copper, kg: "10")), "10.5")
     expect refusal([
       "update delivery set kg = 10.501",
       "update sale set delivered_kg = 10.501",

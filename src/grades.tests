@@ -1,6 +1,6 @@
 import keys
 import server/scenarios
-import ./scene { JobRequest, body, owner, with_server }
+import ./scene { body, new_job, owner, with_server }
 import ./yard { motor_bay, copper, motors, with_yard }
 
 with scenarios
@@ -53,13 +53,13 @@ test "a grade that was entered as the wrong metal can be put right" {
   with_yard(() => {
     crew = scene.hire_crew()
     cast = scene.add_grade("Cast aluminum", "copper", "1.5")
-    job = JobRequest {
-      heap: motor_bay,
-      input: "1000",
+    job = new_job(
+      motor_bay,
+      "1000",
       hours: "5",
       outputs: [(copper, "20"), (cast, "100")],
       waste: "880",
-    }
+    )
 
     _ = scene.created(job.send(by: crew.hand))
     _ = scene.created(scene.promise(cast, kg: "1001"))

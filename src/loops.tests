@@ -1,8 +1,11 @@
 import keys
 import tasks
 import server/scenarios { Reply }
-import ./motor_yard { job, motors, pass, stators, strip, weights, windings }
-import ./scene { body, change_kind, created, owner, void, with_server }
+import ./scene { JobRequest, body, change_kind, created, new_job, owner, void }
+import ./yard {
+  add_stages, motor_bay, motors, passing_job, stator_bay, stators, stripping_job, weights,
+  winding_bay, windings, with_yard,
+}
 
 with scenarios
 with Keys, KeyChecks = scene.test_keys()
@@ -12,57 +15,60 @@ fn is_loop(reply: Reply) -> Bool {
 }
 
 test "no kind may lead back to itself, though chains may branch and rejoin" {
-  with_server(() => {
-    motor_yard.open_yard()
-    _ = strip()
-    expect is_loop(pass(stators, motors))
-    expect is_loop(pass(motors, motors))
-    expect is_loop(pass(motors, scene.add_heap("More motors", motors)))
+  with_yard(() => {
+    add_stages()
+    _ = created(stripping_job.send())
+    expect is_loop(passing_job(stator_bay, motor_bay).send())
+    expect is_loop(passing_job(motor_bay, motor_bay).send())
+    expect is_loop(passing_job(motor_bay, scene.add_heap("More motors", motors)).send())
 
-    middle = created(pass(stators, windings))
-    expect is_loop(pass(windings, motors))
-    expect pass(motors, windings).status() == 201
-    expect is_loop(pass(windings, stators))
+    middle = created(passing_job(stator_bay, winding_bay).send())
+    expect is_loop(passing_job(winding_bay, motor_bay).send())
+    expect passing_job(motor_bay, winding_bay).send().status() == 201
+    expect is_loop(passing_job(winding_bay, stator_bay).send())
     expect void("jobs", middle).status() == 200
-    expect pass(windings, stators).status() == 201
+    expect passing_job(winding_bay, stator_bay).send().status() == 201
     expect weights()[..3] == ["8990.000", "510.000", "0.000"]
   })
 }
 
 test "a loop is refused whichever of a job's heaps would close it" {
-  with_server(() => {
-    motor_yard.open_yard()
-    _ = strip()
+  with_yard(() => {
+    add_stages()
+    _ = created(stripping_job.send())
     later = scene.add_heap("More motors", motors)
-    for back in [motors, later] {
-      expect is_loop(job(stators, "10", to_heaps: [(windings, "5"), (back, "5")]))
+    for back in [motor_bay, later] {
+      expect is_loop(new_job(stator_bay, "10", to_heaps: [(winding_bay, "5"), (back, "5")]).send())
     }
   })
 }
 
 test "a job that its kind no longer learns from still leads on" {
-  with_server(() => {
-    motor_yard.open_yard()
-    _ = strip()
-    for _ in 0..20 { _ = created(job(motors, "50", waste: "50")) }
+  with_yard(() => {
+    add_stages()
+    _ = created(stripping_job.send())
+    for _ in 0..20 { _ = created(new_job(motor_bay, "50", waste: "50").send()) }
+
     expect scene.yield_of(motors).json_at("learned.input_kg") == "1000.000"
-    expect is_loop(pass(stators, motors))
+    expect is_loop(passing_job(stator_bay, motor_bay).send())
   })
 }
 
 test "a 400 or a 422 comes before a loop, and a lack of weight after" {
-  with_server(() => {
-    motor_yard.open_yard()
-    expect job(motors, "10", to_heaps: [(motors, "5"), (motors, "5")]).text_at("code")
-      == "repeated_heap"
-    expect job(motors, "10", to_heaps: [(motors, "9")]).text_at("code") == "unbalanced"
+  with_yard(() => {
+    add_stages()
+    twice = new_job(motor_bay, "10", to_heaps: [(motor_bay, "5"), (motor_bay, "5")])
+    expect twice.send().text_at("code") == "repeated_heap"
+    short = new_job(motor_bay, "10", to_heaps: [(motor_bay, "9")])
+    expect short.send().text_at("code") == "unbalanced"
 
-    why = ",'difference_kg':1,'difference_reason':"
-    expect job(motors, "10", to_heaps: [(motors, "9")], more: "{why}'dust'").text_at("code")
-      == "difference_too_large"
-    expect job(motors, "100", to_heaps: [(motors, "99")], more: why + `'a\u0000b'`).status() == 400
-    expect job(motors, "10", to_heaps: [(motors, "5"), (99, "5")]).status() == 404
-    expect is_loop(pass(windings, windings))
+    dusty = JobRequest { ..short, difference: "1", reason: "dust" }
+    expect dusty.send().text_at("code") == "difference_too_large"
+    with_nul =
+      new_job(motor_bay, "100", to_heaps: [(motor_bay, "99")], difference: "1", reason: `a\u0000b`)
+    expect with_nul.send().status() == 400
+    expect new_job(motor_bay, "10", to_heaps: [(motor_bay, "5"), (99, "5")]).send().status() == 404
+    expect is_loop(passing_job(winding_bay, winding_bay).send())
   })
 }
 
@@ -70,13 +76,13 @@ test "a 400 or a 422 comes before a loop, and a lack of weight after" {
 test "jobs that are recorded at the same moment can't close a loop between them" {
   set_time_limit(5m)
   length = each(2, 3)
-  with_server(() => {
-    motor_yard.open_yard()
-    sources = List.filled_by(length, at => scene.add_heap("Bay {at}", at + 1))
+  with_yard(() => {
+    add_stages()
+    sources = List.filled_by(length, at => scene.add_heap("Bin {at}", at + 1))
     for heap in sources { _ = created(scene.adjust("'heap_id':{heap}", "10")) }
     replies = simulate(
       only: [],
-      () => tasks.map_index(length, at => pass(sources[at], (at + 1) % length + 1)),
+      () => tasks.map_index(length, at => passing_job(sources[at], (at + 1) % length + 1).send()),
     )
     expect replies.count(reply => reply.status() == 201) == length - 1
     expect replies.count(reply => is_loop(reply)) == 1
@@ -84,53 +90,54 @@ test "jobs that are recorded at the same moment can't close a loop between them"
 }
 
 test "a heap can't be corrected to a kind that would lead back to itself" {
-  with_server(() => {
-    motor_yard.open_yard()
-    _ = strip()
-    last = created(pass(stators, windings))
+  with_yard(() => {
+    add_stages()
+    _ = created(stripping_job.send())
+    last = created(passing_job(stator_bay, winding_bay).send())
     before = owner().get("/heaps").body
     for (heap, kind) in [
-      (motors, stators),
-      (stators, motors),
-      (windings, motors),
-      (motors, windings),
+      (motor_bay, stators),
+      (stator_bay, motors),
+      (winding_bay, motors),
+      (motor_bay, windings),
     ] {
       expect is_loop(change_kind(heap, kind))
     }
 
-    expect is_loop(owner().patch("/heaps/{windings}", body("'name':'Bin','kind_id':{motors}")))
+    expect is_loop(owner().patch("/heaps/{winding_bay}", body("'name':'Bin','kind_id':{motors}")))
     expect owner()
-        .patch("/heaps/{windings}", body("'name':'Motors','kind_id':{motors}"))
+        .patch("/heaps/{winding_bay}", body("'name':'Bay 1','kind_id':{motors}"))
         .text_at("code")
       == "name_taken"
     expect owner().get("/heaps").body == before
 
     expect void("jobs", last).status() == 200
-    expect change_kind(windings, motors).status() == 200
+    expect change_kind(winding_bay, motors).status() == 200
   })
 }
 
 test "a correction is refused for a job that's no longer learned from, at a heap that's empty" {
-  with_server(() => {
-    motor_yard.open_yard()
-    _ = strip()
-    for _ in 0..20 { _ = created(job(motors, "50", waste: "50")) }
-    _ = created(job(stators, "500", waste: "500"))
-    expect is_loop(change_kind(stators, motors))
+  with_yard(() => {
+    add_stages()
+    _ = created(stripping_job.send())
+    for _ in 0..20 { _ = created(new_job(motor_bay, "50", waste: "50").send()) }
+
+    _ = created(new_job(stator_bay, "500", waste: "500").send())
+    expect is_loop(change_kind(stator_bay, motors))
   })
 }
 
 test "a corrected heap takes its links with it, and leaves none behind" {
-  with_server(() => {
-    motor_yard.open_yard()
-    _ = strip()
-    for (heap, kind) in [(stators, windings), (motors, stators), (stators, motors)] {
+  with_yard(() => {
+    add_stages()
+    _ = created(stripping_job.send())
+    for (heap, kind) in [(stator_bay, windings), (motor_bay, stators), (stator_bay, motors)] {
       expect change_kind(heap, kind).status() == 200
     }
 
     // The two have swapped kinds, so Stators now lead to Motors.
-    expect is_loop(pass(stators, scene.add_heap("More stators", stators)))
-    expect pass(motors, scene.add_heap("More motors", motors)).status() == 201
+    expect is_loop(passing_job(stator_bay, scene.add_heap("More stators", stators)).send())
+    expect passing_job(motor_bay, scene.add_heap("More motors", motors)).send().status() == 201
   })
 }
 
@@ -138,16 +145,16 @@ test "a corrected heap takes its links with it, and leaves none behind" {
 test "a correction can't close a loop with a job or another correction at the same moment" {
   set_time_limit(5m)
   is_job = each(true, false)
-  with_server(() => {
-    motor_yard.open_yard()
-    _ = strip()
+  with_yard(() => {
+    add_stages()
+    _ = created(stripping_job.send())
     bin = scene.add_heap("Bin", scene.add_kind("Cores"))
-    _ = created(scene.adjust("'heap_id':{windings}", "20"))
-    if not is_job { _ = created(pass(windings, bin)) }
+    _ = created(scene.adjust("'heap_id':{winding_bay}", "20"))
+    if not is_job { _ = created(passing_job(winding_bay, bin).send()) }
     more_motors = scene.add_heap("More motors", motors)
     replies = simulate(only: [], () => tasks.map_index(2, turn => {
-      if turn == 0 { return change_kind(stators, windings) }
-      if is_job { pass(windings, more_motors) } else { change_kind(bin, motors) }
+      if turn == 0 { return change_kind(stator_bay, windings) }
+      if is_job { passing_job(winding_bay, more_motors).send() } else { change_kind(bin, motors) }
     }))
 
     expect replies.count(reply => reply.status() is 200 | 201) == 1

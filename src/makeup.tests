@@ -1,7 +1,10 @@
 import keys
 import server/scenarios
-import ./motor_yard { copper, job, motors, pass, sort, stators, strip, windings }
-import ./scene { body, created, owner, with_server }
+import ./scene { created, new_job, owner }
+import ./yard {
+  add_stages, copper, motor_bay, passing_job, stator_bay, stator_job, stators, stripping_job,
+  winding_bay, with_yard,
+}
 
 with scenarios
 with Keys, KeyChecks = scene.test_keys()
@@ -18,9 +21,9 @@ fn unestimated() -> Text {
 }
 
 test "weight that's bound for a kind with no job is unestimated" {
-  with_server(() => {
-    motor_yard.open_yard()
-    _ = strip()
+  with_yard(() => {
+    add_stages()
+    _ = created(stripping_job.send())
     expect copper_by_heap() == ["180.000", "null"] and unestimated() == "5000.000"
     expect owner().get("/stock").json_at("aluminum.in_heaps_kg") == "900.000"
   })
@@ -28,10 +31,10 @@ test "weight that's bound for a kind with no job is unestimated" {
 
 test "the stock and the warnings count a later stage's metal, whether or not it pays" {
   unsorted_price = each("0.8", "2")
-  with_server(() => {
-    motor_yard.open_yard()
-    _ = (strip(), sort())
-    _ = owner().patch("/kinds/{stators}", body("'unsorted_price_per_kg':{unsorted_price}"))
+  with_yard(() => {
+    add_stages()
+    for job in [stripping_job, stator_job] { _ = created(job.send()) }
+    scene.set_unsorted_price(stators, unsorted_price)
     expect scene.pile_kg(copper) == "70.000"
     expect copper_by_heap() == ["1305.000", "75.000"] and unestimated() == "0.000"
 
@@ -42,32 +45,36 @@ test "the stock and the warnings count a later stage's metal, whether or not it 
 }
 
 test "each stage of an estimate is rounded down to the gram" {
-  with_server(() => {
-    motor_yard.open_yard()
-    _ = strip()
-    _ = created(job(stators, "300", hours: "2", to_heaps: [(windings, "100")], waste: "200"))
+  with_yard(() => {
+    add_stages()
+    _ = created(stripping_job.send())
+    _ = created(
+      new_job(stator_bay, "300", hours: "2", to_heaps: [(winding_bay, "100")], waste: "200").send()
+    )
     expect unestimated() == "1666.660"
-    _ = created(job(windings, "70", outputs: [(copper, "60")], waste: "10"))
+    _ = created(new_job(winding_bay, "70", outputs: [(copper, "60")], waste: "10").send())
     expect copper_by_heap() == ["1465.704", "57.142", "25.714"] and unestimated() == "0.000"
   })
 }
 
 test "an estimate looks through a kind whose heaps are all empty" {
-  with_server(() => {
-    motor_yard.open_yard()
-    _ = strip()
-    _ = created(pass(stators, windings, "500"))
-    _ = created(job(windings, "500", outputs: [(copper, "100")], waste: "400"))
+  with_yard(() => {
+    add_stages()
+    _ = created(stripping_job.send())
+    _ = created(passing_job(stator_bay, winding_bay, "500").send())
+    _ = created(new_job(winding_bay, "500", outputs: [(copper, "100")], waste: "400").send())
     expect copper_by_heap() == ["1080.000"] and unestimated() == "0.000"
   })
 }
 
 test "the weight for several kinds with no job is rounded as one" {
-  with_server(() => {
-    motor_yard.open_yard()
-    _ = created(job(motors, "3", to_heaps: [(stators, "1"), (windings, "1")], waste: "1"))
+  with_yard(() => {
+    add_stages()
+    _ = created(
+      new_job(motor_bay, "3", to_heaps: [(stator_bay, "1"), (winding_bay, "1")], waste: "1").send()
+    )
     expect unestimated() == "6666.666"  // Two thirds of 9,997 kg, and the 2 kg.
-    _ = created(scene.adjust("'heap_id':{motors}", "-9996.998"))
+    _ = created(scene.adjust("'heap_id':{motor_bay}", "-9996.998"))
     expect unestimated() == "2.001"
   })
 }

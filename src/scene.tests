@@ -50,7 +50,10 @@ pub fn add_grade(name: Str, metal: Str, price: Str) -> Int {
   created(owner().post("/grades", body("'name':'{name}','metal':'{metal}','price_per_kg':{price}")))
 }
 
-pub fn add_kind(name: Str) -> Int { created(owner().post("/kinds", body("'name':'{name}'"))) }
+pub fn add_kind(name: Str, unsorted_price: Str? = none) -> Int {
+  price = if unsorted_price is some(per_kg) { ",'unsorted_price_per_kg':{per_kg}" } else { "" }
+  created(owner().post("/kinds", body("'name':'{name}'{price}")))
+}
 
 pub fn set_unsorted_price(kind: Int, price: Str) {
   expect owner().patch("/kinds/{kind}", body("'unsorted_price_per_kg':{price}")).status() == 200
@@ -73,18 +76,31 @@ pub fn buy(clerk: TestClient, heap: Int, kg: Str, price: Str = "1") -> Reply {
   clerk.post("/purchases", body("'heap_id':{heap},'seller':'Sam','kg':{kg},'price_per_kg':{price}"))
 }
 
-// Its numbers are text, so that a test can send one that isn't valid. A field that's none is left
-// out of the body.
+// A job that hasn't been sent yet. To vary one, write `JobRequest { ..job, waste: "99" }`. Its
+// numbers are text, so that they needn't be valid, and a field that's none is left out of the body.
 pub data JobRequest {
   heap: Int,
   input: Text,
+  hours: Text,
+  outputs: List<(Int, Text)>,    // Each is a grade and its weight.
+  to_heaps: List<(Int, Text)>?,  // Each is a heap and its weight.
+  waste: Text,
+  difference: Text?,
+  reason: Text?,
+  in_place_of: Int? = none,
+}
+
+pub fn new_job(
+  heap: Int,
+  input: Text,
   hours: Text = "1",
-  outputs: List<(Int, Text)> = [],  // Each is a grade and its weight.
+  outputs: List<(Int, Text)> = [],
   to_heaps: List<(Int, Text)>? = none,
   waste: Text = "0",
   difference: Text? = none,
   reason: Text? = none,
-  in_place_of: Int? = none,
+) -> JobRequest {
+  JobRequest { heap, input, hours, outputs, to_heaps, waste, difference, reason }
 }
 
 pub fn JobRequest.fields(self) -> Text {

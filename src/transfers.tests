@@ -2,8 +2,11 @@
 import keys
 import tasks
 import server/scenarios
-import ./motor_yard { copper, job, motors, pass, sort, stators, strip, weights, windings }
-import ./scene { body, created, owner, void, with_server }
+import ./scene { JobRequest, body, created, new_job, owner, void }
+import ./yard {
+  add_stages, copper, motor_bay, motors, passing_job, stator_bay, stator_job, stators,
+  stripping_job, weights, winding_bay, with_yard,
+}
 
 with scenarios
 with Keys, KeyChecks = scene.test_keys()
@@ -14,45 +17,57 @@ fn listed(query: Str) -> List<Int> {
 }
 
 test "a job adds what it passes on to those heaps, and is listed under each" {
-  with_server(() => {
-    motor_yard.open_yard()
-    first = strip()
+  with_yard(() => {
+    add_stages()
+    first = created(stripping_job.send())
     expect weights() == ["9000.000", "500.000", "0.000", "20.000", "100.000"]
-    expect listed("to_heap_id={stators}") == [first] and listed("to_heap_id={motors}") == []
+    expect listed("to_heap_id={stator_bay}") == [first] and listed("to_heap_id={motor_bay}") == []
 
-    second = job(motors, "10", to_heaps: [(windings, "3.001"), (stators, "6.999")])
+    second =
+      new_job(motor_bay, "10", to_heaps: [(winding_bay, "3.001"), (stator_bay, "6.999")]).send()
     expect second.json_at("to_heaps")
       == "[{body("'heap_id':2,'kg':6.999")},{body("'heap_id':3,'kg':3.001")}]"
-    expect owner().get("/jobs/{sort()}").json_at("to_heaps") == "[]"
-    third = created(pass(stators, windings))
+    expect owner().get("/jobs/{created(stator_job.send())}").json_at("to_heaps") == "[]"
+    third = created(passing_job(stator_bay, winding_bay).send())
     expect void("jobs", third).status() == 200
-    expect listed("to_heap_id={stators}") == [created(second), first]
-    expect listed("to_heap_id={windings}") == [third, created(second)]
-    expect listed("to_heap_id={windings}&heap_id={stators}") == [third]
+    expect listed("to_heap_id={stator_bay}") == [created(second), first]
+    expect listed("to_heap_id={winding_bay}") == [third, created(second)]
+    expect listed("to_heap_id={winding_bay}&heap_id={stator_bay}") == [third]
   })
 }
 
 test "what's passed on is weighed like an output, and a refused job changes nothing" {
-  with_server(() => {
-    motor_yard.open_yard()
-    twice = job(motors, "100", to_heaps: [(stators, "50"), (stators, "50")])
+  with_yard(() => {
+    add_stages()
+    twice = new_job(motor_bay, "100", to_heaps: [(stator_bay, "50"), (stator_bay, "50")]).send()
     expect twice.status() == 400 and twice.text_at("code") == "repeated_heap"
-    expect pass(motors, 99, "100").status() == 404
-    expect job(motors, "100", to_heaps: [(stators, "50")], waste: "40").text_at("code")
-      == "unbalanced"
+    expect passing_job(motor_bay, 99, "100").send().status() == 404
+    short = new_job(motor_bay, "100", to_heaps: [(stator_bay, "50")], waste: "40")
+    expect short.send().text_at("code") == "unbalanced"
 
-    why = ",'difference_reason':'scales','difference_kg':"
-    heavy =
-      job(motors, "100", outputs: [(copper, "60")], to_heaps: [(stators, "41")], more: "{why}-1")
-    expect heavy.text_at("code") == "outweighs_input"
-    expect job(motors, "100", to_heaps: [(stators, "94.999")], more: "{why}5.001").text_at("code")
-      == "difference_too_large"
-    for kg in ["0", "-1", "0.0001", "1000000.001"] {
-      expect job(motors, "100", to_heaps: [(stators, kg)], waste: "100").status() == 400
+    light = new_job(
+      motor_bay,
+      "100",
+      to_heaps: [(stator_bay, "94.999")],
+      difference: "5.001",
+      reason: "scales",
+    )
+    heavy = JobRequest {
+      ..light,
+      outputs: [(copper, "60")],
+      to_heaps: [(stator_bay, "41")],
+      difference: "-1",
     }
 
-    _ = created(scene.adjust("'heap_id':{stators}", "10000000"))
-    full = pass(motors, stators, "100")
+    expect heavy.send().text_at("code") == "outweighs_input"
+    expect light.send().text_at("code") == "difference_too_large"
+    for kg in ["0", "-1", "0.0001", "1000000.001"] {
+      expect new_job(motor_bay, "100", to_heaps: [(stator_bay, kg)], waste: "100").send().status()
+        == 400
+    }
+
+    _ = created(scene.adjust("'heap_id':{stator_bay}", "10000000"))
+    full = passing_job(motor_bay, stator_bay, "100").send()
     expect full.status() == 409 and full.text_at("code") == "too_much"
     expect weights() == ["10000.000", "10000000.000", "0.000", "0.000", "0.000"]
     expect listed("") == []
@@ -60,18 +75,18 @@ test "what's passed on is weighed like an output, and a refused job changes noth
 }
 
 test "a job can pass weight to 20 heaps, and no more" {
-  with_server(() => {
-    motor_yard.open_yard()
-    shares = List.filled_by(21, n => (scene.add_heap("Bay {n}", stators), "1"[..]))
-    expect job(motors, "21", to_heaps: shares).status() == 400
-    expect job(motors, "20", to_heaps: shares[1..]).int_at("to_heaps.size") == 20
+  with_yard(() => {
+    add_stages()
+    shares: List<(Int, Text)> = List.filled_by(21, n => (scene.add_heap("Bin {n}", stators), "1"))
+    expect new_job(motor_bay, "21", to_heaps: shares).send().status() == 400
+    expect new_job(motor_bay, "20", to_heaps: copy shares[1..]).send().int_at("to_heaps.size") == 20
   })
 }
 
 test "a void takes back what was passed on, if it's still there" {
-  with_server(() => {
-    motor_yard.open_yard()
-    (first, second) = (strip(), sort())
+  with_yard(() => {
+    add_stages()
+    (first, second) = (created(stripping_job.send()), created(stator_job.send()))
     refused = void("jobs", first)
     expect refused.status() == 409 and refused.text_at("code") == "not_enough"
     expect weights() == ["9000.000", "300.000", "0.000", "70.000", "100.000"]
@@ -83,11 +98,15 @@ test "a void takes back what was passed on, if it's still there" {
 }
 
 test "a job can't be voided while what it passed on is being sorted" {
-  with_server(() => {
-    motor_yard.open_yard()
-    first = strip()
+  with_yard(() => {
+    add_stages()
+    first = created(stripping_job.send())
     statuses = simulate(only: [], () => tasks.map_index(2, turn => {
-      if turn == 0 { void("jobs", first).status() } else { pass(stators, windings).status() }
+      if turn == 0 {
+        void("jobs", first).status()
+      } else {
+        passing_job(stator_bay, winding_bay).send().status()
+      }
     }))
 
     expect statuses == [200, 409] or statuses == [409, 201]
@@ -102,16 +121,17 @@ test "a job can't be voided while what it passed on is being sorted" {
 
 test "hands who list the same heaps in different orders don't deadlock" {
   set_time_limit(5m)
-  with_server(() => {
-    motor_yard.open_yard()
+  with_yard(() => {
+    add_stages()
     other = scene.add_heap("More motors", motors)
     _ = created(scene.adjust("'heap_id':{other}", "10"))
     since = scenarios.checkpoint()
     statuses = simulate(
       only: [],
       () => tasks.map(
-        [(motors, stators, windings), (other, windings, stators)],
-        ((from, first, second)) => job(from, "10", to_heaps: [(first, "7"), (second, "3")])
+        [(motor_bay, stator_bay, winding_bay), (other, winding_bay, stator_bay)],
+        ((from, first, second)) => new_job(from, "10", to_heaps: [(first, "7"), (second, "3")])
+          .send()
           .status(),
       ),
     )
