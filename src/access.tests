@@ -5,7 +5,8 @@ import server/request_search
 import server/scenarios
 import server/test_db
 import server/two_worlds
-import ./scene { body, created, hire, owner, with_server }
+import ./scene { JobRequest, body, created, hire, new_job, owner, with_server }
+import ./yard { aluminum, copper, motor_bay, motor_job, with_yard }
 
 with scenarios
 with Keys, KeyChecks = scene.test_keys()
@@ -18,21 +19,22 @@ fn set_up_crew(name: Str) -> Customer {
   heap = scene.add_heap("{name} bay", scene.add_kind("{name} motors"))
   next_heap = scene.add_heap("{name} bin", scene.add_kind("{name} stators"))
   purchase = "'heap_id':{heap},'seller':'{name} seller','kg':100,'price_per_kg':1"
-  job = """
-    'heap_id':{heap},'hours':1,'input_kg':10,{scene.outputs([(grade, "4")])},'waste_kg':5.5,
-    'difference_kg':0.5,'difference_reason':'{name} dust'
-    """
+  job = new_job(
+    heap,
+    "10",
+    outputs: [(grade, "4")],
+    waste: "5.5",
+    difference: "0.5",
+    reason: "{name} dust",
+  )
   sale = "'grade_id':{grade},'buyer':'{name} buyer','kg':20,'due_on':'2027-04-01'"
   for _ in 0..2 {
     _ = created(clerk.post("/purchases", body(purchase)))
-    _ = created(hand.post("/jobs", body(job)))
+    _ = created(job.send(by: hand))
   }
 
-  _ = created(owner().post("/jobs", body("{job},'in_place_of':1")))
-
-  strip = "'heap_id':{heap},'hours':1,'input_kg':10,'outputs':[],'waste_kg':4"
-  passed = body("'heap_id':{next_heap},'kg':6")
-  _ = created(hand.post("/jobs", body("{strip},'to_heaps':[{passed}]")))
+  _ = created(JobRequest { ..job, in_place_of: 1 }.send())
+  _ = created(new_job(heap, "10", to_heaps: [(next_heap, "6")], waste: "4").send(by: hand))
 
   sale_id = created(owner().post("/sales", body(sale)))
   _ = created(clerk.post("/deliveries", body("'sale_id':{sale_id},'kg':1")))
@@ -84,22 +86,25 @@ test "no request breaks one of the database's rules, or gets a 500" (seed: reque
 
 test "a hand can't tell what the yard pays, or what it has promised" {
   set_time_limit(5m)
-  two_worlds.run(with_server, worlds => {
-    (yard, hand) = (scene.open_yard(), hire("hal", "hand"))
-    _ = yard.sort(hand)
-    _ = worlds.secretly_either(
-      owner: owner(),
-      outsiders: [hand, scenarios.anonymous()],
-      () => {
-        scene.set_rates(labor: "20", disposal: "0.1", margin: "10")
-        _ = scene.buy(owner(), yard.heap, kg: "10", price: "0.5")
-        scene.promise(yard.copper, kg: "5")
-      },
-      () => {
-        scene.set_rates(labor: "90", disposal: "2", margin: "30")
-        _ = scene.buy(owner(), yard.heap, kg: "10", price: "3")
-        scene.promise(yard.aluminum, kg: "5000")
-      },
-    )
-  })
+  two_worlds.run(
+    case => with_yard(is_priced: false, case),
+    worlds => {
+      hand = hire("hal", "hand")
+      _ = motor_job.send(by: hand)
+      _ = worlds.secretly_either(
+        owner: owner(),
+        outsiders: [hand, scenarios.anonymous()],
+        () => {
+          scene.set_rates(labor: "20", disposal: "0.1", margin: "10")
+          _ = scene.buy(owner(), motor_bay, kg: "10", price: "0.5")
+          scene.promise(copper, kg: "5")
+        },
+        () => {
+          scene.set_rates(labor: "90", disposal: "2", margin: "30")
+          _ = scene.buy(owner(), motor_bay, kg: "10", price: "3")
+          scene.promise(aluminum, kg: "5000")
+        },
+      )
+    },
+  )
 }

@@ -1,19 +1,21 @@
 import keys
 import server/scenarios
-import ./scene { body, buy, created, owner, with_server }
-import ./yard { add_stages, motor_bay, stator_bay, stator_job, stators, stripping_job, with_yard }
+import ./scene { JobRequest, body, buy, created, owner }
+import ./yard {
+  add_stages, motor_bay, motor_job, motors, stator_bay, stator_job, stators, stripping_job,
+  with_yard,
+}
 
 with scenarios
 with Keys, KeyChecks = scene.test_keys()
 
 test "advice ranks the heaps, and shows its working" {
-  with_server(() => {
-    opened = scene.open_yard(kg: "300")
-    _ = buy(owner(), scene.add_heap("Bay 2", opened.motors), kg: "1000")
+  with_yard(kg: "300", is_priced: false, () => {
+    _ = buy(owner(), scene.add_heap("Bay 2", motors), kg: "1000")
     _ = buy(owner(), scene.add_heap("Drums", scene.add_kind("Cable")), kg: "30")
-    _ = scene.add_heap("Empty", opened.motors)
-    _ = opened.sort(owner())
-    scene.set_unsorted_price(opened.motors, "0.5")
+    _ = scene.add_heap("Empty", motors)
+    _ = motor_job.send()
+    scene.set_unsorted_price(motors, "0.5")
     expect owner().get("/advice").text_at("code") == "rates_not_set"
 
     scene.set_rates(labor: "20", disposal: "0.1", margin: "10")
@@ -41,30 +43,28 @@ fn listed(list: Str) -> List<Int> {
 }
 
 test "two kinds that yield alike are each judged by their own unsorted price" {
-  with_server(() => {
-    opened = scene.open_yard()
+  with_yard(is_priced: false, () => {
     radiators = scene.add_kind("Radiators")
     stack = scene.add_heap("Stack", radiators)
     _ = buy(owner(), stack, kg: "1000")
-    _ = opened.sort(owner())
-    _ = scene.Yard { ..opened, heap: stack }.sort(owner())
+    _ = motor_job.send()
+    _ = JobRequest { ..motor_job, heap: stack }.send()
     scene.set_rates(labor: "20", disposal: "0.1", margin: "10")  // Sorting clears 0.81 a kg.
 
     scene.set_unsorted_price(radiators, "0.9")
-    expect listed("sort") == [opened.heap] and listed("leave") == [stack]
+    expect listed("sort") == [motor_bay] and listed("leave") == [stack]
 
     scene.set_unsorted_price(radiators, "0.8")
-    scene.set_unsorted_price(opened.motors, "0.9")
-    expect listed("sort") == [stack] and listed("leave") == [opened.heap]
+    scene.set_unsorted_price(motors, "0.9")
+    expect listed("sort") == [stack] and listed("leave") == [motor_bay]
   })
 }
 
 test "each list has the most profitable heap first, and the older of two that tie" {
-  with_server(() => {
-    opened = scene.open_yard(kg: "300")
-    _ = opened.sort(owner())
+  with_yard(kg: "300", is_priced: false, () => {
+    _ = motor_job.send()
     for at, kg in ["50", "900", "200"] {
-      _ = buy(owner(), scene.add_heap("Bay {at + 2}", opened.motors), kg)
+      _ = buy(owner(), scene.add_heap("Bay {at + 2}", motors), kg)
     }
 
     scene.set_rates(labor: "20", disposal: "0.1", margin: "10")

@@ -6,7 +6,7 @@ import server/scenarios { Reply }
 import ./model {
   Action, Grams, Job, KindId, Metal, Model, Part, Pick, Rates, Transfer, Weigher, days, picked,
 }
-import ./scene { body, owner, void, with_server }
+import ./scene { JobRequest, body, owner, void, with_server }
 
 with scenarios
 with Keys, KeyChecks = scene.test_keys()
@@ -36,8 +36,7 @@ fn set_up(books: Model) {
   }
 
   for at, price in books.kind_prices {
-    kind = body("'name':'Kind {at + 1}','unsorted_price_per_kg':{per_kg(price)}")
-    _ = scene.created(owner().post("/kinds", kind))
+    _ = scene.add_kind("Kind {at + 1}", unsorted_price: per_kg(price))
   }
 
   for at, kind in books.heap_kinds { _ = scene.add_heap("Bay {at + 1}", kind) }
@@ -48,11 +47,7 @@ fn set_up(books: Model) {
 fn send(books: Model, action: Action) -> Reply {
   match action {
     :buy(heap, grams, price) => scene.buy(owner(), heap, kg(grams), per_kg(price))
-    :sort(job) => owner().post("/jobs", body("""
-      'heap_id':{job.heap},'hours':{two_places(job.hours)},'input_kg':{kg(job.input())},
-      {outputs_of(job)},{transfers_of(job)},'waste_kg':{kg(job.waste)},
-      'difference_kg':{kg(job.difference)},'difference_reason':'scales'{place_of(books, job)}
-      """))
+    :sort(job) => request_for(books, job).send()
     :promise(grade, grams, day) => scene.promise(grade, kg(grams), days[day])
     :deliver(pick, grams, by) => {
       weigher = if by == :clerk { scene.hire("cleo", "clerk") } else { owner() }
@@ -77,20 +72,19 @@ fn send(books: Model, action: Action) -> Reply {
   }
 }
 
-fn outputs_of(job: Job) -> Text {
+fn request_for(books: Model, job: Job) -> JobRequest {
   yielded = ids.filter(grade => job.outputs[grade - 1] > 0)
-  weights = yielded.map(grade => body("'grade_id':{grade},'kg':{kg(job.outputs[grade - 1])}"))
-  "'outputs':{list(weights)}"
-}
-
-fn transfers_of(job: Job) -> Text {
-  weights = job.to_heaps.map(each => body("'heap_id':{each.heap},'kg':{kg(each.grams)}"))
-  "'to_heaps':{list(weights)}"
-}
-
-fn place_of(books: Model, job: Job) -> Text {
-  pick = job.in_place_of else return ""
-  ",'in_place_of':{picked(pick, books.jobs.size)}"
+  JobRequest {
+    heap: job.heap,
+    input: kg(job.input()),
+    hours: two_places(job.hours),
+    outputs: yielded.map(grade => (grade, kg(job.outputs[grade - 1]))),
+    to_heaps: job.to_heaps.map(each => (Int(each.heap), kg(each.grams))),
+    waste: kg(job.waste),
+    difference: kg(job.difference),
+    reason: "scales",
+    in_place_of: job.in_place_of.map(pick => picked(pick, books.jobs.size)),
+  }
 }
 
 // ## What each report should say

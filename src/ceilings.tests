@@ -1,8 +1,8 @@
 import keys
 import server/scenarios
-import ./scene { body, buy, ceiling, created, new_job, owner, with_server }
+import ./scene { body, buy, ceiling, created, new_job, owner }
 import ./yard {
-  add_stages, copper, motor_bay, motors, stator_bay, stator_job, stators, stripping_job,
+  add_stages, copper, motor_bay, motor_job, motors, stator_bay, stator_job, stators, stripping_job,
   winding_bay, windings, with_yard,
 }
 
@@ -10,28 +10,26 @@ with scenarios
 with Keys, KeyChecks = scene.test_keys()
 
 test "a ceiling needs rates and something to go by, and then follows the prices" {
-  with_server(() => {
-    opened = scene.open_yard()
+  with_yard(is_priced: false, () => {
     expect owner().get("/ceilings").text_at("code") == "rates_not_set"
     scene.set_rates(labor: "20", disposal: "0.1", margin: "10")
     expect ceiling(motors) == "null"
 
-    _ = opened.sort(owner())
+    _ = motor_job.send()
     expect ceiling(motors) == "0.7290"  // (96 + 12 + 14 - 40 - 1) * 0.9 / 100
-    _ = owner().patch("/grades/{opened.copper}", body("'price_per_kg':7"))
+    _ = owner().patch("/grades/{copper}", body("'price_per_kg':7"))
     expect ceiling(motors) == "0.6210"
-    scene.set_unsorted_price(opened.motors, "1")
+    scene.set_unsorted_price(motors, "1")
     expect ceiling(motors) == "0.9000"
   })
 }
 
 test "a purchase keeps the ceiling of its day, and is marked if it's above that" {
-  with_server(() => {
-    opened = scene.open_yard()
+  with_yard(is_priced: false, () => {
     scene.set_rates(labor: "20", disposal: "0.1", margin: "10")
-    _ = opened.sort(owner())
-    expect buy(owner(), opened.heap, kg: "5", price: "0.729").json_at("is_over_ceiling") == "false"
-    expect buy(owner(), opened.heap, kg: "5", price: "0.7291").json_at("is_over_ceiling") == "true"
+    _ = motor_job.send()
+    expect buy(owner(), motor_bay, kg: "5", price: "0.729").json_at("is_over_ceiling") == "false"
+    expect buy(owner(), motor_bay, kg: "5", price: "0.7291").json_at("is_over_ceiling") == "true"
 
     scene.set_rates(labor: "1", disposal: "0", margin: "0")
     over = owner().get("/purchases?is_over_ceiling=true")
@@ -40,9 +38,8 @@ test "a purchase keeps the ceiling of its day, and is marked if it's above that"
 }
 
 test "a kind that has never been sorted is priced by what it fetches unsorted" {
-  with_server(() => {
-    _ = scene.open_priced_yard()
-    cable = created(owner().post("/kinds", body("'name':'Cable','unsorted_price_per_kg':1.2345")))
+  with_yard(kg: "50000", () => {
+    cable = scene.add_kind("Cable", unsorted_price: "1.2345")
     heap = scene.add_heap("Bay 2", cable)
     expect buy(owner(), heap, kg: "5", price: "50").json_at("is_over_ceiling") == "true"
     expect buy(owner(), heap, kg: "5", price: "1.1110").json_at("is_over_ceiling") == "false"
@@ -59,11 +56,10 @@ test "a kind that has never been sorted is priced by what it fetches unsorted" {
 }
 
 test "an unsorted price that's rounded down to nothing is still a ceiling" {
-  with_server(() => {
-    opened = scene.open_priced_yard()
-    scene.set_unsorted_price(opened.motors, "0.0001")
+  with_yard(() => {
+    scene.set_unsorted_price(motors, "0.0001")
     expect ceiling(motors) == "0.0000"
-    expect buy(owner(), opened.heap, kg: "5", price: "0.0001").json_at("is_over_ceiling") == "true"
+    expect buy(owner(), motor_bay, kg: "5", price: "0.0001").json_at("is_over_ceiling") == "true"
   })
 }
 

@@ -4,9 +4,10 @@ import sql
 import server/scenarios
 import server/test_db
 import ./main
-import ./scene { created, owner, with_server }
+import ./scene { created, owner }
 import ./yard {
-  add_stages, copper, motors, passing_job, stator_bay, stripping_job, winding_bay, with_yard,
+  add_stages, copper, motor_job, motors, passing_job, stator_bay, stripping_job, winding_bay,
+  with_yard,
 }
 
 with scenarios
@@ -26,8 +27,8 @@ fn refusal(statements: [Sql]) -> Text {
 }
 
 test "the database refuses a job that doesn't balance" {
-  with_server(() => {
-    _ = scene.open_yard().sort(owner())
+  with_yard(() => {
+    _ = motor_job.send()
     expect refusal(["update job set waste_kg = 9"]).contains("job_balances")
     expect refusal([
       "delete from output where grade_id = 1",
@@ -41,8 +42,8 @@ test "the database refuses a job that doesn't balance" {
 }
 
 test "the database refuses metal that's both in a heap and in a pile" {
-  with_server(() => {
-    _ = scene.open_yard().sort(owner())
+  with_yard(kg: "1000", () => {
+    _ = motor_job.send()
     back_on_heap: Sql = "update heap set kg = 1000"
     void_job: Sql = "update job set voided_at = now(), voided_by = 1"
     off_the_piles: Sql = "update grade set pile_kg = 0"
@@ -55,10 +56,9 @@ test "the database refuses metal that's both in a heap and in a pile" {
 }
 
 test "the database refuses weight that leaves without having been there" {
-  with_server(() => {
-    opened = scene.open_yard()
-    _ = opened.sort(owner())
-    _ = scene.promise(opened.copper, kg: "50")
+  with_yard(kg: "1000", () => {
+    _ = motor_job.send()
+    _ = scene.promise(copper, kg: "50")
     expect refusal(["update purchase set kg = 50", "update heap set kg = -50"])
       .contains("heap_kg_check")
     expect refusal(["update sale set delivered_kg = 50"]).contains("sale_adds_up")
@@ -71,10 +71,9 @@ test "the database refuses weight that leaves without having been there" {
 }
 
 test "the database refuses a record whose weight hasn't moved" {
-  with_server(() => {
-    opened = scene.open_yard()
-    _ = opened.sort(owner())
-    _ = scene.deliver(created(scene.promise(opened.copper, kg: "5")), "5")
+  with_yard(() => {
+    _ = motor_job.send()
+    _ = scene.deliver(created(scene.promise(copper, kg: "5")), "5")
     expect refusal(["update purchase set voided_at = now(), voided_by = 1"])
       .contains("heap_adds_up")
     expect refusal([
@@ -94,8 +93,8 @@ test "the database refuses a record whose weight hasn't moved" {
 }
 
 test "the database refuses metal that's made from nothing, even where the sums agree" {
-  with_server(() => {
-    _ = scene.open_yard().sort(owner())
+  with_yard(kg: "1000", () => {
+    _ = motor_job.send()
     expect refusal([
       "update job set waste_kg = 0, difference_kg = -1, difference_reason = 'scale'",
       "update output set kg = 23 where grade_id = 1",
@@ -124,8 +123,7 @@ test "a token that was stored for the admin is ended, and the database takes no 
 }
 
 test "the database refuses a new job whose difference is over 5%" {
-  with_server(() => {
-    _ = scene.open_yard()
+  with_yard(kg: "1000", () => {
     add_job: Sql = """
       insert into job (heap_id, hours, input_kg, waste_kg, difference_kg, difference_reason, recorded_by)
       values (1, 1, 100, 94.999, 5.001, 'dust', 1)
@@ -225,9 +223,8 @@ test "a job from before there were transfers passed nothing on, and can be voide
 }
 
 test "the database refuses a job whose place is later than the one that it names" {
-  with_server(() => {
-    opened = scene.open_yard()
-    for _ in 0..3 { _ = opened.sort(owner()) }
+  with_yard(() => {
+    for _ in 0..3 { _ = motor_job.send() }
     expect refusal(["update job set in_place_of = 1 where id = 3"]).contains("place_is_named")
     expect refusal(["update job set in_place_of = 1, taken_place = 2 where id = 3"])
       .contains("place_is_earlier")
@@ -238,10 +235,9 @@ test "the database refuses a job whose place is later than the one that it names
 }
 
 test "the database refuses a sale that's delivered more than 5% over" {
-  with_server(() => {
-    opened = scene.open_yard()
-    _ = opened.sort(owner())
-    _ = scene.deliver(created(scene.promise(opened.copper, kg: "10")), "10.5")
+  with_yard(() => {
+    _ = motor_job.send()
+    _ = scene.deliver(created(scene.promise(copper, kg: "10")), "10.5")
     expect refusal([
       "update delivery set kg = 10.501",
       "update sale set delivered_kg = 10.501",

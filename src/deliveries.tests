@@ -1,22 +1,21 @@
 import keys
 import tasks
 import server/scenarios
-import ./scene { created, deliver, owner, pile_kg, promise, void, warning_count, with_server }
-import ./yard { copper, with_yard }
+import ./scene { created, deliver, owner, pile_kg, promise, void, warning_count }
+import ./yard { copper, motor_job, with_yard }
 
 with scenarios
 with Keys, KeyChecks = scene.test_keys()
 
 test "a sale is delivered in loads, which come only from the pile" {
-  with_server(() => {
-    opened = scene.open_yard()
-    _ = opened.sort(owner())
+  with_yard(() => {
+    _ = motor_job.send()
     sale = created(promise(copper, kg: "20"))
     expect pile_kg(copper) == "12.000"
     expect deliver(sale, "12.001").text_at("code") == "not_enough"
     expect deliver(sale, "12").status() == 201 and pile_kg(copper) == "0.000"
 
-    _ = opened.sort(owner())
+    _ = motor_job.send()
     expect deliver(sale, "9.001").text_at("code") == "more_than_owed"
     expect deliver(sale, "8").status() == 201 and pile_kg(copper) == "4.000"
     expect owner().get("/sales?status=delivered").json_at("items.0.delivered_kg") == "20.000"
@@ -26,9 +25,8 @@ test "a sale is delivered in loads, which come only from the pile" {
 }
 
 test "a canceled sale keeps its deliveries, and takes no more from the clerk" {
-  with_server(() => {
-    opened = scene.open_yard()
-    _ = opened.sort(owner())
+  with_yard(() => {
+    _ = motor_job.send()
     sale = created(promise(copper, kg: "10"))
     _ = deliver(sale, "4")
     expect owner().post("/sales/{sale}/cancel", "").text_at("status") == "canceled"
@@ -38,9 +36,8 @@ test "a canceled sale keeps its deliveries, and takes no more from the clerk" {
 }
 
 test "two buyers can't be given the same metal at once" {
-  with_server(() => {
-    opened = scene.open_yard()
-    _ = opened.sort(owner())
+  with_yard(() => {
+    _ = motor_job.send()
     promised = [created(promise(copper, kg: "10")), created(promise(copper, kg: "10"))]
     expect tasks.map_index(2, i => deliver(promised[i], "10").status()).sorted() == [201, 409]
     expect pile_kg(copper) == "2.000"

@@ -1,5 +1,5 @@
 // Helpers for tests that run the real server beside an empty database, on a simulated network and
-// clock.
+// clock. There's one for each request that tests share. Most tests start from yard.tests.
 import keys { FakeKeys }
 import server/db { Schema }
 import server/scenarios { Reply, TestClient, as_user }
@@ -15,6 +15,8 @@ pub fn test_keys() -> FakeKeys {
 }
 
 pub fn with_server(scene: fn()) { test_db.run(main.main, database.Migrations.steps, scene) }
+
+// ## Callers
 
 pub fn with_token(name: Str, token: Str) -> TestClient {
   as_user(name).with_header("authorization", "Bearer {token}")
@@ -36,6 +38,9 @@ pub data Crew { partner: TestClient, clerk: TestClient, hand: TestClient }
 pub fn hire_crew() -> Crew {
   Crew { partner: hire("pat", "owner"), clerk: hire("cleo", "clerk"), hand: hire("hal", "hand") }
 }
+
+// ## Requests
+// The admin sends each, unless it's told who does.
 
 // Returns the id of what a request has added.
 pub fn created(reply: Reply) -> Int {
@@ -122,30 +127,6 @@ pub fn JobRequest.send(self, by: TestClient? = none) -> Reply {
   (by else owner()).post("/jobs", body(@fields()))
 }
 
-pub fn outputs(weights: [(Int, Str)]) -> Text {
-  items = weights.map(((grade, kg)) => body("'grade_id':{grade},'kg':{kg}"))
-  "'outputs':[{items.join(",")}]"
-}
-
-pub data Yard { copper: Int, aluminum: Int, steel: Int, motors: Int, heap: Int }
-
-// Makes three grades, and a heap of motors.
-pub fn open_yard(kg: Str = "1000") -> Yard {
-  copper = add_grade("Burnt copper", "copper", "8")
-  aluminum = add_grade("Cast aluminum", "aluminum", "1.5")
-  steel = add_grade("Steel", "other", "0.2")
-  motors = add_kind("Motors")
-  heap = add_heap("Bay 1", motors)
-  _ = created(buy(owner(), heap, kg))
-  Yard { copper, aluminum, steel, motors, heap }
-}
-
-// Sorts 100 kg in 2 hours, into 12 of copper, 8 of aluminum, 70 of steel and 10 of waste.
-pub fn Yard.sort(self, hand: TestClient) -> Reply {
-  piles = outputs([(@copper, "12"), (@aluminum, "8"), (@steel, "70")])
-  hand.post("/jobs", body("'heap_id':{@heap},'hours':2,'input_kg':100,{piles},'waste_kg':10"))
-}
-
 pub fn promise(grade: Int, kg: Str, due_on: Str = "2027-04-01") -> Reply {
   owner().post("/sales", body("'grade_id':{grade},'buyer':'Mill','kg':{kg},'due_on':'{due_on}'"))
 }
@@ -162,14 +143,6 @@ pub fn adjust(place: Str, change_kg: Str) -> Reply {
 // `records` is "purchases", "jobs" or "deliveries".
 pub fn void(records: Str, id: Int, by: TestClient? = none) -> Reply {
   (by else owner()).post("/{records}/{id}/void", "")
-}
-
-// Sets the rates, and makes a heap of 50,000 kg of motors that fetch 0.50 unsorted.
-pub fn open_priced_yard() -> Yard {
-  yard = open_yard(kg: "50000")
-  set_rates(labor: "20", disposal: "0.1", margin: "10")
-  expect owner().patch("/kinds/{yard.motors}", body("'unsorted_price_per_kg':0.5")).status() == 200
-  yard
 }
 
 // ## Reading the books

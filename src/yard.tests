@@ -51,6 +51,14 @@ pub fn weights() -> List<Text> {
 // ## Jobs
 // None is recorded until its `send` is called.
 
+pub const motor_job = new_job(
+  motor_bay,
+  "100",
+  hours: "2",
+  outputs: [(copper, "12"), (aluminum, "8"), (steel, "70")],
+  waste: "10",
+)
+
 // Sorts motors into copper, and the rest is waste.
 pub fn copper_job(input: Kg, copper_kg: Kg, hours: Labor = 1) -> JobRequest {
   new_job(
