@@ -2,7 +2,6 @@
 """Ends and replaces tokens while their holders write without a pause, through two copies of the server."""
 import concurrent.futures
 import itertools
-import os
 import subprocess
 import sys
 import time
@@ -97,8 +96,7 @@ with yard.server() as admin, yard.server(1) as second, concurrent.futures.Thread
 
     for method in ENDINGS:
         token = new_token(partner)
-        psql = ["psql", os.environ["DATABASE_URL"], "-qAt"]
-        with subprocess.Popen(psql, stdin=subprocess.PIPE, stdout=subprocess.PIPE, text=True) as holder:
+        with subprocess.Popen(yard.PSQL, stdin=subprocess.PIPE, stdout=subprocess.PIPE, text=True) as holder:
             print("begin; lock heap in exclusive mode; select 1;", file=holder.stdin, flush=True)
             holder.stdout.readline()
             early = pool.submit(buy, second.port, token, heaps[0])

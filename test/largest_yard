@@ -1,9 +1,6 @@
 #!/usr/bin/env python3
 """Fills every quota, with each kind yielding every grade, and then asks for each report."""
-import os
-import subprocess
 import sys
-import time
 
 sys.dont_write_bytecode = True
 import yard
@@ -11,13 +8,6 @@ import yard
 GRADES, KINDS, HEAPS = 200, 200, 10_000
 MOST = 1_000_000
 SALES = 100_000  # They have no quota, so this is just far more than a page.
-
-
-def timed(method, path, body=None):
-    start = time.monotonic()
-    reply = owner.must(method, path, body)
-    print(f"{method} {path}: {time.monotonic() - start:.2f} s", flush=True)
-    return reply
 
 
 def name(number):
@@ -32,22 +22,22 @@ def add_full_heap(number):
 
 def load_full_heaps(first, last):
     """Saves the same rows as add_full_heap, under the same rules, without two requests for each."""
-    subprocess.run(["psql", os.environ["DATABASE_URL"], "-qc", f"""
+    yard.psql(f"""
         with added as (
           insert into heap (name, kind_id, kg)
           select lpad(n::text, 100, 'x'), {kinds[0]} + n % {KINDS}, {9 * MOST}
           from generate_series({first}, {last}) n returning id, kg)
         insert into adjustment (heap_id, change_kg, reason, recorded_by)
         select id, kg, 'opening stock', 1 from added
-        """], check=True)
+        """)
 
 
 def load_sales():
     """Promises each grade an equal share of SALES, each as large as a sale can be."""
-    subprocess.run(["psql", os.environ["DATABASE_URL"], "-qc", f"""
+    yard.psql(f"""
         insert into sale (grade_id, buyer, kg, due_on)
         select {grades[0]} + n % {GRADES}, 'Mill', {MOST}, '2027-04-01' from generate_series(1, {SALES}) n
-        """], check=True)
+        """)
 
 
 with yard.server() as owner:
@@ -66,30 +56,30 @@ with yard.server() as owner:
     assert owner.call("POST", "/kinds", dict(name="more"))[0] == 409
     assert owner.call("POST", "/heaps", dict(name="more", kind_id=kinds[0]))[0] == 409
 
-    counted = timed("GET", "/stock")["copper"]
+    counted = owner.timed("GET", "/stock")["copper"]
     assert counted["in_piles_kg"] + counted["in_heaps_kg"] == HEAPS * 9 * MOST
-    assert len(timed("GET", "/advice")["sort"]) == HEAPS
-    assert timed("GET", "/ceilings")["items"][-1]["ceiling_per_kg"] == 899_100
-    assert len(timed("GET", "/jobs")["items"][-1]["outputs"]) == GRADES
+    assert len(owner.timed("GET", "/advice")["sort"]) == HEAPS
+    assert owner.timed("GET", "/ceilings")["items"][-1]["ceiling_per_kg"] == 899_100
+    assert len(owner.timed("GET", "/jobs")["items"][-1]["outputs"]) == GRADES
 
-    bought = timed("POST", "/purchases", dict(heap_id=heaps[0], seller=name(0), kg=MOST, price_per_kg=MOST))
+    bought = owner.timed("POST", "/purchases", dict(heap_id=heaps[0], seller=name(0), kg=MOST, price_per_kg=MOST))
     assert bought["paid"] == MOST * MOST and bought["is_over_ceiling"]
-    timed("POST", "/sales", dict(grade_id=grades[0], buyer=name(0), kg=MOST, due_on="9999-12-31"))
-    assert timed("GET", "/warnings")["items"] == []
-    timed("POST", "/jobs/1/void")
+    owner.timed("POST", "/sales", dict(grade_id=grades[0], buyer=name(0), kg=MOST, due_on="9999-12-31"))
+    assert owner.timed("GET", "/warnings")["items"] == []
+    owner.timed("POST", "/jobs/1/void")
 
     # That job is mended, a grade becomes aluminum, and the sale gets all that it can take.
-    timed("POST", "/jobs", dict(heap_id=heaps[0], hours=999, input_kg=MOST, waste_kg=0, outputs=outputs, in_place_of=1))
-    timed("PATCH", f"/grades/{grades[1]}", dict(metal="aluminum"))
-    counted = timed("GET", "/stock")["aluminum"]
+    owner.timed("POST", "/jobs", dict(heap_id=heaps[0], hours=999, input_kg=MOST, waste_kg=0, outputs=outputs, in_place_of=1))
+    owner.timed("PATCH", f"/grades/{grades[1]}", dict(metal="aluminum"), status=200)
+    counted = owner.timed("GET", "/stock")["aluminum"]
     assert counted["in_piles_kg"] + counted["in_heaps_kg"] == (HEAPS * 9 + 1) * MOST // GRADES
     owner.add("/adjustments", grade_id=grades[0], change_kg=MOST, reason="stocktake")
-    timed("POST", "/deliveries", dict(sale_id=1, kg=MOST))
-    timed("POST", "/deliveries", dict(sale_id=1, kg=MOST // 20))
+    owner.timed("POST", "/deliveries", dict(sale_id=1, kg=MOST))
+    owner.timed("POST", "/deliveries", dict(sale_id=1, kg=MOST // 20))
     assert owner.call("POST", "/deliveries", dict(sale_id=1, kg=0.001))[1]["code"] == "more_than_owed"
-    timed("POST", "/deliveries/1/void")
+    owner.timed("POST", "/deliveries/1/void")
 
     # Every grade is now short, so each sale has to show up in a warning.
     load_sales()
-    promised = [warning["promised_kg"] for warning in timed("GET", "/warnings")["items"]]
+    promised = [warning["promised_kg"] for warning in owner.timed("GET", "/warnings")["items"]]
     assert len(promised) == GRADES and sum(promised) == (SALES + 1) * MOST - MOST // 20

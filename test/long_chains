@@ -4,10 +4,7 @@
 A report that followed each chain by itself would never finish on the second yard, which has 2^198.
 """
 import collections
-import os
-import subprocess
 import sys
-import time
 
 sys.dont_write_bytecode = True
 import yard
@@ -42,11 +39,6 @@ def waste(job):
     return INPUT - sum(job.outputs.values()) - sum(job.passed.values())
 
 
-def psql(statements):
-    command = ["psql", os.environ["DATABASE_URL"], "-q", "-v", "ON_ERROR_STOP=1"]
-    subprocess.run(command, input=statements, text=True, check=True)
-
-
 def load(jobs):
     def rows(values):
         return ",".join(f"({job}, {other}, {grams} / 1000.0)" for job, other, grams in values)
@@ -55,7 +47,7 @@ def load(jobs):
     tables = ["job", "output", "transfer"]
 
     # The rules would read the history again for each row. An adjustment brings each heap to HEAP.
-    psql(f"""
+    yard.psql(f"""
         begin;
         {"".join(f"alter table {table} disable trigger user;" for table in tables)}
         delete from transfer; delete from output; delete from job; delete from adjustment;
@@ -111,14 +103,6 @@ def work_out(jobs):
     return ceilings, {kind: estimate(kind, HEAP) for kind in ORDER}
 
 
-def timed(method, path, body=None, status=None):
-    start = time.monotonic()
-    got, reply = owner.call(method, path, body)
-    print(f"{method} {path}: {time.monotonic() - start:.2f} s", flush=True)
-    assert got == (status or (200 if body is None else 201)), (got, reply)
-    return reply
-
-
 def passing(source, targets):
     to_heaps = [dict(heap_id=heap, kg=1) for heap in targets]
     return dict(heap_id=source, hours=1, input_kg=len(targets), outputs=[], to_heaps=to_heaps, waste_kg=0)
@@ -131,7 +115,7 @@ with yard.server() as owner:
     for kind, price in KIND_PRICES.items():
         owner.add("/kinds", name=f"Kind {kind}", unsorted_price_per_kg=price / 10_000)
         owner.add("/heaps", name=f"Bay {kind}", kind_id=kind)
-    psql(f"""insert into heap (name, kind_id)
+    yard.psql(f"""insert into heap (name, kind_id)
         select 'Spare ' || n, 1 + n % {KINDS} from generate_series({KINDS}, {KINDS * HEAPS_EACH - 1}) n""")
 
     for jobs_of in [one_chain, every_chain]:
@@ -140,27 +124,27 @@ with yard.server() as owner:
         load(jobs)
         ceilings, estimates = work_out(jobs)
 
-        counted = timed("GET", "/stock")
+        counted = owner.timed("GET", "/stock")
         assert counted["unestimated_kg"] * 1000 == HEAPS_EACH * sum(each[None] for each in estimates.values())
         for line in counted["grades"]:
             grams = sum(each.get(line["grade_id"], 0) for each in estimates.values())
             assert line["in_heaps_kg"] * 1000 == HEAPS_EACH * grams
-        assert {line["kind_id"]: line["ceiling_per_kg"] * 10_000 for line in timed("GET", "/ceilings")["items"]} == ceilings
-        assert [heap["kind_id"] for heap in timed("GET", "/advice")["unknown"]] == ORDER[-1:] * HEAPS_EACH
-        assert timed("GET", "/warnings")["unestimated_kg"] == counted["unestimated_kg"]
-        timed("POST", "/sales", dict(grade_id=1, buyer="Mill", kg=1, due_on="2027-04-01"))
-        bought = timed("POST", "/purchases", dict(heap_id=ORDER[0], seller="Sam", kg=1, price_per_kg=1))
+        assert {line["kind_id"]: line["ceiling_per_kg"] * 10_000 for line in owner.timed("GET", "/ceilings")["items"]} == ceilings
+        assert [heap["kind_id"] for heap in owner.timed("GET", "/advice")["unknown"]] == ORDER[-1:] * HEAPS_EACH
+        assert owner.timed("GET", "/warnings")["unestimated_kg"] == counted["unestimated_kg"]
+        owner.timed("POST", "/sales", dict(grade_id=1, buyer="Mill", kg=1, due_on="2027-04-01"))
+        bought = owner.timed("POST", "/purchases", dict(heap_id=ORDER[0], seller="Sam", kg=1, price_per_kg=1))
         assert bought["ceiling_per_kg"] * 10_000 == ceilings[ORDER[0]]
 
-        assert timed("POST", "/jobs", passing(ORDER[-1], ORDER[:1]), status=409)["code"] == "kind_loop"
-        saved = timed("POST", "/jobs", passing(ORDER[0], ORDER[1:21]))
-        timed("POST", f"/jobs/{saved['id']}/void")
+        assert owner.timed("POST", "/jobs", passing(ORDER[-1], ORDER[:1]), status=409)["code"] == "kind_loop"
+        saved = owner.timed("POST", "/jobs", passing(ORDER[0], ORDER[1:21]))
+        owner.timed("POST", f"/jobs/{saved['id']}/void")
 
         # The heap at the end of the chains can't join the first kind.
-        assert timed("PATCH", f"/heaps/{ORDER[-1]}", dict(kind_id=ORDER[0]), status=409)["code"] == "kind_loop"
+        assert owner.timed("PATCH", f"/heaps/{ORDER[-1]}", dict(kind_id=ORDER[0]), status=409)["code"] == "kind_loop"
 
     # With one chain cut short, its first heap can join the last kind, and takes its job with it.
     load([job for at in range(KINDS - 2) for job in one_chain(at)])
-    timed("PATCH", f"/heaps/{ORDER[0]}", dict(name="x" * 100, kind_id=ORDER[-1]), status=200)
-    jobs = {line["kind_id"]: line["jobs"] for line in timed("GET", "/ceilings")["items"]}
+    owner.timed("PATCH", f"/heaps/{ORDER[0]}", dict(name="x" * 100, kind_id=ORDER[-1]), status=200)
+    jobs = {line["kind_id"]: line["jobs"] for line in owner.timed("GET", "/ceilings")["items"]}
     assert (jobs[ORDER[0]], jobs[ORDER[-1]]) == (0, 1)

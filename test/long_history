@@ -3,8 +3,6 @@
 
 It counts the rows that Postgres reads, since a time would depend on the machine.
 """
-import os
-import subprocess
 import sys
 import time
 
@@ -30,14 +28,9 @@ TRIALS = {
 }
 
 
-def psql(statements):
-    command = ["psql", os.environ["DATABASE_URL"], "-qAt", "-v", "ON_ERROR_STOP=1"]
-    return subprocess.run(command, input=statements, text=True, check=True, stdout=subprocess.PIPE).stdout
-
-
 def load(heap_of_job, kg=10, hours="1"):
     # The rules would add up the history again for each row. They check the weights at the end.
-    psql(f"""
+    yard.psql(f"""
         begin;
         alter table job disable trigger user;
         alter table output disable trigger user;
@@ -59,9 +52,9 @@ def rows_read():
     """A connection has reported all that it read once it has ended, so this waits for that."""
     others = """select count(*) from pg_stat_activity
         where datname = current_database() and backend_type = 'client backend' and pid <> pg_backend_pid()"""
-    while int(psql(others)):
+    while int(yard.psql(others)):
         time.sleep(0.1)
-    return int(psql("""select sum(seq_tup_read + idx_tup_fetch) from pg_stat_user_tables
+    return int(yard.psql("""select sum(seq_tup_read + idx_tup_fetch) from pg_stat_user_tables
         where relname in ('job', 'output', 'transfer')"""))
 
 
@@ -86,7 +79,7 @@ with yard.server() as owner:
 for history, heap_of_job in HISTORIES.items():
     print(f"Where {history}:", flush=True)
     load(heap_of_job)
-    totals = psql("select kind_id, sum(input_kg)::int from job join heap on heap.id = heap_id group by kind_id")
+    totals = yard.psql("select kind_id, sum(input_kg)::int from job join heap on heap.id = heap_id group by kind_id")
     sorted_kg = dict(map(int, row.split("|")) for row in totals.split())
     ceilings = [(kind["ceiling_per_kg"], kind["sorted_kg"]) for kind in check("GET", "/ceilings")["items"]]
     assert ceilings == [(3, min(1000, sorted_kg[kind])) if kind in sorted_kg else (None, 0) for kind in kinds]
@@ -111,7 +104,7 @@ assert (learned["jobs"], learned["hours_per_tonne"] * 100) == (1000, sum(moved[-
 # The later half of the jobs now stand in for the first ten, so the earlier half has the newest.
 print("Where the latest jobs mend old ones:", flush=True)
 load(TRIALS["half of the trials are on one heap"], kg=1, hours="n / 100.0")
-psql(f"""
+yard.psql(f"""
     alter table job disable trigger user;
     update job set in_place_of = 1 + id % 10, taken_place = 1 + id % 10 where id > {JOBS // 2};
     alter table job enable trigger user;
@@ -123,7 +116,7 @@ assert learned["hours_per_tonne"] * 100 == sum([n for n in moved if n <= JOBS //
 # Each job now passes half of its waste on to the next kind, so the kinds make one chain.
 print("Where the jobs pass weight on:", flush=True)
 load(f"1 + n % {KINDS - 1}", kg=100)
-psql("""
+yard.psql("""
     begin;
     alter table job disable trigger user;
     alter table transfer disable trigger user;

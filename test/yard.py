@@ -1,4 +1,4 @@
-"""What the scripts in this folder share: starting the built server, and calling it."""
+"""What the scripts in this folder share: starting the built server, calling it, and reaching its database."""
 import contextlib
 import decimal
 import http.client
@@ -8,6 +8,7 @@ import subprocess
 import time
 
 TOKEN = "the owner's token for scripts"
+PSQL = ["psql", os.environ["DATABASE_URL"], "-qAt", "-v", "ON_ERROR_STOP=1"]
 
 
 class Client:
@@ -29,6 +30,19 @@ class Client:
 
     def add(self, path, **fields):
         return self.must("POST", path, fields)["id"]
+
+    def timed(self, method, path, body=None, status=None):
+        """Prints how long the request took. It has to get `status`, or else 201 if it has a body and 200 if not."""
+        start = time.monotonic()
+        got, reply = self.call(method, path, body)
+        print(f"{method} {path}: {time.monotonic() - start:.2f} s", flush=True)
+        assert got == (status or (200 if body is None else 201)), (method, path, got, reply)
+        return reply
+
+
+def psql(statements):
+    """Runs them on the server's database, and returns what they print."""
+    return subprocess.run(PSQL, input=statements, text=True, check=True, stdout=subprocess.PIPE).stdout
 
 
 @contextlib.contextmanager
