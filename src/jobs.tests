@@ -1,6 +1,6 @@
 import keys
 import tasks
-import server/scenarios
+import server/scenarios { Reply }
 import ./scene { JobRequest, body, created, heap_kg, hire, new_job, owner, pile_kg }
 import ./yard { aluminum, copper, motor_bay, motor_job, motors, steel, with_yard }
 
@@ -85,6 +85,70 @@ test "a job's other faults are reported before a difference that's too large" {
       == "repeated_grade"
     expect code_of(JobRequest { ..uneven, waste: "101", difference: "-13" }) == "outweighs_input"
     for reason in [" ", `a\u0000b`] { expect JobRequest { ..large, reason }.send().status() == 400 }
+  })
+}
+
+const plain = new_job(motor_bay, "100", waste: "100")
+
+fn refusal_of(job: JobRequest) -> Text {
+  reply = job.send()
+  "{reply.status()} {reply.text_at("error")}"
+}
+
+test "a NUL in the reason comes before a large difference or a loop, and after other faults" {
+  with_yard(() => {
+    nul = JobRequest { ..plain, reason: `a\u0000b` }
+    for job in [
+      nul,
+      JobRequest { ..nul, waste: "90", difference: "10" },
+      JobRequest { ..nul, waste: "0", to_heaps: [(motor_bay, "100")] },
+    ] {
+      expect refusal_of(job) == "400 a value is invalid"
+    }
+
+    unbalanced = JobRequest { ..nul, waste: "99" }.send()
+    expect unbalanced.status() == 422 and unbalanced.text_at("code") == "unbalanced"
+    expect JobRequest { ..nul, heap: 99 }.send().status() == 404
+    heavy = JobRequest { ..nul, input: "20000", waste: "20000" }.send()
+    expect heavy.status() == 409 and heavy.text_at("code") == "not_enough"
+    expect heap_kg(motor_bay) == "10000.000" and owner().get("/jobs").int_at("items.size") == 0
+  })
+}
+
+test "an unknown job comes after a 400, a 403 or a 422, and before other faults" {
+  with_yard(() => {
+    mend = JobRequest { ..plain, in_place_of: 99 }
+    for job in [
+      mend,
+      JobRequest { ..mend, heap: 99 },
+      JobRequest { ..mend, waste: "0", to_heaps: [(motor_bay, "100")] },
+      JobRequest { ..mend, input: "20000", waste: "20000" },
+    ] {
+      expect refusal_of(job) == "404 there's no such job"
+    }
+
+    hand = hire("hal", "hand")
+    unbalanced = JobRequest { ..mend, waste: "99" }
+    expect code_of(unbalanced) == "unbalanced" and unbalanced.send(by: hand).status() == 403
+    expect JobRequest { ..mend, hours: "0" }.send(by: hand).status() == 400
+  })
+}
+
+fn ids_in(page: Reply) -> List<Int> {
+  List.filled_by(page.int_at("items.size"), at => page.int_at("items.{at}.id"))
+}
+
+test "jobs are listed a page at a time, by id, whatever places they have taken" {
+  with_yard(() => {
+    job = new_job(motor_bay, "10", waste: "10")
+    for _ in 0..100 { _ = created(job.send()) }
+    _ = created(JobRequest { ..job, in_place_of: 1 }.send())
+
+    first = owner().get("/jobs")
+    expect ids_in(first) == List.filled_by(100, at => 101 - at)
+    last = owner().get("/jobs?after={first.text_at("next")}")
+    expect ids_in(last) == [1] and not last.body.contains(`"next"`)
+    expect ids_in(owner().get("/jobs?limit=2")) == [101, 100]
   })
 }
 

@@ -3,6 +3,7 @@ import keys
 import tasks
 import server/scenarios { Reply }
 import ./scene { body, owner, with_server }
+import ./yard { with_yard }
 
 with scenarios
 with Keys, KeyChecks = scene.test_keys()
@@ -60,6 +61,26 @@ test "a name is refused with name_taken just when another has it" (steps: Steps)
       listed = owner().get(named.path)
       for at, (_, name) in held { expect listed.text_at("items.{at}.name") == name }
     }
+  })
+}
+
+test "a rename that's refused says what has the name, and changes no other field" {
+  with_yard(() => {
+    brass = scene.add_grade("Brass", "other", "4")
+    cable = scene.add_kind("Cable")
+    bay = scene.add_heap("Bay 2", cable)
+    before = scene.read_all(["/grades", "/kinds", "/heaps"])
+    for (named, id, fields) in [
+      (Named.grade, brass, "'name':'Copper','metal':'copper','price_per_kg':5"),
+      (Named.kind, cable, "'name':'Motors','unsorted_price_per_kg':1"),
+      (Named.heap, bay, "'name':'Bay 1','kind_id':1"),
+    ] {
+      refused = owner().patch("{named.path}/{id}", body(fields))
+      expect outcome(refused) == "409 name_taken"
+      expect refused.text_at("error") == "another {named.name} has that name"
+    }
+
+    expect scene.read_all(["/grades", "/kinds", "/heaps"]) == before
   })
 }
 

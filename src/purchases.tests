@@ -1,7 +1,8 @@
 import keys
 import tasks
-import server/scenarios
-import ./scene { body, buy, heap_kg, hire, owner, with_server }
+import server/scenarios { Reply, TestClient }
+import ./scene { body, buy, created, heap_kg, hire, owner, with_server }
+import ./yard { motor_bay, with_yard }
 
 with scenarios
 with Keys, KeyChecks = scene.test_keys()
@@ -45,5 +46,20 @@ test "a retry doesn't buy twice, even if a reply is lost" {
     _ = simulate(only: [:lost_reply], () => buy(clerk, heap, kg: "10"))
     expect buy(clerk, heap, kg: "10").status() == 201
     expect heap_kg(heap) == "10.000"
+  })
+}
+
+fn buy_with_key(clerk: TestClient) -> Reply {
+  buy(clerk.with_header("idempotency-key", "ticket 7"), motor_bay, kg: "100", price: "0.4")
+}
+
+test "an idempotency key belongs to an account, and outlasts its token" {
+  with_yard(() => {
+    clerk = hire("cleo", "clerk")
+    expect created(buy_with_key(clerk)) == 2
+    renewed = scene.new_token("cleo", 2)
+    expect buy_with_key(clerk).status() == 401
+    expect created(buy_with_key(renewed)) == 2 and heap_kg(motor_bay) == "10100.000"
+    expect created(buy_with_key(hire("carl", "clerk"))) == 3 and heap_kg(motor_bay) == "10200.000"
   })
 }

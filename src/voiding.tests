@@ -2,7 +2,7 @@ import keys
 import tasks
 import server/scenarios
 import ./scene { created, deliver, heap_kg, owner, pile_kg, promise, void }
-import ./yard { copper, motor_bay, motor_job, motors, steel, with_yard }
+import ./yard { copper, copper_job, motor_bay, motor_job, motors, steel, with_yard }
 
 with scenarios
 with Keys, KeyChecks = scene.test_keys()
@@ -27,6 +27,46 @@ test "records are voided in reverse, and stay in the lists" {
       expect owner().get("/{records}").int_at("items.0.voided_by") == 1
       expect void(records, 1).text_at("code") == "already_void"
       expect void(records, 99).status() == 404
+    }
+  })
+}
+
+test "a void that would overfill a heap or a pile changes nothing" {
+  with_yard(() => {
+    job = created(copper_job(100, 12).send())
+    delivery = created(deliver(created(promise(copper, kg: "10")), "10"))
+    _ = created(scene.adjust("'heap_id':{motor_bay}", "9990100"))
+    _ = created(scene.adjust("'grade_id':{copper}", "9999998"))
+    for (records, id) in [("jobs", job), ("deliveries", delivery)] {
+      refused = void(records, id)
+      expect refused.status() == 409 and refused.text_at("code") == "too_much"
+      expect not owner().get("/{records}").contains("voided_")
+    }
+
+    expect heap_kg(motor_bay) == "10000000.000" and pile_kg(copper) == "10000000.000"
+    expect owner().get("/sales").text_at("items.0.status") == "delivered"
+    for records in ["jobs", "purchases", "deliveries"] {
+      unknown = void(records, 99)
+      expect unknown.status() == 404 and unknown.text_at("error") == "it wasn't found"
+    }
+  })
+}
+
+test "a voided record says who voided it, and still says who recorded it" {
+  with_yard(() => {
+    crew = scene.hire_crew()
+    purchase = created(scene.buy(crew.clerk, motor_bay, "10"))
+    job = created(copper_job(100, 12).send(by: crew.hand))
+    delivery = created(deliver(created(promise(copper, kg: "10")), "10", by: crew.clerk))
+    recorded = [("deliveries", delivery, 3), ("jobs", job, 4), ("purchases", purchase, 3)]
+    for (records, id, recorded_by) in recorded {
+      voided = void(records, id, by: crew.partner)
+      expect voided.status() == 200 and voided.int_at("recorded_by") == recorded_by
+      expect voided.int_at("voided_by") == 2 and voided.text_at("voided_at").starts_with("2027-")
+    }
+
+    for (records, id, _) in recorded {
+      expect void(records, id, by: crew.partner).text_at("code") == "already_void"
     }
   })
 }
