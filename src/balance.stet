@@ -1,4 +1,4 @@
-// The test that a sorting job's weights have to pass before it's saved.
+// The two tests that a sorting job's weights have to pass before it's saved.
 import error
 import json { Json }
 import sql { Row }
@@ -35,7 +35,13 @@ spec fn kept(weights: Weights) -> Int {
   weights.outputs.sum(output => output.kg.units) + weights.to_heaps.sum(each => each.kg.units)
 }
 
-// Weights that have passed `check`.
+spec fn adds_up(weights: Weights) -> Bool {
+  weights.input.units == kept(weights) + weights.waste.units + weights.difference.units
+    and kept(weights) <= weights.input.units
+    and weights.waste <= weights.input
+}
+
+// Weights that have passed both tests.
 pub type Balanced { pub readonly weights: Weights }
   claim @weights.input.units == kept(@weights) + @weights.waste.units + @weights.difference.units
   // No stated difference can put more in the piles and the next heaps than left this one.
@@ -46,16 +52,12 @@ pub type Balanced { pub readonly weights: Weights }
     <= 100 * (kept(@weights) + @weights.waste.units)
     <= 105 * @weights.input.units
 
-pub fn check(weights: Weights) -> Balanced {
-  claim succeeds
-    == (weights.input.units == kept(weights) + weights.waste.units + weights.difference.units
-      and kept(weights) <= weights.input.units
-      and weights.waste <= weights.input
-      and 100 * weights.difference.units.abs() <= 5 * weights.input.units)
-  claim if succeeds { result.weights == weights }
+pub fn check(weights: Weights) {
+  claim succeeds == adds_up(weights)
 
-  metal = weights.outputs.sum(output => output.kg) + weights.to_heaps.sum(each => each.kg)
-  if metal > weights.input or weights.waste > weights.input {
+  // The message calls all of this metal, though what's passed on is still scrap.
+  staying = weights.outputs.sum(output => output.kg) + weights.to_heaps.sum(each => each.kg)
+  if staying > weights.input or weights.waste > weights.input {
     fail error.new(
       422,
       "neither the metal nor the waste can outweigh the input",
@@ -63,7 +65,7 @@ pub fn check(weights: Weights) -> Balanced {
     )
   }
 
-  unexplained = weights.input - metal - weights.waste
+  unexplained = weights.input - staying - weights.waste
   if weights.difference != unexplained {
     fail error.new(
       422,
@@ -71,15 +73,26 @@ pub fn check(weights: Weights) -> Balanced {
       code: "unbalanced",
     )
   }
+}
 
-  allowed = weights.input.mul_div(max_difference_percent, 100, :floor) else never
-  if weights.difference.abs() > allowed {
-    fail error.new(
-      422,
-      "the difference can be at most {allowed} kg either way, which is {max_difference_percent}% of the input",
-      code: "difference_too_large",
-    )
-  }
+// This is for weights that have passed `check`. It returns none if the difference is too large.
+pub fn within_limit(weights: Weights) -> Balanced? {
+  proved require adds_up(weights)
+  claim (result is not none) == (100 * weights.difference.units.abs() <= 5 * weights.input.units)
+  claim if result is some(balanced) { balanced.weights == weights }
 
+  if weights.difference.abs() > max_difference(weights.input) { return none }
   Balanced { weights }
+}
+
+fn max_difference(input: Input) -> Kg {
+  input.mul_div(max_difference_percent, 100, :floor) else never
+}
+
+pub fn difference_too_large(input: Input) -> error.Error {
+  error.new(
+    422,
+    "the difference can be at most {max_difference(input)} kg either way, which is {max_difference_percent}% of the input",
+    code: "difference_too_large",
+  )
 }

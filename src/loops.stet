@@ -17,11 +17,12 @@ spec fn is_chain(chain: [Id<Kinds>], links: [Link]) -> Bool {
   }
 }
 
-// `tx` has to be serializable, or two jobs could each add half of a loop.
-pub fn refuse(edit tx: Tx, source: Id<Heaps>, to_heaps: [Transfer]) {
+// Whether a job would make a loop. `tx` has to be serializable, or two jobs could each add half of
+// a loop.
+pub fn would_close(edit tx: Tx, source: Id<Heaps>, to_heaps: [Transfer]) -> Bool {
   // A job is only let through if no chain of links, however long, goes from a kind that it passes
   // weight to back to its own. A chain may be just one kind.
-  claim if succeeds and not to_heaps.is_empty() {
+  claim if succeeds and not result and not to_heaps.is_empty() {
     last kinds_of returned kinds
       and last all_links returned links
       and every chain: List<Id<Kinds>> {
@@ -31,9 +32,9 @@ pub fn refuse(edit tx: Tx, source: Id<Heaps>, to_heaps: [Transfer]) {
       }
   }
 
-  if to_heaps.is_empty() { return }
+  if to_heaps.is_empty() { return false }
   kinds = kinds_of(edit tx, source, to_heaps)
-  if leads_to(kinds.own, kinds.next, all_links(edit tx)) { fail kind_loop() }
+  leads_to(kinds.own, kinds.next, all_links(edit tx))
 }
 
 // This is for a heap that has just been given this kind. Each link that moved with it now starts or
@@ -52,7 +53,7 @@ pub fn refuse_through(edit tx: Tx, kind_id: Id<Kinds>) {
   if leads_to(kind_id, next_kinds(kind_id, links), links) { fail kind_loop() }
 }
 
-fn kind_loop() -> error.Error {
+pub fn kind_loop() -> error.Error {
   error.conflict("that would make a kind lead back to itself", code: "kind_loop")
 }
 

@@ -30,7 +30,7 @@ import ./yields
 // A function that's in both of these lists could count metal twice, so each has claims that it
 // doesn't. Give a new one the same.
 claim never uses heaps.change_weight except [
-  jobs.add_job,
+  jobs.move_weights,
   jobs.undo,
   purchases.add_purchase,
   purchases.void_purchase,
@@ -38,7 +38,7 @@ claim never uses heaps.change_weight except [
 ]
 
 claim never uses grades.change_pile except [
-  jobs.add_job,
+  jobs.move_weights,
   jobs.undo,
   deliveries.add_delivery,
   deliveries.void_delivery,
@@ -47,6 +47,7 @@ claim never uses grades.change_pile except [
 
 // These keep other code from getting around those lists by the same helpers. A statement that adds
 // a heap or edits a grade could still write a weight, and only the database's rules would stop it.
+claim never uses jobs.move_weights except [jobs.add_job]
 claim never uses jobs.undo except [jobs.void_job]
 claim never uses access.transfers_to_add except [jobs.add_job]
 claim never uses access.heaps_to_correct except [heaps.correct_heap]
