@@ -1,233 +1,18 @@
 // Runs work on the server and on the plain model, and compares every report after each step, in
-// full and to the last digit.
+// full and to the last digit. books/ has the requests, the expected reports and more such tests.
 import keys
 import random
-import server/scenarios { Reply }
+import server/scenarios
+import ./books/expected { filled_heaps }
+import ./books/numbers { ids, nearest, per_kg, two_places }
+import ./books/requests { send, set_up }
 import ./model {
-  Action, Grams, Job, KindId, Metal, Model, Part, Pick, Rates, Transfer, Weigher, days, picked,
+  Action, Grams, Job, KindId, Metal, Model, Part, Pick, Rates, Transfer, Weigher, picked,
 }
-import ./scene { JobRequest, body, owner, void, with_server }
+import ./scene { owner, with_server }
 
 with scenarios
 with Keys, KeyChecks = scene.test_keys()
-
-// ## Writing the model's numbers as JSON
-
-fn decimal(count: Int, places: Int) -> Text {
-  one = 10.pow(places)
-  "{if count < 0 { "-" } else { "" }}{count.abs() / one}.{(count.abs() % one).zero_pad(places)}"
-}
-
-fn kg(grams: Int) -> Text { decimal(grams, 3) }
-fn per_kg(price: Int) -> Text { decimal(price, 4) }
-fn two_places(count: Int) -> Text { decimal(count, 2) }
-fn nearest(amount: Int, divisor: Int) -> Int { (2 * amount + divisor) / (2 * divisor) }
-fn object(fields: [Text]) -> Text { body(fields.join(",")) }
-fn list(items: [Text]) -> Text { "[{items.join(",")}]" }
-
-// The ids of the grades, and also of the heaps.
-const ids: List<Int> = [1, 2, 3, 4, 5]
-
-// ## Requests
-
-fn set_up(books: Model) {
-  for at, metal in books.metals {
-    _ = scene.add_grade("Grade {at + 1}", metal.name, per_kg(books.grade_prices[at]))
-  }
-
-  for at, price in books.kind_prices {
-    _ = scene.add_kind("Kind {at + 1}", unsorted_price: per_kg(price))
-  }
-
-  for at, kind in books.heap_kinds { _ = scene.add_heap("Bay {at + 1}", kind) }
-
-  expect send(books, :set_rates(books.rates)).status() == 200
-}
-
-fn send(books: Model, action: Action) -> Reply {
-  match action {
-    :buy(heap, grams, price) => scene.buy(owner(), heap, kg(grams), per_kg(price))
-    :sort(job) => request_for(books, job).send()
-    :promise(grade, grams, day) => scene.promise(grade, kg(grams), days[day])
-    :deliver(pick, grams, by) => {
-      weigher = if by == :clerk { scene.hire("cleo", "clerk") } else { owner() }
-      scene.deliver(picked(pick, books.sales.size), kg(grams), by: weigher)
-    }
-    :cancel(pick) => owner().post("/sales/{picked(pick, books.sales.size)}/cancel", "")
-    :void_purchase(pick) => void("purchases", picked(pick, books.purchases.size))
-    :void_job(pick) => void("jobs", picked(pick, books.jobs.size))
-    :void_delivery(pick) => void("deliveries", picked(pick, books.deliveries.size))
-    :adjust_heap(heap, change) => scene.adjust("'heap_id':{heap}", kg(change))
-    :adjust_pile(grade, change) => scene.adjust("'grade_id':{grade}", kg(change))
-    :price_grade(grade, price) =>
-      owner().patch("/grades/{grade}", body("'price_per_kg':{per_kg(price)}"))
-    :price_kind(kind, price) =>
-      owner().patch("/kinds/{kind}", body("'unsorted_price_per_kg':{per_kg(price)}"))
-    :set_rates(rates) => owner().put("/rates", body("""
-      'labor_per_hour':{two_places(rates.wage)},'disposal_per_kg':{per_kg(rates.disposal)},
-      'margin_percent':{two_places(rates.margin)}
-      """))
-    :correct_heap(heap, kind) => scene.change_kind(heap, kind)
-    :correct_grade(grade, metal) => owner().patch("/grades/{grade}", body("'metal':'{metal.name}'"))
-  }
-}
-
-fn request_for(books: Model, job: Job) -> JobRequest {
-  yielded = ids.filter(grade => job.outputs[grade - 1] > 0)
-  JobRequest {
-    heap: job.heap,
-    input: kg(job.input()),
-    hours: two_places(job.hours),
-    outputs: yielded.map(grade => (grade, kg(job.outputs[grade - 1]))),
-    to_heaps: job.to_heaps.map(each => (Int(each.heap), kg(each.grams))),
-    waste: kg(job.waste),
-    difference: kg(job.difference),
-    reason: "scales",
-    in_place_of: job.in_place_of.map(pick => picked(pick, books.jobs.size)),
-  }
-}
-
-// ## What each report should say
-
-fn grades_of(books: Model, metal: Str) -> List<Int> {
-  ids.filter(grade => books.metal_of(grade) == metal)
-}
-
-fn filled_heaps(books: Model) -> List<Int> { ids.filter(heap => books.heap(heap) > 0) }
-
-fn unknown_heaps(books: Model) -> List<Int> {
-  filled_heaps(books).filter(heap => books.latest(books.kind_of(heap)).is_empty())
-}
-
-fn unestimated(books: Model) -> Text {
-  "'unestimated_kg':{kg(ids.sum(heap => books.unestimated(heap)))}"
-}
-
-fn heap_line(books: Model, heap: Int) -> Text {
-  body(
-    "'id':{heap},'name':'Bay {heap}','kind_id':{books.kind_of(heap)},'kg':{kg(books.heap(heap))}"
-  )
-}
-
-fn metal_total(books: Model, metal: Str) -> Text {
-  in_piles = grades_of(books, metal).sum(grade => books.pile(grade))
-  in_heaps = grades_of(books, metal).sum(grade => books.in_heaps(grade))
-  "'{metal}':{body("'in_piles_kg':{kg(in_piles)},'in_heaps_kg':{kg(in_heaps)}")}"
-}
-
-fn metal_in_heap(books: Model, metal: Str, heap: Int) -> Text {
-  estimates = grades_of(books, metal).filter_map(grade => books.hidden(heap, grade))
-  "'{metal}_kg':{if unknown_heaps(books).has(heap) { "null" } else { kg(estimates.sum()) }}"
-}
-
-fn grade_weights(books: Model, grade: Int) -> Text {
-  "'in_pile_kg':{kg(books.pile(grade))},'in_heaps_kg':{kg(books.in_heaps(grade))}"
-}
-
-fn stock(books: Model) -> Text {
-  by_grade = ids.map(grade => object([
-    "'grade_id':{grade},'name':'Grade {grade}','metal':'{books.metal_of(grade)}'",
-    grade_weights(books, grade),
-  ]))
-  by_heap = filled_heaps(books).map(heap => object([
-    "'heap_id':{heap},'name':'Bay {heap}','kg':{kg(books.heap(heap))}",
-    metal_in_heap(books, "copper", heap),
-    metal_in_heap(books, "aluminum", heap),
-  ]))
-  object([
-    metal_total(books, "copper"),
-    metal_total(books, "aluminum"),
-    unestimated(books),
-    "'grades':{list(by_grade)},'heaps':{list(by_heap)}",
-  ])
-}
-
-fn warning(books: Model, grade: Int) -> Text? {
-  sale = try books.first_at_risk(grade)
-  promised = books.queue(grade).sum(each => books.owed(each))
-  at_risk =
-    "'sale_id':{sale.id},'grade_id':{grade},'due_on':'{days[sale.day]}','kg':{kg(books.owed(sale))}"
-  object([
-    "'grade_id':{grade},'name':'Grade {grade}','promised_kg':{kg(promised)}",
-    grade_weights(books, grade),
-    "'short_kg':{kg(promised - books.pile(grade) - books.in_heaps(grade))}",
-    "'first_at_risk':{body(at_risk)}",
-  ])
-}
-
-fn warnings(books: Model) -> Text {
-  object(["'items':{list(ids.filter_map(grade => warning(books, grade)))}", unestimated(books)])
-}
-
-fn ceilings(books: Model) -> Text {
-  list([1, 2, 3].map(kind => object([
-    "'kind_id':{kind},'name':'Kind {kind}'",
-    "'ceiling_per_kg':{books.ceiling(kind).map(price => per_kg(price)) else "null"}",
-    "'jobs':{books.latest(kind).size}",
-    "'sorted_kg':{kg(books.latest(kind).sum(job => job.input()))}",
-  ])))
-}
-
-fn advice(books: Model) -> Text {
-  var sort = List<Text>(), leave = List<Text>()
-  appraised =
-    filled_heaps(books).filter_map(heap => books.appraisal(heap).map(worth => (heap, worth)))
-  for (heap, worth) in appraised.sorted_by(((heap, worth)) => (-worth.profit(), heap)) {
-    line = object([
-      "'heap_id':{heap},'name':'Bay {heap}','kg':{kg(books.heap(heap))}",
-      "'is_recommended':{worth.profit() > 0},'sorted_value':{two_places(worth.sorted)}",
-      "'unsorted_value':{two_places(worth.unsorted)}",
-      "'gain':{two_places(worth.sorted - worth.unsorted)},'labor_cost':{two_places(worth.labor)}",
-      "'disposal_cost':{two_places(worth.disposal)},'profit':{two_places(worth.profit())}",
-    ])
-    if worth.profit() > 0 { sort.push(line) } else { leave.push(line) }
-  }
-
-  unknown = unknown_heaps(books).map(heap => heap_line(books, heap))
-  body("'sort':{list(sort)},'leave':{list(leave)},'unknown':{list(unknown)}")
-}
-
-fn learned(books: Model, jobs: [Job]) -> Text {
-  input = jobs.sum(job => job.input())
-  if input == 0 { return "null" }
-  by_grade = ids.filter_map(grade => {
-    grams = jobs.sum(job => job.outputs[grade - 1])
-    if grams == 0 { return none }
-    percent = two_places(nearest(10_000 * grams, input))
-    some(body("'grade_id':{grade},'metal':'{books.metal_of(grade)}','percent':{percent}"))
-  })
-
-  by_kind = [1, 2, 3].filter(kind => books.passed_to(kind, jobs) > 0).map(kind => {
-    percent = two_places(nearest(10_000 * books.passed_to(kind, jobs), input))
-    body("'kind_id':{kind},'percent':{percent}")
-  })
-
-  object([
-    "'jobs':{jobs.size},'input_kg':{kg(input)}",
-    "'hours_per_tonne':{two_places(nearest(1_000_000 * jobs.sum(job => job.hours), input))}",
-    "'waste_percent':{two_places(nearest(10_000 * jobs.sum(job => job.waste), input))}",
-    "'grades':{list(by_grade)},'to_kinds':{list(by_kind)}",
-  ])
-}
-
-fn sales(books: Model) -> Text {
-  list(books.sales.reversed().map(sale => {
-    status = if sale.is_canceled {
-      "canceled"
-    } else if books.owed(sale) == 0 {
-      "delivered"
-    } else {
-      "open"
-    }
-
-    object([
-      "'id':{sale.id},'grade_id':{sale.grade},'buyer':'Mill','kg':{kg(sale.grams)}",
-      "'due_on':'{days[sale.day]}','delivered_kg':{kg(books.delivered(sale))},'status':'{status}'",
-    ])
-  }))
-}
-
-// ## Comparing
 
 // Takes one step on both, and returns its status.
 fn step(edit books: Model, action: Action) -> Int {
@@ -244,18 +29,18 @@ fn step(edit books: Model, action: Action) -> Int {
   }
 
   if action is :promise(grade, _, _) {
-    expect reply.json_at("warning") == (warning(books, grade) else "null")
+    expect reply.json_at("warning") == (expected.warning(books, grade) else "null")
   }
 
-  expect owner().get("/heaps").json_at("items") == list(ids.map(heap => heap_line(books, heap)))
-  expect owner().get("/sales").json_at("items") == sales(books)
-  expect owner().get("/stock").body == stock(books)
-  expect owner().get("/warnings").body == warnings(books)
-  expect owner().get("/ceilings").json_at("items") == ceilings(books)
-  expect owner().get("/advice").body == advice(books)
+  expect owner().get("/heaps").json_at("items") == expected.heaps(books)
+  expect owner().get("/sales").json_at("items") == expected.sales(books)
+  expect owner().get("/stock").body == expected.stock(books)
+  expect owner().get("/warnings").body == expected.warnings(books)
+  expect owner().get("/ceilings").json_at("items") == expected.ceilings(books)
+  expect owner().get("/advice").body == expected.advice(books)
   if action is :sort(_) | :void_job(_) | :correct_heap(_, _) | :correct_grade(_, _) {
     for kind in 1..=3 {
-      expect scene.yield_of(kind).json_at("learned") == learned(books, books.latest(kind))
+      expect scene.yield_of(kind).json_at("learned") == expected.learned(books, books.latest(kind))
     }
   }
 
