@@ -7,6 +7,7 @@ limits src/main.stet
 
   // One file says which rows a statement can reach. Plain SQL can reach any (stet doc POSTGRES).
   only src/access may use server/tables
+  only src/tokens may use src/access.account_by_token, src/access.own_account
   only src/heaps may use src/access.heaps_to_reweigh
   only src/grades may use src/access.piles_to_reweigh
   only src/sales may use src/access.sales_to_fill

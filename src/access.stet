@@ -1,16 +1,16 @@
 // Who is calling, and which rows they may reach. A statement takes each table from one of these
-// functions, and each that can write asks for a caller whose role allows that.
+// functions, and each that can write asks for a caller whose role allows that. tokens.stet signs
+// callers in.
 
 import error
 import json { Json }
-import keys
 import sql { Row }
-import server/auth
 import server/db { Tx }
 import server/http { SignedIn, Staff }
 import server/row_ids { Id }
 import server/tables
 import server/verbs
+import ./tokens { Bearer }
 
 // ## Callers
 
@@ -18,9 +18,6 @@ import server/verbs
 pub type Role = hand | clerk | owner
 pub Role is Json
 pub Role is Row
-
-// Whose token a request came with. The admin's has no hash, since it's a setting.
-pub type Bearer { account_id: Int, token_hash: [u8; 32]? }
 
 // Anyone who works at the yard. It's only for reading, since it doesn't hold their token.
 pub type Worker = SignedIn<Bearer>
@@ -31,7 +28,7 @@ pub Owner is verbs.Caller<Bearer> {
   checks = ["owner", "token held"]
 
   fn admit(take by: Staff<Bearer>, _: (), edit tx: Tx) -> Owner {
-    hold_token(edit tx, http.caller_of_staff(by))
+    tokens.hold(edit tx, http.caller_of_staff(by))
     Owner { account_id: by.id.account_id, staff: by }
   }
 }
@@ -44,7 +41,7 @@ pub Clerk is verbs.Caller<Bearer> {
 
   fn admit(take by: Worker, _: (), edit tx: Tx) -> Clerk {
     if by.role == Int(Role.hand) { fail error.forbidden("that's for the clerk or the owner") }
-    hold_token(edit tx, by)
+    tokens.hold(edit tx, by)
     Clerk { account_id: by.id.account_id, is_owner: by.role == Int(Role.owner) }
   }
 }
@@ -57,7 +54,7 @@ pub Hand is verbs.Caller<Bearer> {
 
   fn admit(take by: Worker, _: (), edit tx: Tx) -> Hand {
     if by.role == Int(Role.clerk) { fail error.forbidden("that's for a hand or the owner") }
-    hold_token(edit tx, by)
+    tokens.hold(edit tx, by)
     Hand { account_id: by.id.account_id, is_owner: by.role == Int(Role.owner) }
   }
 }
@@ -66,87 +63,6 @@ pub Hand is verbs.Caller<Bearer> {
 pub fn Hand.check_may_name_job(self) {
   if not @is_owner {
     fail error.forbidden("only the owner can enter a job in place of another")
-  }
-}
-
-// ## Tokens
-
-// The first migration adds this account, which is an owner's.
-pub const admin_id = 1
-
-data TokenOwner is Row { id: Int, role: Role }
-
-// The admin's token is a setting. Every other is stored, as its hash.
-pub fn sign_in(request: http.SignInRequest, admin_token: keys.Key) -> auth.SignIn<Bearer> {
-  proof = auth.verify_key("ADMIN_TOKEN", request.bearer(), admin_token) catch e {
-    return auth.key_unavailable(e)
-  }
-
-  if proof is not none {
-    admin = Bearer { account_id: admin_id, token_hash: none }
-    return auth.by_proof_lookup_with_id(proof, _ => :found(admin, Int(Role.owner)), account_of)
-  }
-
-  auth.by_hash_with_id(request.bearer(), find_bearer, account_of)
-}
-
-fn find_bearer(take hash: [u8; 32]) -> auth.LookupResult<Bearer> {
-  owner = Accounts.whole().find_by_token<TokenOwner>("token_hash", hash) else return :unknown
-  :found(Bearer { account_id: owner.id, token_hash: hash }, Int(owner.role))
-}
-
-// Idempotency keys belong to this, so they outlast a token.
-fn account_of(bearer: Bearer) -> Text { "{bearer.account_id}" }
-
-// A request signs in as it arrives, which can be long before it saves. So a write looks its token
-// up again in its own transaction, and keeps it from being changed until the commit.
-fn hold_token(edit tx: Tx, by: Worker) {
-  hash = by.id.token_hash else return
-
-  // A caller is also admitted in a snapshot, which can neither save nor lock a row.
-  _ = tx.one<Text>("""
-    select pg_advisory_xact_lock_shared(hashtextextended(current_schema(), {by.id.account_id}))::text
-    where current_setting('transaction_read_only') = 'off'
-    """)
-    else return
-
-  // Without `for share`, this could see a token that was ended after the transaction began.
-  own = Accounts.writable(by.owner())
-  if tx.one<Int>("select id from {own} where token_hash = {hash} for share") is none {
-    fail token_ended()
-  }
-}
-
-// Waits for the writes that hold this account's token, and has later ones wait. The row's lock
-// alone would let those go first, so writes that always overlap could put a change off for good.
-pub fn wait_for_writes(_: Owner, edit tx: Tx, account_id: Int) {
-  _ = tx.one<Text>(
-    "select pg_advisory_xact_lock(hashtextextended(current_schema(), {account_id}))::text"
-  )
-}
-
-fn token_ended() -> error.Error { error.new(401, "that token has been ended or replaced") }
-
-// The library signs a request in again if it has waited for over 3 s, and answers 503 if that
-// fails. This is its usual order, but with 401 for a token that was ended in that time.
-pub data RequestOrder {}
-
-pub RequestOrder is http.Order<Bearer> {
-  fn answer(
-    self,
-    edit arrived: http.Arrived<Bearer>,
-    steps: http.OrderSteps<Bearer>,
-  ) -> http.Response {
-    arrived.require_path()
-    route = arrived.require_route()
-    hash = arrived.caller()?.token_hash
-    arrived.run(steps, route) catch e {
-      if e.cause is :not_started and hash is some(sent) and find_bearer(sent) is :unknown {
-        fail token_ended()
-      }
-
-      fail e
-    }
   }
 }
 
@@ -163,6 +79,15 @@ Accounts is tables.OfMember {
 pub fn accounts_to_manage(owner: Owner) -> sql.Writable<Accounts, sql.Everyone> {
   Accounts.whole().for_staff(owner.staff)
 }
+
+pub data TokenOwner is Row { id: Int, role: Role }
+
+// These two take no role, since they're how a caller is let in.
+pub fn account_by_token(hash: [u8; 32]) -> TokenOwner? {
+  Accounts.whole().find_by_token<TokenOwner>("token_hash", hash)
+}
+
+pub fn own_account(by: Worker) -> sql.Writable<Accounts> { Accounts.writable(by.owner()) }
 
 pub type Grades {}
 Grades is tables.Shared { name = "grade" }

@@ -7,7 +7,8 @@ import server/db { Page, Tx }
 import server/http { Created }
 import server/row
 import server/verbs { Verbs }
-import ./access { Bearer, Owner, Role }
+import ./access { Owner, Role }
+import ./tokens { Bearer }
 import ./units { Name, Paging }
 
 pub fn add_routes(edit router: http.Router<Bearer>) {
@@ -36,7 +37,7 @@ fn add_account(owner: Owner, edit tx: Tx, new: NewAccount) -> Created<Added> {
 }
 
 fn refuse_admin(id: Int) {
-  if id == access.admin_id {
+  if id == tokens.admin_id {
     fail error.conflict("to change the admin's token, change ADMIN_TOKEN", code: "token_is_setting")
   }
 }
@@ -44,7 +45,7 @@ fn refuse_admin(id: Int) {
 // The account's last token stops working. `must_change` fails with 404 if no row matches.
 fn replace_token(owner: Owner, edit tx: Tx, id: Int) -> http.Response {
   refuse_admin(id)
-  access.wait_for_writes(owner, edit tx, id)
+  tokens.wait_for_writes(owner, edit tx, id)
   token = auth.new_token()
   tx.must_change(
     "update {access.accounts_to_manage(owner)} set token_hash = {token.hash} where id = {id}"
@@ -55,6 +56,6 @@ fn replace_token(owner: Owner, edit tx: Tx, id: Int) -> http.Response {
 // For someone who has left. The account stays, since their records name it.
 fn revoke_token(owner: Owner, edit tx: Tx, id: Int) {
   refuse_admin(id)
-  access.wait_for_writes(owner, edit tx, id)
+  tokens.wait_for_writes(owner, edit tx, id)
   tx.must_change("update {access.accounts_to_manage(owner)} set token_hash = null where id = {id}")
 }

@@ -8,9 +8,10 @@ import server/http { Created }
 import server/row
 import server/row_ids { Id }
 import server/verbs { Verbs }
-import ./access { Adjustments, Bearer, Grades, Heaps, Owner }
+import ./access { Adjustments, Grades, Heaps, Owner }
 import ./grades
 import ./heaps
+import ./tokens { Bearer }
 import ./units { Kg, Paging, Reason }
 
 pub fn add_routes(edit router: http.Router<Bearer>) {

@@ -5,11 +5,12 @@ import server/db { Tx }
 import server/http
 import server/row_ids { Id }
 import server/verbs { Verbs }
-import ./access { Bearer, Heaps, Owner }
+import ./access { Heaps, Owner }
 import ./heaps { Heap }
 import ./kinds { Kind }
 import ./rates { Rates }
 import ./sample { Samples }
+import ./tokens { Bearer }
 import ./units { Held }
 import ./worth { Appraisal, Returns }
 import ./yields

@@ -4,10 +4,11 @@ import server/db { Tx }
 import server/http
 import server/row_ids { Id }
 import server/verbs { Verbs }
-import ./access { Bearer, Clerk, Kinds }
+import ./access { Clerk, Kinds }
 import ./kinds { Kind }
 import ./rates { Rates }
 import ./sample { Samples }
+import ./tokens { Bearer }
 import ./units { Kg, Price }
 import ./worth { Returns }
 import ./yields

@@ -7,9 +7,10 @@ import server/http { Created }
 import server/row
 import server/row_ids { Id }
 import server/verbs { Verbs }
-import ./access { Bearer, Clerk, Deliveries, Grades, Owner, Sales }
+import ./access { Clerk, Deliveries, Grades, Owner, Sales }
 import ./grades
 import ./sales
+import ./tokens { Bearer }
 import ./units { Load, Paging }
 import ./voiding
 

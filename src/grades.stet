@@ -6,8 +6,9 @@ import server/db { Tx }
 import server/http { Created }
 import server/row_ids { Id }
 import server/verbs { Verbs }
-import ./access { Bearer, Grades, Owner, Worker }
+import ./access { Grades, Owner, Worker }
 import ./holding
+import ./tokens { Bearer }
 import ./units { Held, Kg, Name, Price }
 
 pub fn add_routes(edit router: http.Router<Bearer>) {

@@ -6,10 +6,11 @@ import server/db { Db, Page, Tx }
 import server/http { Created }
 import server/row_ids { Id }
 import server/verbs { Verbs }
-import ./access { Bearer, Clerk, Heaps, Kinds, Owner, Worker }
+import ./access { Clerk, Heaps, Kinds, Owner, Worker }
 import ./holding
 import ./kinds
 import ./loops
+import ./tokens { Bearer }
 import ./units { Held, Kg, Name, Paging }
 
 pub fn add_routes(edit router: http.Router<Bearer>) {

@@ -8,7 +8,7 @@ import server/http { Created }
 import server/row
 import server/row_ids { Id }
 import server/verbs { Verbs }
-import ./access { Bearer, Hand, Heaps, Jobs, Owner, Worker }
+import ./access { Hand, Heaps, Jobs, Owner, Worker }
 import ./balance {
   Balanced, Difference, Input, Output, Outputs, Transfer, Transfers, Waste, Weights,
 }
@@ -16,6 +16,7 @@ import ./grades
 import ./heaps
 import ./history { Place }
 import ./loops
+import ./tokens { Bearer }
 import ./units { Hours, Kg, Paging, Reason }
 import ./voiding
 

@@ -6,7 +6,8 @@ import server/db { Tx }
 import server/http { Created }
 import server/row_ids { Id }
 import server/verbs { Verbs }
-import ./access { Bearer, Kinds, Owner, Worker }
+import ./access { Kinds, Owner, Worker }
+import ./tokens { Bearer }
 import ./units { Name, Price }
 
 pub fn add_routes(edit router: http.Router<Bearer>) {

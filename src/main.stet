@@ -1,6 +1,6 @@
 // A scrap yard's books, as an HTTP API on Postgres. Any number of copies can share the database.
-// database.stet has the tables, and access.stet says who may do what. NOTES.md lists the rules that
-// must always hold.
+// database.stet has the tables, tokens.stet signs callers in, and access.stet says who may do what.
+// NOTES.md lists the rules that must always hold.
 
 import cores
 import keys
@@ -9,7 +9,7 @@ import system
 import server/config
 import server/db { Db, Tx }
 import server/http
-import ./access { Bearer, Role }
+import ./access { Role }
 import ./accounts
 import ./adjustments
 import ./advice
@@ -24,6 +24,7 @@ import ./purchases
 import ./rates
 import ./sales
 import ./stock
+import ./tokens { Bearer }
 import ./warnings
 import ./yields
 
@@ -127,10 +128,10 @@ fn main() {
         host,
         port,
         http_config,
-        request => access.sign_in(request, admin_token),
+        request => tokens.sign_in(request, admin_token),
         http.json_errors,
         add_routes,
-        order: access.RequestOrder {},
+        order: tokens.RequestOrder {},
       )
     }
   })

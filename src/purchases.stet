@@ -7,9 +7,10 @@ import server/http { Created }
 import server/row
 import server/row_ids { Id }
 import server/verbs { Verbs }
-import ./access { Bearer, Clerk, Heaps, Owner, Purchases }
+import ./access { Clerk, Heaps, Owner, Purchases }
 import ./ceilings
 import ./heaps
+import ./tokens { Bearer }
 import ./units { Load, Money, Name, Paging, Price }
 import ./voiding
 

@@ -5,7 +5,8 @@ import sql { Row }
 import server/db { Tx }
 import server/http
 import server/verbs { Verbs }
-import ./access { Bearer, Owner }
+import ./access { Owner }
+import ./tokens { Bearer }
 import ./units { Margin, Price, Wage }
 
 pub fn add_routes(edit router: http.Router<Bearer>) {

@@ -10,9 +10,10 @@ import server/http { Created }
 import server/row
 import server/row_ids { Id }
 import server/verbs { Verbs }
-import ./access { Bearer, Clerk, Grades, Owner, Sales }
+import ./access { Clerk, Grades, Owner, Sales }
 import ./cover { Warning }
 import ./grades
+import ./tokens { Bearer }
 import ./units { Kg, Load, Name, Paging }
 import ./warnings
 

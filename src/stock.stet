@@ -6,10 +6,11 @@ import server/db { Tx }
 import server/http
 import server/row_ids { Id }
 import server/verbs { Verbs }
-import ./access { Bearer, Grades, Heaps, Worker }
+import ./access { Grades, Heaps, Worker }
 import ./grades { Grade, Metal }
 import ./heaps { Heap }
 import ./makeup { Hidden, Makeup, Makeups }
+import ./tokens { Bearer }
 import ./units { Held, Kg }
 import ./yields
 

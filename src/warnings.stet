@@ -3,9 +3,10 @@ import json { Json }
 import server/db { Tx }
 import server/http
 import server/verbs { Verbs }
-import ./access { Bearer, Owner }
+import ./access { Owner }
 import ./cover { Owed, Warning }
 import ./stock { Stock }
+import ./tokens { Bearer }
 import ./units { Kg }
 
 pub fn add_routes(edit router: http.Router<Bearer>) {

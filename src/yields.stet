@@ -5,11 +5,12 @@ import server/db { Tx }
 import server/http
 import server/row_ids { Id }
 import server/verbs { Verbs }
-import ./access { Bearer, Grades, Jobs, Kinds, Worker }
+import ./access { Grades, Jobs, Kinds, Worker }
 import ./grades { Metal }
 import ./history
 import ./kinds
 import ./sample { Passed, Recovered, Sample, Samples, Total }
+import ./tokens { Bearer }
 import ./units { Kg, Labor, Percent }
 
 pub fn add_routes(edit router: http.Router<Bearer>) {
