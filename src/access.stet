@@ -33,35 +33,45 @@ pub Owner is verbs.Caller<Bearer> {
   }
 }
 
-// The scale clerk, or an owner who is standing in.
-pub check Clerk { pub account_id: Int, pub readonly is_owner: Bool }
+// The scale clerk and a yard hand. An owner may stand in for either.
+pub type Clerk = RoleOrOwner<ClerkRole>
+pub type Hand = RoleOrOwner<HandRole>
 
-pub Clerk is verbs.Caller<Bearer> {
-  checks = ["clerk or owner", "token held"]
-
-  fn admit(take by: Worker, _: (), edit tx: Tx) -> Clerk {
-    if by.role == Int(Role.hand) { fail error.forbidden("that's for the clerk or the owner") }
-    tokens.hold(edit tx, by)
-    Clerk { account_id: by.id.account_id, is_owner: by.role == Int(Role.owner) }
-  }
+pub trait NeededRole {
+  const role: Role
+  const refusal: error.Sentence
 }
 
-// A yard hand, or an owner who is standing in.
-pub check Hand { pub account_id: Int, pub readonly is_owner: Bool }
+pub type ClerkRole {}
 
-pub Hand is verbs.Caller<Bearer> {
-  checks = ["hand or owner", "token held"]
+ClerkRole is NeededRole {
+  role = :clerk
+  refusal = "that's for the clerk or the owner"
+}
 
-  fn admit(take by: Worker, _: (), edit tx: Tx) -> Hand {
-    if by.role == Int(Role.clerk) { fail error.forbidden("that's for a hand or the owner") }
+pub type HandRole {}
+
+HandRole is NeededRole {
+  role = :hand
+  refusal = "that's for a hand or the owner"
+}
+
+pub check RoleOrOwner<R> { pub account_id: Int, pub readonly is_owner: Bool }
+
+pub RoleOrOwner<R: NeededRole> is verbs.Caller<Bearer> {
+  checks = ["{R.role} or owner", "token held"]
+
+  fn admit(take by: Worker, _: (), edit tx: Tx) -> RoleOrOwner<R> {
+    is_owner = by.role == Int(Role.owner)
+    if not is_owner and by.role != Int(R.role) { fail error.forbidden(R.refusal) }
     tokens.hold(edit tx, by)
-    Hand { account_id: by.id.account_id, is_owner: by.role == Int(Role.owner) }
+    RoleOrOwner<R> { account_id: by.id.account_id, is_owner }
   }
 }
 
 // Taking another job's place corrects the books.
-pub fn Hand.check_may_name_job(self) {
-  if not @is_owner {
+pub fn check_may_name_job(hand: Hand) {
+  if not hand.is_owner {
     fail error.forbidden("only the owner can enter a job in place of another")
   }
 }
@@ -209,4 +219,8 @@ pub Adjustments is row_ids.Table {
   fn column() -> row_ids.Column { Adjustments.whole().ids_in("id") }
 }
 
-pub fn adjustments(_: Owner) -> sql.Writable<Adjustments, sql.Everyone> { Adjustments.rows() }
+pub fn adjustments(_: Owner) -> sql.Rows<Adjustments> { Adjustments.rows().read_only() }
+
+pub fn adjustments_to_add(_: Owner) -> sql.Writable<Adjustments, sql.Everyone> {
+  Adjustments.rows()
+}

@@ -34,7 +34,7 @@ data Adjustment is Json, Row {
 }
 
 fn list_adjustments(owner: Owner, paging: Paging) -> Page<Adjustment> {
-  db.page<Adjustment>(access.adjustments(owner).read_only(), "id desc", paging.page())
+  db.page<Adjustment>(access.adjustments(owner), "id desc", paging.page())
 }
 
 data NewAdjustment is Json {
@@ -56,7 +56,8 @@ fn add_adjustment(owner: Owner, edit tx: Tx, new: NewAdjustment) -> Created<Adju
 
   by = owner.account_id
   Created(row.required(tx.execute_one<Adjustment>("""
-    insert into {access.adjustments(owner)} (heap_id, grade_id, change_kg, reason, recorded_by)
+    insert into {access.adjustments_to_add(owner)}
+      (heap_id, grade_id, change_kg, reason, recorded_by)
     values ({new.heap_id}, {new.grade_id}, {new.change_kg}, {new.reason}, {by}) returning *
     """)))
 }

@@ -122,7 +122,7 @@ fn add_job(hand: Hand, edit tx: Tx, new: NewJob) -> Created<Job> {
   }
 
   // 403, and then 400.
-  if new.in_place_of is not none { hand.check_may_name_job() }
+  if new.in_place_of is not none { access.check_may_name_job(hand) }
   new.check_fields()
 
   // 422 if the weights don't add up, and then if the difference is too large.
