@@ -1,8 +1,8 @@
-// These find the routes by themselves, so they also cover any that's added later.
+// What each role may do and see.
 import keys
 import server/access_test { Customer }
 import server/request_search
-import server/scenarios
+import server/scenarios { anonymous }
 import server/test_db
 import server/two_worlds
 import ./scene { JobRequest, body, created, hire, new_job, owner, with_server }
@@ -10,6 +10,72 @@ import ./yard { aluminum, copper, motor_bay, motor_job, with_yard }
 
 with scenarios
 with Keys, KeyChecks = scene.test_keys()
+
+// Each route, and the roles that may call it besides the owner's.
+const routes: List<(Str, Str)> = [
+  ("GET /grades", "hand clerk"),
+  ("GET /kinds", "hand clerk"),
+  ("GET /kinds/1/yield", "hand clerk"),
+  ("GET /heaps", "hand clerk"),
+  ("GET /heaps/1", "hand clerk"),
+  ("GET /jobs", "hand clerk"),
+  ("GET /jobs/1", "hand clerk"),
+  ("GET /stock", "hand clerk"),
+  ("POST /jobs", "hand"),
+  ("POST /heaps", "clerk"),
+  ("GET /purchases", "clerk"),
+  ("POST /purchases", "clerk"),
+  ("GET /ceilings", "clerk"),
+  ("GET /sales", "clerk"),
+  ("GET /deliveries", "clerk"),
+  ("POST /deliveries", "clerk"),
+  ("GET /accounts", ""),
+  ("POST /accounts", ""),
+  ("POST /accounts/1/token", ""),
+  ("DELETE /accounts/1/token", ""),
+  ("POST /grades", ""),
+  ("PATCH /grades/1", ""),
+  ("POST /kinds", ""),
+  ("PATCH /kinds/1", ""),
+  ("PATCH /heaps/1", ""),
+  ("GET /rates", ""),
+  ("PUT /rates", ""),
+  ("GET /advice", ""),
+  ("GET /warnings", ""),
+  ("POST /sales", ""),
+  ("POST /sales/1/cancel", ""),
+  ("GET /adjustments", ""),
+  ("POST /adjustments", ""),
+  ("POST /purchases/1/void", ""),
+  ("POST /jobs/1/void", ""),
+  ("POST /deliveries/1/void", ""),
+]
+
+test "each route lets in just the roles that it should" {
+  with_server(() => {
+    workers = [("hand", hire("hal", "hand")), ("clerk", hire("cleo", "clerk"))]
+    for (route, allowed) in routes {
+      (method, rest) = route.cut(' ')
+      path = rest else panic("a route has a path")
+      expect anonymous().call(method, path, "").status() == 401
+      expect owner().call(method, path, "").status() is not (401 | 403 | 405)
+      for (role, worker) in workers {
+        expect (worker.call(method, path, "").status() != 403) == allowed.contains(role)
+      }
+    }
+  })
+}
+
+test "a clerk or a hand who is refused is told whose job it is" {
+  with_server(() => {
+    crew = scene.hire_crew()
+    expect crew.hand.get("/ceilings").text_at("error") == "that's for the clerk or the owner"
+    expect motor_job.send(by: crew.clerk).text_at("error") == "that's for a hand or the owner"
+  })
+}
+
+// ## Searches
+// These find the routes by themselves, so they also cover any that's added later.
 
 // The test asks for two customers. Here they're two crews, who share the one yard.
 fn set_up_crew(name: Str) -> Customer {
@@ -93,7 +159,7 @@ test "a hand can't tell what the yard pays, or what it has promised" {
       _ = motor_job.send(by: hand)
       _ = worlds.secretly_either(
         owner: owner(),
-        outsiders: [hand, scenarios.anonymous()],
+        outsiders: [hand, anonymous()],
         () => {
           scene.set_rates(labor: "20", disposal: "0.1", margin: "10")
           _ = scene.buy(owner(), motor_bay, kg: "10", price: "0.5")

@@ -1,130 +1,88 @@
-// Tests of writes that are under way when their token is ended or replaced.
+// Handing out tokens, and ending them. tokens.tests has the writes that are under way at the time.
 import keys
-import server/scenarios { Reply, TestClient }
-import server/test_db
-import ./scene { body, hire, new_job, new_token, owner }
-import ./yard { motor_bay, with_yard }
+import server/scenarios { TestClient, anonymous }
+import ./scene { body, hire, owner, with_server }
 
 with scenarios
 with Keys, KeyChecks = scene.test_keys()
 
-// Sends all of a request but its last byte. Each client can hold one at a time.
-fn hold(client: TestClient, route: Str, fields: Str = "") {
-  headers = client.headers.map(((name, value)) => "{name}: {value}\r\n").join("")
-  sent = body(fields)
-  head = "{route} HTTP/1.1\r\nhost: localhost\r\ncontent-type: application/json\r\n{headers}"
-  start = "{head}content-length: {sent.size}\r\n\r\n{sent.trim_suffix("}")}"
-  expect scenarios.write(client.name, start, 100ms).all(reply => reply.end is :gave_up)
+test "only the owner hands out tokens, and a new token ends the last one" {
+  with_server(() => {
+    clerk = hire("cleo", "clerk")
+    expect anonymous().post("/accounts/2/token", "").status() == 401
+    expect clerk.post("/accounts/2/token", "").status() == 403
+    expect owner().post("/accounts/2/token", "").status() == 201
+    expect clerk.post("/accounts/2/token", "").status() == 401
+  })
 }
 
-fn release(client: TestClient) -> Reply {
-  reply = copy scenarios.write(client.name, "}", 1s)[0]
-  scenarios.close(client.name)
-  reply
-}
-
-test "a renewal that was begun before its token was ended gets no token" {
-  with_yard(() => {
-    partner = scene.hire_crew().partner
-    hold(partner, "POST /accounts/2/token")
+test "someone who has left can't sign in, but is still listed" {
+  with_server(() => {
+    hand = hire("hal", "hand")
+    expect hand.get("/heaps").status() == 200
     expect owner().delete("/accounts/2/token").status() == 204
-    expect release(partner).status() == 401
-    expect test_db.rows("select id from account where id = 2 and token_hash is not null").is_empty()
+    expect hand.get("/heaps").status() == 401
+    expect owner().get("/accounts").json_at("items.1") == body("'id':2,'name':'hal','role':'hand'")
   })
 }
 
-test "a renewal that was begun before its token was replaced leaves the new one working" {
-  with_yard(() => {
-    partner = scene.hire_crew().partner
-    hold(partner, "POST /accounts/2/token")
-    renewed = new_token("pam", 2)
-    expect release(partner).status() == 401
-    expect renewed.get("/rates").status() == 200
+test "the admin's token is only replaced or ended by changing ADMIN_TOKEN" {
+  with_server(() => {
+    for method in ["POST", "DELETE"] {
+      refused = owner().call(method, "/accounts/1/token", "")
+      expect refused.status() == 409 and refused.text_at("code") == "token_is_setting"
+    }
+
+    expect owner().get("/accounts").status() == 200
+    Keys.put("ADMIN_TOKEN", "a token that the leaver never saw".bytes)
+    scenarios.start([])
+    expect owner().get("/accounts").status() == 401
   })
 }
 
-test "an owner whose token has been ended can't finish renewing another owner's" {
-  with_yard(() => {
-    partner = scene.hire_crew().partner
-    third = hire("tom", "owner")
-    hold(partner, "POST /accounts/5/token")
-    expect owner().delete("/accounts/2/token").status() == 204
-    expect release(partner).status() == 401
-    expect third.get("/rates").status() == 200
-  })
-}
+type AccountId = Int where 1 <= it <= 3
+type TokenStep = renew(AccountId) | end(AccountId) | change_setting
+type TokenSteps = List<TokenStep> where it.size <= 8
 
-// One request for each route that writes, and the least role that it needs. Each works in turn.
-fn writes() -> List<(Text, Text, Text)> {
-  job = new_job(motor_bay, "10", waste: "10")
-  [
-    ("owner", "PUT /rates", "'labor_per_hour':1,'disposal_per_kg':0,'margin_percent':0"),
-    ("owner", "POST /accounts", "'name':'tom','role':'owner'"),
-    ("owner", "POST /accounts/5/token", ""),
-    ("owner", "DELETE /accounts/5/token", ""),
-    ("owner", "POST /grades", "'name':'Brass','metal':'other','price_per_kg':1"),
-    ("owner", "PATCH /grades/1", "'price_per_kg':9"),
-    ("owner", "POST /kinds", "'name':'Cable'"),
-    ("owner", "PATCH /kinds/1", "'unsorted_price_per_kg':1"),
-    ("clerk", "POST /heaps", "'name':'Bay 2','kind_id':1"),
-    ("owner", "PATCH /heaps/1", "'name':'Bay 0'"),
-    ("clerk", "POST /purchases", "'heap_id':1,'seller':'Sam','kg':10,'price_per_kg':1"),
-    ("owner", "POST /purchases/2/void", ""),
-    ("hand", "POST /jobs", job.fields()),
-    ("owner", "POST /jobs/1/void", ""),
-    ("owner", "POST /adjustments", "'grade_id':1,'change_kg':10,'reason':'stocktake'"),
-    ("owner", "POST /sales", "'grade_id':1,'buyer':'Mill','kg':10,'due_on':'2027-04-01'"),
-    ("clerk", "POST /deliveries", "'sale_id':1,'kg':1"),
-    ("owner", "POST /deliveries/1/void", ""),
-    ("owner", "POST /sales/1/cancel", ""),
-  ]
-}
-
-fn every_row() -> List<List<Text?>> {
-  test_db.rows("""
-    select query_to_xml('select * from ' || tablename || ' order by 1', false, false, '')::text
-    from pg_tables where schemaname = 'public' and tablename not like 'st\\_%' order by tablename
-    """)
-}
-
-test "no route saves a write that was begun before its token was ended or replaced" {
+test "an account signs in by its latest token alone, and by none once that's ended" (
+  steps: TokenSteps,
+) {
   set_time_limit(5m)
+  with_server(() => {
+    for role in ["owner", "hand"] {
+      _ = scene.created(owner().post("/accounts", body("'name':'{role}','role':'{role}'")))
+    }
 
-  // After a few seconds, the server library looks the token up again by itself.
-  (ending, pause) = (each("DELETE", "POST"), each(0s, 10s))
-  with_yard(() => {
-    _ = scene.hire_crew()
-    expect scenarios.served_routes().count(((method, _)) => method != "GET") == writes().size
-
-    accounts = Map.of_pairs([("owner", 2), ("clerk", 3), ("hand", 4)])
-    for (role, route, fields) in writes() {
-      for id in Set.of([accounts[role], accounts["owner"]]) {
-        leaver = new_token("holder", id)
-        hold(leaver, route, fields)
-        expect owner().call(ending, "/accounts/{id}/token", "").status() is 201 | 204
-        before = every_row()
-        scenarios.wait(pause)
-        expect release(leaver).status() == 401
-        expect every_row() == before
+    var admin = owner(), issued: List<(Int, TestClient)> = [(1, owner())]
+    var latest = Map.of_pairs([(1, 0)])  // Where each account's live token is in `issued`.
+    for step in steps {
+      match step {
+        :renew(id) => {
+          reply = admin.post("/accounts/{id}/token", "")
+          expect reply.status() == 201 or id == 1
+          if reply.status() == 201 {
+            latest[id] = issued.size
+            issued.push((id, scene.with_token("holder", reply.text_at("token"))))
+          }
+        }
+        :end(id) => {
+          status = admin.delete("/accounts/{id}/token").status()
+          expect status == 204 or id == 1
+          if status == 204 { _ = latest.swap_remove(id) }
+        }
+        :change_setting => {
+          token = "the admin's token number {issued.size}"
+          Keys.put("ADMIN_TOKEN", token.bytes)
+          scenarios.start([])
+          admin = scene.with_token("admin", token)
+          latest[1] = issued.size
+          issued.push((1, admin))
+        }
       }
 
-      // The same request is saved if its token lasts.
-      stayer = new_token("holder", accounts[role])
-      before = every_row()
-      hold(stayer, route, fields)
-      scenarios.wait(pause)
-      expect release(stayer).status() is 200 | 201 | 204
-      expect every_row() != before
+      for at, (id, holder) in issued {
+        expect holder.get("/heaps").status() == if latest.get(id) == at { 200 } else { 401 }
+      }
     }
-  })
-}
-
-test "a body that's too large gets 413 from a caller whose token is stored" {
-  with_yard(() => {
-    crew = scene.hire_crew()
-    large = body(" ".repeat(70_000))
-    expect crew.partner.post("/kinds", large).status() == 413
-    expect crew.clerk.post("/purchases", large).status() == 413
-    expect crew.hand.post("/jobs", large).status() == 413
   })
 }
