@@ -8,6 +8,7 @@ import server/row_ids { Id }
 import server/verbs { Verbs }
 import ./access { Grades, Owner, Worker }
 import ./holding
+import ./naming
 import ./tokens { Bearer }
 import ./units { Held, Kg, Name, Price }
 
@@ -49,10 +50,6 @@ fn list_grades(_: Worker, edit tx: Tx) -> GradeList { GradeList { items: all(edi
 
 data Details is Json { name: Name, metal: Metal, price_per_kg: Price }
 
-fn name_taken() -> error.Error {
-  error.conflict("another grade has that name", code: "name_taken")
-}
-
 fn add_grade(owner: Owner, edit tx: Tx, new: Details) -> Created<Grade> {
   Created(
     tx.execute_one<Grade>("""
@@ -60,7 +57,7 @@ fn add_grade(owner: Owner, edit tx: Tx, new: Details) -> Created<Grade> {
       values ({new.name}, {new.metal}, {new.price_per_kg})
       on conflict (name) do nothing returning *
       """)
-      else fail name_taken()
+      else fail naming.taken("grade")
   )
 }
 
@@ -75,13 +72,6 @@ fn edit_grade(owner: Owner, edit tx: Tx, id: Id<Grades>, patch: http.Patch<Detai
   })
 
   edited = Grade { ..grade, name: new.name, metal: new.metal, price_per_kg: new.price_per_kg }
-
-  // Outside a savepoint, the save would be sent too late to catch its refusal.
-  tx.savepoint(same => {
-    same.save(access.grades_to_manage(owner), grade, edited)
-  }) catch error.Error { cause: :duplicate(_), .. } {
-    fail name_taken()
-  }
-
+  naming.save(edit tx, access.grades_to_manage(owner), grade, edited, "grade")
   edited
 }

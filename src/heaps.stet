@@ -10,6 +10,7 @@ import ./access { Clerk, Heaps, Kinds, Owner, Worker }
 import ./holding
 import ./kinds
 import ./loops
+import ./naming
 import ./tokens { Bearer }
 import ./units { Held, Kg, Name, Paging }
 
@@ -44,10 +45,6 @@ fn show_heap(_: Worker, edit tx: Tx, id: Id<Heaps>) -> Heap { find(edit tx, id) 
 
 data Details is Json { name: Name, kind_id: Id<Kinds> }
 
-fn name_taken() -> error.Error {
-  error.conflict("another heap has that name", code: "name_taken")
-}
-
 fn add_heap(clerk: Clerk, edit tx: Tx, new: Details) -> Created<Heap> {
   kind = kinds.find(edit tx, new.kind_id)
   Created(
@@ -55,7 +52,7 @@ fn add_heap(clerk: Clerk, edit tx: Tx, new: Details) -> Created<Heap> {
       insert into {access.heaps_to_add(clerk)} (name, kind_id) values ({new.name}, {kind.id})
       on conflict (name) do nothing returning *
       """)
-      else fail name_taken()
+      else fail naming.taken("heap")
   )
 }
 
@@ -88,13 +85,7 @@ fn correct_heap(owner: Owner, edit tx: Tx, id: Id<Heaps>, patch: http.Patch<Deta
   new = patch.applied_to(Details { name: heap.name, kind_id: heap.kind_id })
   kind = kinds.find(edit tx, new.kind_id)
   corrected = Heap { ..heap, name: new.name, kind_id: kind.id }
-
-  // Outside a savepoint, the save would be sent too late to catch its refusal.
-  tx.savepoint(same => {
-    same.save(access.heaps_to_correct(owner), heap, corrected)
-  }) catch error.Error { cause: :duplicate(_), .. } {
-    fail name_taken()
-  }
+  naming.save(edit tx, access.heaps_to_correct(owner), heap, corrected, "heap")
 
   // The links now go by the new kind. If they make a loop, the save is rolled back.
   if corrected.kind_id != heap.kind_id { loops.refuse_through(edit tx, corrected.kind_id) }

@@ -7,6 +7,7 @@ import server/http { Created }
 import server/row_ids { Id }
 import server/verbs { Verbs }
 import ./access { Kinds, Owner, Worker }
+import ./naming
 import ./tokens { Bearer }
 import ./units { Name, Price }
 
@@ -31,10 +32,6 @@ fn list_kinds(_: Worker, edit tx: Tx) -> KindList { KindList { items: all(edit t
 
 data Details is Json { name: Name, unsorted_price_per_kg: Price = 0 }
 
-fn name_taken() -> error.Error {
-  error.conflict("another kind has that name", code: "name_taken")
-}
-
 fn add_kind(owner: Owner, edit tx: Tx, new: Details) -> Created<Kind> {
   Created(
     tx.execute_one<Kind>("""
@@ -42,7 +39,7 @@ fn add_kind(owner: Owner, edit tx: Tx, new: Details) -> Created<Kind> {
       values ({new.name}, {new.unsorted_price_per_kg})
       on conflict (name) do nothing returning *
       """)
-      else fail name_taken()
+      else fail naming.taken("kind")
   )
 }
 
@@ -54,13 +51,6 @@ fn edit_kind(owner: Owner, edit tx: Tx, id: Id<Kinds>, patch: http.Patch<Details
   })
 
   edited = Kind { id, name: new.name, unsorted_price_per_kg: new.unsorted_price_per_kg }
-
-  // Outside a savepoint, the save would be sent too late to catch its refusal.
-  tx.savepoint(same => {
-    same.save(access.kinds_to_manage(owner), kind, edited)
-  }) catch error.Error { cause: :duplicate(_), .. } {
-    fail name_taken()
-  }
-
+  naming.save(edit tx, access.kinds_to_manage(owner), kind, edited, "kind")
   edited
 }
