@@ -82,8 +82,6 @@ fn void_delivery(owner: Owner, edit tx: Tx, id: Id<Deliveries>) -> Delivery {
   voiding.refuse_twice(delivery.voided_at)
   grades.change_pile(edit tx, delivery.grade_id, delivery.kg)
   sales.change_delivered(edit tx, delivery.sale_id, -delivery.kg)
-
-  by = owner.account_id
-  tx.must_change("update {rows} set voided_by = {by}, voided_at = now() where id = {id}")
+  voiding.mark(owner, edit tx, rows, id)
   row.required(tx.find<Delivery>(rows, id))
 }

@@ -211,13 +211,10 @@ fn void_job(owner: Owner, edit tx: Tx, id: Id<Jobs>) -> Job {
 
   claim if succeeds { undo.calls.size == 1 and undo never failed }
 
-  rows = access.jobs_to_void(owner)
   job = find(edit tx, id)
   voiding.refuse_twice(job.voided_at)
   undo(edit tx, job)
-
-  by = owner.account_id
-  tx.must_change("update {rows} set voided_by = {by}, voided_at = now() where id = {id}")
+  voiding.mark(owner, edit tx, access.jobs_to_void(owner), id)
   find(edit tx, id)
 }
 

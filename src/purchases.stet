@@ -77,8 +77,6 @@ fn void_purchase(owner: Owner, edit tx: Tx, id: Id<Purchases>) -> Purchase {
   purchase = error.found(tx.find<Purchase>(rows, id))
   voiding.refuse_twice(purchase.voided_at)
   heaps.change_weight(edit tx, purchase.heap_id, -purchase.kg)
-
-  by = owner.account_id
-  tx.must_change("update {rows} set voided_by = {by}, voided_at = now() where id = {id}")
+  voiding.mark(owner, edit tx, rows, id)
   row.required(tx.find<Purchase>(rows, id))
 }
