@@ -89,16 +89,17 @@ pub fn unestimated_in(kind_id: Id<Kinds>, heap: Total, known: Makeups) -> Total 
 
 // ## Looking through the stages
 
-type Grade = (Id<Grades>, Metal)
+// A makeup has each grade's metal as well as its id, so weights are added up under the pair.
+type GradeAndMetal = (Id<Grades>, Metal)
 
-spec fn grams_of(grade: Grade, found: [Hidden]) -> Int {
-  found.sum(each => if (each.grade_id, each.metal) == grade { each.kg.units } else { 0 })
+spec fn grams_of(pair: GradeAndMetal, found: [Hidden]) -> Int {
+  found.sum(each => if (each.grade_id, each.metal) == pair { each.kg.units } else { 0 })
 }
 
 // The grams of one grade in what was passed on to a kind, as in a heap of that weight.
-spec fn grams_passed(grade: Grade, passed: Passed, known: Makeups) -> Int {
+spec fn grams_passed(pair: GradeAndMetal, passed: Passed, known: Makeups) -> Int {
   next = known.get(passed.kind_id) else return 0
-  next.grades.sum(each => if (each.grade_id, each.metal) == grade {
+  next.grades.sum(each => if (each.grade_id, each.metal) == pair {
     next.share(each.kg, passed.kg)
   } else {
     0
@@ -111,13 +112,13 @@ spec fn is_made_from(made: Makeup, tried: Sample, known: Makeups) -> Bool {
   made.input == tried.input
     and made.unestimated.units
       == tried.passed.sum(each => unestimated_grams(each.kind_id, each.kg, known))
-    and every grade: Grade {
-      grams_of(grade, made.grades)
-        == tried.recovered.sum(each => if (each.grade_id, each.metal) == grade {
+    and every pair: GradeAndMetal {
+      grams_of(pair, made.grades)
+        == tried.recovered.sum(each => if (each.grade_id, each.metal) == pair {
           each.kg.units
         } else {
           0
-        }) + tried.passed.sum(each => grams_passed(grade, each, known))
+        }) + tried.passed.sum(each => grams_passed(pair, each, known))
     }
 }
 
@@ -142,8 +143,8 @@ pub fn of_each(samples: Samples) -> Makeups {
 fn look_through(tried: Sample, known: Makeups) -> Makeup {
   claim is_made_from(result, tried, known)
 
-  var totals = Map<Grade, Kg>(), unestimated: Kg = 0
-  add_by_grade(edit totals, tried.recovered.map(each => Hidden {
+  var totals = Map<GradeAndMetal, Kg>(), unestimated: Kg = 0
+  add_by_grade_and_metal(edit totals, tried.recovered.map(each => Hidden {
     grade_id: each.grade_id,
     metal: each.metal,
     kg: each.kg,
@@ -153,10 +154,10 @@ fn look_through(tried: Sample, known: Makeups) -> Makeup {
   for at, passed in tried.passed {
     invariant unestimated.units
       == tried.passed[..at].sum(each => unestimated_grams(each.kind_id, each.kg, known))
-    invariant every grade: Grade {
-      (totals.get(grade) else 0).units
-        == (own.get(grade) else 0).units
-          + tried.passed[..at].sum(each => grams_passed(grade, each, known))
+    invariant every pair: GradeAndMetal {
+      (totals.get(pair) else 0).units
+        == (own.get(pair) else 0).units
+          + tried.passed[..at].sum(each => grams_passed(pair, each, known))
     }
 
     invariant grams_in(totals) + unestimated.units
@@ -164,22 +165,21 @@ fn look_through(tried: Sample, known: Makeups) -> Makeup {
 
     unestimated += unestimated_in(passed.kind_id, passed.kg, known)
     if known.get(passed.kind_id) is some(next) {
-      add_by_grade(edit totals, next.hidden_in(passed.kg))
+      add_by_grade_and_metal(edit totals, next.hidden_in(passed.kg))
     }
   }
 
   Makeup { input: tried.input, grades: listed(totals), unestimated }
 }
 
-spec fn grams_in(totals: Map<Grade, Kg>) -> Int {
+spec fn grams_in(totals: Map<GradeAndMetal, Kg>) -> Int {
   totals.entry_list().sum(entry => entry.value.units)
 }
 
-fn add_by_grade(edit totals: Map<Grade, Kg>, found: [Hidden]) {
+fn add_by_grade_and_metal(edit totals: Map<GradeAndMetal, Kg>, found: [Hidden]) {
   claim grams_in(totals) == grams_in(old totals) + found.sum(each => each.kg.units)
-  claim every grade: Grade {
-    (totals.get(grade) else 0).units
-      == ((old totals).get(grade) else 0).units + grams_of(grade, found)
+  claim every pair: GradeAndMetal {
+    (totals.get(pair) else 0).units == ((old totals).get(pair) else 0).units + grams_of(pair, found)
   }
 
   for each in found {
@@ -187,10 +187,10 @@ fn add_by_grade(edit totals: Map<Grade, Kg>, found: [Hidden]) {
   }
 }
 
-fn listed(totals: Map<Grade, Kg>) -> List<Hidden> {
+fn listed(totals: Map<GradeAndMetal, Kg>) -> List<Hidden> {
   claim result.sum(each => each.kg.units) == grams_in(totals)
   claim result.all_distinct(each => (each.grade_id, each.metal))
-  claim every grade: Grade { grams_of(grade, result) == (totals.get(grade) else 0).units }
+  claim every pair: GradeAndMetal { grams_of(pair, result) == (totals.get(pair) else 0).units }
 
   totals.map(((grade_id, metal), kg) => Hidden { grade_id, metal, kg })
 }

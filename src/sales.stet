@@ -47,6 +47,9 @@ fn Sale.check_open(self) {
   }
 }
 
+// How far a sale's loads may go over its weight, in all.
+const max_over_percent = 5
+
 // Only the owner adds to a sale that has closed, as when mending a delivery.
 pub fn Sale.check_load(self, load: Load, is_by_owner: Bool) {
   claim succeeds
@@ -54,7 +57,7 @@ pub fn Sale.check_load(self, load: Load, is_by_owner: Bool) {
       and 100 * (@delivered_kg.units + load.units) <= 105 * @kg.units)
 
   if not is_by_owner { @check_open() }
-  most = Kg.units(@kg.units * 105 / 100) - @delivered_kg
+  most = Kg.units(@kg.units * (100 + max_over_percent) / 100) - @delivered_kg
   if load > most {
     fail error.conflict("this load may weigh at most {most} kg", code: "more_than_owed")
   }

@@ -129,7 +129,7 @@ fn count(all_grades: [Grade], unsorted: [Heap], makeups: Makeups) -> Stock {
 
     if makeups.get(heap.kind_id) is some(known) {
       hidden = known.hidden_in(heap.kg)
-      add_by_grade(edit in_heaps, hidden)
+      add_by_grade_id(edit in_heaps, hidden)
       line.copper_kg = weight_of(:copper, hidden)
       line.aluminum_kg = weight_of(:aluminum, hidden)
     }
@@ -157,7 +157,7 @@ fn count(all_grades: [Grade], unsorted: [Heap], makeups: Makeups) -> Stock {
   }
 }
 
-fn add_by_grade(edit totals: Map<Id<Grades>, Kg>, hidden: [Hidden]) {
+fn add_by_grade_id(edit totals: Map<Id<Grades>, Kg>, hidden: [Hidden]) {
   claim every id: Id<Grades> {
     (totals.get(id) else 0).units
       == ((old totals).get(id) else 0).units

@@ -74,7 +74,8 @@ pub spec fn leaves_margin_unsorted(price: Int, unsorted_price: Price, costs: Rat
 
 // ## Valuing a sample
 
-data Sums { sorted: i128, unsorted: i128, labor: i128, disposal: i128 }
+// What sorting a sample brings in, and what it costs.
+data Sums { sorted: i128, labor: i128, disposal: i128 }
 
 fn per_kg_passed(passed: Passed, later: Returns) -> Price {
   claim passed.kg.units * result.units == passed_value(passed, later)
@@ -83,9 +84,8 @@ fn per_kg_passed(passed: Passed, later: Returns) -> Price {
   max(sorted, passed.unsorted_price_per_kg)
 }
 
-fn add_up(tried: Sample, later: Returns, unsorted_price: Price, costs: Rates) -> Sums {
+fn add_up(tried: Sample, later: Returns, costs: Rates) -> Sums {
   claim result.sorted == sorted_value(tried, later)
-  claim result.unsorted == tried.input.units * unsorted_price.units
   claim result.labor == labor_cost(tried, costs)
   claim result.disposal == disposal_cost(tried, costs)
 
@@ -93,10 +93,15 @@ fn add_up(tried: Sample, later: Returns, unsorted_price: Price, costs: Rates) ->
   passed_on = tried.passed.sum(each => i128(each.kg.units) * per_kg_passed(each, later).units)
   Sums {
     sorted: metal + passed_on,
-    unsorted: i128(tried.input.units) * unsorted_price.units,
     labor: i128(tried.hours.units) * costs.labor_per_hour.units * 1000,
     disposal: i128(tried.waste.units) * costs.disposal_per_kg.units,
   }
+}
+
+fn value_unsorted(tried: Sample, unsorted_price: Price) -> i128 {
+  claim result == tried.input.units * unsorted_price.units
+
+  i128(tried.input.units) * unsorted_price.units
 }
 
 // ## Looking through the stages
@@ -136,7 +141,7 @@ pub fn returns_of(samples: Samples, costs: Rates) -> Returns {
 fn return_of(tried: Sample, later: Returns, costs: Rates) -> Price {
   claim is_return(result, tried, later, costs)
 
-  sums = add_up(tried, later, 0, costs)
+  sums = add_up(tried, later, costs)
   PerKg.units(Int(max(sums.sorted - sums.labor - sums.disposal, 0) / tried.input.units))
 }
 
@@ -152,8 +157,8 @@ pub fn ceiling(tried: Sample, later: Returns, unsorted_price: Price, costs: Rate
     or result.units * tried.input.units + labor_cost(tried, costs) + disposal_cost(tried, costs)
       <= sorted_value(tried, later)
 
-  sums = add_up(tried, later, unsorted_price, costs)
-  earned = max(sums.sorted - sums.labor - sums.disposal, sums.unsorted)
+  sums = add_up(tried, later, costs)
+  earned = max(sums.sorted - sums.labor - sums.disposal, value_unsorted(tried, unsorted_price))
   for_seller = earned * (10_000 - costs.margin_percent.units)
   PerKg.units(Int(for_seller / (10_000 * tried.input.units)))
 }
@@ -253,9 +258,9 @@ pub fn appraise(
   claim is_rounded_up(result.labor_cost, labor_cost(tried, costs) * heap.units, cent)
   claim is_rounded_up(result.disposal_cost, disposal_cost(tried, costs) * heap.units, cent)
 
-  sums = add_up(tried, later, unsorted_price, costs)
+  sums = add_up(tried, later, costs)
   sorted = in_cents(sums.sorted, tried, heap, :down)
-  unsorted_value = in_cents(sums.unsorted, tried, heap, :up)
+  unsorted_value = in_cents(value_unsorted(tried, unsorted_price), tried, heap, :up)
   labor = in_cents(sums.labor, tried, heap, :up)
   disposal = in_cents(sums.disposal, tried, heap, :up)
 
