@@ -1,4 +1,18 @@
 // The tables, and the rules that the database keeps whichever route writes to them.
+//
+// The steps are a history, so some of what they say has been replaced, and each such place is
+// marked. Besides the tables' own constraints, these rules hold today:
+//
+//   A job's weights balance               job_balances_with_transfers
+//   A new job's difference is at most 5%  difference_is_small
+//   A heap is the sum of its records      heap_adds_up_with_transfers
+//   A pile is the sum of its records      pile_adds_up
+//   A sale is the sum of its deliveries   sale_adds_up
+//   A sale's status, and at most 5% over  sale_may_be_over
+//   No kind leads back to itself          no_kind_loop, no_kind_loop_by_correction
+//   A job only takes an earlier place     job_takes_a_place
+//   The admin has no stored token         admin_has_no_stored_token
+//   The numbers of grades, kinds, heaps   grade_quota, kind_quota, heap_quota
 import server/db
 import server/db_rules
 import server/idempotency_sql
@@ -130,6 +144,8 @@ pub Migrations is db.Schema {
         create index output_by_grade on output (grade_id)
         """,
     ),
+
+    // No longer in force: job_balances_with_transfers replaces it.
     db_rules.always(
       "job_balances",
       "job",
@@ -137,6 +153,9 @@ pub Migrations is db.Schema {
         input_kg = (select coalesce(sum(kg), 0) from output where job_id = job.id) + waste_kg + difference_kg
         """,
     ),
+
+    // The status and the limit on delivered_kg are no longer in force: sale_may_be_over replaces
+    // them.
     db.step(
       "create_sale",
       """
@@ -193,8 +212,7 @@ pub Migrations is db.Schema {
         """,
     ),
 
-    // These two keep metal from being counted twice. A job's outputs can't be in the piles unless
-    // its input has left the heap.
+    // No longer in force: heap_adds_up_with_transfers replaces it.
     db_rules.always(
       "heap_adds_up",
       "heap",
@@ -206,6 +224,9 @@ pub Migrations is db.Schema {
             where heap_id = heap.id and voided_at is null)
         """,
     ),
+
+    // This and heap_adds_up_with_transfers keep metal from being counted twice. A job's outputs
+    // can't be in the piles unless its input has left the heap.
     db_rules.always(
       "pile_adds_up",
       "grade",

@@ -26,6 +26,16 @@ fn refusal(statements: [Sql]) -> Text {
   "saved"
 }
 
+// Finds the first step whose SQL has these words. A step doesn't tell its name, and one from
+// db_rules doesn't show its SQL either.
+fn step_with(words: Str) -> Int {
+  Migrations.steps.find_where(step => step.statement().with_placeholders().contains(words))
+    else panic("no step has those words")
+}
+
+fn schema_before(words: Str) -> [db.Step] { Migrations.steps[..step_with(words)] }
+fn schema_after(words: Str) -> [db.Step] { Migrations.steps[..step_with(words) + 1] }
+
 test "the database refuses a job that doesn't balance" {
   with_yard(() => {
     _ = motor_job.send()
@@ -109,7 +119,7 @@ test "the database refuses metal that's made from nothing, even where the sums a
 }
 
 test "a token that was stored for the admin is ended, and the database takes no other" {
-  earlier = Migrations.steps[..18]
+  earlier = schema_before("admin_has_no_stored_token")
   stored: [Sql; 2] = [
     "update account set token_hash = sha256('spare') where id = 1",
     "insert into account (name, role, token_hash) values ('hal', 'hand', sha256('hal'))",
@@ -133,7 +143,7 @@ test "the database refuses a new job whose difference is over 5%" {
 }
 
 test "a job that was saved with a large difference still teaches, and can be voided" {
-  earlier = Migrations.steps[..19]
+  earlier = schema_after("admin_has_no_stored_token")  // The next step limits the difference.
   stored: Sql = """
     with motors as (insert into kind (name, unsorted_price_per_kg) values ('Motors', 0.5)),
       bay as (insert into heap (name, kind_id, kg) values ('Bay 1', 1, 49000)),
@@ -199,7 +209,7 @@ test "the database refuses a heap's new kind if that makes a kind lead back to i
 }
 
 test "a job from before there were transfers passed nothing on, and can be voided" {
-  earlier = Migrations.steps[..20]
+  earlier = schema_before("create table transfer")
   stored: Sql = """
     with motors as (insert into kind (name, unsorted_price_per_kg) values ('Motors', 0.5)),
       copper as (insert into grade (name, metal, price_per_kg, pile_kg) values ('Copper', 'copper', 8, 120)),
@@ -247,7 +257,7 @@ test "the database refuses a sale that's delivered more than 5% over" {
 }
 
 test "a sale from before a load could be over keeps its status, and can then be" {
-  earlier = Migrations.steps[..27]
+  earlier = schema_before("add column in_place_of")
   stored: Sql = """
     with copper as (insert into grade (name, metal, price_per_kg, pile_kg) values ('Copper', 'copper', 8, 50)),
       opening as (insert into adjustment (grade_id, change_kg, reason, recorded_by)
