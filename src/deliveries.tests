@@ -110,12 +110,11 @@ test "the most that a load may weigh is rounded down, and the pile has to hold a
 }
 
 test "loads that are weighed at once can't take a sale over its limit together" {
-  with_yard(() => {
-    crew = scene.hire_crew()
+  with_yard(is_priced: false, () => {
     add_to_pile("2000")
     sale = created(promise(copper, kg: "1000"))
     _ = created(deliver(sale, "990"))
-    weighers = [crew.clerk, crew.partner, owner()]
+    weighers = [scene.hire("cleo", "clerk"), scene.hire("pat", "owner"), owner()]
     statuses =
       simulate(only: [], () => tasks.map(weighers, each => deliver(sale, "31", by: each).status()))
     expect statuses.sorted() == [201, 409, 409]

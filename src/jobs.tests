@@ -174,7 +174,7 @@ test "hands who work at the same time can't sort the same scrap twice" {
 
 test "hands who list the same grades in different orders don't deadlock" {
   set_time_limit(5m)
-  with_yard(() => {
+  with_yard(is_priced: false, () => {
     other = JobRequest {
       ..motor_job,
       heap: scene.add_heap("Bay 2", motors),
@@ -191,7 +191,7 @@ test "hands who list the same grades in different orders don't deadlock" {
 
 test "a job that's retried is saved whole and once, whatever fails" {
   set_time_limit(5m)
-  with_yard(kg: "1000", () => {
+  with_yard(kg: "1000", is_priced: false, () => {
     hand = owner().with_header("idempotency-key", "job 1")
     _ = simulate(() => motor_job.send(by: hand))
     expect scenarios.becomes_true(5m, () => motor_job.send(by: hand).end is :status(201))

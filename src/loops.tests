@@ -76,7 +76,7 @@ test "a 400 or a 422 comes before a loop, and a lack of weight after" {
 test "jobs that are recorded at the same moment can't close a loop between them" {
   set_time_limit(5m)
   length = each(2, 3)
-  with_yard(() => {
+  with_yard(is_priced: false, () => {
     add_stages()
     sources = List.filled_by(length, at => scene.add_heap("Bin {at}", at + 1))
     for heap in sources { _ = created(scene.adjust("'heap_id':{heap}", "10")) }
@@ -145,7 +145,7 @@ test "a corrected heap takes its links with it, and leaves none behind" {
 test "a correction can't close a loop with a job or another correction at the same moment" {
   set_time_limit(5m)
   is_job = each(true, false)
-  with_yard(() => {
+  with_yard(is_priced: false, () => {
     add_stages()
     _ = created(stripping_job.send())
     bin = scene.add_heap("Bin", scene.add_kind("Cores"))

@@ -45,7 +45,7 @@ fn all_copper() -> Kg {
 }
 
 test "metal is counted once while it's being sorted, and afterward" {
-  with_yard(kg: "400", () => {
+  with_yard(kg: "400", is_priced: false, () => {
     _ = motor_job.send()
     _ = simulate(only: [], () => tasks.map_index(6, turn => {
       if turn % 2 == 0 { expect motor_job.send().status() == 201 }
@@ -60,7 +60,7 @@ test "metal is counted once while it's being sorted, and afterward" {
 
 // This is short, so that the simulation can try many more orders of the two requests.
 test "a stocktake sees all of a job or none of it" {
-  with_yard(kg: "200", () => {
+  with_yard(kg: "200", is_priced: false, () => {
     _ = motor_job.send()
     _ = simulate(only: [], () => tasks.map_index(2, turn => {
       if turn == 0 { expect motor_job.send().status() == 201 } else { expect all_copper() == 24 }

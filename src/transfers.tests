@@ -98,7 +98,7 @@ test "a void takes back what was passed on, if it's still there" {
 }
 
 test "a job can't be voided while what it passed on is being sorted" {
-  with_yard(() => {
+  with_yard(is_priced: false, () => {
     add_stages()
     first = created(stripping_job.send())
     statuses = simulate(only: [], () => tasks.map_index(2, turn => {
@@ -121,7 +121,7 @@ test "a job can't be voided while what it passed on is being sorted" {
 
 test "hands who list the same heaps in different orders don't deadlock" {
   set_time_limit(5m)
-  with_yard(() => {
+  with_yard(is_priced: false, () => {
     add_stages()
     other = scene.add_heap("More motors", motors)
     _ = created(scene.adjust("'heap_id':{other}", "10"))

@@ -81,7 +81,7 @@ test "a job that's voided twice at once is undone once" {
 }
 
 test "a job can't be voided while its metal is being delivered" {
-  with_yard(kg: "100", () => {
+  with_yard(kg: "100", is_priced: false, () => {
     job = created(motor_job.send())
     sale = created(promise(copper, kg: "12"))
     statuses = simulate(only: [], () => tasks.map_index(2, turn => {
@@ -95,7 +95,7 @@ test "a job can't be voided while its metal is being delivered" {
 }
 
 test "a purchase can't be voided while its scrap is being sorted" {
-  with_yard(kg: "100", () => {
+  with_yard(kg: "100", is_priced: false, () => {
     statuses = simulate(only: [], () => tasks.map_index(2, turn => {
       if turn == 0 { void("purchases", 1).status() } else { motor_job.send().status() }
     }))

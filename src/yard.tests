@@ -19,17 +19,16 @@ pub const winding_bay = 3  // Bay 3
 // Copper sells at 8, aluminum at 1.50 and steel at 0.20. The admin has bought `kg` of motors onto
 // Bay 1, as purchase 1. If the yard is priced, labor is 20 an hour, disposal 0.10 a kilogram and
 // the margin 10%, and motors fetch 0.50 unsorted. Otherwise none of those four has been set.
+//
+// A simulation tries more faults and orders if its setup is short, so leave its yard unpriced.
 pub fn with_yard(kg: Str = "10000", is_priced: Bool = true, case: fn()) {
   scene.with_server(() => {
     _ = scene.add_grade("Copper", "copper", "8")
     _ = scene.add_grade("Aluminum", "aluminum", "1.5")
     _ = scene.add_grade("Steel", "other", "0.2")
-    _ = scene.add_heap("Bay 1", scene.add_kind("Motors"))
-    if is_priced {
-      scene.set_rates(labor: "20", disposal: "0.1", margin: "10")
-      scene.set_unsorted_price(motors, "0.5")
-    }
-
+    _ = scene.add_kind("Motors", unsorted_price: if is_priced { "0.5" } else { none })
+    _ = scene.add_heap("Bay 1", motors)
+    if is_priced { scene.set_rates(labor: "20", disposal: "0.1", margin: "10") }
     _ = created(scene.buy(owner(), motor_bay, kg))
     case()
   })
