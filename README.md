@@ -18,9 +18,10 @@ NOTES.md has the exact rules and limits.
 
 ## Trying it
 You need Stet, Postgres 14 or later, curl 7.82 or later, and openssl. Paste these blocks into one
-shell, in this folder. The first starts the server, and waits for it. The first build can take a few
-minutes. Unless `DATABASE_URL` is set, Stet also starts a development database, and yard.log names its
-folder. The example needs an empty yard, so remove that folder before you run it a second time.
+bash shell, in this folder. The first starts the server, and waits for it. The first build can take
+a few minutes. Unless `DATABASE_URL` is set, Stet also starts a development database, and yard.log
+names its folder. The example needs an empty yard, so remove that folder before you run it a second
+time.
 
     export ADMIN_TOKEN=$(openssl rand -hex 16)
     stet run > yard.log 2>&1 &
